@@ -1,0 +1,25 @@
+# Notes
+
+## Open questions about the spec
+
+- **Earliest to where?** We take "earliest" to mean the earliest that the owner gets the bag back.
+  So the bag goes to the first of the owner's stops that it can reach in time, even if it could
+  land sooner at a later stop, where it would only sit until the owner came.
+- **How late may a bag land?** It has to land before the minute that the owner leaves. The spec
+  gives handling time only for connections, so none is added for handing the bag over. A desk that
+  wants a margin sends an earlier time for the stop.
+- **Who may ask?** The spec names no sign-in, so anyone who can reach the port may. A reply is
+  larger than its request and a sender can be forged, so the port belongs on the airline's own
+  network. Is it ever meant to face an open one?
+
+## Rules that must always hold
+
+1. The bag never misses a connection: each flight leaves from where the bag is, at least that
+   airport's handling time after the bag got there, in whole minutes.
+2. The bag is never sent to a stop that its owner will have left before it arrives.
+3. The bag is never put on a cancelled flight, or on an aircraft that can't take its weight.
+4. No other chain of flights gets the bag back sooner, and the desk is told that there's no route
+   only when there is none.
+5. A bag that's handed in by the deadline makes its first flight. The fallback is the best plan for
+   a bag that misses the deadline by a minute.
+6. A reply never contains a partial route.
