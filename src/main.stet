@@ -1,0 +1,80 @@
+// stray-bags --listen HOST:PORT --airports FILE
+//
+// A UDP server that tells a baggage scanner how to get a stray bag to its owner. It keeps nothing
+// between datagrams, so a scanner that gets no reply just asks again.
+import cli
+import io
+import net
+import serving
+import tasks
+import ./minute { Minute }
+import ./reply
+import ./request
+import ./timetable { Timetable }
+import ./timetable_csv
+
+const max_request_size = 65_535  // No datagram is larger, so none is dropped for its size.
+
+data Options is cli.Cli {
+  listen: net.Address,  // where scanners send their datagrams
+  airports: cli.File,   // a CSV file of airports and their handling times
+}
+
+data Datagram { sender: net.Peer, bytes: List<u8> }
+
+// Returns none for anything but a request. Two servers that answered each other's refusals would
+// never stop.
+fn answer(timetable: Timetable, datagram: [u8], now: Minute) -> Text? {
+  asked = try request.parse(datagram)
+  bag = asked.bag(timetable.airports) catch refusal { return reply.of_refusal(asked.id, refusal) }
+  if bag.stops.any(stop => stop.airport == bag.location and stop.is_in_time(now)) {
+    reply.of_hold(asked.id, timetable.airports.list[bag.location].code)
+  } else {
+    reply.of_no_route(asked.id)
+  }
+}
+
+fn handle_datagram(socket: net.Socket, timetable: Timetable, datagram: Datagram) {
+  now = minute.at_or_after(Clock.now()) else panic("the clock is between the years 0 and 9999")
+  text = answer(timetable, datagram.bytes, now) else return
+
+  // A reply that can't be sent is no different from one that's lost on the way.
+  _ = Udp.reply(socket, datagram.sender, text)
+}
+
+fn next_datagram(socket: net.Socket) -> tasks.Next<Datagram> {
+  var bytes = List<u8>()
+  match Udp.receive(socket, edit bytes, max_request_size) {
+    :ok(_, sender) => :ok(Datagram { sender, bytes })
+    :refused | :timed_out => :not_yet
+    :closed | :canceled | :malformed => :done
+  }
+}
+
+// Each datagram has a task of its own, so a panic costs just one reply. Returns true if it was
+// canceled, and false if the socket failed.
+fn serve(socket: net.Socket, timetable: Timetable) -> Bool {
+  tasks.workers<Datagram>(
+    limits: tasks.request_limits,
+    () => next_datagram(socket),
+    datagram => handle_datagram(socket, timetable, datagram),
+  )
+  tasks.is_canceled()
+}
+
+fn load(options: Options) -> Timetable {
+  timetable_csv.parse(io.read_text(options.airports.path()))
+}
+
+// The exit code is 2 for a bad option or timetable, and 1 for any other failure.
+fn main() -> u8 {
+  options = cli.read<Options>("stray-bags") catch e { return cli.report(e) }
+  timetable = load(options) catch e { return io.report(2, "stray-bags: {e}") }
+  _serving = serving.begin()
+  socket = net.listen_udp(options.listen.host, options.listen.port)
+  port = LocalPort.of_socket(socket) else return io.report(1, "stray-bags: the socket failed")
+  Console.line("listening on {options.listen.line_with_port(port)}")
+  was_told_to_stop =
+    tasks.cancel_when(() => serve(socket, timetable), () => { _ = Signal.wait_for_term() })
+  if was_told_to_stop { 0 } else { io.report(1, "stray-bags: the socket failed") }
+}

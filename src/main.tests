@@ -1,0 +1,79 @@
+// These tests run the real main on a simulated network and clock.
+import server/scenarios {
+  checkpoint, move_clock, run_command, send_sigterm, udp_connect_to, write_bytes,
+}
+
+with scenarios
+
+const airports = "code,handling_minutes\nLHR,45\nJFK,60\nSFO,30\n"
+
+// Sets the clock to a time on 1 May 2040.
+fn set_clock(time: Str) {
+  wanted = minute.parse("2040-05-01T{time}Z") else panic("that's a time")
+  move_clock(Moment.from_seconds(wanted * 60 - 30) - Clock.now())
+}
+
+fn with_server(scenario: fn()) {
+  scenarios.run(
+    main,
+    settings: ["--listen", "127.0.0.1:8090", "--airports", "airports.csv"],
+    files: [("airports.csv", airports)],
+    () => {
+      set_clock("06:00")
+      udp_connect_to("scanner", 8090)
+      scenario()
+    },
+  )
+}
+
+// Returns the reply, which is empty if there's none within a second.
+fn ask(datagram: Str, scanner: Str = "scanner") -> Text {
+  write_bytes(scanner, datagram, 1s).bytes().utf8_lossy()
+}
+
+test "a bag is held where its owner is, until they leave" {
+  with_server(() => {
+    expect ask("ROUTE a 20 LHR LHR@2040-05-01T06:01Z") == "REPLY a\nHOLD LHR\nEND\n"
+    set_clock("06:01")
+    expect ask("ROUTE b 20 LHR LHR@2040-05-01T06:01Z") == "REPLY b\nNO-ROUTE\nEND\n"
+  })
+}
+
+test "a bad request is told what's wrong with it" {
+  with_server(() => {
+    for (fields, reason) in [
+      ("20 LHR", "bad-request"),
+      ("heavy LHR JFK", "bad-weight"),
+      ("20 LHR J.K", "bad-airport"),
+      ("20 LHR CDG", "unknown-airport CDG"),
+      ("20 LHR JFK@noon", "bad-time"),
+      ("20 LHR JFK SFO", "stops-out-of-order"),
+    ] {
+      expect ask("ROUTE a {fields}") == "REPLY a\nERROR {reason}\nEND\n"
+    }
+  })
+}
+
+test "a datagram that isn't a request gets no reply" {
+  with_server(() => {
+    expect ask("REPLY a\nERROR bad-request\nEND\n") == ""
+    expect ask("\0") == ""
+    expect ask("ROUTE a 20 LHR LHR") == "REPLY a\nHOLD LHR\nEND\n"
+  })
+}
+
+test "the server doesn't start on a bad timetable" {
+  scenarios.run(main, autostart: false, files: [("airports.csv", "{airports}LHR,5\n")], () => {
+    ended = run_command("--listen 127.0.0.1:8090 --airports airports.csv")
+    expect ended.exit_code == 2
+    expect ended.stderr == "stray-bags: --airports: line 5: airport LHR is listed twice\n"
+  })
+}
+
+test "SIGTERM stops the server" {
+  with_server(() => {
+    since = checkpoint()
+    send_sigterm()
+    expect since.exit_codes() == [0]
+  })
+}

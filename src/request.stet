@@ -1,0 +1,64 @@
+// Reads a scanner's datagram, which is `ROUTE ID KILOGRAMS LOCATION STOP...`.
+import ./bag { Bag, Kilograms, Stop }
+import ./minute
+import ./timetable { AirportId, Airports, Code, is_code }
+
+pub type Refusal =
+  | bad_request
+  | bad_weight
+  | bad_airport
+  | unknown_airport(Code)
+  | bad_time
+  | stops_out_of_order
+
+// `fields` are the words after the id.
+pub data Request { id: Code, fields: List<[u8]> }
+
+// Returns none if the datagram doesn't begin with ROUTE and an id.
+pub fn parse(datagram: [u8]) -> Request? {
+  words = datagram.words().list()
+  ["ROUTE", id, ..] = words else return none
+  Request { id: try parse_code(id), fields: copy words[2..] }
+}
+
+pub fn Request.bag(self, airports: Airports) -> Bag fails Refusal {
+  [weight, location, _, ..] = @fields else fail :bad_request
+  Bag {
+    weight: parse_weight(weight) else fail :bad_weight,
+    location: parse_airport(location, airports),
+    stops: parse_stops(@fields[2..], airports),
+  }
+}
+
+fn parse_code(word: [u8]) -> Code? {
+  text = try word.utf8()
+  if is_code(text) { text } else { none }
+}
+
+fn parse_weight(word: [u8]) -> Kilograms? {
+  weight = try Kilograms.read(try word.utf8())
+  if weight > 0 { weight } else { none }
+}
+
+fn parse_airport(word: [u8], airports: Airports) -> AirportId fails Refusal {
+  code = parse_code(word) else fail :bad_airport
+  airports.find(code) else fail :unknown_airport(code)
+}
+
+// A stop is `AIRPORT@TIME` if the owner leaves it at that time, or just `AIRPORT` if they stay.
+fn parse_stop(word: [u8], airports: Airports) -> Stop fails Refusal {
+  (code, time) = word.cut('@')
+  airport = parse_airport(code, airports)
+  text = time else return Stop { airport, leaves: none }
+  Stop { airport, leaves: minute.parse(text) else fail :bad_time }
+}
+
+fn parse_stops(words: [[u8]], airports: Airports) -> List<Stop> fails Refusal {
+  stops = words.map(word => parse_stop(word, airports))
+  for i in 1..stops.size {
+    previous_left = stops[i - 1].leaves else fail :stops_out_of_order
+    if not stops[i].is_in_time(previous_left) { fail :stops_out_of_order }
+  }
+
+  stops
+}
