@@ -1,8 +1,6 @@
 // A stray bag, and where its owner is going.
 import ./minute { Minute }
-import ./timetable { AirportId }
-
-pub type Kilograms = Decimal(3)
+import ./timetable { AirportId, Kilograms }
 
 // `leaves` is none if the owner stays there, as they do at home.
 pub data Stop { airport: AirportId, leaves: Minute? }

@@ -1,4 +1,4 @@
-// stray-bags --listen HOST:PORT --airports FILE
+// stray-bags --listen HOST:PORT --airports FILE --flights FILE
 //
 // A UDP server that tells a baggage scanner how to get a stray bag to its owner. It keeps nothing
 // between datagrams, so a scanner that gets no reply just asks again.
@@ -18,6 +18,7 @@ const max_request_size = 65_535  // No datagram is larger, so none is dropped fo
 data Options is cli.Cli {
   listen: net.Address,  // where scanners send their datagrams
   airports: cli.File,   // a CSV file of airports and their handling times
+  flights: cli.File,    // a CSV file of flights
 }
 
 data Datagram { sender: net.Peer, bytes: List<u8> }
@@ -63,7 +64,7 @@ fn serve(socket: net.Socket, timetable: Timetable) -> Bool {
 }
 
 fn load(options: Options) -> Timetable {
-  timetable_csv.parse(io.read_text(options.airports.path()))
+  timetable_csv.parse(io.read_text(options.airports.path()), io.read_text(options.flights.path()))
 }
 
 // The exit code is 2 for a bad option or timetable, and 1 for any other failure.

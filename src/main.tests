@@ -7,6 +7,14 @@ with scenarios
 
 const airports = "code,handling_minutes\nLHR,45\nJFK,60\nSFO,30\n"
 
+const flights = """
+  flight,from,to,departs,arrives,max_bag_kg,status
+  BA1,LHR,JFK,2040-05-01T08:00Z,2040-05-01T15:00Z,32,scheduled
+  BA3,LHR,JFK,2040-05-01T10:00Z,2040-05-01T17:00Z,32,scheduled
+  AA5,JFK,SFO,2040-05-01T16:00Z,2040-05-01T22:00Z,23,scheduled
+  AA7,JFK,SFO,2040-05-01T18:00Z,2040-05-02T00:00Z,32,scheduled
+  """
+
 // Sets the clock to a time on 1 May 2040.
 fn set_clock(time: Str) {
   wanted = minute.parse("2040-05-01T{time}Z") else panic("that's a time")
@@ -16,8 +24,10 @@ fn set_clock(time: Str) {
 fn with_server(scenario: fn()) {
   scenarios.run(
     main,
-    settings: ["--listen", "127.0.0.1:8090", "--airports", "airports.csv"],
-    files: [("airports.csv", airports)],
+    settings: [
+      "--listen", "127.0.0.1:8090", "--airports", "airports.csv", "--flights", "flights.csv",
+    ],
+    files: [("airports.csv", airports), ("flights.csv", flights)],
     () => {
       set_clock("06:00")
       udp_connect_to("scanner", 8090)
@@ -63,11 +73,17 @@ test "a datagram that isn't a request gets no reply" {
 }
 
 test "the server doesn't start on a bad timetable" {
-  scenarios.run(main, autostart: false, files: [("airports.csv", "{airports}LHR,5\n")], () => {
-    ended = run_command("--listen 127.0.0.1:8090 --airports airports.csv")
-    expect ended.exit_code == 2
-    expect ended.stderr == "stray-bags: --airports: line 5: airport LHR is listed twice\n"
-  })
+  repeated = "{airports}LHR,5\n"
+  scenarios.run(
+    main,
+    autostart: false,
+    files: [("airports.csv", repeated), ("flights.csv", flights)],
+    () => {
+      ended = run_command("--listen 127.0.0.1:8090 --airports airports.csv --flights flights.csv")
+      expect ended.exit_code == 2
+      expect ended.stderr == "stray-bags: --airports: line 5: airport LHR is listed twice\n"
+    },
+  )
 }
 
 test "SIGTERM stops the server" {

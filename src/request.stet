@@ -1,7 +1,7 @@
 // Reads a scanner's datagram, which is `ROUTE ID KILOGRAMS LOCATION STOP...`.
-import ./bag { Bag, Kilograms, Stop }
+import ./bag { Bag, Stop }
 import ./minute
-import ./timetable { AirportId, Airports, Code, is_code }
+import ./timetable { AirportId, Airports, Code, Kilograms, is_code }
 
 pub type Refusal =
   | bad_request

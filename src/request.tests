@@ -1,7 +1,10 @@
 import ./timetable_csv
 
 fn bag_of(fields: Str) -> Bag {
-  airports = timetable_csv.parse("code,handling_minutes\nLHR,45\nJFK,60\nSFO,30\n").airports
+  airports = timetable_csv.parse(
+    "code,handling_minutes\nLHR,45\nJFK,60\nSFO,30\n",
+    "flight,from,to,departs,arrives,max_bag_kg,status",
+  ).airports
   datagram = "ROUTE 1 {fields}"
   (parse(datagram) else panic("that's a request")).bag(airports)
 }

@@ -1,4 +1,7 @@
-// The airports that a bag can be routed through.
+// The airports and flights that a bag can be routed through.
+import ./minute { Minute }
+
+pub type Kilograms = Decimal(3)
 
 const code_characters = ascii_set_where(c => c is 'A'..='Z' | 'a'..='z' | '0'..='9' | '-')
 
@@ -28,4 +31,34 @@ pub fn Airports.add(edit self, take airport: Airport) -> Bool {
   true
 }
 
-pub data Timetable { airports: Airports }
+pub data Flight {
+  number: Code,
+  from: AirportId,
+  to: AirportId,
+  departs: Minute,
+  arrives: Minute,
+  max_bag_weight: Kilograms,
+  is_cancelled: Bool,
+} where departs < arrives
+
+pub fn Flight.can_carry(self, weight: Kilograms) -> Bool {
+  not @is_cancelled and weight <= @max_bag_weight
+}
+
+// A flight's position in `Timetable.flights`.
+pub type FlightId = Size
+
+// The flights are in order of departure.
+pub type Timetable { pub readonly airports: Airports, pub readonly flights: List<Flight> }
+
+pub fn Timetable.new(take airports: Airports, take flights: List<Flight>) -> Timetable {
+  require flights.all(flight => flight.from < airports.list.size and flight.to < airports.list.size)
+
+  flights.sort_by_int(flight => flight.departs)
+  Timetable { airports, flights }
+}
+
+// Returns the first flight that departs at `time` or later, or else the number of flights.
+pub fn Timetable.first_departure_from(self, time: Int) -> FlightId {
+  @flights.partition_point(flight => flight.departs < time)
+}

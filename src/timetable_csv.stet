@@ -2,10 +2,26 @@
 // skipped or guessed at could send a bag astray.
 import csv
 import settings
-import ./timetable { Airport, Airports, Code, Timetable }
+import ./minute { Minute }
+import ./timetable { Airport, AirportId, Airports, Code, Flight, Kilograms, Timetable }
 
 data AirportRow { code: Code, handling_minutes: u32 }
 AirportRow is csv.Csv
+
+type Status = scheduled | cancelled
+type WeightLimit = Kilograms where it >= 0
+
+data FlightRow {
+  flight: Code,
+  from: Code,
+  to: Code,
+  departs: Text,
+  arrives: Text,
+  max_bag_kg: WeightLimit,
+  status: Status,
+}
+
+FlightRow is csv.Csv
 
 data BadRow { line: Size, reason: LogLine }
 
@@ -13,13 +29,27 @@ BadRow is Shown {
   fn text(self) -> LogLine { "line {@line}: {@reason}" }
 }
 
-pub fn parse(airports_csv: Str) -> Timetable fails settings.Invalid {
+pub fn parse(airports_csv: Str, flights_csv: Str) -> Timetable fails settings.Invalid {
   airports = parse_airports(airports_csv) catch e { fail settings.invalid("--airports", "{e}") }
-  Timetable { airports }
+  flights = parse_flights(flights_csv, airports) catch e {
+    fail settings.invalid("--flights", "{e}")
+  }
+
+  Timetable.new(airports, flights)
+}
+
+// Checks the header, which decoding wouldn't do for a file with no rows.
+fn reader_of<Row: csv.Csv>(text: Str) -> csv.Reader {
+  rows = csv.named_reader(text, ',')
+  for name in csv.column_names<Row>() {
+    if not rows.names.has(name) { fail BadRow { line: 1, reason: "there's no column {name}" } }
+  }
+
+  rows
 }
 
 fn parse_airports(text: Str) -> Airports {
-  var airports = Airports.new(), rows = csv.named_reader(text, ',')
+  var airports = Airports.new(), rows = reader_of<AirportRow>(text)
   while rows.next() {
     AirportRow { code, handling_minutes } = rows.decode<AirportRow>()
     if not airports.add(Airport { code, handling_minutes }) {
@@ -28,4 +58,43 @@ fn parse_airports(text: Str) -> Airports {
   }
 
   airports
+}
+
+fn parse_flights(text: Str, airports: Airports) -> List<Flight> {
+  var flights = List<Flight>(), rows = reader_of<FlightRow>(text)
+  var listed = Set<(Text, AirportId, Minute)>()
+  while rows.next() {
+    flight = rows.decode<FlightRow>().to_flight(airports, rows.line)
+
+    // If a second row cancelled a flight, its first row would still take bags.
+    if not listed.add((flight.number, flight.from, flight.departs)) {
+      fail BadRow { line: rows.line, reason: "flight {flight.number} is listed twice" }
+    }
+
+    flights.push(flight)
+  }
+
+  flights
+}
+
+fn FlightRow.to_flight(self, airports: Airports, line: Size) -> Flight fails BadRow {
+  from = airports.find(@from) else fail BadRow { line, reason: "airport {@from} isn't listed" }
+  to = airports.find(@to) else fail BadRow { line, reason: "airport {@to} isn't listed" }
+  if from == to {
+    fail BadRow { line, reason: "the flight lands where it started" }
+  }
+
+  departs = parse_time(@departs, line)
+  arrives = parse_time(@arrives, line)
+  if arrives <= departs {
+    fail BadRow { line, reason: "the flight has to arrive after it departs" }
+  }
+
+  is_cancelled = @status is :cancelled
+  Flight { number: @flight, from, to, departs, arrives, max_bag_weight: @max_bag_kg, is_cancelled }
+}
+
+fn parse_time(text: Str, line: Size) -> Minute fails BadRow {
+  minute.parse(text)
+    else fail BadRow { line, reason: "expected a time like 2040-05-01T09:30Z, not {text}" }
 }

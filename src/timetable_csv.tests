@@ -1,10 +1,14 @@
-fn complaint(airports: Str) -> Text {
-  _ = parse(airports) catch e { return "{e}" }
+const two_airports = "name,code,handling_minutes\nHeathrow,LHR,45\nKennedy,JFK,60\n"
+const header = "flight,from,to,departs,arrives,max_bag_kg,status\n"
+const good_row = "BA1,LHR,JFK,1970-01-01T02:00Z,1970-01-01T04:00Z,32,scheduled\n"
+
+fn complaint(airports: Str, rows: Str = "") -> Text {
+  _ = parse(airports, "{header}{rows}") catch e { return "{e}" }
   "accepted"
 }
 
 test "an airport is found by its code" {
-  airports = parse("name,code,handling_minutes\nHeathrow,LHR,45\nKennedy,JFK,60\n").airports
+  airports = parse(two_airports, header).airports
   expect airports.find("JFK") == 1
   expect airports.list[1] == Airport { code: "JFK", handling_minutes: 60 }
   expect airports.find("SFO") is none
@@ -23,4 +27,51 @@ test "a handling time is a whole number of minutes" {
 test "a code can't hold what would break a reply" {
   code = each("", "L R", "\"LHR\nEND\"")
   expect complaint("code,handling_minutes\n{code},45\n").contains("letters, digits or dashes")
+}
+
+test "flights may be in any order and any time zone" {
+  earlier = "BA2,JFK,LHR,1969-12-31T20:00-05:00,1970-01-01T04:00+01:00,23.5,cancelled\n"
+  [first, second] =
+    parse(two_airports, "{header}{good_row}{earlier}").flights else panic("two flights")
+  expect first == Flight {
+    number: "BA2",
+    from: 1,
+    to: 0,
+    departs: 60,
+    arrives: 180,
+    max_bag_weight: 23.5,
+    is_cancelled: true,
+  }
+
+  expect second.number == "BA1" and not second.is_cancelled
+}
+
+test "a bad flight is refused with its line" {
+  for (good, bad, reason) in [
+    ("LHR", "CDG", "airport CDG isn't listed"),
+    ("JFK", "CDG", "airport CDG isn't listed"),
+    ("JFK", "LHR", "lands where it started"),
+    ("04:00Z", "02:00Z", "has to arrive after it departs"),
+    ("02:00Z", "02:00", "expected a time"),
+    ("04:00Z", "04:00:30Z", "expected a time"),
+    (",32,", ",,", "max_bag_kg"),
+    (",32,", ",-1,", "max_bag_kg"),
+    (",32,", ",22.9999,", "max_bag_kg"),
+    ("scheduled", "canceled", "status"),
+    ("scheduled", "", "status"),
+  ] {
+    text = complaint(two_airports, good_row.replace(good, bad))
+    expect text.starts_with("--flights: ") and text.contains("line 2") and text.contains(reason)
+  }
+}
+
+test "a flight can't be both scheduled and cancelled, but its number may fly again" {
+  expect complaint(two_airports, good_row + good_row.replace("scheduled", "cancelled"))
+    == "--flights: line 3: flight BA1 is listed twice"
+  expect complaint(two_airports, good_row + good_row.replace("01T", "02T")) == "accepted"
+}
+
+test "an empty file isn't taken for a day with no flights" {
+  expect parse(two_airports, "") fails
+  expect complaint("") == "--airports: line 1: there's no column code"
 }
