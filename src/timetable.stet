@@ -62,3 +62,9 @@ pub fn Timetable.new(take airports: Airports, take flights: List<Flight>) -> Tim
 pub fn Timetable.first_departure_from(self, time: Int) -> FlightId {
   @flights.partition_point(flight => flight.departs < time)
 }
+
+// The last minute at which a bag can reach the flight's airport and still be loaded. It's the same
+// for a bag that's handed in at the desk and one that lands there.
+pub fn Timetable.loading_deadline(self, flight: Flight) -> Int {
+  flight.departs - @airports.list[flight.from].handling_minutes
+}
