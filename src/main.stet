@@ -10,6 +10,7 @@ import tasks
 import ./minute { Minute }
 import ./reply
 import ./request
+import ./routing
 import ./timetable { Timetable }
 import ./timetable_csv
 
@@ -28,11 +29,7 @@ data Datagram { sender: net.Peer, bytes: List<u8> }
 fn answer(timetable: Timetable, datagram: [u8], now: Minute) -> Text? {
   asked = try request.parse(datagram)
   bag = asked.bag(timetable.airports) catch refusal { return reply.of_refusal(asked.id, refusal) }
-  if bag.stops.any(stop => stop.airport == bag.location and stop.is_in_time(now)) {
-    reply.of_hold(asked.id, timetable.airports.list[bag.location].code)
-  } else {
-    reply.of_no_route(asked.id)
-  }
+  reply.of_route(asked.id, timetable, bag, routing.best_route(timetable, bag, now))
 }
 
 fn handle_datagram(socket: net.Socket, timetable: Timetable, datagram: Datagram) {

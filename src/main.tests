@@ -15,7 +15,7 @@ const flights = """
   AA7,JFK,SFO,2040-05-01T18:00Z,2040-05-02T00:00Z,32,scheduled
   """
 
-// Sets the clock to a time on 1 May 2040.
+// Sets the clock to half a minute before a time on 1 May 2040, which the server rounds up to it.
 fn set_clock(time: Str) {
   wanted = minute.parse("2040-05-01T{time}Z") else panic("that's a time")
   move_clock(Moment.from_seconds(wanted * 60 - 30) - Clock.now())
@@ -39,6 +39,55 @@ fn with_server(scenario: fn()) {
 // Returns the reply, which is empty if there's none within a second.
 fn ask(datagram: Str, scanner: Str = "scanner") -> Text {
   write_bytes(scanner, datagram, 1s).bytes().utf8_lossy()
+}
+
+test "a scanner is told the flights and the loading deadline" {
+  with_server(() => {
+    expect ask("ROUTE a 23 LHR SFO") == """
+      REPLY a
+      SEND SFO LOAD-BY 2040-05-01T07:15Z
+      FLIGHT BA1 LHR 2040-05-01T08:00Z JFK 2040-05-01T15:00Z
+      FLIGHT AA5 JFK 2040-05-01T16:00Z SFO 2040-05-01T22:00Z
+      END
+
+      """
+  })
+}
+
+test "a heavy bag waits for an aircraft that can take it" {
+  with_server(() => {
+    expect ask("ROUTE a 23.1 LHR SFO").contains("FLIGHT AA7 ")
+    expect ask("ROUTE b 32.1 LHR SFO") == "REPLY b\nNO-ROUTE\nEND\n"
+  })
+}
+
+test "a bag isn't sent part of the way to an owner whom it can't catch" {
+  with_server(() => {
+    expect ask("ROUTE a 20 LHR SFO@2040-05-01T21:00Z") == "REPLY a\nNO-ROUTE\nEND\n"
+  })
+}
+
+test "a flight isn't offered once its deadline has passed, even by seconds" {
+  with_server(() => {
+    set_clock("07:15")
+    expect ask("ROUTE a 20 LHR JFK").contains("FLIGHT BA1 ")
+    move_clock(31s)
+    expect not ask("ROUTE b 20 LHR JFK").contains("FLIGHT BA1 ")
+  })
+}
+
+test "scanners that ask at once each get their own reply" {
+  with_server(() => {
+    stops = ["LHR", "JFK", "SFO"]
+    for stop in stops { udp_connect_to(stop, 8090) }
+
+    expected = stops.map(stop => ask("ROUTE {stop} 20 LHR {stop}"))
+    replies = simulate(only: [], () => {
+      tasks.map(stops, stop => ask("ROUTE {stop} 20 LHR {stop}", scanner: stop))
+    })
+
+    expect replies == expected
+  })
 }
 
 test "a bag is held where its owner is, until they leave" {

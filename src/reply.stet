@@ -1,9 +1,18 @@
 // Writes the datagram that answers a scanner.
+import ./bag { Bag }
+import ./minute
 import ./request { Refusal }
+import ./routing { Route }
+import ./timetable { Flight, Timetable }
 
-pub fn of_hold(id: Str, airport: Str) -> Text { framed(id, "HOLD {airport}\n") }
+// This is room for over a hundred flights, and any system can send it as one datagram.
+pub const max_size = 8192
 
-pub fn of_no_route(id: Str) -> Text { framed(id, "NO-ROUTE\n") }
+// A route that doesn't fit is refused, and never cut short.
+pub fn of_route(id: Str, timetable: Timetable, bag: Bag, route: Route?) -> Text {
+  whole = framed(id, route_lines(timetable, bag, route))
+  if whole.size <= max_size { whole } else { framed(id, "ERROR route-too-long\n") }
+}
 
 pub fn of_refusal(id: Str, refusal: Refusal) -> Text {
   reason = match refusal {
@@ -20,3 +29,19 @@ pub fn of_refusal(id: Str, refusal: Refusal) -> Text {
 
 // The last line lets a scanner notice that its own buffer cut the reply short.
 fn framed(id: Str, lines: Str) -> Text { "REPLY {id}\n{lines}END\n" }
+
+fn route_lines(timetable: Timetable, bag: Bag, found: Route?) -> Text {
+  route = found else return "NO-ROUTE\n"
+  destination = timetable.airports.list[bag.stops[route.stop].airport].code
+  deadline = route.deadline(timetable) else return "HOLD {destination}\n"
+  var lines = "SEND {destination} LOAD-BY {minute.format(deadline)}\n"
+  for id in route.flights { lines.add(flight_line(timetable, timetable.flights[id])) }
+
+  lines
+}
+
+fn flight_line(timetable: Timetable, flight: Flight) -> Text {
+  departure = "{timetable.airports.list[flight.from].code} {minute.format(flight.departs)}"
+  arrival = "{timetable.airports.list[flight.to].code} {minute.format(flight.arrives)}"
+  "FLIGHT {flight.number} {departure} {arrival}\n"
+}

@@ -1,0 +1,33 @@
+import ./samples { bag_for, flight, home }
+import ./timetable { Airport, Airports }
+
+// Returns the reply for a bag that needs `count` flights, one after another.
+fn reply_for_chain(count: Size, id: Str) -> Text {
+  var airports = Airports.new()
+  for i in 0..=count {
+    _ = airports.add(Airport { code: "A{i}", handling_minutes: 0 })
+  }
+
+  schedule = Timetable.new(airports, List.filled_by(count, i => flight(i, i + 1, i, i + 1)))
+  stray = bag_for([home(count)])
+  of_route(id, schedule, stray, routing.best_route(schedule, stray, 0))
+}
+
+test "a reply has every flight of its route, or none" {
+  var largest = 0, refusals = 0
+  for count in 115..140 {
+    // The id moves the size a byte at a time across the limit.
+    for id_size in 1..=64 {
+      id = "x".repeat(id_size)
+      text = reply_for_chain(count, id)
+      largest = max(largest, text.size)
+      if text == "REPLY {id}\nERROR route-too-long\nEND\n" {
+        refusals += 1
+      } else {
+        expect text.count("\nFLIGHT ") == count and text.ends_with("\nEND\n")
+      }
+    }
+  }
+
+  expect largest == 8192 and refusals > 0
+}
