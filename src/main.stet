@@ -29,7 +29,7 @@ data Datagram { sender: net.Peer, bytes: List<u8> }
 fn answer(timetable: Timetable, datagram: [u8], now: Minute) -> Text? {
   asked = try request.parse(datagram)
   bag = asked.bag(timetable.airports) catch refusal { return reply.of_refusal(asked.id, refusal) }
-  reply.of_route(asked.id, timetable, bag, routing.best_route(timetable, bag, now))
+  reply.of_advice(asked.id, timetable, bag, routing.advise(timetable, bag, now))
 }
 
 fn handle_datagram(socket: net.Socket, timetable: Timetable, datagram: Datagram) {

@@ -41,16 +41,29 @@ fn ask(datagram: Str, scanner: Str = "scanner") -> Text {
   write_bytes(scanner, datagram, 1s).bytes().utf8_lossy()
 }
 
-test "a scanner is told the flights and the loading deadline" {
+test "a scanner is told the flights, the loading deadline and a fallback" {
   with_server(() => {
     expect ask("ROUTE a 23 LHR SFO") == """
       REPLY a
       SEND SFO LOAD-BY 2040-05-01T07:15Z
       FLIGHT BA1 LHR 2040-05-01T08:00Z JFK 2040-05-01T15:00Z
       FLIGHT AA5 JFK 2040-05-01T16:00Z SFO 2040-05-01T22:00Z
+      FALLBACK SEND SFO LOAD-BY 2040-05-01T09:15Z
+      FLIGHT BA3 LHR 2040-05-01T10:00Z JFK 2040-05-01T17:00Z
+      FLIGHT AA7 JFK 2040-05-01T18:00Z SFO 2040-05-02T00:00Z
       END
 
       """
+  })
+}
+
+test "if the next flight is too late, the fallback is a later stop, a hold or nothing" {
+  with_server(() => {
+    visit = "ROUTE a 20 LHR JFK@2040-05-01T16:00Z"
+    expect ask("{visit} SFO").starts_with("REPLY a\nSEND JFK ")
+    expect ask("{visit} SFO").contains("\nFALLBACK SEND SFO ")
+    expect ask("{visit} LHR").ends_with("\nFALLBACK HOLD LHR\nEND\n")
+    expect ask(visit).ends_with("\nFALLBACK NO-ROUTE\nEND\n")
   })
 }
 

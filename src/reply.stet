@@ -2,15 +2,15 @@
 import ./bag { Bag }
 import ./minute
 import ./request { Refusal }
-import ./routing { Route }
+import ./routing { Advice, Route }
 import ./timetable { Flight, Timetable }
 
 // This is room for over a hundred flights, and any system can send it as one datagram.
 pub const max_size = 8192
 
 // A route that doesn't fit is refused, and never cut short.
-pub fn of_route(id: Str, timetable: Timetable, bag: Bag, route: Route?) -> Text {
-  whole = framed(id, route_lines(timetable, bag, route))
+pub fn of_advice(id: Str, timetable: Timetable, bag: Bag, advice: Advice) -> Text {
+  whole = framed(id, advice_lines(timetable, bag, advice))
   if whole.size <= max_size { whole } else { framed(id, "ERROR route-too-long\n") }
 }
 
@@ -29,6 +29,12 @@ pub fn of_refusal(id: Str, refusal: Refusal) -> Text {
 
 // The last line lets a scanner notice that its own buffer cut the reply short.
 fn framed(id: Str, lines: Str) -> Text { "REPLY {id}\n{lines}END\n" }
+
+fn advice_lines(timetable: Timetable, bag: Bag, advice: Advice) -> Text {
+  lines = route_lines(timetable, bag, advice.route)
+  if advice.route?.deadline(timetable) is none { return lines }
+  "{lines}FALLBACK {route_lines(timetable, bag, advice.fallback)}"
+}
 
 fn route_lines(timetable: Timetable, bag: Bag, found: Route?) -> Text {
   route = found else return "NO-ROUTE\n"

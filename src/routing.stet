@@ -10,6 +10,15 @@ pub data Route { stop: Size, flights: List<FlightId> }
 // A way to finish the journey from some airport, for a bag that's there by `deadline`.
 data Onward { deadline: Int, flights: List<FlightId> }
 
+// `fallback` is for a bag that misses the route's deadline, so a route with no deadline has none.
+pub data Advice { route: Route?, fallback: Route? }
+
+pub fn advise(timetable: Timetable, bag: Bag, now: Minute) -> Advice {
+  route = best_route(timetable, bag, now)
+  deadline = route?.deadline(timetable) else return Advice { route, fallback: none }
+  Advice { route, fallback: best_route(timetable, bag, deadline + 1) }
+}
+
 // Returns the route that gets the bag back soonest. Where several do, it's the one with the fewest
 // flights, since each transfer can lose the bag again, and then the one with the latest deadline.
 pub fn best_route(timetable: Timetable, bag: Bag, now: Minute) -> Route? {

@@ -107,14 +107,20 @@ fn expect_best(route: Route?, schedule: Timetable, stray: Bag, now: Int) {
   expect chosen.deadline(schedule).map(time => Int(time)) == found.deadline
 }
 
-test "the route is the best of all that the rules allow" {
+test "the route and its fallback are the best of all that the rules allow" {
   var rng = random.new(1), sizes_seen = Set<Int?>()
   for _ in 0..5_000 {
     schedule = random_timetable(edit rng)
     stray = random_bag(edit rng)
     now = rng.below(8)
-    route = best_route(schedule, stray, now)
+    Advice { route, fallback } = advise(schedule, stray, now)
     expect_best(route, schedule, stray, now)
+    if route?.deadline(schedule) is some(deadline) {
+      expect_best(fallback, schedule, stray, deadline + 1)
+    } else {
+      expect fallback is none
+    }
+
     sizes_seen.add(route?.flights.size)
   }
 
