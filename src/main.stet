@@ -3,9 +3,12 @@
 // A UDP server that tells a baggage scanner how to get a stray bag to its owner. It keeps nothing
 // between datagrams, so a scanner that gets no reply just asks again.
 import cli
+import cores
+import error
 import io
 import net
 import serving
+import settings
 import tasks
 import ./minute { Minute }
 import ./reply
@@ -15,6 +18,7 @@ import ./timetable { Timetable }
 import ./timetable_csv
 
 const max_request_size = 65_535  // No datagram is larger, so none is dropped for its size.
+const reload_check_interval = 1s
 
 data Options is cli.Cli {
   listen: net.Address,  // where scanners send their datagrams
@@ -24,6 +28,16 @@ data Options is cli.Cli {
 
 data Datagram { sender: net.Peer, bytes: List<u8> }
 
+// The timetable in use. A reload replaces all of it, and a request reads it just once, so a route
+// and its fallback never come from different timetables.
+shared port Current = Latest { get, set }
+
+type Latest { timetable: Frozen<Timetable> }
+
+fn Latest.get(self) -> Frozen<Timetable> { @timetable }
+
+fn Latest.set(edit self, take timetable: Frozen<Timetable>) { @timetable = timetable }
+
 // Returns none for anything but a request. Two servers that answered each other's refusals would
 // never stop.
 fn answer(timetable: Timetable, datagram: [u8], now: Minute) -> Text? {
@@ -32,9 +46,9 @@ fn answer(timetable: Timetable, datagram: [u8], now: Minute) -> Text? {
   reply.of_advice(asked.id, timetable, bag, routing.advise(timetable, bag, now))
 }
 
-fn handle_datagram(socket: net.Socket, timetable: Timetable, datagram: Datagram) {
+fn handle_datagram(socket: net.Socket, datagram: Datagram) {
   now = minute.at_or_after(Clock.now()) else panic("the clock is between the years 0 and 9999")
-  text = answer(timetable, datagram.bytes, now) else return
+  text = answer(Current.get().value, datagram.bytes, now) else return
 
   // A reply that can't be sent is no different from one that's lost on the way.
   _ = Udp.reply(socket, datagram.sender, text)
@@ -51,17 +65,33 @@ fn next_datagram(socket: net.Socket) -> tasks.Next<Datagram> {
 
 // Each datagram has a task of its own, so a panic costs just one reply. Returns true if it was
 // canceled, and false if the socket failed.
-fn serve(socket: net.Socket, timetable: Timetable) -> Bool {
+fn serve(socket: net.Socket) -> Bool {
   tasks.workers<Datagram>(
     limits: tasks.request_limits,
     () => next_datagram(socket),
-    datagram => handle_datagram(socket, timetable, datagram),
+    datagram => handle_datagram(socket, datagram),
   )
   tasks.is_canceled()
 }
 
-fn load(options: Options) -> Timetable {
-  timetable_csv.parse(io.read_text(options.airports.path()), io.read_text(options.flights.path()))
+// A long timetable is parsed on another thread, so that scanners are answered meanwhile.
+fn load(options: Options) -> Frozen<Timetable> {
+  airports = io.read_text(options.airports.path())
+  flights = io.read_text(options.flights.path())
+  cores.compute(() => Frozen.of(timetable_csv.parse(airports, flights)))
+    else fail error.new(503, "the server is stopping")
+}
+
+// Takes up cancellations and other edits to the files. After a bad one, the last good timetable
+// stays in use.
+fn reload_until_canceled(options: Options) {
+  files = [options.airports.path(), options.flights.path()]
+  settings.on_reload(
+    files,
+    reload_check_interval,
+    _ => load(options),
+    timetable => Current.set(timetable),
+  )
 }
 
 // The exit code is 2 for a bad option or timetable, and 1 for any other failure.
@@ -72,7 +102,11 @@ fn main() -> u8 {
   socket = net.listen_udp(options.listen.host, options.listen.port)
   port = LocalPort.of_socket(socket) else return io.report(1, "stray-bags: the socket failed")
   Console.line("listening on {options.listen.line_with_port(port)}")
-  was_told_to_stop =
-    tasks.cancel_when(() => serve(socket, timetable), () => { _ = Signal.wait_for_term() })
-  if was_told_to_stop { 0 } else { io.report(1, "stray-bags: the socket failed") }
+  with Current = Latest { timetable } {
+    was_told_to_stop = tasks.cancel_when(
+      () => tasks.cancel_when(() => serve(socket), () => reload_until_canceled(options)),
+      () => { _ = Signal.wait_for_term() },
+    )
+    if was_told_to_stop { 0 } else { io.report(1, "stray-bags: the socket failed") }
+  }
 }

@@ -1,6 +1,7 @@
 // These tests run the real main on a simulated network and clock.
 import server/scenarios {
-  checkpoint, move_clock, run_command, send_sigterm, udp_connect_to, write_bytes,
+  checkpoint, move_clock, reload_config, wait, write_file, run_command, send_sigterm,
+  udp_connect_to, write_bytes,
 }
 
 with scenarios
@@ -131,6 +132,48 @@ test "a datagram that isn't a request gets no reply" {
     expect ask("REPLY a\nERROR bad-request\nEND\n") == ""
     expect ask("\0") == ""
     expect ask("ROUTE a 20 LHR LHR") == "REPLY a\nHOLD LHR\nEND\n"
+  })
+}
+
+const first_flight_cancelled: Text = flights.replace("15:00Z,32,scheduled", "15:00Z,32,cancelled")
+
+test "a cancellation is taken up while the server runs" {
+  with_server(() => {
+    expect ask("ROUTE a 20 LHR JFK").contains("FLIGHT BA1 ")
+    write_file("flights.csv", first_flight_cancelled)
+    wait(3s)
+    text = ask("ROUTE b 20 LHR JFK")
+    expect text.contains("FLIGHT BA3 ") and not text.contains("FLIGHT BA1 ")
+  })
+}
+
+test "a bad edit leaves the last good timetable in use, until it's mended" {
+  with_server(() => {
+    before = ask("ROUTE a 20 LHR SFO")
+    reload_config([("flights.csv", "{first_flight_cancelled}\nBA9,LHR")])
+    wait(3s)
+    expect ask("ROUTE a 20 LHR SFO") == before
+    reload_config([("flights.csv", first_flight_cancelled)])
+    expect not ask("ROUTE a 20 LHR SFO").contains("FLIGHT BA1 ")
+  })
+}
+
+test "scanners that ask during a reload get the old answer or the new one, and never a mix" {
+  with_server(() => {
+    question = "ROUTE a 20 LHR SFO"
+    for i in 0..3 { udp_connect_to("scanner-{i}", 8090) }
+
+    before = ask(question)
+    (replies, _) = simulate(
+      only: [],
+      () => tasks.all(
+        () => tasks.map_index(3, i => ask(question, scanner: "scanner-{i}")),
+        () => reload_config([("flights.csv", first_flight_cancelled)]),
+      ),
+    )
+    wait(3s)
+    after = ask(question)
+    expect after != before and replies.all(text => text == before or text == after)
   })
 }
 
