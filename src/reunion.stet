@@ -1,7 +1,8 @@
 // Works out where and when a bag can first get back to its owner.
 import ./bag { Bag }
 import ./minute { Minute }
-import ./timetable { Timetable }
+import ./rules { Place, can_take, delivers, gets_to, has_left }
+import ./timetable { FlightId, Timetable }
 
 // `stop` is a position in the bag's stops, and `arrival` is when the bag gets there.
 pub data Reunion { stop: Size, arrival: Minute }
@@ -12,11 +13,30 @@ pub data Reunion { stop: Size, arrival: Minute }
 // departure settles where the bag can be before each flight is looked at. All the stops share the
 // one pass, which only goes as far as the stop in hand needs.
 pub fn earliest(timetable: Timetable, bag: Bag, now: Minute) -> Reunion? {
+  claim if result is some(found) {
+    found.stop < bag.stops.size and not has_left(bag.stops[found.stop], found.arrival)
+  }
+
+  // No chain reaches an earlier stop, or the same stop sooner.
+  claim every chain: [FlightId], position: Int, time: Int {
+    if delivers(timetable, bag, now, chain, position, time) {
+      result is some(found)
+        and (found.stop < position or (found.stop == position and found.arrival <= time))
+    }
+  }
+
   var arrivals: List<Minute?> = List.filled(timetable.airports.list.size, none)
   arrivals[bag.location] = now
   var next = timetable.first_departure_from(now)
   for position, stop in bag.stops {
+    invariant is_scanned(timetable, bag, now, arrivals, next)
+    invariant every chain: [FlightId], earlier: Int, time: Int {
+      if earlier < position { not delivers(timetable, bag, now, chain, earlier, time) }
+    }
+
     while next < timetable.flights.size {
+      invariant is_scanned(timetable, bag, now, arrivals, next)
+
       flight = timetable.flights[next]
       if not stop.is_in_time(flight.departs) or is_by(arrivals[stop.airport], flight.departs) {
         break
@@ -31,6 +51,23 @@ pub fn earliest(timetable: Timetable, bag: Bag, now: Minute) -> Reunion? {
       next += 1
     }
 
+    prove every chain: [FlightId], time: Int {
+      if delivers(timetable, bag, now, chain, position, time) {
+        is_reached(arrivals, Place { airport: stop.airport, time })
+      }
+    } by {
+      scan_keeps_up(
+        timetable,
+        bag,
+        now,
+        arrivals,
+        next,
+        Place { airport: bag.location, time: now },
+        chain,
+        Place { airport: stop.airport, time },
+      )
+    }
+
     if arrivals[stop.airport] is some(arrival) and stop.is_in_time(arrival) {
       return Reunion { stop: position, arrival }
     }
@@ -40,3 +77,51 @@ pub fn earliest(timetable: Timetable, bag: Bag, now: Minute) -> Reunion? {
 }
 
 fn is_by(arrival: Minute?, limit: Int) -> Bool { arrival is some(time) and time <= limit }
+
+spec fn is_reached(arrivals: [Minute?], place: Place) -> Bool {
+  0 <= place.airport < arrivals.size
+    and arrivals[place.airport] is some(time)
+    and time <= place.time
+}
+
+// Whether `arrivals` allows for every flight before `next`.
+spec fn is_scanned(
+  timetable: Timetable,
+  bag: Bag,
+  now: Int,
+  arrivals: [Minute?],
+  next: Int,
+) -> Bool {
+  arrivals.size == timetable.airports.list.size
+    and 0 <= next <= timetable.flights.size
+    and is_reached(arrivals, Place { airport: bag.location, time: now })
+    and every id in 0..next {
+      flight = timetable.flights[id]
+      if arrivals[flight.from] is some(since) and can_take(timetable, bag, since, flight) {
+        is_reached(arrivals, Place { airport: flight.to, time: flight.arrives })
+      }
+    }
+}
+
+// A chain can't beat the scan, if it ends before the next flight departs.
+proof fn scan_keeps_up(
+  timetable: Timetable,
+  bag: Bag,
+  now: Int,
+  arrivals: [Minute?],
+  next: Int,
+  start: Place,
+  chain: [FlightId],
+  goal: Place,
+) {
+  require is_scanned(timetable, bag, now, arrivals, next)
+  claim if is_reached(arrivals, start) and gets_to(timetable, bag, start, chain, goal) {
+    is_reached(arrivals, goal)
+      or (next < timetable.flights.size and timetable.flights[next].departs < goal.time)
+  }
+
+  if chain.size > 0 and timetable.flights.get(chain[0]) is some(flight) {
+    landed = Place { airport: flight.to, time: flight.arrives }
+    scan_keeps_up(timetable, bag, now, arrivals, next, landed, chain[1..], goal)
+  }
+}

@@ -48,8 +48,13 @@ pub fn Flight.can_carry(self, weight: Kilograms) -> Bool {
 // A flight's position in `Timetable.flights`.
 pub type FlightId = Size
 
-// The flights are in order of departure.
 pub type Timetable { pub readonly airports: Airports, pub readonly flights: List<Flight> }
+  claim every flight in @flights {
+    flight.from < @airports.list.size and flight.to < @airports.list.size
+  }
+  claim every j in 0..@flights.size {
+    every i in 0..j { @flights[i].departs <= @flights[j].departs }
+  }
 
 pub fn Timetable.new(take airports: Airports, take flights: List<Flight>) -> Timetable {
   require flights.all(flight => flight.from < airports.list.size and flight.to < airports.list.size)
@@ -60,6 +65,9 @@ pub fn Timetable.new(take airports: Airports, take flights: List<Flight>) -> Tim
 
 // Returns the first flight that departs at `time` or later, or else the number of flights.
 pub fn Timetable.first_departure_from(self, time: Int) -> FlightId {
+  claim result <= @flights.size
+  claim every id, flight in @flights { (id < result) == (flight.departs < time) }
+
   @flights.partition_point(flight => flight.departs < time)
 }
 
