@@ -2,7 +2,8 @@
 import ./bag { Bag }
 import ./minute { Minute }
 import ./reunion { Reunion }
-import ./timetable { FlightId, Timetable }
+import ./rules { Place, can_take, chain_is_safe, gets_to, goes_astray, is_earliest }
+import ./timetable { AirportId, FlightId, Timetable }
 
 // `stop` is a position in the bag's stops. If there are no flights, the bag is already there.
 pub data Route { stop: Size, flights: List<FlightId> }
@@ -14,6 +15,23 @@ data Onward { deadline: Int, flights: List<FlightId> }
 pub data Advice { route: Route?, fallback: Route? }
 
 pub fn advise(timetable: Timetable, bag: Bag, now: Minute) -> Advice {
+  claim is_earliest(timetable, bag, now, result.route)
+  claim if result.route is some(route) { not goes_astray(timetable, bag, now, route) }
+
+  // The deadline is still to come, and it's the very last minute at which the route works.
+  claim if result.route is some(route) and route.deadline(timetable) is some(deadline) {
+    now <= deadline
+      and not goes_astray(timetable, bag, deadline, route)
+      and goes_astray(timetable, bag, deadline + 1, route)
+  }
+
+  claim if result.route?.deadline(timetable) is some(deadline) {
+    is_earliest(timetable, bag, deadline + 1, result.fallback)
+      and if result.fallback is some(fallback) {
+        not goes_astray(timetable, bag, deadline + 1, fallback)
+      }
+  }
+
   route = best_route(timetable, bag, now)
   deadline = route?.deadline(timetable) else return Advice { route, fallback: none }
   Advice { route, fallback: best_route(timetable, bag, deadline + 1) }
@@ -22,27 +40,55 @@ pub fn advise(timetable: Timetable, bag: Bag, now: Minute) -> Advice {
 // Returns the route that gets the bag back soonest. Where several do, it's the one with the fewest
 // flights, since each transfer can lose the bag again, and then the one with the latest deadline.
 pub fn best_route(timetable: Timetable, bag: Bag, now: Minute) -> Route? {
-  goal = try reunion.earliest(timetable, bag, now)
-  flights =
-    fewest_flights(timetable, bag, now, goal) else panic("some chain gives the earliest arrival")
-  Route { stop: goal.stop, flights }
+  claim is_earliest(timetable, bag, now, result)
+  claim if result is some(route) { not goes_astray(timetable, bag, now, route) }
+
+  Reunion { stop, arrival } = try reunion.earliest(timetable, bag, now)
+  destination = bag.stops[stop].airport
+  flights = fewest_flights(timetable, bag, now, destination, arrival)
+    else panic("some chain gives the earliest arrival")
+  spec start = Place { airport: bag.location, time: now }
+  proof chain_is_safe(timetable, bag, start, flights, Place { airport: destination, time: arrival })
+  Route { stop, flights }
 }
 
 // When the bag has to be handed in for its first flight, if it has one.
 pub fn Route.deadline(self, timetable: Timetable) -> Minute? {
+  claim (result is none) == @flights.is_empty()
+
   first = timetable.flights[try @flights.first()]
   timetable.loading_deadline(first)
 }
 
-// Works back from the goal, through the flights in reverse order of departure.
-fn fewest_flights(timetable: Timetable, bag: Bag, now: Minute, goal: Reunion) -> List<FlightId>? {
+// Works back from the destination, through the flights in reverse order of departure.
+fn fewest_flights(
+  timetable: Timetable,
+  bag: Bag,
+  now: Minute,
+  destination: AirportId,
+  arrival: Minute,
+) -> List<FlightId>? {
+  require now <= arrival
+  claim if result is some(chain) {
+    gets_to(timetable, bag, Place { airport: bag.location, time: now }, chain, Place {
+      airport: destination,
+      time: arrival,
+    })
+  }
+
   // Each airport's ways get shorter as their deadlines get earlier, so the last one that a bag is
   // in time for is its best.
   var ways = List.filled(timetable.airports.list.size, List<Onward>())
-  ways[bag.stops[goal.stop].airport].push(Onward { deadline: goal.arrival, flights: [] })
-  for id in reverse timetable.first_departure_from(now)..timetable.first_departure_from(
-    goal.arrival
-  ) {
+  ways[destination].push(Onward { deadline: arrival, flights: [] })
+  spec goal = Place { airport: destination, time: arrival }
+  first = timetable.first_departure_from(now)
+  for id in reverse first..timetable.first_departure_from(arrival) {
+    invariant every airport, options in ways {
+      every way in options {
+        now <= way.deadline and leads_to(timetable, bag, airport, way, goal)
+      }
+    }
+
     flight = timetable.flights[id]
     deadline = timetable.loading_deadline(flight)
     if deadline < now or not flight.can_carry(bag.weight) { continue }
@@ -53,8 +99,30 @@ fn fewest_flights(timetable: Timetable, bag: Bag, now: Minute, goal: Reunion) ->
     }
 
     way = Onward { deadline, flights: [id] + rest.flights }
+    proof one_more_flight(timetable, bag, id, rest, way, goal)
     ways[flight.from].push(way)
   }
 
   (try ways[bag.location].last()).flights
+}
+
+spec fn leads_to(timetable: Timetable, bag: Bag, airport: Int, way: Onward, goal: Place) -> Bool {
+  gets_to(timetable, bag, Place { airport, time: way.deadline }, way.flights, goal)
+}
+
+proof fn one_more_flight(
+  timetable: Timetable,
+  bag: Bag,
+  id: FlightId,
+  rest: Onward,
+  way: Onward,
+  goal: Place,
+) {
+  require id < timetable.flights.size and way.flights == [id] + rest.flights
+  require can_take(timetable, bag, way.deadline, timetable.flights[id])
+  require timetable.flights[id].arrives <= rest.deadline
+  require leads_to(timetable, bag, timetable.flights[id].to, rest, goal)
+  claim leads_to(timetable, bag, timetable.flights[id].from, way, goal)
+
+  prove way.flights[1..] == rest.flights
 }

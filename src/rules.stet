@@ -1,6 +1,7 @@
 // What a route has to do, in the spec's terms. Only claims use these, and they call none of the
 // code that they judge.
 import ./bag { Bag, Stop }
+import ./routing { Route }
 import ./timetable { Flight, FlightId, Timetable }
 
 // Whether a bag that has been at the flight's airport `since` a time can be put on it.
@@ -58,4 +59,84 @@ pub spec fn delivers(
   start = Place { airport: bag.location, time: now }
   gets_to(timetable, bag, start, chain, Place { airport: stop.airport, time })
     and not has_left(stop, time)
+}
+
+// Where these flights leave a bag, whether or not it could really take them.
+pub spec fn end_of(timetable: Timetable, start: Place, chain: [FlightId]) -> Place {
+  id = chain.last() else return start
+  last = timetable.flights.get(id) else return start
+  Place { airport: last.to, time: last.arrives }
+}
+
+// Whether the route delivers a bag that's handed in `now`, and no other chain delivers it to an
+// earlier stop, or to the same stop sooner. There may be no route only if no chain delivers it.
+pub spec fn is_earliest(timetable: Timetable, bag: Bag, now: Int, found: Route?) -> Bool {
+  route = found else return every chain: [FlightId], position: Int, time: Int {
+    not delivers(timetable, bag, now, chain, position, time)
+  }
+
+  arrival = end_of(timetable, Place { airport: bag.location, time: now }, route.flights).time
+  delivers(timetable, bag, now, route.flights, route.stop, arrival)
+    and every chain: [FlightId], position: Int, time: Int {
+      if delivers(timetable, bag, now, chain, position, time) {
+        route.stop < position or (route.stop == position and arrival <= time)
+      }
+    }
+}
+
+// The rest says what must never happen to a bag, a flight at a time and without the rules above.
+
+pub spec fn is_left_behind(timetable: Timetable, bag: Bag, chain: [FlightId]) -> Bool {
+  any id in chain {
+    id >= timetable.flights.size
+      or timetable.flights[id].is_cancelled
+      or bag.weight > timetable.flights[id].max_bag_weight
+  }
+}
+
+pub spec fn misses_a_flight(timetable: Timetable, start: Place, chain: [FlightId]) -> Bool {
+  any i in 0..chain.size {
+    misses(timetable, end_of(timetable, start, chain[..i]), chain[i])
+  }
+}
+
+spec fn misses(timetable: Timetable, place: Place, id: FlightId) -> Bool {
+  flight = timetable.flights.get(id) else return true
+  airport = timetable.airports.list.get(place.airport) else return true
+  flight.from != place.airport or place.time + airport.handling_minutes > flight.departs
+}
+
+// Whether the bag is left behind, misses a flight, stops short or arrives after its owner has gone.
+pub spec fn goes_astray(timetable: Timetable, bag: Bag, handed_in: Int, route: Route) -> Bool {
+  start = Place { airport: bag.location, time: handed_in }
+  end = end_of(timetable, start, route.flights)
+  stop = bag.stops.get(route.stop) else return true
+  is_left_behind(timetable, bag, route.flights)
+    or misses_a_flight(timetable, start, route.flights)
+    or end.airport != stop.airport
+    or (stop.leaves is some(leaves) and end.time >= leaves)
+}
+
+pub proof fn chain_is_safe(
+  timetable: Timetable,
+  bag: Bag,
+  start: Place,
+  chain: [FlightId],
+  goal: Place,
+) {
+  require gets_to(timetable, bag, start, chain, goal)
+  claim not is_left_behind(timetable, bag, chain)
+  claim not misses_a_flight(timetable, start, chain)
+  claim end_of(timetable, start, chain).airport == goal.airport
+    and end_of(timetable, start, chain).time <= goal.time
+  claim gets_to(timetable, bag, start, chain, end_of(timetable, start, chain))
+
+  if chain.size > 0 {
+    flight = timetable.flights[chain[0]]
+    landed = Place { airport: flight.to, time: flight.arrives }
+    chain_is_safe(timetable, bag, landed, chain[1..], goal)
+    prove every i in 1..=chain.size {
+      end_of(timetable, start, chain[..i]) == end_of(timetable, landed, chain[1..][..i - 1])
+    }
+  }
 }
