@@ -29,12 +29,13 @@ pub fn earliest(timetable: Timetable, bag: Bag, now: Minute) -> Reunion? {
   arrivals[bag.location] = now
   var next = timetable.first_departure_from(now)
   for position, stop in bag.stops {
-    invariant is_scanned(timetable, bag, now, arrivals, next)
     invariant every chain: [FlightId], earlier: Int, time: Int {
       if earlier < position { not delivers(timetable, bag, now, chain, earlier, time) }
     }
 
     while next < timetable.flights.size {
+      // A flight lands after all the earlier ones have left, so it can't put the bag on one of
+      // them.
       invariant is_scanned(timetable, bag, now, arrivals, next)
 
       flight = timetable.flights[next]

@@ -123,6 +123,4 @@ proof fn one_more_flight(
   require timetable.flights[id].arrives <= rest.deadline
   require leads_to(timetable, bag, timetable.flights[id].to, rest, goal)
   claim leads_to(timetable, bag, timetable.flights[id].from, way, goal)
-
-  prove way.flights[1..] == rest.flights
 }

@@ -135,8 +135,5 @@ pub proof fn chain_is_safe(
     flight = timetable.flights[chain[0]]
     landed = Place { airport: flight.to, time: flight.arrives }
     chain_is_safe(timetable, bag, landed, chain[1..], goal)
-    prove every i in 1..=chain.size {
-      end_of(timetable, start, chain[..i]) == end_of(timetable, landed, chain[1..][..i - 1])
-    }
   }
 }
