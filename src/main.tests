@@ -135,6 +135,20 @@ test "a datagram that isn't a request gets no reply" {
   })
 }
 
+test "whatever bytes replace part of a request, the reply is whole" (
+  at: u8,
+  size: u8,
+  noise: [u8],
+  now: Minute,
+) {
+  good = "ROUTE a 23.5 LHR JFK@2040-05-01T16:00Z LHR@2040-05-01T20:00+01:00 SFO".bytes
+  start = "ROUTE a ".size + at % (good.size - "ROUTE a".size)
+  end = min(start + size % 8, good.size)
+  datagram = concat([good[..start], noise, good[end..]])
+  text = answer(timetable_csv.parse(airports, flights), datagram, now) else panic("it's a request")
+  expect text.starts_with("REPLY a\n") and text.ends_with("\nEND\n")
+}
+
 const first_flight_cancelled: Text = flights.replace("15:00Z,32,scheduled", "15:00Z,32,cancelled")
 
 test "a cancellation is taken up while the server runs" {

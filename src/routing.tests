@@ -1,6 +1,6 @@
-import arrays
 import random
 import ./bag { Stop }
+import ./minute
 import ./samples { a, b, bag_for, c, d, flight, home, timetable_of, until }
 import ./timetable { Flight }
 
@@ -31,6 +31,17 @@ test "a bag that's already at the stop needs no flights, and has no deadline" {
   route = best_route(schedule, bag_for([until(a, 500), home(b)]), 0) else panic("there's a route")
   expect route == Route { stop: 0, flights: [] }
   expect route.deadline(schedule) is none
+}
+
+test "times at the ends of the calendar, and a huge handling time, don't overflow" {
+  first = minute.parse("0000-01-01T00:00Z") else panic("that's a time")
+  last = minute.parse("9999-12-31T23:59Z") else panic("that's a time")
+  flights = [flight(a, d, first, last), flight(a, d, last - 1, last)]
+  advice = advise(timetable_of(flights, [0, 0, 0, 0]), bag_for([home(d)]), first)
+  expect advice == Advice { route: Route { stop: 0, flights: [1] }, fallback: none }
+
+  slow = timetable_of(flights[..1], [u32.max_value(), 0, 0, 0])
+  expect advise(slow, bag_for([home(d)]), first).route is none
 }
 
 // The model lists every route that the rules allow. It's written from the spec, and calls none of
@@ -84,7 +95,7 @@ fn random_timetable(edit rng: random.Rng) -> Timetable {
     })
   }
 
-  timetable_of(flights, arrays.map([0; 4], _ => u32(rng.below(4))))
+  timetable_of(flights, List.filled_by(4, _ => u32(rng.below(4))))
 }
 
 fn random_bag(edit rng: random.Rng) -> Bag {

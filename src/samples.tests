@@ -13,7 +13,7 @@ pub fn flight(from: AirportId, to: AirportId, departs: Minute, arrives: Minute) 
   Flight { number, from, to, departs, arrives, max_bag_weight: 23, is_cancelled: false }
 }
 
-pub fn timetable_of(flights: [Flight], handling: [u32; 4] = [10, 20, 30, 40]) -> Timetable {
+pub fn timetable_of(flights: [Flight], handling: [u32] = [10, 20, 30, 40]) -> Timetable {
   var airports = Airports.new()
   for id, code in ["A", "B", "C", "D"] {
     _ = airports.add(Airport { code, handling_minutes: handling[id] })
