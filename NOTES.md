@@ -23,3 +23,14 @@
 5. A bag that's handed in by the deadline makes its first flight. The fallback is the best plan for
    a bag that misses the deadline by a minute.
 6. A reply never contains a partial route.
+
+## Other rules
+
+- A stop that the owner has already left is passed over. A stop at an airport that the timetable
+  doesn't list refuses the request, since passing over a mistyped one would send the bag too far.
+- A bag that weighs exactly a flight's limit may go on it.
+- Handling time applies between any two flights, even two legs with the same flight number.
+- A timetable is refused if it lists an airport twice, or the same flight number from the same
+  airport at the same time. So is one with a flight that uses an unlisted airport, lands where it
+  started, or doesn't arrive after it departs.
+- A reply books no room on a flight, and a later cancellation doesn't recall it. Scan the bag again.

@@ -1,3 +1,71 @@
 # Stray bag routing
 
 A UDP server that answers a baggage scanner with the earliest chain of flights that can get a stray suitcase to its owner.
+
+## Running it
+
+    stet build
+    tmp/main --listen 127.0.0.1:9000 --airports example/airports.csv --flights example/flights.csv
+
+Then, in bash, ask about a 21.5 kg bag at LHR, whose owner leaves JFK at 14:00 UTC and goes home to SFO:
+
+    exec 3<>/dev/udp/127.0.0.1/9000
+    echo 'ROUTE scan-17 21.5 LHR JFK@2040-05-01T14:00Z SFO' >&3
+    timeout 1 cat <&3
+
+The bag can't reach JFK in time, so it's sent on to SFO:
+
+    REPLY scan-17
+    SEND SFO LOAD-BY 2040-05-01T07:15Z
+    FLIGHT BA1 LHR 2040-05-01T08:00Z JFK 2040-05-01T15:00Z
+    FLIGHT AA5 JFK 2040-05-01T16:00Z SFO 2040-05-01T22:00Z
+    FALLBACK SEND SFO LOAD-BY 2040-05-01T09:15Z
+    FLIGHT BA3 LHR 2040-05-01T10:00Z JFK 2040-05-01T17:00Z
+    FLIGHT AA7 JFK 2040-05-01T18:00Z SFO 2040-05-02T00:00Z
+    END
+
+There's no sign-in, so listen only on a network that you trust. SIGTERM stops the server. It exits with 2 for a bad option or timetable.
+
+## The protocol
+
+A request is one datagram of words. Anything that doesn't begin with `ROUTE` and an id gets no reply.
+
+    ROUTE ID KILOGRAMS LOCATION STOP...
+
+- `ID` comes back in the reply. Use a new one for each scan, and send the request again if no reply comes. Ids, airport codes and flight numbers are 1 to 64 letters, digits or dashes, and case matters.
+- `KILOGRAMS` is more than zero, with at most three decimal places.
+- Each `STOP` is `AIRPORT@TIME`, with the time that the owner leaves it, in the order of their trip. The last may be just `AIRPORT`, if they stay there.
+- A time is a whole minute with a zone, such as `2040-05-01T09:30Z` or `2040-05-01T11:30+02:00`. Replies use UTC. The time of the scan is the server's clock, rounded up to a minute.
+
+A reply is one datagram of at most 8,192 bytes. Its first line is `REPLY ID`, and its last is `END`. Don't print a label from one that lacks the `END`. Between them is one of these:
+
+| Line | Meaning |
+|-|-|
+| `SEND AIRPORT LOAD-BY TIME` | Hand the bag in by that time, which is the first departure less the handling time of the bag's airport. A `FLIGHT NUMBER FROM DEPARTS TO ARRIVES` line follows for each flight. Then comes `FALLBACK` and a `SEND`, `HOLD` or `NO-ROUTE`, for a bag that's a minute late. |
+| `HOLD AIRPORT` | Keep the bag where it is, since its owner is there or is coming. |
+| `NO-ROUTE` | No chain of flights reaches any stop in time. |
+| `ERROR REASON` | The reason is `bad-request`, `bad-weight`, `bad-airport`, `unknown-airport CODE`, `bad-time`, `stops-out-of-order`, or `route-too-long` if the route and its fallback don't fit in a reply (over a hundred flights, with ordinary codes). |
+
+The bag goes to the first stop that it can reach before its owner leaves, and lands there as early as it can. Of routes that tie, it takes the one with the fewest flights, and then the one with the latest deadline.
+
+## The timetable
+
+It's two CSV files, with the columns of those in example/. Other columns are ignored, and rows may be in any order. Each flight has its dates, the heaviest bag that its aircraft takes, and a status of `scheduled` or `cancelled`.
+
+To cancel a flight, change its status in a copy of the file and rename that over the old one. The server looks for changes every second, and on SIGHUP. If any row is bad, it logs the line and keeps the last good timetable.
+
+With a year of 5,000 flights a day, it loads in about 2 s and takes up to 650 MB while it reloads. A typical reply then took 1 ms, and one that had to search the whole year took 0.1 s.
+
+## What's proved, and what's tested
+
+These are proved of every route and fallback that the search returns, for any timetable and bag (`advise` in src/routing.stet, in the terms of src/rules.stet):
+
+- Each flight leaves from where the bag is, at least that airport's handling time after it got there.
+- The flights go all the way to one of the owner's stops, and the bag is there before the owner leaves.
+- No flight is cancelled, or has a limit below the bag's weight.
+- No other chain reaches an earlier stop in time, or the same stop sooner. There's no route only if no chain reaches any stop in time.
+- The route's deadline hasn't passed, and is the last minute at which the route works. The fallback meets the four rules above for a bag that's handed in a minute after that.
+
+The search first finds the earliest arrival, and then the flights that give it. That it always finds them is checked on every call, where a failure would be logged and send no reply. That, and the choice among routes that tie, are tested against a model that tries every chain.
+
+The rest is only tested: reading the requests, the files and the clock, reloading, and writing the reply, including that it has all of a route's flights or none.
