@@ -2,15 +2,7 @@
 
 ## Open questions about the spec
 
-- **Earliest to where?** We take "earliest" to mean the earliest that the owner gets the bag back.
-  So the bag goes to the first of the owner's stops that it can reach in time, even if it could
-  land sooner at a later stop, where it would only sit until the owner came.
-- **How late may a bag land?** It has to land before the minute that the owner leaves. The spec
-  gives handling time only for connections, so none is added for handing the bag over. A desk that
-  wants a margin sends an earlier time for the stop.
-- **Who may ask?** The spec names no sign-in, so anyone who can reach the port may. A reply is
-  larger than its request and a sender can be forged, so the port belongs on the airline's own
-  network. Is it ever meant to face an open one?
+None.
 
 ## Rules that must always hold
 
@@ -26,6 +18,8 @@
 
 ## Other rules
 
+- The bag has to land before the minute that its owner leaves, with no handling time added there.
+  A desk that wants a margin sends an earlier time for the stop.
 - A stop that the owner has already left is passed over. A stop at an airport that the timetable
   doesn't list refuses the request, since passing over a mistyped one would send the bag too far.
 - A bag that weighs exactly a flight's limit may go on it.
