@@ -1,7 +1,7 @@
 // These tests run the real main on a simulated network and clock.
 import server/scenarios {
-  checkpoint, move_clock, reload_config, wait, write_file, run_command, send_sigterm,
-  udp_connect_to, write_bytes,
+  checkpoint, main_host, move_clock, read_file, reload_config, wait, write_file, run_command,
+  send_sigterm, udp_connect_to, write_bytes,
 }
 
 with scenarios
@@ -188,6 +188,153 @@ test "scanners that ask during a reload get the old answer or the new one, and n
     wait(3s)
     after = ask(question)
     expect after != before and replies.all(text => text == before or text == after)
+  })
+}
+
+const on_first_flight = """
+  REPLY a
+  SEND JFK LOAD-BY 2040-05-01T07:15Z
+  FLIGHT BA1 LHR 2040-05-01T08:00Z JFK 2040-05-01T15:00Z
+  FALLBACK SEND JFK LOAD-BY 2040-05-01T09:15Z
+  FLIGHT BA3 LHR 2040-05-01T10:00Z JFK 2040-05-01T17:00Z
+  END
+
+  """
+
+const on_second_flight = """
+  REPLY a
+  SEND JFK LOAD-BY 2040-05-01T09:15Z
+  FLIGHT BA3 LHR 2040-05-01T10:00Z JFK 2040-05-01T17:00Z
+  FALLBACK NO-ROUTE
+  END
+
+  """
+
+const reload_limit = 3s  // A load takes no time in a scene.
+const flights_header: Text = flights.cut('\n').0
+
+fn june_flight(number: Int) -> Text {
+  "\nX{number},SFO,JFK,2040-06-01T08:00Z,2040-06-01T14:00Z,32,scheduled"
+}
+
+fn rename_into_place(path: Path, contents: Str) {
+  main_host().run_function(() => io.save(path, contents))
+}
+
+fn repeat_for(time: Duration, every: Duration, action: fn(Int)) {
+  for turn in 0..time.ms() / every.ms() {
+    action(turn)
+    wait(every)
+  }
+}
+
+data Heard { asked_at: MonotonicTime, text: Text }
+
+shared port Progress = Updates { finish, are_finished }
+
+type Updates { is_finished: Bool = false }
+
+fn Updates.finish(edit self) { @is_finished = true }
+
+fn Updates.are_finished(self) -> Bool { @is_finished }
+
+// Asks about a bag for JFK ten times a second, for as long as `updates` runs.
+fn replies_during(updates: concurrent fn()) -> List<Heard> {
+  var replies = List<Heard>()
+  with Progress = Updates {} {
+    _ = tasks.all(
+      () => while not Progress.are_finished() {
+        replies.push(Heard { asked_at: Clock.monotonic(), text: ask("ROUTE a 20 LHR JFK") })
+      },
+      () => {
+        updates()
+        Progress.finish()
+      },
+    )
+  }
+
+  replies
+}
+
+// The reply has to change just once, and within the limit of when `updates` begins.
+fn expect_change(before: Str, after: Str, updates: concurrent fn()) {
+  began = Clock.monotonic()
+  replies = replies_during(updates)
+  changed = replies.find_where(heard => heard.text != before) else panic("the reply never changed")
+  expect replies[changed].asked_at - began <= reload_limit
+  for heard in replies[changed..] { expect heard.text == after }
+}
+
+fn expect_no_change(text: Str, updates: concurrent fn()) {
+  replies = replies_during(updates)
+  expect not replies.is_empty()
+  for heard in replies { expect heard.text == text }
+}
+
+fn keep_renaming(path: Path, contents: Str, every: Duration) {
+  repeat_for(10s, every, _ => rename_into_place(path, contents))
+}
+
+test "a cancellation shows while copies of the flights keep coming" {
+  with_server(() => {
+    expect_change(on_first_flight, on_second_flight, () => {
+      keep_renaming("flights.csv", first_flight_cancelled, 1s)
+    })
+  })
+}
+
+test "a cancellation shows while different flights come five times a second" {
+  with_server(() => {
+    expect_change(on_first_flight, on_second_flight, () => {
+      repeat_for(10s, 200ms, turn => {
+        rename_into_place("flights.csv", first_flight_cancelled + june_flight(turn))
+      })
+    })
+  })
+}
+
+test "a new handling time shows while copies of the airports keep coming" {
+  with_server(() => {
+    expect_change(on_first_flight, on_first_flight.replace(":15Z", ":10Z"), () => {
+      keep_renaming("airports.csv", airports.replace("LHR,45", "LHR,50"), 500ms)
+    })
+  })
+}
+
+test "a run of bad copies is logged, and doesn't delay the good ones after it" {
+  with_server(() => {
+    expect_change(on_first_flight, on_second_flight, () => {
+      keep_renaming("flights.csv", first_flight_cancelled, 1s)
+    })
+
+    since = checkpoint()
+    expect_no_change(on_second_flight, () => keep_renaming("flights.csv", "{flights}\nBA9,LHR", 1s))
+    expect since.was_logged("line 6")
+    expect_change(
+      on_second_flight,
+      on_first_flight,
+      () => keep_renaming("flights.csv", flights, 1s),
+    )
+  })
+}
+
+// Writes the header, and then five rows a second.
+fn write_june_flights_in_place(time: Duration) {
+  var written = copy flights_header
+  repeat_for(time, 200ms, turn => {
+    write_file("flights.csv", written)
+    written.add(june_flight(turn))
+  })
+}
+
+test "flights that are written in place aren't used until the writing stops" {
+  with_server(() => {
+    expect_no_change(on_first_flight, () => write_june_flights_in_place(10s))
+    written = read_file("flights.csv") else panic("it was just written")
+    expect_change(on_first_flight, on_second_flight, () => {
+      write_file("flights.csv", written + first_flight_cancelled.trim_prefix(flights_header))
+      wait(6s)
+    })
   })
 }
 
