@@ -218,7 +218,7 @@ fn june_flight(number: Int) -> Text {
 }
 
 fn rename_into_place(path: Path, contents: Str) {
-  main_host().run_function(() => io.save(path, contents))
+  main_host().run_function(() => io.save(path, contents, durable: false))
 }
 
 fn repeat_for(time: Duration, every: Duration, action: fn(Int)) {
@@ -335,6 +335,119 @@ test "flights that are written in place aren't used until the writing stops" {
       write_file("flights.csv", written + first_flight_cancelled.trim_prefix(flights_header))
       wait(6s)
     })
+  })
+}
+
+type Update =
+  | rename_flights
+  | rename_airports
+  | rename_both
+  | rename_bad_flights
+  | rewrite_flights_in_place
+
+// One kind of update, made over and over for some seconds.
+data Burst { update: Update, pause_tenths: u8, seconds: u8 }
+type Day = List<Burst> where it.size <= 4
+
+// What the files held from some moment. Each copy has a number, which a reply gives away: the
+// flights' is in the flight number, and the airports' is the handling time.
+data Edition { since: MonotonicTime, airports: Int = 0, flights: Int = 0, is_good: Bool = true }
+
+fn numbered_airports(number: Int) -> Text { airports.replace("LHR,45", "LHR,{number}") }
+
+fn numbered_flights(number: Int) -> Text {
+  "{flights_header}\nF{number},LHR,JFK,2040-05-09T08:00Z,2040-05-09T15:00Z,32,scheduled"
+}
+
+fn Edition.gives(self, text: Str) -> Bool {
+  departs = minute.parse("2040-05-09T08:00Z") else panic("that's a time")
+  deadline = minute.format(departs - @airports)
+  @is_good and text.contains("LOAD-BY {deadline}\nFLIGHT F{@flights} ")
+}
+
+shared port Editions = History { add, all }
+
+type History { editions: List<Edition> }
+
+fn History.add(edit self, edition: Edition) { @editions.push(edition) }
+
+fn History.all(self) -> List<Edition> { copy @editions }
+
+fn make_update(update: Update) {
+  history = Editions.all()
+  number = history.size
+  var next = copy history[number - 1]
+  match update {
+    :rename_flights => {
+      rename_into_place("flights.csv", numbered_flights(number))
+      next = Edition { ..next, flights: number, is_good: true }
+    }
+    :rename_airports => {
+      rename_into_place("airports.csv", numbered_airports(number))
+      next.airports = number
+    }
+    :rename_both => {
+      rename_into_place("airports.csv", numbered_airports(number))
+      wait(10ms)
+      rename_into_place("flights.csv", numbered_flights(number))
+      next = Edition { ..next, airports: number, flights: number, is_good: true }
+    }
+    :rename_bad_flights => {
+      rename_into_place("flights.csv", "{numbered_flights(number)}\nBA9,LHR")
+      next = Edition { ..next, flights: number, is_good: false }
+    }
+    :rewrite_flights_in_place => {
+      Editions.add(Edition { ..next, since: Clock.monotonic(), is_good: false })
+      write_june_flights_in_place(1400ms)
+      write_file("flights.csv", numbered_flights(number))
+      next = Edition { ..next, flights: number, is_good: true }
+    }
+  }
+
+  Editions.add(Edition { ..next, since: Clock.monotonic() })
+}
+
+// Returns the latest edition that's been out for the limit, with only good ones during that time.
+fn oldest_allowed(history: [Edition], now: MonotonicTime) -> Size {
+  var oldest: Size = 0
+  for index, edition in history {
+    due = edition.since + reload_limit
+    if due <= now and history[index..].all(later => later.is_good or later.since > due) {
+      oldest = index
+    }
+  }
+
+  oldest
+}
+
+test "on any day, each reply is from one good timetable, which is recent and never an older one" (
+  bursts: Day,
+) {
+  with_server(() => {
+    reload_config([("airports.csv", numbered_airports(0)), ("flights.csv", numbered_flights(0))])
+    with Editions = History { editions: [Edition { since: Clock.monotonic() }] } {
+      replies = replies_during(() => {
+        for burst in bursts {
+          ends = Clock.monotonic() + 1s * (5 - Int(burst.seconds % 5))
+          while Clock.monotonic() < ends {
+            make_update(burst.update)
+            wait(100ms * (1 + burst.pause_tenths % 25))
+          }
+        }
+
+        wait(reload_limit + 1s)
+      })
+
+      history = Editions.all()
+      var newest_used: Size = 0
+      for heard in replies {
+        used = history.find_where(edition => edition.gives(heard.text))
+          else panic("no good timetable gives {heard.text}")
+        expect used >= newest_used
+        expect used >= oldest_allowed(history, heard.asked_at)
+        newest_used = used
+      }
+    }
   })
 }
 
