@@ -2,7 +2,12 @@
 
 ## Open questions about the spec
 
-None.
+- **Should new flights be used while the airports are bad or being written in place?** We take the
+  timetable to be both files, so that would mix two, and we wait until both are good. A cancellation
+  is held up meanwhile, and the log says why. The same goes the other way around.
+- **What if a bad timetable follows a good one at once?** The limit is given for good ones that
+  follow. A good one that's replaced before the server has picked it up is never read, so if only
+  bad ones follow, its cancellations don't show until the next good one.
 
 ## Rules that must always hold
 
@@ -15,6 +20,10 @@ None.
 5. A bag that's handed in by the deadline makes its first flight. The fallback is the best plan for
    a bag that misses the deadline by a minute.
 6. A reply never contains a partial route.
+7. Once a good timetable has been renamed into place, replies come from it or a later one within 3
+   seconds plus twice the time that a load takes, however busy the day is.
+8. The server never goes back to an older timetable than one that it has answered from, and no reply
+   mixes two.
 
 ## Other rules
 
@@ -27,4 +36,10 @@ None.
 - A timetable is refused if it lists an airport twice, or the same flight number from the same
   airport at the same time. So is one with a flight that uses an unlisted airport, lands where it
   started, or doesn't arrive after it departs.
+- Renames of the two files count as one update if they're within a second of each other. While
+  updates keep coming, they have to be back to back, and the updates at least 100 ms apart. Or else
+  the pair that was in place between them may be used as a timetable of its own.
+- A bad timetable is logged once, and isn't read again until it changes or SIGHUP comes. A file that
+  can't be read is tried until it can be.
+- A file that has shrunk to less than half its size is used, with a warning in the log.
 - A reply books no room on a flight, and a later cancellation doesn't recall it. Scan the bag again.

@@ -52,7 +52,14 @@ The bag goes to the first stop that it can reach before its owner leaves, and la
 
 It's two CSV files, with the columns of those in example/. Other columns are ignored, and rows may be in any order. Each flight has its dates, the heaviest bag that its aircraft takes, and a status of `scheduled` or `cancelled`.
 
-To cancel a flight, change its status in a copy of the file and rename that over the old one. The server looks for changes every second, and on SIGHUP. If any row is bad, it logs the line and keeps the last good timetable.
+To cancel a flight, change its status in a copy of the file and rename that over the old one. The same goes for the airports.
+
+**Once a good timetable has been renamed into place, replies come from it or a later one within 3 seconds plus twice the time that a load takes,** however often more good ones follow. The server never goes back to an older one, and goes on answering while it reloads.
+
+- If any row is bad, the server logs the line and keeps the last good timetable.
+- A file that's written in place is used once it has been left alone for a second. A writer that pauses for longer can have half a file used, so prefer a rename.
+- To change both files, write both copies first, and then rename one straight after the other.
+- SIGHUP loads the files at once, as they are.
 
 With a year of 5,000 flights a day, it loads in about 2 s and takes up to 650 MB while it reloads. A typical reply then took 1 ms, and one that had to search the whole year took 0.1 s.
 
@@ -68,4 +75,4 @@ These are proved of every route and fallback that the search returns, for any ti
 
 The search first finds the earliest arrival, and then the flights that give it. That it always finds them is checked on every call, where a failure would be logged and send no reply. That, and the choice among routes that tie, are tested against a model that tries every chain.
 
-The rest is only tested: reading the requests, the files and the clock, reloading, and writing the reply, including that it has all of a route's flights or none.
+The rest is only tested: reading the requests, the files and the clock, reloading and its time limit, and writing the reply, including that it has all of a route's flights or none.

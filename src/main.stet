@@ -8,9 +8,9 @@ import error
 import io
 import net
 import serving
-import settings
 import tasks
 import ./minute { Minute }
+import ./reload
 import ./reply
 import ./request
 import ./routing
@@ -18,7 +18,6 @@ import ./timetable { Timetable }
 import ./timetable_csv
 
 const max_request_size = 65_535  // No datagram is larger, so none is dropped for its size.
-const reload_check_interval = 1s
 
 data Options is cli.Cli {
   listen: net.Address,  // where scanners send their datagrams
@@ -75,37 +74,27 @@ fn serve(socket: net.Socket) -> Bool {
 }
 
 // A long timetable is parsed on another thread, so that scanners are answered meanwhile.
-fn load(options: Options) -> Frozen<Timetable> {
-  airports = io.read_text(options.airports.path())
-  flights = io.read_text(options.flights.path())
+fn load(files: reload.Snapshot) -> Frozen<Timetable> {
+  airports = files.read_text(0)
+  flights = files.read_text(1)
   cores.compute(() => Frozen.of(timetable_csv.parse(airports, flights)))
     else fail error.new(503, "the server is stopping")
-}
-
-// Takes up cancellations and other edits to the files. After a bad one, the last good timetable
-// stays in use.
-fn reload_until_canceled(options: Options) {
-  files = [options.airports.path(), options.flights.path()]
-  settings.on_reload(
-    files,
-    reload_check_interval,
-    _ => load(options),
-    timetable => Current.set(timetable),
-  )
 }
 
 // The exit code is 2 for a bad option or timetable, and 1 for any other failure.
 fn main() -> u8 {
   options = cli.read<Options>("stray-bags") catch e { return cli.report(e) }
-  timetable = load(options) catch e { return io.report(2, "stray-bags: {e}") }
+  paths = [options.airports.path(), options.flights.path()]
+  var watcher = reload.Watcher.new(paths) catch e { return io.report(2, "stray-bags: {e}") }
+  timetable = load(watcher.latest) catch e { return io.report(2, "stray-bags: {e}") }
   _serving = serving.begin()
   socket = net.listen_udp(options.listen.host, options.listen.port)
   port = LocalPort.of_socket(socket) else return io.report(1, "stray-bags: the socket failed")
   Console.line("listening on {options.listen.line_with_port(port)}")
   with Current = Latest { timetable } {
-    was_told_to_stop = tasks.cancel_when(
-      () => tasks.cancel_when(() => serve(socket), () => reload_until_canceled(options)),
-      () => { _ = Signal.wait_for_term() },
+    (_, was_told_to_stop) = tasks.race(
+      () => watcher.run(load, next => Current.set(next)),
+      () => tasks.cancel_when(() => serve(socket), () => { _ = Signal.wait_for_term() }),
     )
     if was_told_to_stop { 0 } else { io.report(1, "stray-bags: the socket failed") }
   }

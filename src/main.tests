@@ -1,7 +1,7 @@
 // These tests run the real main on a simulated network and clock.
 import server/scenarios {
-  checkpoint, main_host, move_clock, read_file, reload_config, wait, write_file, run_command,
-  send_sigterm, udp_connect_to, write_bytes,
+  checkpoint, main_host, move_clock, read_file, reload_config, remove_file, wait, write_file,
+  run_command, send_sigterm, udp_connect_to, write_bytes,
 }
 
 with scenarios
@@ -338,6 +338,72 @@ test "flights that are written in place aren't used until the writing stops" {
   })
 }
 
+test "a new file that's still being written isn't taken for a renamed one" {
+  with_server(() => {
+    expect_no_change(on_first_flight, () => {
+      remove_file("flights.csv")
+      write_june_flights_in_place(5s)
+    })
+  })
+}
+
+test "a write in place that's given up for a rename is never used" {
+  with_server(() => {
+    expect_no_change(on_first_flight, () => {
+      write_june_flights_in_place(2s + 200ms * each(0..6))
+      rename_into_place("flights.csv", flights)
+      wait(4s)
+    })
+  })
+}
+
+test "on a quiet day, two files that are renamed within a second are taken up together" {
+  with_server(() => {
+    expect_change(on_first_flight, on_second_flight.replace(":15Z", ":10Z"), () => {
+      rename_into_place("airports.csv", airports.replace("LHR,45", "LHR,50"))
+      wait(each(100ms, 500ms, 950ms))
+      rename_into_place("flights.csv", first_flight_cancelled)
+      wait(4s)
+    })
+  })
+}
+
+test "a cancellation that was seen isn't lost to a bad copy just after it" {
+  with_server(() => {
+    expect_change(on_first_flight, on_second_flight, () => {
+      rename_into_place("flights.csv", first_flight_cancelled)
+      wait(300ms)
+      rename_into_place("flights.csv", "{flights}\nBA9,LHR")
+      wait(4s)
+    })
+  })
+}
+
+test "a file that's missing or isn't text is logged once, and taken up when it's mended" {
+  with_server(() => {
+    since = checkpoint()
+    expect_no_change(on_first_flight, () => {
+      if each(true, false) { remove_file("flights.csv") } else { write_file("flights.csv", [0xff]) }
+      wait(5s)
+    })
+
+    expect since.log_lines().count(line => line.contains("reload: failed")) == 1
+    expect_change(on_first_flight, on_second_flight, () => {
+      rename_into_place("flights.csv", first_flight_cancelled)
+      wait(4s)
+    })
+  })
+}
+
+test "a file that shrinks by more than half is used, with a warning" {
+  with_server(() => {
+    since = checkpoint()
+    reload_config([("flights.csv", flights_header)])
+    expect ask("ROUTE a 20 LHR JFK") == "REPLY a\nNO-ROUTE\nEND\n"
+    expect since.was_logged("Was it truncated?")
+  })
+}
+
 type Update =
   | rename_flights
   | rename_airports
@@ -420,9 +486,7 @@ fn oldest_allowed(history: [Edition], now: MonotonicTime) -> Size {
   oldest
 }
 
-test "on any day, each reply is from one good timetable, which is recent and never an older one" (
-  bursts: Day,
-) {
+fn check_day(bursts: [Burst]) {
   with_server(() => {
     reload_config([("airports.csv", numbered_airports(0)), ("flights.csv", numbered_flights(0))])
     with Editions = History { editions: [Edition { since: Clock.monotonic() }] } {
@@ -449,6 +513,20 @@ test "on any day, each reply is from one good timetable, which is recent and nev
       }
     }
   })
+}
+
+test "on any day, each reply is from one good timetable, which is recent and never an older one" (
+  bursts: Day,
+) {
+  set_time_limit(180s)
+  check_day(bursts)
+}
+
+test "a write in place that has ended isn't held up by renames after it" {
+  check_day([
+    Burst { update: :rewrite_flights_in_place, pause_tenths: 10, seconds: 0 },
+    Burst { update: :rename_flights, pause_tenths: 0, seconds: 0 },
+  ])
 }
 
 test "the server doesn't start on a bad timetable" {

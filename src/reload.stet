@@ -1,0 +1,175 @@
+// Takes up changes to a set of files that are loaded together.
+//
+// `settings.on_reload` waits for the files to be left alone, which on a busy day they never are.
+// Here the files are opened first, and those open files are watched and then loaded, whatever has
+// been renamed over them since. Only a write to one of them puts the load off.
+//
+// A renamed file waits for at most the load that's under way, two checks and its own load. So
+// README.md's limit needs a check, with all of its waits, to take less than 1.5 s.
+import error
+import io
+import settings
+import system { Stat }
+import tasks
+
+const check_interval = 100ms
+const settle_time = 1s            // A writer that pauses for this long is taken to have finished.
+const gap_between_renames = 50ms  // Renames that are this close together are one update.
+const max_tries_to_open = 4
+
+// While a file is open, no new file can get its inode and so be mistaken for it.
+type HeldFile { path: Path, file: io.File, stat: Stat }
+
+fn HeldFile.is_replaced(self) -> Bool {
+  not (io.stat(@path) is some(now) and now.is_same_file(@stat))
+}
+
+// The files that were at some paths at one time.
+pub type Snapshot { files: List<HeldFile> }
+
+fn open(paths: [Path]) -> Snapshot {
+  var files = List<HeldFile>()
+  for path in paths {
+    file = io.open(path)
+    stat = file.stat()
+    files.push(HeldFile { path, file, stat })
+  }
+
+  Snapshot { files }
+}
+
+// Returns the text of the file that was at `paths[index]`.
+pub fn Snapshot.read_text(self, index: Size) -> Text {
+  file = @files[index].file
+  file.read_all().into_text() else fail file.error(:not_utf8)
+}
+
+fn Snapshot.reopen(self) -> Snapshot { open(@files.map(held => copy held.path)) }
+
+// Like `reopen`, but tries again if it fell between the renames of one update.
+fn Snapshot.reopen_between_updates(self) -> Snapshot {
+  for _ in 0..max_tries_to_open {
+    next = @reopen()
+    _ = tasks.sleep(gap_between_renames)
+    if next.is_current() { return next }
+  }
+
+  @reopen()
+}
+
+fn Snapshot.is_current(self) -> Bool { @files.all(held => io.stat(held.path) == held.stat) }
+
+fn Snapshot.fail_if_written(self) {
+  for held in @files {
+    if held.file.stat() != held.stat { fail held.file.error(:changed) }
+  }
+}
+
+fn Snapshot.holds(self, other: HeldFile) -> Bool {
+  @files.any(held => held.stat.is_same_file(other.stat))
+}
+
+pub type Watcher {
+  pub readonly latest: Snapshot,
+  loaded_sizes: List<Int>,
+  needs_load: Bool = false,  // whether `latest` has yet to be used or refused
+  is_behind: Bool = false,   // whether `latest` was replaced while it settled
+  last_error: io.Error? = none,
+}
+
+// Opens the files, for the caller to load from `latest` before it calls `run`.
+pub fn Watcher.new(paths: [Path]) -> Watcher {
+  latest = open(paths)
+  loaded_sizes = latest.files.map(held => held.stat.size)
+  Watcher { latest, loaded_sizes }
+}
+
+// Returns true if the files have changed, and `latest` is now safe to load.
+fn Watcher.check(edit self) -> Bool {
+  if not @needs_load and @latest.is_current() {
+    @last_error = none
+    return false
+  }
+
+  previous = replace(edit @latest, @latest.reopen_between_updates())
+  @needs_load = true
+  was_behind = @is_behind
+  settles_at = Clock.monotonic() + settle_time
+  while Clock.monotonic() < settles_at {
+    if tasks.sleep(check_interval) is not :woke { return false }
+    @is_behind = @latest.files.any(held => held.is_replaced())
+    @latest.fail_if_written()
+  }
+
+  // If a file that was already there has just been replaced, this may be half of an update to both
+  // files, or a write in place that was given up. Passing over two in a row could go on for ever.
+  was_behind or not @latest.files.any(held => previous.holds(held) and held.is_replaced())
+}
+
+fn Watcher.wait_for_change(edit self) {
+  while tasks.sleep(check_interval) is :woke {
+    is_ready = @check() catch e {
+      @report(e)
+      false
+    }
+
+    if is_ready { return }
+  }
+}
+
+// A file that can't be read is tried at every check, so its error is logged just once.
+fn Watcher.report(edit self, error: io.Error) {
+  if @last_error != error { log_failure("{error}") }
+  @last_error = error
+}
+
+fn log_failure(reason: LogLine) {
+  Log.line("reload: failed, so the last good value is kept: {reason}")
+}
+
+fn Watcher.record_success(edit self) {
+  @needs_load = false
+  @last_error = none
+  Log.line("reload: done")
+  for index, held in @latest.files {
+    was = replace(edit @loaded_sizes[index], held.stat.size)
+    if held.stat.size * 2 < was {
+      sizes: LogLine = "had {was} bytes and now has {held.stat.size}"
+      Log.line("reload: WARNING: {held.file.name} {sizes}. Was it truncated?")
+    }
+  }
+}
+
+// Loads the files whenever they change, and at once on SIGHUP, until it's canceled. Loads run one
+// at a time, each on later files than the last, so `put` never gets an older value.
+pub fn Watcher.run<T: Owned>(
+  edit self,
+  load: fn(Snapshot) -> T fails io.Error | settings.Invalid | error.Error,
+  put: fn(take T),
+) {
+  var hangups = 0
+  loop {
+    (_, signal) = tasks.race(() => @wait_for_change(), () => Reload.wait(hangups))
+    if tasks.is_canceled() { return }
+    {
+      if signal is :again(total) {
+        hangups = total
+        @needs_load = true
+        @latest = @latest.reopen()
+      }
+
+      value = load(@latest)
+      @latest.fail_if_written()
+      put(value)
+      @record_success()
+    } catch failure {
+      match failure {
+        io.Error(e) if e.reason is not :not_utf8 => @report(e)
+        else => if not tasks.is_canceled() {
+          @needs_load = false  // The same bytes would only be refused again.
+          log_failure("{failure}")
+        }
+      }
+    }
+  }
+}

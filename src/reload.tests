@@ -1,0 +1,86 @@
+// A load takes no time in src/main.tests, so these tests give the watcher a slow one.
+import system { FakeDisk }
+
+with Fs, Disk, FileInfo, FileControl = FakeDisk.new(), Reload = NoHangups {}
+
+type NoHangups {}
+
+NoHangups is Reload {
+  fn wait(self, _seen: Int) -> Reload.wait {
+    _ = tasks.sleep(forever)
+    :canceled
+  }
+}
+
+const paths: List<Path> = ["a", "b"]
+
+// Each file holds the time at which it was renamed into place, in milliseconds since `began`.
+fn rename_into_place(path: Path, began: MonotonicTime) {
+  io.save(path, "{(Clock.monotonic() - began).ms()}", durable: false) catch _ {
+    if not tasks.is_canceled() { panic("the disk works") }
+  }
+}
+
+fn load_slowly(files: Snapshot, load_time: Duration) -> Duration {
+  times = [0, 1].map(index => files.read_text(index).to_int() else panic("it's a number"))
+  _ = tasks.sleep(load_time)
+  Duration.from_ms(max(times[0], times[1]))
+}
+
+data Rename { is_first_file: Bool, pause: u8 }
+type Pattern = List<Rename> where 1 <= it.size <= 6
+
+// The pauses run from 10 ms to 2.6 s, and most are short.
+fn Rename.pause_time(self) -> Duration { 10ms + 1ms * (Int(@pause) * @pause / 25) }
+
+test "whatever the pace of renames and loads, none waits more than 3 s and two loads" (
+  pattern: Pattern,
+  load_tenths: u8,
+) {
+  load_time = 100ms * (load_tenths % 50)
+  limit = 3s + load_time * 2
+  began = Clock.monotonic()
+  for path in paths { io.save(path, "0") }
+
+  var watcher = Watcher.new(paths), uses = List<(Duration, Duration)>()
+  (_, renames) = tasks.race(
+    () => watcher.run(
+      files => load_slowly(files, load_time),
+      renamed => uses.push((renamed, Clock.monotonic() - began)),
+    ),
+    () => {
+      var times = List<Duration>()
+      while Clock.monotonic() - began < limit * 2 {
+        rename = pattern[times.size % pattern.size]
+        _ = tasks.sleep(rename.pause_time())
+        times.push(Duration.from_ms((Clock.monotonic() - began).ms()))
+        rename_into_place(if rename.is_first_file { "a" } else { "b" }, began)
+      }
+
+      _ = tasks.sleep(limit)
+      times
+    },
+  )
+  expect uses.map(((renamed, _)) => renamed).is_sorted()
+  for time in renames {
+    expect uses.any(((renamed, used)) => renamed >= time and used <= time + limit)
+  }
+}
+
+test "a load isn't used if its file is written to meanwhile" {
+  for path in paths { io.save(path, "0") }
+
+  var watcher = Watcher.new(paths), used = List<Duration>()
+  _ = tasks.race(
+    () => watcher.run(files => load_slowly(files, 5s), value => used.push(value)),
+    () => {
+      for text in ["10", "100"] {
+        Fs.write_file("b", text)
+        _ = tasks.sleep(3s)
+      }
+
+      _ = tasks.sleep(20s)
+    },
+  )
+  expect used == [100ms]
+}
