@@ -347,6 +347,23 @@ test "a new file that's still being written isn't taken for a renamed one" {
   })
 }
 
+test "a write in place just after a run of renames isn't used, or logged as a bad timetable" {
+  with_server(() => {
+    since = checkpoint()
+    expect_no_change(on_first_flight, () => {
+      repeat_for(2s + 200ms * each(0..6), 200ms, _ => rename_into_place("flights.csv", flights))
+      cut_row = each("", "\nBA9,LHR")
+      var written = copy flights_header
+      repeat_for(4s, 800ms, turn => {
+        written.add(june_flight(turn))
+        write_file("flights.csv", written + cut_row)
+      })
+    })
+
+    expect not since.was_logged("--flights: line")
+  })
+}
+
 test "a write in place that's given up for a rename is never used" {
   with_server(() => {
     expect_no_change(on_first_flight, () => {

@@ -5,7 +5,9 @@
 // been renamed over them since. Only a write to one of them puts the load off.
 //
 // A renamed file waits for at most the load that's under way, two checks and its own load. So
-// README.md's limit needs a check, with all of its waits, to take less than 1.5 s.
+// README.md's limit needs a check, with all of its waits, to take less than 1.5 s. While updates
+// keep coming, the files settle as they load, which leaves room for a load that's slower than
+// usual.
 import error
 import io
 import settings
@@ -72,8 +74,9 @@ fn Snapshot.holds(self, other: HeldFile) -> Bool {
 pub type Watcher {
   pub readonly latest: Snapshot,
   loaded_sizes: List<Int>,
-  needs_load: Bool = false,  // whether `latest` has yet to be used or refused
-  is_behind: Bool = false,   // whether `latest` was replaced while it settled
+  needs_load: Bool = false,           // whether `latest` has yet to be used or refused
+  is_behind: Bool = false,            // whether `latest` was replaced while it settled
+  settles_at: MonotonicTime? = none,  // none once `latest` has settled
   last_error: io.Error? = none,
 }
 
@@ -84,7 +87,20 @@ pub fn Watcher.new(paths: [Path]) -> Watcher {
   Watcher { latest, loaded_sizes }
 }
 
-// Returns true if the files have changed, and `latest` is now safe to load.
+// Waits until `latest` has been left alone for `settle_time`, and fails if it's written to first.
+// Returns false if it was canceled.
+fn Watcher.settle(edit self) -> Bool {
+  while @settles_at is some(time) {
+    if tasks.sleep(check_interval) is not :woke { return false }
+    @is_behind = @latest.files.any(held => held.is_replaced())
+    @latest.fail_if_written()
+    if Clock.monotonic() >= time { @settles_at = none }
+  }
+
+  true
+}
+
+// Returns true if the files have changed, and it's time to load `latest`.
 fn Watcher.check(edit self) -> Bool {
   if not @needs_load and @latest.is_current() {
     @last_error = none
@@ -93,17 +109,13 @@ fn Watcher.check(edit self) -> Bool {
 
   previous = replace(edit @latest, @latest.reopen_between_updates())
   @needs_load = true
-  was_behind = @is_behind
-  settles_at = Clock.monotonic() + settle_time
-  while Clock.monotonic() < settles_at {
-    if tasks.sleep(check_interval) is not :woke { return false }
-    @is_behind = @latest.files.any(held => held.is_replaced())
-    @latest.fail_if_written()
-  }
+  @settles_at = Clock.monotonic() + settle_time
+  if @is_behind { return true }
+  if not @settle() { return false }
 
   // If a file that was already there has just been replaced, this may be half of an update to both
   // files, or a write in place that was given up. Passing over two in a row could go on for ever.
-  was_behind or not @latest.files.any(held => previous.holds(held) and held.is_replaced())
+  not @latest.files.any(held => previous.holds(held) and held.is_replaced())
 }
 
 fn Watcher.wait_for_change(edit self) {
@@ -156,9 +168,15 @@ pub fn Watcher.run<T: Owned>(
         hangups = total
         @needs_load = true
         @latest = @latest.reopen()
+        @settles_at = none
       }
 
-      value = load(@latest)
+      value = load(@latest) catch e {
+        _ = @settle()  // A file that's still being written isn't a bad one.
+        fail e
+      }
+
+      if not @settle() { return }
       @latest.fail_if_written()
       put(value)
       @record_success()

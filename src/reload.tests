@@ -33,12 +33,7 @@ type Pattern = List<Rename> where 1 <= it.size <= 6
 // The pauses run from 10 ms to 2.6 s, and most are short.
 fn Rename.pause_time(self) -> Duration { 10ms + 1ms * (Int(@pause) * @pause / 25) }
 
-test "whatever the pace of renames and loads, none waits more than 3 s and two loads" (
-  pattern: Pattern,
-  load_tenths: u8,
-) {
-  load_time = 100ms * (load_tenths % 50)
-  limit = 3s + load_time * 2
+fn expect_used_within(limit: Duration, pattern: Pattern, load_time: Duration) {
   began = Clock.monotonic()
   for path in paths { io.save(path, "0") }
 
@@ -65,6 +60,20 @@ test "whatever the pace of renames and loads, none waits more than 3 s and two l
   for time in renames {
     expect uses.any(((renamed, used)) => renamed >= time and used <= time + limit)
   }
+}
+
+test "whatever the pace of renames and loads, none waits more than 3 s and two loads" (
+  pattern: Pattern,
+  load_tenths: u8,
+) {
+  load_time = 100ms * (load_tenths % 50)
+  expect_used_within(3s + load_time * 2, pattern, load_time)
+}
+
+test "the limit for a 2 s load still holds if a busy machine takes a quarter longer" (
+  pattern: Pattern,
+) {
+  expect_used_within(3s + 2s * 2, pattern, load_time: 2500ms)
 }
 
 test "a load isn't used if its file is written to meanwhile" {
