@@ -26,6 +26,13 @@ fn HeldFile.is_replaced(self) -> Bool {
   not (io.stat(@path) is some(now) and now.is_same_file(@stat))
 }
 
+fn HeldFile.is_stream(self) -> Bool { @stat.kind is :pipe | :char_device }
+
+// A pipe's time changes as it's written, which doesn't mean that there's more to read.
+fn HeldFile.is_current(self) -> Bool {
+  if @is_stream() { not @is_replaced() } else { io.stat(@path) == @stat }
+}
+
 // The files that were at some paths at one time.
 pub type Snapshot { files: List<HeldFile> }
 
@@ -59,7 +66,14 @@ fn Snapshot.reopen_between_updates(self) -> Snapshot {
   @reopen()
 }
 
-fn Snapshot.is_current(self) -> Bool { @files.all(held => io.stat(held.path) == held.stat) }
+fn Snapshot.is_current(self) -> Bool { @files.all(held => held.is_current()) }
+
+// A pipe or a terminal can only be read once, and a second read might wait for ever.
+fn Snapshot.fail_if_stream(self) {
+  for held in @files {
+    if held.is_stream() { fail held.file.error(:not_file) }
+  }
+}
 
 fn Snapshot.fail_if_written(self) {
   for held in @files {
@@ -171,6 +185,7 @@ pub fn Watcher.run<T: Owned>(
         @settles_at = none
       }
 
+      @latest.fail_if_stream()
       value = load(@latest) catch e {
         _ = @settle()  // A file that's still being written isn't a bad one.
         fail e
@@ -182,7 +197,7 @@ pub fn Watcher.run<T: Owned>(
       @record_success()
     } catch failure {
       match failure {
-        io.Error(e) if e.reason is not :not_utf8 => @report(e)
+        io.Error(e) if e.reason is not (:not_utf8 | :not_file) => @report(e)
         else => if not tasks.is_canceled() {
           @needs_load = false  // The same bytes would only be refused again.
           log_failure("{failure}")

@@ -1,6 +1,7 @@
 // Runs the built server while its timetable keeps being replaced, on a real disk and with loads
 // that take real time.
 import exec
+import file_details
 import io
 import net
 import settings
@@ -51,7 +52,15 @@ fn check_cancellation(scanner: net.Socket, limit: Duration) {
   }
 }
 
-fn run_busy_day(extra_count: Int, every: Duration) {
+// Nothing ever writes to the pipe, so a server that read it would take up no more updates.
+fn replace_flights_with_pipe() {
+  file_details.make_pipe("pipe", mode: 0x180)  // Its owner may read and write.
+  io.rename("pipe", "flights.csv")
+  _ = tasks.sleep(3s)
+  io.remove("flights.csv")
+}
+
+fn run_busy_day(extra_count: Int, every: Duration, begins_with_pipe: Bool = false) {
   program = Env.get("PROGRAM") else panic("PROGRAM isn't set")
   port = settings.port("PORT") else panic("PORT isn't set")
   io.save("airports.csv", airports)
@@ -73,6 +82,7 @@ fn run_busy_day(extra_count: Int, every: Duration) {
 
   :ok(scanner) = Udp.connect("127.0.0.1", port) else panic("there's no socket")
   if not is_on_first_flight(scanner) { panic("the first flight wasn't offered") }
+  if begins_with_pipe { replace_flights_with_pipe() }
   io.save("flights.csv", cancelled, durable: false)
   tasks.cancel_when(
     () => check_cancellation(scanner, 3s + load_time * 2),
@@ -87,5 +97,6 @@ fn run_busy_day(extra_count: Int, every: Duration) {
 
 fn main() {
   run_busy_day(0, every: 100ms)
+  run_busy_day(0, every: 1s, begins_with_pipe: true)
   run_busy_day(year_of_flights, every: 2s)
 }
