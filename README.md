@@ -71,7 +71,8 @@ These are proved of every route and fallback that the search returns, for any ti
 - The flights go all the way to one of the owner's stops, and the bag is there before the owner leaves.
 - No flight is cancelled, or has a limit below the bag's weight.
 - No other chain reaches an earlier stop in time, or the same stop sooner. There's no route only if no chain reaches any stop in time.
-- The route's deadline hasn't passed, and is the last minute at which the route works. The fallback meets the four rules above for a bag that's handed in a minute after that.
+- The deadline hasn't passed, and is the last minute at which those flights work.
+- The fallback meets all of the above for a bag that's handed in a minute after the route's deadline.
 
 The search first finds the earliest arrival, and then the flights that give it. That it always finds them is checked on every call, where a failure would be logged and send no reply. That, and the choice among routes that tie, are tested against a model that tries every chain.
 

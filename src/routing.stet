@@ -2,7 +2,7 @@
 import ./bag { Bag }
 import ./minute { Minute }
 import ./reunion { Reunion }
-import ./rules { Place, can_take, chain_is_safe, gets_to, goes_astray, is_earliest }
+import ./rules { Place, can_take, chain_is_safe, gets_to, is_right_advice, is_right_route, load_by }
 import ./timetable { AirportId, FlightId, Timetable }
 
 // `stop` is a position in the bag's stops. If there are no flights, the bag is already there.
@@ -15,22 +15,7 @@ data Onward { deadline: Int, flights: List<FlightId> }
 pub data Advice { route: Route?, fallback: Route? }
 
 pub fn advise(timetable: Timetable, bag: Bag, now: Minute) -> Advice {
-  claim is_earliest(timetable, bag, now, result.route)
-  claim if result.route is some(route) { not goes_astray(timetable, bag, now, route) }
-
-  // The deadline is still to come, and it's the very last minute at which the route works.
-  claim if result.route is some(route) and route.deadline(timetable) is some(deadline) {
-    now <= deadline
-      and not goes_astray(timetable, bag, deadline, route)
-      and goes_astray(timetable, bag, deadline + 1, route)
-  }
-
-  claim if result.route?.deadline(timetable) is some(deadline) {
-    is_earliest(timetable, bag, deadline + 1, result.fallback)
-      and if result.fallback is some(fallback) {
-        not goes_astray(timetable, bag, deadline + 1, fallback)
-      }
-  }
+  claim is_right_advice(timetable, bag, now, result)
 
   route = best_route(timetable, bag, now)
   deadline = route?.deadline(timetable) else return Advice { route, fallback: none }
@@ -40,8 +25,7 @@ pub fn advise(timetable: Timetable, bag: Bag, now: Minute) -> Advice {
 // Returns the route that gets the bag back soonest. Where several do, it's the one with the fewest
 // flights, since each transfer can lose the bag again, and then the one with the latest deadline.
 pub fn best_route(timetable: Timetable, bag: Bag, now: Minute) -> Route? {
-  claim is_earliest(timetable, bag, now, result)
-  claim if result is some(route) { not goes_astray(timetable, bag, now, route) }
+  claim is_right_route(timetable, bag, now, result)
 
   Reunion { stop, arrival } = try reunion.earliest(timetable, bag, now)
   destination = bag.stops[stop].airport
@@ -55,6 +39,7 @@ pub fn best_route(timetable: Timetable, bag: Bag, now: Minute) -> Route? {
 // When the bag has to be handed in for its first flight, if it has one.
 pub fn Route.deadline(self, timetable: Timetable) -> Minute? {
   claim (result is none) == @flights.is_empty()
+  claim if result is some(time) { load_by(timetable, self) == time }
 
   first = timetable.flights[try @flights.first()]
   timetable.loading_deadline(first)

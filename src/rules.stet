@@ -1,8 +1,43 @@
 // What a route has to do, in the spec's terms. Only claims use these, and they call none of the
 // code that they judge.
 import ./bag { Bag, Stop }
-import ./routing { Route }
+import ./routing { Advice, Route }
 import ./timetable { Flight, FlightId, Timetable }
+
+// The fallback is for a bag that's a minute late, so only a route with flights has one.
+pub spec fn is_right_advice(timetable: Timetable, bag: Bag, now: Int, advice: Advice) -> Bool {
+  is_right_route(timetable, bag, now, advice.route)
+    and if advice.route is some(route) and route.flights.size > 0 {
+      is_right_route(timetable, bag, load_by(timetable, route) + 1, advice.fallback)
+    } else {
+      advice.fallback is none
+    }
+}
+
+pub spec fn is_right_route(timetable: Timetable, bag: Bag, now: Int, found: Route?) -> Bool {
+  is_earliest(timetable, bag, now, found)
+    and if found is some(route) {
+      not goes_astray(timetable, bag, now, route) and has_exact_deadline(timetable, bag, now, route)
+    }
+}
+
+// The time that a scanner is given for a route with flights.
+pub spec fn load_by(timetable: Timetable, route: Route) -> Int {
+  id = route.flights.first() else return 0
+  first = timetable.flights.get(id) else return 0
+  airport = timetable.airports.list.get(first.from) else return 0
+  first.departs - airport.handling_minutes
+}
+
+// Whether the deadline is still to come, and is the very last minute at which the route works.
+spec fn has_exact_deadline(timetable: Timetable, bag: Bag, now: Int, route: Route) -> Bool {
+  deadline = load_by(timetable, route)
+  if route.flights.size > 0 {
+    now <= deadline
+      and not goes_astray(timetable, bag, deadline, route)
+      and goes_astray(timetable, bag, deadline + 1, route)
+  }
+}
 
 // Whether a bag that has been at the flight's airport `since` a time can be put on it.
 pub spec fn can_take(timetable: Timetable, bag: Bag, since: Int, flight: Flight) -> Bool {
