@@ -1,7 +1,7 @@
 // Works out where and when a bag can first get back to its owner.
 import ./bag { Bag }
 import ./minute { Minute }
-import ./rules { Place, can_take, delivers, gets_to, has_left }
+import ./rules { Place, can_take, delivers, gets_to, has_left, landing }
 import ./timetable { FlightId, Timetable }
 
 // `stop` is a position in the bag's stops, and `arrival` is when the bag gets there.
@@ -17,6 +17,12 @@ pub fn earliest(timetable: Timetable, bag: Bag, now: Minute) -> Reunion? {
     found.stop < bag.stops.size and not has_left(bag.stops[found.stop], found.arrival)
   }
 
+  claim if result is some(found) {
+    any chain: [FlightId] {
+      delivers(timetable, bag, now, chain, found.stop, found.arrival)
+    }
+  }
+
   // No chain reaches an earlier stop, or the same stop sooner.
   claim every chain: [FlightId], position: Int, time: Int {
     if delivers(timetable, bag, now, chain, position, time) {
@@ -27,8 +33,11 @@ pub fn earliest(timetable: Timetable, bag: Bag, now: Minute) -> Reunion? {
 
   var arrivals: List<Minute?> = List.filled(timetable.airports.list.size, none)
   arrivals[bag.location] = now
+  spec start = Place { airport: bag.location, time: now }
+  spec var chains: [[FlightId]] = arrivals.map(_ => [])  // how the bag gets to each airport
   var next = timetable.first_departure_from(now)
   for position, stop in bag.stops {
+    invariant are_reachable(timetable, bag, now, arrivals, chains, next)
     invariant every chain: [FlightId], earlier: Int, time: Int {
       if earlier < position { not delivers(timetable, bag, now, chain, earlier, time) }
     }
@@ -37,6 +46,7 @@ pub fn earliest(timetable: Timetable, bag: Bag, now: Minute) -> Reunion? {
       // A flight lands after all the earlier ones have left, so it can't put the bag on one of
       // them.
       invariant is_scanned(timetable, bag, now, arrivals, next)
+      invariant are_reachable(timetable, bag, now, arrivals, chains, next)
 
       flight = timetable.flights[next]
       if not stop.is_in_time(flight.departs) or is_by(arrivals[stop.airport], flight.departs) {
@@ -46,6 +56,9 @@ pub fn earliest(timetable: Timetable, bag: Bag, now: Minute) -> Reunion? {
       can_board = flight.can_carry(bag.weight)
         and is_by(arrivals[flight.from], timetable.loading_deadline(flight))
       if can_board and not is_by(arrivals[flight.to], flight.arrives) {
+        spec since = arrivals[flight.from] else now
+        proof one_flight_further(timetable, bag, start, chains[flight.from], since, next)
+        spec chains = chains.with_item_at(flight.to, chains[flight.from] + [next])
         arrivals[flight.to] = flight.arrives
       }
 
@@ -57,19 +70,14 @@ pub fn earliest(timetable: Timetable, bag: Bag, now: Minute) -> Reunion? {
         is_reached(arrivals, Place { airport: stop.airport, time })
       }
     } by {
-      scan_keeps_up(
-        timetable,
-        bag,
-        now,
-        arrivals,
-        next,
-        Place { airport: bag.location, time: now },
-        chain,
-        Place { airport: stop.airport, time },
-      )
+      scan_keeps_up(timetable, bag, now, arrivals, next, start, chain, Place {
+        airport: stop.airport,
+        time,
+      })
     }
 
     if arrivals[stop.airport] is some(arrival) and stop.is_in_time(arrival) {
+      prove delivers(timetable, bag, now, chains[stop.airport], position, arrival)
       return Reunion { stop: position, arrival }
     }
   }
@@ -122,7 +130,43 @@ proof fn scan_keeps_up(
   }
 
   if chain.size > 0 and timetable.flights.get(chain[0]) is some(flight) {
-    landed = Place { airport: flight.to, time: flight.arrives }
-    scan_keeps_up(timetable, bag, now, arrivals, next, landed, chain[1..], goal)
+    scan_keeps_up(timetable, bag, now, arrivals, next, landing(flight), chain[1..], goal)
+  }
+}
+
+// Whether each airport's chain gives its arrival. The limit on their sizes shows that a list could
+// hold them.
+spec fn are_reachable(
+  timetable: Timetable,
+  bag: Bag,
+  now: Int,
+  arrivals: [Minute?],
+  chains: [[FlightId]],
+  next: Int,
+) -> Bool {
+  start = Place { airport: bag.location, time: now }
+  chains.size == arrivals.size and every airport, chain in chains {
+    chain.size <= next
+      and if arrivals[airport] is some(time) {
+        gets_to(timetable, bag, start, chain, Place { airport, time })
+      }
+  }
+}
+
+proof fn one_flight_further(
+  timetable: Timetable,
+  bag: Bag,
+  start: Place,
+  chain: [FlightId],
+  time: Int,
+  id: FlightId,
+) {
+  require id < timetable.flights.size and can_take(timetable, bag, time, timetable.flights[id])
+  require gets_to(timetable, bag, start, chain, Place { airport: timetable.flights[id].from, time })
+  claim gets_to(timetable, bag, start, chain + [id], landing(timetable.flights[id]))
+
+  if chain.size > 0 {
+    one_flight_further(timetable, bag, landing(timetable.flights[chain[0]]), chain[1..], time, id)
+    prove (chain + [id])[1..] == chain[1..] + [id]
   }
 }

@@ -50,6 +50,8 @@ pub spec fn can_take(timetable: Timetable, bag: Bag, since: Int, flight: Flight)
 // A bag that's at `airport` at `time`.
 pub spec data Place { airport: Int, time: Int }
 
+pub spec fn landing(flight: Flight) -> Place { Place { airport: flight.to, time: flight.arrives } }
+
 // Whether these flights take the bag from `start` to the goal's airport, by the goal's time.
 pub spec fn gets_to(
   timetable: Timetable,
@@ -67,13 +69,7 @@ pub spec fn gets_to(
   flight = timetable.flights.get(chain[0]) else return false
   flight.from == start.airport
     and can_take(timetable, bag, start.time, flight)
-    and gets_to(
-      timetable,
-      bag,
-      Place { airport: flight.to, time: flight.arrives },
-      chain[1..],
-      goal,
-    )
+    and gets_to(timetable, bag, landing(flight), chain[1..], goal)
 }
 
 pub spec fn has_left(stop: Stop, time: Int) -> Bool {
@@ -167,8 +163,6 @@ pub proof fn chain_is_safe(
   claim gets_to(timetable, bag, start, chain, end_of(timetable, start, chain))
 
   if chain.size > 0 {
-    flight = timetable.flights[chain[0]]
-    landed = Place { airport: flight.to, time: flight.arrives }
-    chain_is_safe(timetable, bag, landed, chain[1..], goal)
+    chain_is_safe(timetable, bag, landing(timetable.flights[chain[0]]), chain[1..], goal)
   }
 }
