@@ -1,8 +1,13 @@
 // Chooses the flights for a bag.
+part proofs/routing
+
 import ./bag { Bag }
 import ./minute { Minute }
 import ./reunion { Reunion }
-import ./rules { Place, can_take, chain_is_safe, gets_to, is_right_advice, is_right_route, load_by }
+import ./rules {
+  Place, can_take, chain_is_safe, gets_to, is_no_worse, is_right_advice, is_right_route, landing,
+  load_by,
+}
 import ./timetable { AirportId, FlightId, Timetable }
 
 // `stop` is a position in the bag's stops. If there are no flights, the bag is already there.
@@ -39,7 +44,7 @@ pub fn best_route(timetable: Timetable, bag: Bag, now: Minute) -> Route? {
 // When the bag has to be handed in for its first flight, if it has one.
 pub fn Route.deadline(self, timetable: Timetable) -> Minute? {
   claim (result is none) == @flights.is_empty()
-  claim if result is some(time) { load_by(timetable, self) == time }
+  claim if result is some(time) { load_by(timetable, @flights) == time }
 
   first = timetable.flights[try @flights.first()]
   timetable.loading_deadline(first)
@@ -54,58 +59,72 @@ fn fewest_flights(
   arrival: Minute,
 ) -> List<FlightId>? {
   require now <= arrival
-  claim if result is some(chain) {
-    gets_to(timetable, bag, Place { airport: bag.location, time: now }, chain, Place {
-      airport: destination,
-      time: arrival,
-    })
+  spec start = Place { airport: bag.location, time: now }
+  spec goal = Place { airport: destination, time: arrival }
+  claim if result is some(chain) { gets_to(timetable, bag, start, chain, goal) }
+  claim every other: [FlightId] {
+    if gets_to(timetable, bag, start, other, goal) {
+      result is some(chain) and is_no_worse(timetable, chain, other)
+    }
   }
 
   // Each airport's ways get shorter as their deadlines get earlier, so the last one that a bag is
   // in time for is its best.
   var ways = List.filled(timetable.airports.list.size, List<Onward>())
   ways[destination].push(Onward { deadline: arrival, flights: [] })
-  spec goal = Place { airport: destination, time: arrival }
   first = timetable.first_departure_from(now)
   for id in reverse first..timetable.first_departure_from(arrival) {
     invariant every airport, options in ways {
       every way in options {
-        now <= way.deadline and leads_to(timetable, bag, airport, way, goal)
+        now <= way.deadline
+          and leads_to(timetable, bag, airport, way, goal)
+          and is_timed(timetable, way, id, arrival)
       }
     }
+
+    invariant every options in ways { get_shorter(options) }
+    invariant has_way(ways, goal, 0)
+    invariant is_searched(timetable, bag, now, ways, id)
 
     flight = timetable.flights[id]
     deadline = timetable.loading_deadline(flight)
     if deadline < now or not flight.can_carry(bag.weight) { continue }
 
     rest = ways[flight.to].last_where(way => flight.arrives <= way.deadline) else continue
+    prove every other in ways[flight.to] {
+      if flight.arrives <= other.deadline { rest.flights.size <= other.flights.size }
+    }
+
     if ways[flight.from].last() is some(later) and later.flights.size <= 1 + rest.flights.size {
+      prove deadline <= later.deadline
       continue
     }
 
     way = Onward { deadline, flights: [id] + rest.flights }
     proof one_more_flight(timetable, bag, id, rest, way, goal)
+    spec before = ways
     ways[flight.from].push(way)
+    prove every place: Place, count: Int {
+      if has_way(before, place, count) { has_way(ways, place, count) }
+    }
+  }
+
+  prove every other: [FlightId] {
+    if gets_to(timetable, bag, start, other, goal) and other.size > 0 {
+      has_way(ways, Place { airport: bag.location, time: load_by(timetable, other) }, other.size)
+    }
+  } by {
+    search_keeps_up(
+      timetable,
+      bag,
+      now,
+      ways,
+      first,
+      Place { airport: bag.location, time: load_by(timetable, other) },
+      other,
+      goal,
+    )
   }
 
   (try ways[bag.location].last()).flights
-}
-
-spec fn leads_to(timetable: Timetable, bag: Bag, airport: Int, way: Onward, goal: Place) -> Bool {
-  gets_to(timetable, bag, Place { airport, time: way.deadline }, way.flights, goal)
-}
-
-proof fn one_more_flight(
-  timetable: Timetable,
-  bag: Bag,
-  id: FlightId,
-  rest: Onward,
-  way: Onward,
-  goal: Place,
-) {
-  require id < timetable.flights.size and way.flights == [id] + rest.flights
-  require can_take(timetable, bag, way.deadline, timetable.flights[id])
-  require timetable.flights[id].arrives <= rest.deadline
-  require leads_to(timetable, bag, timetable.flights[id].to, rest, goal)
-  claim leads_to(timetable, bag, timetable.flights[id].from, way, goal)
 }

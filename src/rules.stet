@@ -8,7 +8,7 @@ import ./timetable { Flight, FlightId, Timetable }
 pub spec fn is_right_advice(timetable: Timetable, bag: Bag, now: Int, advice: Advice) -> Bool {
   is_right_route(timetable, bag, now, advice.route)
     and if advice.route is some(route) and route.flights.size > 0 {
-      is_right_route(timetable, bag, load_by(timetable, route) + 1, advice.fallback)
+      is_right_route(timetable, bag, load_by(timetable, route.flights) + 1, advice.fallback)
     } else {
       advice.fallback is none
     }
@@ -17,13 +17,15 @@ pub spec fn is_right_advice(timetable: Timetable, bag: Bag, now: Int, advice: Ad
 pub spec fn is_right_route(timetable: Timetable, bag: Bag, now: Int, found: Route?) -> Bool {
   is_earliest(timetable, bag, now, found)
     and if found is some(route) {
-      not goes_astray(timetable, bag, now, route) and has_exact_deadline(timetable, bag, now, route)
+      not goes_astray(timetable, bag, now, route)
+        and has_exact_deadline(timetable, bag, now, route)
+        and wins_ties(timetable, bag, now, route)
     }
 }
 
 // The time that a scanner is given for a route with flights.
-pub spec fn load_by(timetable: Timetable, route: Route) -> Int {
-  id = route.flights.first() else return 0
+pub spec fn load_by(timetable: Timetable, chain: [FlightId]) -> Int {
+  id = chain.first() else return 0
   first = timetable.flights.get(id) else return 0
   airport = timetable.airports.list.get(first.from) else return 0
   first.departs - airport.handling_minutes
@@ -31,7 +33,7 @@ pub spec fn load_by(timetable: Timetable, route: Route) -> Int {
 
 // Whether the deadline is still to come, and is the very last minute at which the route works.
 spec fn has_exact_deadline(timetable: Timetable, bag: Bag, now: Int, route: Route) -> Bool {
-  deadline = load_by(timetable, route)
+  deadline = load_by(timetable, route.flights)
   if route.flights.size > 0 {
     now <= deadline
       and not goes_astray(timetable, bag, deadline, route)
@@ -113,6 +115,22 @@ pub spec fn is_earliest(timetable: Timetable, bag: Bag, now: Int, found: Route?)
         route.stop < position or (route.stop == position and arrival <= time)
       }
     }
+}
+
+// Of the chains that reach its stop as soon, whether the route has the fewest flights, and then the
+// latest deadline.
+spec fn wins_ties(timetable: Timetable, bag: Bag, now: Int, route: Route) -> Bool {
+  arrival = end_of(timetable, Place { airport: bag.location, time: now }, route.flights).time
+  every chain: [FlightId] {
+    if delivers(timetable, bag, now, chain, route.stop, arrival) {
+      is_no_worse(timetable, route.flights, chain)
+    }
+  }
+}
+
+pub spec fn is_no_worse(timetable: Timetable, chain: [FlightId], other: [FlightId]) -> Bool {
+  chain.size < other.size
+    or (chain.size == other.size and load_by(timetable, chain) >= load_by(timetable, other))
 }
 
 // The rest says what must never happen to a bag, a flight at a time and without the rules above.
