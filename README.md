@@ -71,9 +71,10 @@ These are proved of every route and fallback that the search returns, for any ti
 - The flights go all the way to one of the owner's stops, and the bag is there before the owner leaves.
 - No flight is cancelled, or has a limit below the bag's weight.
 - No other chain reaches an earlier stop in time, or the same stop sooner. There's no route only if no chain reaches any stop in time.
+- Of the chains that reach that stop as soon, none has fewer flights, or as many and a later deadline.
 - The deadline hasn't passed, and is the last minute at which those flights work.
 - The fallback meets all of the above for a bag that's handed in a minute after the route's deadline.
 
-The search first finds the earliest arrival, and then the flights that give it. That it always finds them is checked on every call, where a failure would be logged and send no reply. That, and the choice among routes that tie, are tested against a model that tries every chain.
+It's also proved that working out a reply always ends and never panics, whatever the datagram holds (`answer` in src/main.stet). So the search always finds the flights for its earliest arrival.
 
 The rest is only tested: reading the requests, the files and the clock, reloading and its time limit, and writing the reply, including that it has all of a route's flights or none.

@@ -40,6 +40,9 @@ fn Latest.set(edit self, take timetable: Frozen<Timetable>) { @timetable = timet
 // Returns none for anything but a request. Two servers that answered each other's refusals would
 // never stop.
 fn answer(timetable: Timetable, datagram: [u8], now: Minute) -> Text? {
+  claim never panics
+  claim terminates
+
   asked = try request.parse(datagram)
   bag = asked.bag(timetable.airports) catch refusal { return reply.of_refusal(asked.id, refusal) }
   reply.of_advice(asked.id, timetable, bag, routing.advise(timetable, bag, now))

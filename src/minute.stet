@@ -4,7 +4,9 @@ import time
 const micros_per_minute = 60_000_000
 
 // The years 0 to 9999, which are those that RFC 3339 can write.
-pub type Minute = Int where -1_036_120_320 <= it <= 4_223_371_679
+pub const first_minute = -1_036_120_320
+const last_minute = 4_223_371_679
+pub type Minute = Int where first_minute <= it <= last_minute
 
 // Rounds up, since a minute that has begun is no longer all there for handling a bag.
 pub fn at_or_after(moment: Moment) -> Minute? {

@@ -3,6 +3,7 @@ import ./bag { Bag }
 import ./minute
 import ./request { Refusal }
 import ./routing { Advice, Route }
+import ./rules { can_be_written }
 import ./timetable { Flight, Timetable }
 
 // This is room for over a hundred flights, and any system can send it as one datagram.
@@ -10,6 +11,9 @@ pub const max_size = 8192
 
 // A route that doesn't fit is refused, and never cut short.
 pub fn of_advice(id: Str, timetable: Timetable, bag: Bag, advice: Advice) -> Text {
+  proved require can_be_written(timetable, bag, advice.route)
+  proved require can_be_written(timetable, bag, advice.fallback)
+
   whole = framed(id, advice_lines(timetable, bag, advice))
   if whole.size <= max_size { whole } else { framed(id, "ERROR route-too-long\n") }
 }
@@ -31,12 +35,17 @@ pub fn of_refusal(id: Str, refusal: Refusal) -> Text {
 fn framed(id: Str, lines: Str) -> Text { "REPLY {id}\n{lines}END\n" }
 
 fn advice_lines(timetable: Timetable, bag: Bag, advice: Advice) -> Text {
+  proved require can_be_written(timetable, bag, advice.route)
+  proved require can_be_written(timetable, bag, advice.fallback)
+
   lines = route_lines(timetable, bag, advice.route)
   if advice.route?.deadline(timetable) is none { return lines }
   "{lines}FALLBACK {route_lines(timetable, bag, advice.fallback)}"
 }
 
 fn route_lines(timetable: Timetable, bag: Bag, found: Route?) -> Text {
+  proved require can_be_written(timetable, bag, found)
+
   route = found else return "NO-ROUTE\n"
   destination = timetable.airports.list[bag.stops[route.stop].airport].code
   deadline = route.deadline(timetable) else return "HOLD {destination}\n"

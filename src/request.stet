@@ -1,6 +1,7 @@
 // Reads a scanner's datagram, which is `ROUTE ID KILOGRAMS LOCATION STOP...`.
 import ./bag { Bag, Stop }
 import ./minute
+import ./rules { names_listed_airports }
 import ./timetable { AirportId, Airports, Code, Kilograms, is_code }
 
 pub type Refusal =
@@ -22,6 +23,8 @@ pub fn parse(datagram: [u8]) -> Request? {
 }
 
 pub fn Request.bag(self, airports: Airports) -> Bag fails Refusal {
+  claim if succeeds { names_listed_airports(airports, result) }
+
   [weight, location, _, ..] = @fields else fail :bad_request
   Bag {
     weight: parse_weight(weight) else fail :bad_weight,
@@ -41,12 +44,18 @@ fn parse_weight(word: [u8]) -> Kilograms? {
 }
 
 fn parse_airport(word: [u8], airports: Airports) -> AirportId fails Refusal {
+  claim if succeeds {
+    result < airports.list.size and airports.list[result].code.bytes == word
+  }
+
   code = parse_code(word) else fail :bad_airport
   airports.find(code) else fail :unknown_airport(code)
 }
 
 // A stop is `AIRPORT@TIME` if the owner leaves it at that time, or just `AIRPORT` if they stay.
 fn parse_stop(word: [u8], airports: Airports) -> Stop fails Refusal {
+  claim if succeeds { result.airport < airports.list.size }
+
   (code, time) = word.cut('@')
   airport = parse_airport(code, airports)
   text = time else return Stop { airport, leaves: none }
@@ -54,6 +63,10 @@ fn parse_stop(word: [u8], airports: Airports) -> Stop fails Refusal {
 }
 
 fn parse_stops(words: [[u8]], airports: Airports) -> List<Stop> fails Refusal {
+  claim if succeeds {
+    every stop in result { stop.airport < airports.list.size }
+  }
+
   stops = words.map(word => parse_stop(word, airports))
   for i in 1..stops.size {
     previous_left = stops[i - 1].leaves else fail :stops_out_of_order

@@ -1,7 +1,7 @@
 // Works out where and when a bag can first get back to its owner.
 import ./bag { Bag }
 import ./minute { Minute }
-import ./rules { Place, can_take, delivers, gets_to, has_left, landing }
+import ./rules { Place, can_take, delivers, gets_to, has_left, landing, names_listed_airports }
 import ./timetable { FlightId, Timetable }
 
 // `stop` is a position in the bag's stops, and `arrival` is when the bag gets there.
@@ -13,6 +13,8 @@ pub data Reunion { stop: Size, arrival: Minute }
 // departure settles where the bag can be before each flight is looked at. All the stops share the
 // one pass, which only goes as far as the stop in hand needs.
 pub fn earliest(timetable: Timetable, bag: Bag, now: Minute) -> Reunion? {
+  proved require names_listed_airports(timetable.airports, bag)
+  claim never panics
   claim if result is some(found) {
     found.stop < bag.stops.size and not has_left(bag.stops[found.stop], found.arrival)
   }

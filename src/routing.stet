@@ -5,8 +5,8 @@ import ./bag { Bag }
 import ./minute { Minute }
 import ./reunion { Reunion }
 import ./rules {
-  Place, can_take, chain_is_safe, gets_to, is_no_worse, is_right_advice, is_right_route, landing,
-  load_by,
+  Place, can_be_written, can_take, chain_is_safe, gets_to, has_listed_flights, is_no_worse,
+  is_right_advice, is_right_route, landing, load_by, names_listed_airports,
 }
 import ./timetable { AirportId, FlightId, Timetable }
 
@@ -20,7 +20,12 @@ data Onward { deadline: Int, flights: List<FlightId> }
 pub data Advice { route: Route?, fallback: Route? }
 
 pub fn advise(timetable: Timetable, bag: Bag, now: Minute) -> Advice {
+  proved require names_listed_airports(timetable.airports, bag)
+  claim never panics
+  claim terminates
   claim is_right_advice(timetable, bag, now, result)
+  claim can_be_written(timetable, bag, result.route)
+    and can_be_written(timetable, bag, result.fallback)
 
   route = best_route(timetable, bag, now)
   deadline = route?.deadline(timetable) else return Advice { route, fallback: none }
@@ -30,19 +35,26 @@ pub fn advise(timetable: Timetable, bag: Bag, now: Minute) -> Advice {
 // Returns the route that gets the bag back soonest. Where several do, it's the one with the fewest
 // flights, since each transfer can lose the bag again, and then the one with the latest deadline.
 pub fn best_route(timetable: Timetable, bag: Bag, now: Minute) -> Route? {
+  proved require names_listed_airports(timetable.airports, bag)
+  claim never panics
   claim is_right_route(timetable, bag, now, result)
+  claim can_be_written(timetable, bag, result)
 
   Reunion { stop, arrival } = try reunion.earliest(timetable, bag, now)
   destination = bag.stops[stop].airport
+  spec start = Place { airport: bag.location, time: now }
+  spec goal = Place { airport: destination, time: arrival }
+  prove any chain: [FlightId] { gets_to(timetable, bag, start, chain, goal) }
   flights = fewest_flights(timetable, bag, now, destination, arrival)
     else panic("some chain gives the earliest arrival")
-  spec start = Place { airport: bag.location, time: now }
-  proof chain_is_safe(timetable, bag, start, flights, Place { airport: destination, time: arrival })
+  proof chain_is_safe(timetable, bag, start, flights, goal)
   Route { stop, flights }
 }
 
 // When the bag has to be handed in for its first flight, if it has one.
 pub fn Route.deadline(self, timetable: Timetable) -> Minute? {
+  proved require has_listed_flights(timetable, self)
+  claim never panics
   claim (result is none) == @flights.is_empty()
   claim if result is some(time) { load_by(timetable, @flights) == time }
 
@@ -59,6 +71,8 @@ fn fewest_flights(
   arrival: Minute,
 ) -> List<FlightId>? {
   require now <= arrival
+  proved require max(bag.location, destination) < timetable.airports.list.size
+  claim never panics
   spec start = Place { airport: bag.location, time: now }
   spec goal = Place { airport: destination, time: arrival }
   claim if result is some(chain) { gets_to(timetable, bag, start, chain, goal) }
@@ -95,8 +109,8 @@ fn fewest_flights(
       if flight.arrives <= other.deadline { rest.flights.size <= other.flights.size }
     }
 
-    if ways[flight.from].last() is some(later) and later.flights.size <= 1 + rest.flights.size {
-      prove deadline <= later.deadline
+    if not is_shortcut(ways[flight.from], rest) {
+      prove ways[flight.from].last() is some(later) and deadline <= later.deadline
       continue
     }
 
@@ -127,4 +141,14 @@ fn fewest_flights(
   }
 
   (try ways[bag.location].last()).flights
+}
+
+// Whether a flight that connects with `rest` is a shorter way than any that its airport has.
+fn is_shortcut(options: [Onward], rest: Onward) -> Bool {
+  claim never panics
+  claim result
+    == not (options.last() is some(later) and later.flights.size <= 1 + rest.flights.size)
+
+  later = options.last() else return true
+  1 + rest.flights.size < later.flights.size
 }

@@ -1,8 +1,27 @@
 // What a route has to do, in the spec's terms. Only claims use these, and they call none of the
 // code that they judge.
 import ./bag { Bag, Stop }
+import ./minute { first_minute }
 import ./routing { Advice, Route }
-import ./timetable { Flight, FlightId, Timetable }
+import ./timetable { Airports, Flight, FlightId, Timetable }
+
+pub spec fn names_listed_airports(airports: Airports, bag: Bag) -> Bool {
+  bag.location < airports.list.size
+    and every stop in bag.stops { stop.airport < airports.list.size }
+}
+
+// Whether the route's flights are in the timetable, and its deadline is in the calendar.
+pub spec fn has_listed_flights(timetable: Timetable, route: Route) -> Bool {
+  (every id in route.flights { id < timetable.flights.size })
+    and first_minute <= load_by(timetable, route.flights)
+}
+
+pub spec fn can_be_written(timetable: Timetable, bag: Bag, found: Route?) -> Bool {
+  route = found else return true
+  route.stop < bag.stops.size
+    and bag.stops[route.stop].airport < timetable.airports.list.size
+    and has_listed_flights(timetable, route)
+}
 
 // The fallback is for a bag that's a minute late, so only a route with flights has one.
 pub spec fn is_right_advice(timetable: Timetable, bag: Bag, now: Int, advice: Advice) -> Bool {

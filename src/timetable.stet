@@ -18,6 +18,7 @@ pub data Airport { code: Code, handling_minutes: u32 }
 pub type AirportId = Size
 
 pub type Airports { pub readonly list: List<Airport> = [], ids: Map<Text, AirportId> = Map() }
+  claim every code, id in @ids { id < @list.size and @list[id].code == code }
 
 pub fn Airports.new() -> Airports { Airports {} }
 
