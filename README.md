@@ -75,6 +75,13 @@ These are proved of every route and fallback that the search returns, for any ti
 - The deadline hasn't passed, and is the last minute at which those flights work.
 - The fallback meets all of the above for a bag that's handed in a minute after the route's deadline.
 
+These are proved of every reply that's handed to the socket (`handle_datagram` in src/main.stet, in the terms of src/wording.stet):
+
+- Its text is exactly the protocol's for that advice: the destination, the deadline and every flight of the route in order, and then the same for the fallback, with each time in UTC. If that's over 8,192 bytes, it's `ERROR route-too-long`, with no flights at all.
+- A request whose bag can't be read gets one `ERROR` line. Which reason it gives is only tested.
+- It has at most 8,192 bytes, and ends with the `END` line.
+- It's worked out from one timetable and the server's clock, and goes to the scanner that asked. A request that's handled gets one reply, and nothing else is ever sent.
+
 It's also proved that working out a reply always ends and never panics, whatever the datagram holds (`answer` in src/main.stet). So the search always finds the flights for its earliest arrival.
 
-The rest is only tested: reading the requests, the files and the clock, reloading and its time limit, and writing the reply, including that it has all of a route's flights or none.
+The rest is only tested: reading the requests, the files and the clock, and reloading and its time limit.

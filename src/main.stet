@@ -16,8 +16,12 @@ import ./request
 import ./routing
 import ./timetable { Timetable }
 import ./timetable_csv
+import ./wording { is_one_whole_datagram, is_right_reply }
 
 const max_request_size = 65_535  // No datagram is larger, so none is dropped for its size.
+
+// Nothing but `handle_datagram` sends anything, so its claims cover every reply.
+claim never uses Udp except [Udp.listen, Udp.receive, Udp.close, handle_datagram]
 
 data Options is cli.Cli {
   listen: net.Address,  // where scanners send their datagrams
@@ -42,6 +46,9 @@ fn Latest.set(edit self, take timetable: Frozen<Timetable>) { @timetable = timet
 fn answer(timetable: Timetable, datagram: [u8], now: Minute) -> Text? {
   claim never panics
   claim terminates
+  claim (result is none) == (request.parse(datagram) is none)
+  claim if result is some(text) { is_right_reply(timetable, datagram, now, text) }
+  claim if result is some(text) { is_one_whole_datagram(text) }
 
   asked = try request.parse(datagram)
   bag = asked.bag(timetable.airports) catch refusal { return reply.of_refusal(asked.id, refusal) }
@@ -49,6 +56,18 @@ fn answer(timetable: Timetable, datagram: [u8], now: Minute) -> Text? {
 }
 
 fn handle_datagram(socket: net.Socket, datagram: Datagram) {
+  claim Udp.reply.calls.size <= 1 and Current.get.calls.size <= 1
+  claim if request.parse(datagram.bytes) is not none { Udp.reply called }
+  claim before Udp.reply(_, scanner, text) {
+    scanner == datagram.sender
+      and is_one_whole_datagram(text)
+      and last Clock.now returned moment
+      and minute.at_or_after(moment) is some(now)
+      and any Current.get returned timetable {
+        is_right_reply(timetable.value, datagram.bytes, now, text)
+      }
+  }
+
   now = minute.at_or_after(Clock.now()) else panic("the clock is between the years 0 and 9999")
   text = answer(Current.get().value, datagram.bytes, now) else return
 

@@ -1,5 +1,6 @@
 // Every time in this program is a whole minute, counted from the start of 1970 in UTC.
 import time
+import ./wording { time_text }
 
 const micros_per_minute = 60_000_000
 
@@ -30,6 +31,8 @@ pub fn parse(text: [u8]) -> Minute? {
 }
 
 pub fn format(minute: Minute) -> Text {
+  claim result.bytes == time_text(minute)
+
   moment = Moment.from_seconds(minute * 60)
   clock = time.time_of_day(moment)
   "{time.date(moment)}T{clock.hour.zero_pad(2)}:{clock.minute.zero_pad(2)}Z"

@@ -4,21 +4,30 @@ import ./minute
 import ./request { Refusal }
 import ./routing { Advice, Route }
 import ./rules { can_be_written }
-import ./timetable { Flight, Timetable }
+import ./timetable { Code, FlightId, Timetable }
+import ./wording {
+  advice_text, flight_text, flights_text, gives_reason, is_one_whole_datagram, is_refusal,
+  reply_text, route_text, tells,
+}
 
 // This is room for over a hundred flights, and any system can send it as one datagram.
 pub const max_size = 8192
 
 // A route that doesn't fit is refused, and never cut short.
-pub fn of_advice(id: Str, timetable: Timetable, bag: Bag, advice: Advice) -> Text {
+pub fn of_advice(id: Code, timetable: Timetable, bag: Bag, advice: Advice) -> Text {
   proved require can_be_written(timetable, bag, advice.route)
   proved require can_be_written(timetable, bag, advice.fallback)
+  claim tells(result, id, timetable, bag, advice)
+  claim is_one_whole_datagram(result)
 
   whole = framed(id, advice_lines(timetable, bag, advice))
   if whole.size <= max_size { whole } else { framed(id, "ERROR route-too-long\n") }
 }
 
-pub fn of_refusal(id: Str, refusal: Refusal) -> Text {
+pub fn of_refusal(id: Code, refusal: Refusal) -> Text {
+  claim is_refusal(result, id)
+  claim is_one_whole_datagram(result)
+
   reason = match refusal {
     :bad_request => "bad-request"
     :bad_weight => "bad-weight"
@@ -28,15 +37,24 @@ pub fn of_refusal(id: Str, refusal: Refusal) -> Text {
     :stops_out_of_order => "stops-out-of-order"
   }
 
-  framed(id, "ERROR {reason}\n")
+  text = framed(id, "ERROR {reason}\n")
+  prove gives_reason(text, id, reason)
+  text
 }
 
 // The last line lets a scanner notice that its own buffer cut the reply short.
-fn framed(id: Str, lines: Str) -> Text { "REPLY {id}\n{lines}END\n" }
+fn framed(id: Str, lines: Str) -> Text {
+  claim result.bytes == reply_text(id, lines)
+  claim if lines.ends_with("\n") { result.ends_with("\nEND\n") }
+
+  "REPLY {id}\n{lines}END\n"
+}
 
 fn advice_lines(timetable: Timetable, bag: Bag, advice: Advice) -> Text {
   proved require can_be_written(timetable, bag, advice.route)
   proved require can_be_written(timetable, bag, advice.fallback)
+  claim result.bytes == advice_text(timetable, bag, advice)
+  claim result.ends_with("\n")
 
   lines = route_lines(timetable, bag, advice.route)
   if advice.route?.deadline(timetable) is none { return lines }
@@ -45,17 +63,30 @@ fn advice_lines(timetable: Timetable, bag: Bag, advice: Advice) -> Text {
 
 fn route_lines(timetable: Timetable, bag: Bag, found: Route?) -> Text {
   proved require can_be_written(timetable, bag, found)
+  claim result.bytes == route_text(timetable, bag, found)
+  claim result.ends_with("\n")
 
   route = found else return "NO-ROUTE\n"
   destination = timetable.airports.list[bag.stops[route.stop].airport].code
   deadline = route.deadline(timetable) else return "HOLD {destination}\n"
   var lines = "SEND {destination} LOAD-BY {minute.format(deadline)}\n"
-  for id in route.flights { lines.add(flight_line(timetable, timetable.flights[id])) }
+  spec heading = lines.bytes
+  for at, id in route.flights {
+    invariant lines.bytes == heading + flights_text(timetable, route.flights[..at])
+    invariant lines.ends_with("\n")
+
+    lines.add(flight_line(timetable, id))
+  }
 
   lines
 }
 
-fn flight_line(timetable: Timetable, flight: Flight) -> Text {
+fn flight_line(timetable: Timetable, id: FlightId) -> Text {
+  proved require id < timetable.flights.size
+  claim result.bytes == flight_text(timetable, id)
+  claim result.ends_with("\n")
+
+  flight = timetable.flights[id]
   departure = "{timetable.airports.list[flight.from].code} {minute.format(flight.departs)}"
   arrival = "{timetable.airports.list[flight.to].code} {minute.format(flight.arrives)}"
   "FLIGHT {flight.number} {departure} {arrival}\n"

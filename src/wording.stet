@@ -1,0 +1,93 @@
+// What a reply has to say, in the terms of README.md's protocol. Only claims use these, and they
+// call none of the code that they judge.
+import time
+import ./bag { Bag }
+import ./request
+import ./routing { Advice, Route }
+import ./rules { is_right_advice, load_by }
+import ./timetable { FlightId, Timetable }
+
+// Whether the text gives the right advice for the datagram's bag, or refuses a bad request.
+pub spec fn is_right_reply(timetable: Timetable, datagram: [u8], now: Int, text: [u8]) -> Bool {
+  asked = request.parse(datagram) else return false
+  if asked.bag(timetable.airports) returns bag {
+    any advice: Advice {
+      is_right_advice(timetable, bag, now, advice) and tells(text, asked.id, timetable, bag, advice)
+    }
+  } else {
+    is_refusal(text, asked.id)
+  }
+}
+
+pub spec fn is_refusal(text: [u8], id: [u8]) -> Bool {
+  any reason: Text { gives_reason(text, id, reason) }
+}
+
+pub spec fn gives_reason(text: [u8], id: [u8], reason: [u8]) -> Bool {
+  not reason.has('\n') and text == reply_text(id, "ERROR " + reason + "\n")
+}
+
+// Whether the text has all of the advice, or else none of it because it wouldn't fit.
+pub spec fn tells(text: [u8], id: [u8], timetable: Timetable, bag: Bag, advice: Advice) -> Bool {
+  whole = reply_text(id, advice_text(timetable, bag, advice))
+  text == if whole.size <= 8192 { whole } else { reply_text(id, "ERROR route-too-long\n".bytes) }
+}
+
+pub spec fn is_one_whole_datagram(text: [u8]) -> Bool {
+  text.size <= 8192 and text.ends_with("\nEND\n")
+}
+
+pub spec fn reply_text(id: [u8], lines: [u8]) -> [u8] { "REPLY " + id + "\n" + lines + "END\n" }
+
+pub spec fn advice_text(timetable: Timetable, bag: Bag, advice: Advice) -> [u8] {
+  first = route_text(timetable, bag, advice.route)
+  if advice.route is some(route) and route.flights.size > 0 {
+    first + "FALLBACK " + route_text(timetable, bag, advice.fallback)
+  } else {
+    first
+  }
+}
+
+pub spec fn route_text(timetable: Timetable, bag: Bag, found: Route?) -> [u8] {
+  route = found else return "NO-ROUTE\n"
+  stop = bag.stops.get(route.stop) else return []
+  destination = code_text(timetable, stop.airport)
+  if route.flights.size == 0 { return "HOLD " + destination + "\n" }
+  "SEND "
+    + destination
+    + " LOAD-BY "
+    + time_text(load_by(timetable, route.flights))
+    + "\n"
+    + flights_text(timetable, route.flights)
+}
+
+pub spec fn flights_text(timetable: Timetable, chain: [FlightId]) -> [u8] {
+  chain.flat_map(id => flight_text(timetable, id))
+}
+
+pub spec fn flight_text(timetable: Timetable, id: FlightId) -> [u8] {
+  flight = timetable.flights.get(id) else return []
+  "FLIGHT "
+    + flight.number.bytes
+    + " "
+    + code_text(timetable, flight.from)
+    + " "
+    + time_text(flight.departs)
+    + " "
+    + code_text(timetable, flight.to)
+    + " "
+    + time_text(flight.arrives)
+    + "\n"
+}
+
+spec fn code_text(timetable: Timetable, id: Int) -> [u8] {
+  airport = timetable.airports.list.get(id) else return []
+  airport.code.bytes
+}
+
+// The time in UTC, for a count of minutes since 1970.
+pub spec fn time_text(minutes: Int) -> [u8] {
+  date = time.date_of_epoch_day(minutes.floor_div(24 * 60))
+  of_day = minutes.floor_mod(24 * 60)
+  time.date_text(date) + "T" + zero_padded(of_day / 60, 2) + ":" + zero_padded(of_day % 60, 2) + "Z"
+}
