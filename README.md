@@ -84,4 +84,6 @@ These are proved of every reply that's handed to the socket (`handle_datagram` i
 
 It's also proved that working out a reply always ends and never panics, whatever the datagram holds (`answer` in src/main.stet). So the search always finds the flights for its earliest arrival.
 
-The rest is only tested: reading the requests, the files and the clock, and reloading and its time limit.
+A bag that's read from a request is proved to have the weight, the location and all the stops that its words give, in order, and a stop with a time is never taken for one where the owner stays. The clock is proved to be rounded up. That a good request isn't refused, and which minute a written time stands for, are only tested.
+
+The rest is only tested: reading the files, and reloading and its time limit.

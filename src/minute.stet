@@ -11,6 +11,8 @@ pub type Minute = Int where first_minute <= it <= last_minute
 
 // Rounds up, since a minute that has begun is no longer all there for handling a bag.
 pub fn at_or_after(moment: Moment) -> Minute? {
+  claim if result is some(minute) { 0 <= minute * 60_000_000 - moment.micros() < 60_000_000 }
+
   Minute.of(moment.micros().ceil_div(micros_per_minute))
 }
 

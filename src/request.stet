@@ -3,6 +3,7 @@ import ./bag { Bag, Stop }
 import ./minute
 import ./rules { names_listed_airports }
 import ./timetable { AirportId, Airports, Code, Kilograms, is_code }
+import ./wording { describes_bag, describes_stop, names_airport }
 
 pub type Refusal =
   | bad_request
@@ -17,6 +18,12 @@ pub data Request { id: Code, fields: List<[u8]> }
 
 // Returns none if the datagram doesn't begin with ROUTE and an id.
 pub fn parse(datagram: [u8]) -> Request? {
+  claim (result is not none)
+    == (datagram.word_list() is ["ROUTE", id, ..] and id.utf8() is some(text) and is_code(text))
+  claim if result is some(asked) {
+    datagram.word_list()[1] == asked.id.bytes and datagram.word_list()[2..] == asked.fields
+  }
+
   words = datagram.words().list()
   ["ROUTE", id, ..] = words else return none
   Request { id: try parse_code(id), fields: copy words[2..] }
@@ -24,6 +31,7 @@ pub fn parse(datagram: [u8]) -> Request? {
 
 pub fn Request.bag(self, airports: Airports) -> Bag fails Refusal {
   claim if succeeds { names_listed_airports(airports, result) }
+  claim if succeeds { describes_bag(@fields, airports, result) }
 
   [weight, location, _, ..] = @fields else fail :bad_request
   Bag {
@@ -44,9 +52,7 @@ fn parse_weight(word: [u8]) -> Kilograms? {
 }
 
 fn parse_airport(word: [u8], airports: Airports) -> AirportId fails Refusal {
-  claim if succeeds {
-    result < airports.list.size and airports.list[result].code.bytes == word
-  }
+  claim if succeeds { names_airport(word, airports, result) }
 
   code = parse_code(word) else fail :bad_airport
   airports.find(code) else fail :unknown_airport(code)
@@ -54,7 +60,7 @@ fn parse_airport(word: [u8], airports: Airports) -> AirportId fails Refusal {
 
 // A stop is `AIRPORT@TIME` if the owner leaves it at that time, or just `AIRPORT` if they stay.
 fn parse_stop(word: [u8], airports: Airports) -> Stop fails Refusal {
-  claim if succeeds { result.airport < airports.list.size }
+  claim if succeeds { describes_stop(word, airports, result) }
 
   (code, time) = word.cut('@')
   airport = parse_airport(code, airports)
@@ -64,7 +70,8 @@ fn parse_stop(word: [u8], airports: Airports) -> Stop fails Refusal {
 
 fn parse_stops(words: [[u8]], airports: Airports) -> List<Stop> fails Refusal {
   claim if succeeds {
-    every stop in result { stop.airport < airports.list.size }
+    result.size == words.size
+      and every i, stop in result { describes_stop(words[i], airports, stop) }
   }
 
   stops = words.map(word => parse_stop(word, airports))

@@ -1,11 +1,35 @@
-// What a reply has to say, in the terms of README.md's protocol. Only claims use these, and they
-// call none of the code that they judge.
+// What a request means and what a reply has to say, in the terms of README.md's protocol. Only
+// claims use these.
 import time
-import ./bag { Bag }
+import ./bag { Bag, Stop }
+import ./minute
 import ./request
 import ./routing { Advice, Route }
 import ./rules { is_right_advice, load_by }
-import ./timetable { FlightId, Timetable }
+import ./timetable { Airports, FlightId, Kilograms, Timetable }
+
+// Whether the bag has the weight, the location and all the stops that the words after the id give.
+pub spec fn describes_bag(words: [[u8]], airports: Airports, bag: Bag) -> Bool {
+  words.size == 2 + bag.stops.size
+    and words[0].utf8() is some(weight)
+    and Kilograms.read(weight) == bag.weight
+    and names_airport(words[1], airports, bag.location)
+    and every i, stop in bag.stops { describes_stop(words[2 + i], airports, stop) }
+}
+
+pub spec fn describes_stop(word: [u8], airports: Airports, stop: Stop) -> Bool {
+  (code, when) = word.cut('@')
+  names_airport(code, airports, stop.airport)
+    and if when is some(text) {
+      stop.leaves is not none and minute.parse(text) == stop.leaves
+    } else {
+      stop.leaves is none
+    }
+}
+
+pub spec fn names_airport(word: [u8], airports: Airports, id: Int) -> Bool {
+  airports.list.get(id) is some(airport) and airport.code.bytes == word
+}
 
 // Whether the text gives the right advice for the datagram's bag, or refuses a bad request.
 pub spec fn is_right_reply(timetable: Timetable, datagram: [u8], now: Int, text: [u8]) -> Bool {
