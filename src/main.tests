@@ -387,6 +387,11 @@ test "on a quiet day, two files that are renamed within a second are taken up to
 
 test "a cancellation that was seen isn't lost to a bad copy just after it" {
   with_server(() => {
+    if each(false, true) {
+      remove_file("flights.csv")
+      wait(2s)
+    }
+
     expect_change(on_first_flight, on_second_flight, () => {
       rename_into_place("flights.csv", first_flight_cancelled)
       wait(300ms)
@@ -418,6 +423,38 @@ test "a file that shrinks by more than half is used, with a warning" {
     reload_config([("flights.csv", flights_header)])
     expect ask("ROUTE a 20 LHR JFK") == "REPLY a\nNO-ROUTE\nEND\n"
     expect since.was_logged("Was it truncated?")
+  })
+}
+
+// This takes 50 ms.
+fn send_sighup() { reload_config([]) }
+
+// Changes both files, and leaves time for that to show. A reply from half of the change would be
+// neither `on_first_flight` nor `after_both_change`.
+fn change_both_files(between_renames: fn()) {
+  rename_into_place("airports.csv", airports.replace("LHR,45", "LHR,50"))
+  between_renames()
+  rename_into_place("flights.csv", first_flight_cancelled)
+  wait(4s)
+}
+
+const after_both_change: Text = on_second_flight.replace(":15Z", ":10Z")
+
+test "after a run of renames ends with SIGHUP, two files are still taken up together" {
+  with_server(() => {
+    repeat_for(2s + 200ms * each(0..6), 200ms, _ => rename_into_place("flights.csv", flights))
+    send_sighup()
+    wait(5s)
+    expect_change(on_first_flight, after_both_change, () => change_both_files(() => wait(500ms)))
+  })
+}
+
+test "after a run of renames ends with a file missing, two files are still taken up together" {
+  with_server(() => {
+    repeat_for(2s + 200ms * each(0..6), 200ms, _ => rename_into_place("flights.csv", flights))
+    remove_file("airports.csv")
+    wait(5s)
+    expect_change(on_first_flight, after_both_change, () => change_both_files(() => wait(500ms)))
   })
 }
 

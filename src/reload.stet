@@ -121,15 +121,21 @@ fn Watcher.check(edit self) -> Bool {
     return false
   }
 
+  was_behind = replace(edit @is_behind, false)
   previous = replace(edit @latest, @latest.reopen_between_updates())
   @needs_load = true
   @settles_at = Clock.monotonic() + settle_time
-  if @is_behind { return true }
+  if was_behind { return true }
   if not @settle() { return false }
 
   // If a file that was already there has just been replaced, this may be half of an update to both
   // files, or a write in place that was given up. Passing over two in a row could go on for ever.
-  not @latest.files.any(held => previous.holds(held) and held.is_replaced())
+  not @latest.files.any(held => @may_have_been_there(held, previous) and held.is_replaced())
+}
+
+// While one file can't be opened, `previous` isn't kept up to date with the others.
+fn Watcher.may_have_been_there(self, held: HeldFile, previous: Snapshot) -> Bool {
+  previous.holds(held) or (@last_error is some(error) and error.path != held.file.name)
 }
 
 fn Watcher.wait_for_change(edit self) {
@@ -181,6 +187,7 @@ pub fn Watcher.run<T: Owned>(
       if signal is :again(total) {
         hangups = total
         @needs_load = true
+        @is_behind = false
         @latest = @latest.reopen()
         @settles_at = none
       }
