@@ -458,6 +458,21 @@ test "after a run of renames ends with a file missing, two files are still taken
   })
 }
 
+test "a SIGHUP between the renames of one update doesn't use half of it" {
+  with_server(() => {
+    wait(20ms * each(0..5))
+    expect_change(on_first_flight, after_both_change, () => {
+      _ = tasks.all(
+        () => change_both_files(() => wait(20ms)),
+        () => {
+          wait(10ms)
+          send_sighup()
+        },
+      )
+    })
+  })
+}
+
 type Update =
   | rename_flights
   | rename_airports

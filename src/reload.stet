@@ -53,18 +53,26 @@ pub fn Snapshot.read_text(self, index: Size) -> Text {
   file.read_all().into_text() else fail file.error(:not_utf8)
 }
 
-fn Snapshot.reopen(self) -> Snapshot { open(@files.map(held => copy held.path)) }
-
-// Like `reopen`, but tries again if it fell between the renames of one update.
-fn Snapshot.reopen_between_updates(self) -> Snapshot {
+// Like `open`, but tries again if it fell between the renames of one update. SIGHUP cancels a
+// check, and mustn't cut this wait short.
+fn open_between_updates(paths: [Path]) -> Snapshot {
   for _ in 0..max_tries_to_open {
-    next = @reopen()
-    _ = tasks.sleep(gap_between_renames)
+    next = open(paths)
+    _ = tasks.uncanceled(forever, () => tasks.sleep(gap_between_renames))
     if next.is_current() { return next }
   }
 
-  @reopen()
+  open(paths)
 }
+
+// If these are still the files, no update is under way, so there's nothing to wait for.
+fn Snapshot.reopen(self) -> Snapshot {
+  paths = @files.map(held => copy held.path)
+  next = open(paths)
+  if next.files.all(held => @holds(held)) { next } else { open_between_updates(paths) }
+}
+
+fn Snapshot.is_replaced(self) -> Bool { @files.any(held => held.is_replaced()) }
 
 fn Snapshot.is_current(self) -> Bool { @files.all(held => held.is_current()) }
 
@@ -96,7 +104,7 @@ pub type Watcher {
 
 // Opens the files, for the caller to load from `latest` before it calls `run`.
 pub fn Watcher.new(paths: [Path]) -> Watcher {
-  latest = open(paths)
+  latest = open_between_updates(paths)
   loaded_sizes = latest.files.map(held => held.stat.size)
   Watcher { latest, loaded_sizes }
 }
@@ -106,7 +114,7 @@ pub fn Watcher.new(paths: [Path]) -> Watcher {
 fn Watcher.settle(edit self) -> Bool {
   while @settles_at is some(time) {
     if tasks.sleep(check_interval) is not :woke { return false }
-    @is_behind = @latest.files.any(held => held.is_replaced())
+    @is_behind = @latest.is_replaced()
     @latest.fail_if_written()
     if Clock.monotonic() >= time { @settles_at = none }
   }
@@ -122,7 +130,7 @@ fn Watcher.check(edit self) -> Bool {
   }
 
   was_behind = replace(edit @is_behind, false)
-  previous = replace(edit @latest, @latest.reopen_between_updates())
+  previous = replace(edit @latest, @latest.reopen())
   @needs_load = true
   @settles_at = Clock.monotonic() + settle_time
   if was_behind { return true }

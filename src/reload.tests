@@ -93,3 +93,17 @@ test "a load isn't used if its file is written to meanwhile" {
   )
   expect used == [100ms]
 }
+
+test "a watcher that starts between the renames of one update doesn't begin with half of it" {
+  for path in paths { io.save(path, "0") }
+
+  io.save("a", "1")
+  (watcher, _) = tasks.all(
+    () => Watcher.new(paths),
+    () => {
+      _ = tasks.sleep(20ms)
+      io.save("b", "1", durable: false)
+    },
+  )
+  expect [0, 1].all(index => watcher.latest.read_text(index) == "1")
+}
