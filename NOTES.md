@@ -8,6 +8,10 @@
 - **What if a bad timetable follows a good one at once?** The limit is given for good ones that
   follow. A good one that's replaced before the server has picked it up is never read, so if only
   bad ones follow, its cancellations don't show until the next good one.
+- **Should SIGHUP wait for an update that's half made?** It loads the files as they are, so one
+  that comes during a write in place, or between two renames that aren't back to back, can have half
+  an update used until the rest is taken up. That's the one way round rule 8, and we take it that
+  whoever sends SIGHUP has finished. The same goes for starting the server.
 
 ## Rules that must always hold
 
@@ -39,6 +43,8 @@
 - Renames of the two files count as one update if they're within a second of each other. While
   updates keep coming, they have to be back to back, and the updates at least 100 ms apart. Or else
   the pair that was in place between them may be used as a timetable of its own.
+- If a timetable that the server has picked up is replaced while it settles, SIGHUP lets that reload
+  end first, since the files that replaced it may be bad.
 - A bad timetable is logged once, and isn't read again until it changes or SIGHUP comes. A file that
   can't be read is tried until it can be.
 - A pipe is read only at the start. A reload that finds one is refused, and logged.

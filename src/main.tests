@@ -401,6 +401,24 @@ test "a cancellation that was seen isn't lost to a bad copy just after it" {
   })
 }
 
+test "a cancellation that was seen isn't lost if SIGHUP finds a bad copy, or none" {
+  with_server(() => {
+    expect_change(on_first_flight, on_second_flight, () => {
+      rename_into_place("flights.csv", first_flight_cancelled)
+      wait(300ms)
+      if each(true, false) {
+        rename_into_place("flights.csv", "{flights}\nBA9,LHR")
+      } else {
+        // `remove_file` would also empty the file that the server has open.
+        main_host().run_function(() => io.remove("flights.csv"))
+      }
+
+      send_sighup()
+      wait(4s)
+    })
+  })
+}
+
 test "a file that's missing or isn't text is logged once, and taken up when it's mended" {
   with_server(() => {
     since = checkpoint()
@@ -470,6 +488,27 @@ test "a SIGHUP between the renames of one update doesn't use half of it" {
         },
       )
     })
+  })
+}
+
+test "SIGHUP takes up an update that's still settling at once, and all of it" {
+  with_server(() => {
+    rename_into_place("airports.csv", airports.replace("LHR,45", "LHR,50"))
+    wait(each(0ms, 300ms))
+    rename_into_place("flights.csv", first_flight_cancelled)
+    wait(each(0ms, 300ms))
+    send_sighup()
+    wait(100ms)
+    expect ask("ROUTE a 20 LHR JFK") == after_both_change
+  })
+}
+
+test "SIGHUP takes up a write in place at once, whenever the last of it came" {
+  with_server(() => {
+    write_file("flights.csv", flights_header)
+    wait(300ms + 20ms * each(0..5))
+    reload_config([("flights.csv", first_flight_cancelled)])
+    expect ask("ROUTE a 20 LHR JFK") == on_second_flight
   })
 }
 

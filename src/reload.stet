@@ -122,7 +122,8 @@ fn Watcher.settle(edit self) -> Bool {
   true
 }
 
-// Returns true if the files have changed, and it's time to load `latest`.
+// Returns true if the files have changed, and it's time to load `latest`. If it's canceled, that
+// may not have settled yet.
 fn Watcher.check(edit self) -> Bool {
   if not @needs_load and @latest.is_current() {
     @last_error = none
@@ -134,7 +135,7 @@ fn Watcher.check(edit self) -> Bool {
   @needs_load = true
   @settles_at = Clock.monotonic() + settle_time
   if was_behind { return true }
-  if not @settle() { return false }
+  _ = @settle()
 
   // If a file that was already there has just been replaced, this may be half of an update to both
   // files, or a write in place that was given up. Passing over two in a row could go on for ever.
@@ -146,15 +147,26 @@ fn Watcher.may_have_been_there(self, held: HeldFile, previous: Snapshot) -> Bool
   previous.holds(held) or (@last_error is some(error) and error.path != held.file.name)
 }
 
-fn Watcher.wait_for_change(edit self) {
+// Returns true if there's a change to load, even if it was canceled.
+fn Watcher.wait_for_change(edit self) -> Bool {
   while tasks.sleep(check_interval) is :woke {
     is_ready = @check() catch e {
       @report(e)
       false
     }
 
-    if is_ready { return }
+    if is_ready { return true }
   }
+
+  false
+}
+
+// Makes `latest` the files as they are, with no time to settle.
+fn Watcher.reopen_now(edit self) {
+  @needs_load = true
+  @is_behind = false
+  @settles_at = none
+  @latest = @latest.reopen()
 }
 
 // A file that can't be read is tried at every check, so its error is logged just once.
@@ -189,15 +201,13 @@ pub fn Watcher.run<T: Owned>(
 ) {
   var hangups = 0
   loop {
-    (_, signal) = tasks.race(() => @wait_for_change(), () => Reload.wait(hangups))
+    (has_change, signal) = tasks.race(() => @wait_for_change(), () => Reload.wait(hangups))
     if tasks.is_canceled() { return }
     {
-      if signal is :again(total) {
+      // A change that has since been replaced goes before SIGHUP, as what replaced it may be bad.
+      if signal is :again(total) and not (has_change and @latest.is_replaced()) {
         hangups = total
-        @needs_load = true
-        @is_behind = false
-        @latest = @latest.reopen()
-        @settles_at = none
+        @reopen_now()
       }
 
       @latest.fail_if_stream()
