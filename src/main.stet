@@ -106,6 +106,7 @@ fn load(files: reload.Snapshot) -> Frozen<Timetable> {
 // The exit code is 2 for a bad option or timetable, and 1 for any other failure.
 fn main() -> u8 {
   options = cli.read<Options>("stray-bags") catch e { return cli.report(e) }
+  _ = Reload.wait(-1)  // Until this is first called, SIGHUP ends the program.
   paths = [options.airports.path(), options.flights.path()]
   var watcher = reload.Watcher.new(paths) catch e { return io.report(2, "stray-bags: {e}") }
   timetable = load(watcher.latest) catch e { return io.report(2, "stray-bags: {e}") }

@@ -1,6 +1,7 @@
 // Runs the built server while its timetable keeps being replaced, on a real disk and with loads
 // that take real time.
 import exec
+import file_changes
 import file_details
 import io
 import net
@@ -60,12 +61,8 @@ fn replace_flights_with_pipe() {
   io.remove("flights.csv")
 }
 
-fn run_busy_day(extra_count: Int, every: Duration, begins_with_pipe: Bool = false) {
+fn start_server(port: net.Port) -> exec.Child {
   program = Env.get("PROGRAM") else panic("PROGRAM isn't set")
-  port = settings.port("PORT") else panic("PORT isn't set")
-  io.save("airports.csv", airports)
-  io.save("flights.csv", flights("scheduled", extra_count), durable: false)
-  cancelled = flights("cancelled", extra_count)
   command = exec.any_program(program, [
     "--listen",
     "127.0.0.1:{port}",
@@ -74,9 +71,33 @@ fn run_busy_day(extra_count: Int, every: Duration, begins_with_pipe: Bool = fals
     "--flights",
     "flights.csv",
   ])
-  began = Clock.monotonic()
   :started(server) = exec.start(command, exec.Start { output: :pipe, error: :inherit })
     else panic("the server didn't start")
+  server
+}
+
+// The flights come through a pipe, so that the first load lasts until after the signal.
+fn hang_up_during_first_load(port: net.Port) {
+  io.save("airports.csv", airports)
+  file_details.make_pipe("flights.csv", mode: 0x180)
+  server = start_server(port)
+  {
+    pipe = file_changes.create("flights.csv")  // This waits for the server to open it.
+    :done = Exec.signal(server, :hup, false) else panic("SIGHUP wasn't sent")
+    file_changes.write_from(pipe, 0, writer => writer.add(flights("scheduled", 0)))
+  }
+
+  if Exec.stream(server, :output)?.next() is none { panic("SIGHUP ended the server") }
+  if exec.stop(server, :term, 10s) is not :exited(0) { panic("the server didn't stop cleanly") }
+  io.remove("flights.csv")
+}
+
+fn run_busy_day(port: net.Port, extra_count: Int, every: Duration, begins_with_pipe: Bool = false) {
+  io.save("airports.csv", airports)
+  io.save("flights.csv", flights("scheduled", extra_count), durable: false)
+  cancelled = flights("cancelled", extra_count)
+  began = Clock.monotonic()
+  server = start_server(port)
   if Exec.stream(server, :output)?.next() is none { panic("the server didn't start") }
   load_time = Clock.monotonic() - began
 
@@ -96,7 +117,9 @@ fn run_busy_day(extra_count: Int, every: Duration, begins_with_pipe: Bool = fals
 }
 
 fn main() {
-  run_busy_day(0, every: 100ms)
-  run_busy_day(0, every: 1s, begins_with_pipe: true)
-  run_busy_day(year_of_flights, every: 2s)
+  port = settings.port("PORT") else panic("PORT isn't set")
+  hang_up_during_first_load(port)
+  run_busy_day(port, 0, every: 100ms)
+  run_busy_day(port, 0, every: 1s, begins_with_pipe: true)
+  run_busy_day(port, year_of_flights, every: 2s)
 }
