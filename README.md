@@ -59,7 +59,7 @@ To cancel a flight, change its status in a copy of the file and rename that over
 - If any row is bad, the server logs the line and keeps the last good timetable.
 - A file that's written in place is used once it has been left alone for a second. A writer that pauses for longer can have half a file used, so prefer a rename.
 - To change both files, write both copies first, and then rename one straight after the other.
-- SIGHUP loads the files as they are, as soon as any reload that's under way has ended. It doesn't wait for a write in place to end, or for a second rename, unless that comes straight after the first.
+- SIGHUP loads the files as they are, as soon as any reload that's under way has ended. It doesn't wait for a write in place to end, or for a second rename, unless that comes straight after the first. But if the files change again before its turn comes, they're taken up in the usual way.
 
 With a year of 5,000 flights a day, it loads in about 2 s, so the limit is about 7 s, or more on a machine that's too busy to load that fast. It takes up to 700 MB while it reloads. A typical reply then took 1 ms, and one that had to search the whole year took 0.1 s.
 

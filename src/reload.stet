@@ -67,10 +67,11 @@ fn open_between_updates(paths: [Path]) -> Snapshot {
 
 // If these are still the files, no update is under way, so there's nothing to wait for.
 fn Snapshot.reopen(self) -> Snapshot {
-  paths = @files.map(held => copy held.path)
-  next = open(paths)
-  if next.files.all(held => @holds(held)) { next } else { open_between_updates(paths) }
+  next = open(@paths())
+  if next.files.all(held => @holds(held)) { next } else { open_between_updates(@paths()) }
 }
+
+fn Snapshot.paths(self) -> List<Path> { @files.map(held => copy held.path) }
 
 fn Snapshot.is_replaced(self) -> Bool { @files.any(held => held.is_replaced()) }
 
@@ -192,6 +193,51 @@ fn Watcher.record_success(edit self) {
   }
 }
 
+// Loads `latest`, and puts its value to use unless it's bad or has been written to.
+fn Watcher.take_up<T: Owned>(
+  edit self,
+  load: fn(Snapshot) -> T fails io.Error | settings.Invalid | error.Error,
+  put: fn(take T),
+) {
+  {
+    @latest.fail_if_stream()
+    value = load(@latest) catch e {
+      _ = @settle()  // A file that's still being written isn't a bad one.
+      fail e
+    }
+
+    if not @settle() { return }
+    @latest.fail_if_written()
+    put(value)
+    @record_success()
+  } catch failure {
+    match failure {
+      io.Error(e) if e.reason is not (:not_utf8 | :not_file) => @report(e)
+      else => if not tasks.is_canceled() {
+        @needs_load = false  // The same bytes would only be refused again.
+        log_failure("{failure}")
+      }
+    }
+  }
+}
+
+// A SIGHUP that came during a load, and the files as they were then.
+data Hangup { total: Int, stats: List<Stat?> }
+
+fn stats_of(paths: [Path]) -> List<Stat?> {
+  paths.map(path => io.stat(path) catch _ { none })
+}
+
+// Returns the last SIGHUP after the first `seen`, once it's canceled.
+fn last_hangup(seen: Int, paths: [Path]) -> Hangup? {
+  var last: Hangup? = none
+  while Reload.wait(last?.total else seen) is :again(total) {
+    last = Hangup { total, stats: stats_of(paths) }
+  }
+
+  last
+}
+
 // Loads the files whenever they change, and at once on SIGHUP, until it's canceled. Loads run one
 // at a time, each on later files than the last, so `put` never gets an older value.
 pub fn Watcher.run<T: Owned>(
@@ -199,35 +245,29 @@ pub fn Watcher.run<T: Owned>(
   load: fn(Snapshot) -> T fails io.Error | settings.Invalid | error.Error,
   put: fn(take T),
 ) {
+  paths = @latest.paths()
   var hangups = 0
   loop {
     (has_change, signal) = tasks.race(() => @wait_for_change(), () => Reload.wait(hangups))
     if tasks.is_canceled() { return }
+
     {
       // A change that has since been replaced goes before SIGHUP, as what replaced it may be bad.
       if signal is :again(total) and not (has_change and @latest.is_replaced()) {
         hangups = total
         @reopen_now()
       }
+    } catch e {
+      @report(e)
+      continue
+    }
 
-      @latest.fail_if_stream()
-      value = load(@latest) catch e {
-        _ = @settle()  // A file that's still being written isn't a bad one.
-        fail e
-      }
+    (_, waiting) = tasks.race(() => @take_up(load, put), () => last_hangup(hangups, paths))
 
-      if not @settle() { return }
-      @latest.fail_if_written()
-      put(value)
-      @record_success()
-    } catch failure {
-      match failure {
-        io.Error(e) if e.reason is not (:not_utf8 | :not_file) => @report(e)
-        else => if not tasks.is_canceled() {
-          @needs_load = false  // The same bytes would only be refused again.
-          log_failure("{failure}")
-        }
-      }
+    // SIGHUP only vouches for the files as they were. A later change has to settle like any other.
+    if waiting is some(hangup) and hangup.stats != stats_of(paths) {
+      hangups = hangup.total
+      @needs_load = true
     }
   }
 }

@@ -1,14 +1,20 @@
 // A load takes no time in src/main.tests, so these tests give the watcher a slow one.
 import system { FakeDisk }
 
-with Fs, Disk, FileInfo, FileControl = FakeDisk.new(), Reload = NoHangups {}
+with Fs, Disk, FileInfo, FileControl = FakeDisk.new(), Reload = Hangups {}
 
-type NoHangups {}
+// SIGHUP comes at each of these times, which are in order.
+type Hangups { times: List<MonotonicTime> = [] }
 
-NoHangups is Reload {
-  fn wait(self, _seen: Int) -> Reload.wait {
-    _ = tasks.sleep(forever)
-    :canceled
+Hangups is Reload {
+  fn wait(self, seen: Int) -> Reload.wait {
+    loop {
+      now = Clock.monotonic()
+      total = @times.count(time => time <= now)
+      if total > seen { return :again(total) }
+      pause = if @times.get(total) is some(next) { next - now } else { forever }
+      if tasks.sleep(pause) is not :woke { return :canceled }
+    }
   }
 }
 
@@ -106,4 +112,70 @@ test "a watcher that starts between the renames of one update doesn't begin with
     },
   )
   expect [0, 1].all(index => watcher.latest.read_text(index) == "1")
+}
+
+// What both files held when a load read them, and when its value was put to use.
+data Use { first: Text, second: Text, at: Duration }
+
+// Runs a watcher beside `updates`, on files that begin with "0". All times count from its start.
+fn uses_during(load_time: Duration, hangups: [Duration], updates: concurrent fn()) -> List<Use> {
+  for path in paths { io.save(path, "0") }
+
+  var watcher = Watcher.new(paths), uses = List<Use>()
+  began = Clock.monotonic()
+  with Reload = Hangups { times: hangups.map(time => began + time) } {
+    _ = tasks.race(
+      () => watcher.run(
+        files => {
+          texts = (files.read_text(0), files.read_text(1))
+          _ = tasks.sleep(load_time)
+          texts
+        },
+        ((first, second)) => uses.push(Use { first, second, at: Clock.monotonic() - began }),
+      ),
+      updates,
+    )
+  }
+
+  uses
+}
+
+fn pause(time: Duration) { _ = tasks.sleep(time) }
+
+fn rename(path: Path, text: Str) {
+  io.save(path, text, durable: false) catch _ { panic("the disk works") }
+}
+
+test "a SIGHUP during a load is acted on as soon as that ends" {
+  uses = uses_during(2s, [0s, 1500ms], () => {
+    pause(1s)
+    rename("b", "1")
+    pause(20s)
+  })
+
+  expect uses.map(use => use.second) == ["0", "1"] and uses[1].at < 4100ms
+}
+
+test "a SIGHUP that had to wait doesn't use half of a write that began after it" {
+  uses = uses_during(500ms, [0s, 200ms], () => {
+    pause(400ms)
+    Fs.write_file("b", "10")
+    pause(900ms)
+    Fs.write_file("b", "100")
+    pause(20s)
+  })
+
+  expect uses.all(use => use.second != "10") and uses.last()?.second == "100"
+}
+
+test "a SIGHUP that had to wait doesn't use half of an update that began after it" {
+  uses = uses_during(2s, [0s, 1s], () => {
+    pause(1900ms)
+    rename("a", "1")
+    pause(500ms)
+    rename("b", "1")
+    pause(20s)
+  })
+
+  expect uses.map(use => (use.first, use.second)) == [("0", "0"), ("1", "1")]
 }
