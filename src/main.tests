@@ -519,8 +519,8 @@ type Update =
   | rename_bad_flights
   | rewrite_flights_in_place
 
-// One kind of update, made over and over for some seconds.
-data Burst { update: Update, pause_tenths: u8, seconds: u8 }
+// One kind of update, made over and over for some seconds. SIGHUP may follow each one.
+data Burst { update: Update, pause_tenths: u8, seconds: u8, sends_sighup: Bool = false }
 type Day = List<Burst> where it.size <= 4
 
 // What the files held from some moment. Each copy has a number, which a reply gives away: the
@@ -603,6 +603,7 @@ fn check_day(bursts: [Burst]) {
           ends = Clock.monotonic() + 1s * (5 - Int(burst.seconds % 5))
           while Clock.monotonic() < ends {
             make_update(burst.update)
+            if burst.sends_sighup { send_sighup() }
             wait(100ms * (1 + burst.pause_tenths % 25))
           }
         }

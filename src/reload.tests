@@ -118,13 +118,17 @@ test "a watcher that starts between the renames of one update doesn't begin with
 data Use { first: Text, second: Text, at: Duration }
 
 // Runs a watcher beside `updates`, on files that begin with "0". All times count from its start.
-fn uses_during(load_time: Duration, hangups: [Duration], updates: concurrent fn()) -> List<Use> {
+fn uses_during<R: Owned>(
+  load_time: Duration,
+  hangups: [Duration],
+  updates: concurrent fn() -> R,
+) -> (List<Use>, R) {
   for path in paths { io.save(path, "0") }
 
   var watcher = Watcher.new(paths), uses = List<Use>()
   began = Clock.monotonic()
   with Reload = Hangups { times: hangups.map(time => began + time) } {
-    _ = tasks.race(
+    (_, result) = tasks.race(
       () => watcher.run(
         files => {
           texts = (files.read_text(0), files.read_text(1))
@@ -135,9 +139,8 @@ fn uses_during(load_time: Duration, hangups: [Duration], updates: concurrent fn(
       ),
       updates,
     )
+    (uses, result)
   }
-
-  uses
 }
 
 fn pause(time: Duration) { _ = tasks.sleep(time) }
@@ -147,7 +150,7 @@ fn rename(path: Path, text: Str) {
 }
 
 test "a SIGHUP during a load is acted on as soon as that ends" {
-  uses = uses_during(2s, [0s, 1500ms], () => {
+  (uses, _) = uses_during(2s, [0s, 1500ms], () => {
     pause(1s)
     rename("b", "1")
     pause(20s)
@@ -157,7 +160,7 @@ test "a SIGHUP during a load is acted on as soon as that ends" {
 }
 
 test "a SIGHUP that had to wait doesn't use half of a write that began after it" {
-  uses = uses_during(500ms, [0s, 200ms], () => {
+  (uses, _) = uses_during(500ms, [0s, 200ms], () => {
     pause(400ms)
     Fs.write_file("b", "10")
     pause(900ms)
@@ -169,7 +172,7 @@ test "a SIGHUP that had to wait doesn't use half of a write that began after it"
 }
 
 test "a SIGHUP that had to wait doesn't use half of an update that began after it" {
-  uses = uses_during(2s, [0s, 1s], () => {
+  (uses, _) = uses_during(2s, [0s, 1s], () => {
     pause(1900ms)
     rename("a", "1")
     pause(500ms)
@@ -178,4 +181,85 @@ test "a SIGHUP that had to wait doesn't use half of an update that began after i
   })
 
   expect uses.map(use => (use.first, use.second)) == [("0", "0"), ("1", "1")]
+}
+
+type Change = first | second | both
+
+// An update, and the time until the next, which is at least the 100 ms that NOTES.md asks for.
+data Step { change: Change, pause: u8 }
+type Steps = List<Step> where 1 <= it.size <= 6
+
+// From this time the files held these numbers, which count the updates.
+data Edition { first: Int, second: Int, since: Duration }
+
+fn Edition.is_used_in(self, use: Use) -> Bool {
+  use.first == "{@first}" and use.second == "{@second}"
+}
+
+// Goes round the steps until `time` has passed, and returns what each update left.
+fn make_updates(steps: Steps, time: Duration) -> List<Edition> {
+  var history: List<Edition> = [Edition { first: 0, second: 0, since: 0s }]
+  began = Clock.monotonic()
+  while Clock.monotonic() - began < time {
+    number = history.size
+    step = steps[number % steps.size]
+    pause(100ms + 1ms * (Int(step.pause) * step.pause / 25))
+    var next = copy history[number - 1]
+    if step.change is :first | :both {
+      rename("a", "{number}")
+      next.first = number
+    }
+
+    if step.change is :both { pause(10ms) }
+    if step.change is :second | :both {
+      rename("b", "{number}")
+      next.second = number
+    }
+
+    history.push(Edition { ..next, since: Clock.monotonic() - began })
+  }
+
+  history
+}
+
+fn check_day(steps: Steps, hangups: [Duration], load_time: Duration) {
+  limit = 3s + load_time * 2
+  (uses, history) = uses_during(load_time, hangups, () => {
+    made = make_updates(steps, limit * 2)
+    pause(limit)
+    made
+  })
+
+  editions = uses.map(use => {
+    history.find_where(edition => edition.is_used_in(use)) else panic("{use} mixes two editions")
+  })
+
+  expect editions.is_sorted()
+  for number in 1..history.size {
+    first_use = editions.find_where(used => used >= number) else panic("an update was never used")
+    expect uses[first_use].at <= history[number].since + limit
+  }
+}
+
+type HangupGaps = List<u8> where it.size <= 4
+
+test "however SIGHUPs fall among renames and loads, each value is whole, recent and in order" (
+  steps: Steps,
+  gaps: HangupGaps,
+  load_tenths: u8,
+) {
+  // The gaps repeat, and run from 7 ms to 3.3 s.
+  var hangups = List<Duration>()
+  while not gaps.is_empty() and (hangups.last() else 0s) < 30s {
+    gap = Int(gaps[hangups.size % gaps.size])
+    hangups.push((hangups.last() else 0s) + 7ms + 1ms * (gap * gap / 20))
+  }
+
+  check_day(steps, hangups, 100ms * (load_tenths % 50))
+}
+
+test "one SIGHUP at any point in a run of updates to both files does no harm" {
+  steps: Steps = [Step { change: :both, pause: 70 }]
+  load_time = each(0s, 300ms, 2s)
+  for at in 0..400 { check_day(steps, [9ms * at], load_time) }
 }
