@@ -86,4 +86,9 @@ It's also proved that working out a reply always ends and never panics, whatever
 
 A bag that's read from a request is proved to have the weight, the location and all the stops that its words give, in order, and a stop with a time is never taken for one where the owner stays. The clock is proved to be rounded up. That a good request isn't refused, and which minute a written time stands for, are only tested.
 
-The rest is only tested: reading the files, and reloading and its time limit.
+These are proved of reloading, wherever SIGHUP falls (the top of src/main.stet):
+
+- Each load reads both files from the pair that was opened last, and only what has just been loaded is put to use. So the server never goes back to files that it opened earlier.
+- Before a reload is put to use, its files have been checked for writes since they were opened.
+
+The rest is only tested. That's reading the CSV, the time limit on a reload, how a write is noticed, and that the two files aren't opened in the middle of an update, so that no reply mixes two timetables. The tests try generated days of renames, slow loads and SIGHUPs, and the built server on a real disk.

@@ -23,6 +23,18 @@ const max_request_size = 65_535  // No datagram is larger, so none is dropped fo
 // Nothing but `handle_datagram` sends anything, so its claims cover every reply.
 claim never uses Udp except [Udp.listen, Udp.receive, Udp.close, handle_datagram]
 
+// The timetable in use never goes back, since each load reads the files that were opened last.
+claim before load(files) { reload.were_opened_last(files) }
+
+// Only what has just been loaded is put to use, and only if its files weren't written to meanwhile.
+claim before Current.set(next) inside reload.Watcher.take_up {
+  last load(_) returned loaded and identical(loaded, next)
+}
+
+claim before Current.set(_) inside reload.Watcher.take_up {
+  after load(_) returned _ { reload.Snapshot.fail_if_written returned _ }
+}
+
 data Options is cli.Cli {
   listen: net.Address,  // where scanners send their datagrams
   airports: cli.File,   // a CSV file of airports and their handling times
@@ -97,6 +109,8 @@ fn serve(socket: net.Socket) -> Bool {
 
 // A long timetable is parsed on another thread, so that scanners are answered meanwhile.
 fn load(files: reload.Snapshot) -> Frozen<Timetable> {
+  claim never uses files except [reload.Snapshot.read_text]
+
   airports = files.read_text(0)
   flights = files.read_text(1)
   cores.compute(() => Frozen.of(timetable_csv.parse(airports, flights)))

@@ -37,6 +37,8 @@ fn HeldFile.is_current(self) -> Bool {
 pub type Snapshot { files: List<HeldFile> }
 
 fn open(paths: [Path]) -> Snapshot {
+  claim if succeeds { were_opened_last(result) }
+
   var files = List<HeldFile>()
   for path in paths {
     file = io.open(path)
@@ -44,7 +46,18 @@ fn open(paths: [Path]) -> Snapshot {
     files.push(HeldFile { path, file, stat })
   }
 
-  Snapshot { files }
+  opened = Snapshot { files }
+  note_opened(opened.stats())
+  opened
+}
+
+// Lets a claim say which files were opened last.
+fn note_opened(_stats: List<Stat>) {}
+
+fn Snapshot.stats(self) -> List<Stat> { @files.map(held => held.stat) }
+
+pub spec fn were_opened_last(files: Snapshot) -> Bool {
+  last note_opened(stats) returned _ and stats == files.stats()
 }
 
 // Returns the text of the file that was at `paths[index]`.
@@ -56,6 +69,8 @@ pub fn Snapshot.read_text(self, index: Size) -> Text {
 // Like `open`, but tries again if it fell between the renames of one update. SIGHUP cancels a
 // check, and mustn't cut this wait short.
 fn open_between_updates(paths: [Path]) -> Snapshot {
+  claim if succeeds { were_opened_last(result) }
+
   for _ in 0..max_tries_to_open {
     next = open(paths)
     _ = tasks.uncanceled(forever, () => tasks.sleep(gap_between_renames))
@@ -67,6 +82,8 @@ fn open_between_updates(paths: [Path]) -> Snapshot {
 
 // If these are still the files, no update is under way, so there's nothing to wait for.
 fn Snapshot.reopen(self) -> Snapshot {
+  claim if succeeds { were_opened_last(result) }
+
   next = open(@paths())
   if next.files.all(held => @holds(held)) { next } else { open_between_updates(@paths()) }
 }
@@ -113,6 +130,8 @@ pub fn Watcher.new(paths: [Path]) -> Watcher {
 // Waits until `latest` has been left alone for `settle_time`, and fails if it's written to first.
 // Returns false if it was canceled.
 fn Watcher.settle(edit self) -> Bool {
+  claim identical(@latest, old @latest)
+
   while @settles_at is some(time) {
     if tasks.sleep(check_interval) is not :woke { return false }
     @is_behind = @latest.is_replaced()
@@ -126,6 +145,8 @@ fn Watcher.settle(edit self) -> Bool {
 // Returns true if the files have changed, and it's time to load `latest`. If it's canceled, that
 // may not have settled yet.
 fn Watcher.check(edit self) -> Bool {
+  claim if succeeds and result { were_opened_last(@latest) }
+
   if not @needs_load and @latest.is_current() {
     @last_error = none
     return false
@@ -150,6 +171,8 @@ fn Watcher.may_have_been_there(self, held: HeldFile, previous: Snapshot) -> Bool
 
 // Returns true if there's a change to load, even if it was canceled.
 fn Watcher.wait_for_change(edit self) -> Bool {
+  claim if result { were_opened_last(@latest) }
+
   while tasks.sleep(check_interval) is :woke {
     is_ready = @check() catch e {
       @report(e)
@@ -164,6 +187,8 @@ fn Watcher.wait_for_change(edit self) -> Bool {
 
 // Makes `latest` the files as they are, with no time to settle.
 fn Watcher.reopen_now(edit self) {
+  claim if succeeds { were_opened_last(@latest) }
+
   @needs_load = true
   @is_behind = false
   @settles_at = none
@@ -256,6 +281,8 @@ pub fn Watcher.run<T: Owned>(
       if signal is :again(total) and not (has_change and @latest.is_replaced()) {
         hangups = total
         @reopen_now()
+      } else if not has_change {
+        continue
       }
     } catch e {
       @report(e)
