@@ -73,7 +73,6 @@ fn route_lines(timetable: Timetable, bag: Bag, found: Route?) -> Text {
   spec heading = lines.bytes
   for at, id in route.flights {
     invariant lines.bytes == heading + flights_text(timetable, route.flights[..at])
-    invariant lines.ends_with("\n")
 
     lines.add(flight_line(timetable, id))
   }

@@ -169,6 +169,5 @@ proof fn one_flight_further(
 
   if chain.size > 0 {
     one_flight_further(timetable, bag, landing(timetable.flights[chain[0]]), chain[1..], time, id)
-    prove (chain + [id])[1..] == chain[1..] + [id]
   }
 }

@@ -44,6 +44,8 @@ pub fn best_route(timetable: Timetable, bag: Bag, now: Minute) -> Route? {
   destination = bag.stops[stop].airport
   spec start = Place { airport: bag.location, time: now }
   spec goal = Place { airport: destination, time: arrival }
+
+  // The scan has shown that there's a chain, and `fewest_flights` finds one whenever there is.
   prove any chain: [FlightId] { gets_to(timetable, bag, start, chain, goal) }
   flights = fewest_flights(timetable, bag, now, destination, arrival)
     else panic("some chain gives the earliest arrival")
