@@ -82,13 +82,13 @@ These are proved of every reply that's handed to the socket (`handle_datagram` i
 - It has at most 8,192 bytes, and ends with the `END` line.
 - It's worked out from one timetable and the server's clock, and goes to the scanner that asked. A request that's handled gets one reply, and nothing else is ever sent.
 
-It's also proved that working out a reply always ends and never panics, whatever the datagram holds (`answer` in src/main.stet). So the search always finds the flights for its earliest arrival.
+It's also proved that working out a reply always ends and never panics, whatever the datagram holds (`answer` in src/main.stet). So the search always finds the flights for its earliest arrival. The routes are tested too, against a model that tries every chain.
 
 A bag that's read from a request is proved to have the weight, the location and all the stops that its words give, in order, and a stop with a time is never taken for one where the owner stays. The clock is proved to be rounded up. That a good request isn't refused, and which minute a written time stands for, are only tested.
 
 These are proved of reloading, wherever SIGHUP falls (the top of src/main.stet):
 
-- Each load reads both files from the pair that was opened last, and only what has just been loaded is put to use. So the server never goes back to files that it opened earlier.
-- Before a reload is put to use, its files have been checked for writes since they were opened.
+- Each load reads only the pair of files that was opened last, and only what has just been loaded is put to use. So the server never goes back to files that it opened earlier.
+- Between a reload and putting it to use, the check for a write to its files is always made, and has passed.
 
-The rest is only tested. That's reading the CSV, the time limit on a reload, how a write is noticed, and that the two files aren't opened in the middle of an update, so that no reply mixes two timetables. The tests try generated days of renames, slow loads and SIGHUPs, and the built server on a real disk.
+The rest is only tested. That's reading the CSV (though sorting its flights is proved to lose none), the time limit on a reload, how a write is noticed, and that the two files aren't opened in the middle of an update, so that no reply mixes two timetables. The tests try generated days of renames, slow loads and SIGHUPs, and the built server on a real disk.

@@ -59,6 +59,7 @@ pub type Timetable { pub readonly airports: Airports, pub readonly flights: List
 
 pub fn Timetable.new(take airports: Airports, take flights: List<Flight>) -> Timetable {
   require flights.all(flight => flight.from < airports.list.size and flight.to < airports.list.size)
+  claim is_permutation(result.flights, old flights) and result.airports.list == (old airports).list
 
   flights.sort_by_int(flight => flight.departs)
   Timetable { airports, flights }
