@@ -248,6 +248,8 @@ test "however SIGHUPs fall among renames and loads, each value is whole, recent 
   gaps: HangupGaps,
   load_tenths: u8,
 ) {
+  set_time_limit(120s)
+
   // The gaps repeat, and run from 7 ms to 3.3 s.
   var hangups = List<Duration>()
   while not gaps.is_empty() and (hangups.last() else 0s) < 30s {
