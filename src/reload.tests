@@ -118,14 +118,17 @@ test "a watcher that starts between the renames of one update doesn't begin with
 data Use { first: Text, second: Text, at: Duration }
 
 // Runs a watcher beside `updates`, on files that begin with "0". All times count from its start.
+// The `megabytes` are in a third file, to save writing them for every update.
 fn uses_during<R: Owned>(
   load_time: Duration,
   hangups: [Duration],
+  megabytes: u8 = 0,
   updates: concurrent fn() -> R,
 ) -> (List<Use>, R) {
   for path in paths { io.save(path, "0") }
 
-  var watcher = Watcher.new(paths), uses = List<Use>()
+  Fs.files["bulk"] = List.filled(1_000_000 * Int(megabytes), u8(0))
+  var watcher = Watcher.new(paths + ["bulk"]), uses = List<Use>()
   began = Clock.monotonic()
   with Reload = Hangups { times: hangups.map(time => began + time) } {
     (_, result) = tasks.race(
@@ -196,8 +199,11 @@ fn Edition.is_used_in(self, use: Use) -> Bool {
   use.first == "{@first}" and use.second == "{@second}"
 }
 
+// How large the files are, and how long the second rename of an update takes.
+data Scale { megabytes: u8 = 0, rename_time: Duration = 10ms }
+
 // Goes round the steps until `time` has passed, and returns what each update left.
-fn make_updates(steps: Steps, time: Duration) -> List<Edition> {
+fn make_updates(steps: Steps, rename_time: Duration, time: Duration) -> List<Edition> {
   var history: List<Edition> = [Edition { first: 0, second: 0, since: 0s }]
   began = Clock.monotonic()
   while Clock.monotonic() - began < time {
@@ -210,7 +216,7 @@ fn make_updates(steps: Steps, time: Duration) -> List<Edition> {
       next.first = number
     }
 
-    if step.change is :both { pause(10ms) }
+    if step.change is :both { pause(rename_time) }
     if step.change is :second | :both {
       rename("b", "{number}")
       next.second = number
@@ -222,10 +228,10 @@ fn make_updates(steps: Steps, time: Duration) -> List<Edition> {
   history
 }
 
-fn check_day(steps: Steps, hangups: [Duration], load_time: Duration) {
+fn check_day(steps: Steps, hangups: [Duration], load_time: Duration, scale: Scale = Scale {}) {
   limit = 3s + load_time * 2
-  (uses, history) = uses_during(load_time, hangups, () => {
-    made = make_updates(steps, limit * 2)
+  (uses, history) = uses_during(load_time, hangups, scale.megabytes, () => {
+    made = make_updates(steps, scale.rename_time, limit * 2)
     pause(limit)
     made
   })
@@ -264,4 +270,9 @@ test "one SIGHUP at any point in a run of updates to both files does no harm" {
   steps: Steps = [Step { change: :both, pause: 70 }]
   load_time = each(0s, 300ms, 2s)
   for at in 0..400 { check_day(steps, [9ms * at], load_time) }
+}
+
+test "a year's timetable isn't mixed with the next, though its renames take 80 ms" {
+  steps: Steps = [Step { change: :both, pause: each(62, 66, 70) }]
+  check_day(steps, [], 2s, Scale { megabytes: 120, rename_time: 80ms })
 }
