@@ -188,7 +188,7 @@ test "a SIGHUP that had to wait doesn't use half of an update that began after i
 
 type Change = first | second | both
 
-// An update, and the time until the next, which is at least the 100 ms that NOTES.md asks for.
+// An update, and the time until the next, which is at least what NOTES.md asks for.
 data Step { change: Change, pause: u8 }
 type Steps = List<Step> where 1 <= it.size <= 6
 
@@ -209,7 +209,7 @@ fn make_updates(steps: Steps, rename_time: Duration, time: Duration) -> List<Edi
   while Clock.monotonic() - began < time {
     number = history.size
     step = steps[number % steps.size]
-    pause(100ms + 1ms * (Int(step.pause) * step.pause / 25))
+    pause(max(100ms, rename_time * 3) + 1ms * (Int(step.pause) * step.pause / 25))
     var next = copy history[number - 1]
     if step.change is :first | :both {
       rename("a", "{number}")
@@ -249,21 +249,24 @@ fn check_day(steps: Steps, hangups: [Duration], load_time: Duration, scale: Scal
 
 type HangupGaps = List<u8> where it.size <= 4
 
-test "however SIGHUPs fall among renames and loads, each value is whole, recent and in order" (
-  steps: Steps,
-  gaps: HangupGaps,
-  load_tenths: u8,
-) {
-  set_time_limit(120s)
-
-  // The gaps repeat, and run from 7 ms to 3.3 s.
+// The gaps repeat, and run from 7 ms to 3.3 s.
+fn hangups_of(gaps: HangupGaps) -> List<Duration> {
   var hangups = List<Duration>()
   while not gaps.is_empty() and (hangups.last() else 0s) < 30s {
     gap = Int(gaps[hangups.size % gaps.size])
     hangups.push((hangups.last() else 0s) + 7ms + 1ms * (gap * gap / 20))
   }
 
-  check_day(steps, hangups, 100ms * (load_tenths % 50))
+  hangups
+}
+
+test "however SIGHUPs fall among renames and loads, each value is whole, recent and in order" (
+  steps: Steps,
+  gaps: HangupGaps,
+  load_tenths: u8,
+) {
+  set_time_limit(120s)
+  check_day(steps, hangups_of(gaps), 100ms * (load_tenths % 50))
 }
 
 test "one SIGHUP at any point in a run of updates to both files does no harm" {
@@ -273,6 +276,20 @@ test "one SIGHUP at any point in a run of updates to both files does no harm" {
 }
 
 test "a year's timetable isn't mixed with the next, though its renames take 80 ms" {
-  steps: Steps = [Step { change: :both, pause: each(62, 66, 70) }]
+  steps: Steps = [Step { change: :both, pause: each(0, 20, 40) }]
   check_day(steps, [], 2s, Scale { megabytes: 120, rename_time: 80ms })
+}
+
+// The sizes run up to 140 MB, and the times that go with them are as on a real disk: a load takes
+// a second for 60 MB, and a rename up to a millisecond for each.
+test "whatever the size of the files and the time that a rename takes, each value is whole" (
+  steps: Steps,
+  gaps: HangupGaps,
+  size: u8,
+  is_quick: Bool,
+) {
+  set_time_limit(180s)
+  megabytes = 140 - size % 141
+  rename_time = max(40ms, 1ms * megabytes) / (if is_quick { 2 } else { 1 })
+  check_day(steps, hangups_of(gaps), 1s * megabytes / 60, Scale { megabytes, rename_time })
 }
