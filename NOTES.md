@@ -41,8 +41,10 @@
   airport at the same time. So is one with a flight that uses an unlisted airport, lands where it
   started, or doesn't arrive after it departs.
 - Renames of the two files count as one update if they're within a second of each other. While
-  updates keep coming, they have to be back to back, and the updates at least 100 ms apart. Or else
-  the pair that was in place between them may be used as a timetable of its own.
+  updates keep coming (the next begins before the last is in use), they have to be back to back.
+  That's within 40 ms, or for large files 1 ms a megabyte, up to 140 ms. The pause between updates
+  has to be three times as long as their renames take, and at least 100 ms. Or else the pair that
+  was in place between the renames may be used as a timetable of its own.
 - If a timetable that the server has picked up is replaced while it settles, SIGHUP lets that reload
   end first, since the files that replaced it may be bad.
 - A bad timetable is logged once, and isn't read again until it changes or SIGHUP comes. A file that

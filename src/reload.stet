@@ -5,9 +5,9 @@
 // been renamed over them since. Only a write to one of them puts the load off.
 //
 // A renamed file waits for at most the load that's under way, two checks and its own load. So
-// README.md's limit needs a check, with all of its waits, to take less than 1.5 s. While updates
-// keep coming, the files settle as they load, which leaves room for a load that's slower than
-// usual.
+// README.md's limit needs those two checks, with all of their waits, to take less than 3 s. While
+// updates keep coming, the files settle as they load, which leaves room for a load that's slower
+// than usual.
 import error
 import io
 import settings
@@ -15,9 +15,14 @@ import system { Stat }
 import tasks
 
 const check_interval = 100ms
-const settle_time = 1s            // A writer that pauses for this long is taken to have finished.
-const gap_between_renames = 50ms  // Renames that are this close together are one update.
-const max_tries_to_open = 4
+const settle_time = 1s  // A writer that pauses for this long is taken to have finished.
+
+// Files that are replaced sooner than this may be half of an update. Large ones need longer, since
+// a rename can wait for the disk to take the new file, or to free the old one.
+const min_stay = 50ms
+const max_stay = 300ms
+const bytes_per_ms_of_stay = 480_000
+const stay_check_interval = 10ms
 
 // While a file is open, no new file can get its inode and so be mistaken for it.
 type HeldFile { path: Path, file: io.File, stat: Stat }
@@ -34,7 +39,7 @@ fn HeldFile.is_current(self) -> Bool {
 }
 
 // The files that were at some paths at one time.
-pub type Snapshot { files: List<HeldFile> }
+pub type Snapshot { files: List<HeldFile>, opened_at: MonotonicTime }
 
 fn open(paths: [Path]) -> Snapshot {
   claim if succeeds { were_opened_last(result) }
@@ -46,7 +51,7 @@ fn open(paths: [Path]) -> Snapshot {
     files.push(HeldFile { path, file, stat })
   }
 
-  opened = Snapshot { files }
+  opened = Snapshot { files, opened_at: Clock.monotonic() }
   note_opened(opened.stats())
   opened
 }
@@ -66,18 +71,41 @@ pub fn Snapshot.read_text(self, index: Size) -> Text {
   file.read_all().into_text() else fail file.error(:not_utf8)
 }
 
-// Like `open`, but tries again if it fell between the renames of one update. SIGHUP cancels a
-// check, and mustn't cut this wait short.
+// Like `open`, but tries again if it may have fallen between the renames of one update.
+//
+// Updates may keep coming, so the files only have to stay for half of the time that's left. The
+// wait shrinks by at most half from one try to the next, so it fits the pause between two updates
+// before it fits the shorter one between their renames.
 fn open_between_updates(paths: [Path]) -> Snapshot {
   claim if succeeds { were_opened_last(result) }
 
-  for _ in 0..max_tries_to_open {
+  var next = open(paths)
+  deadline = next.opened_at + next.stay_for_size() * 2
+  while next.opened_at < deadline + min_stay * 2 {
+    if next.stays_for(max((deadline - next.opened_at) / 2, min_stay)) { break }
     next = open(paths)
-    _ = tasks.uncanceled(forever, () => tasks.sleep(gap_between_renames))
-    if next.is_current() { return next }
   }
 
-  open(paths)
+  next
+}
+
+fn Snapshot.stay_for_size(self) -> Duration {
+  extra_ms = @files.sum(held => held.stat.size / bytes_per_ms_of_stay)
+  min(min_stay + Duration.from_ms(extra_ms), max_stay)
+}
+
+// Waits until the files have been open for `time`, and returns false as soon as one changes. SIGHUP
+// cancels a check, and mustn't cut this wait short.
+fn Snapshot.stays_for(self, time: Duration) -> Bool {
+  tasks.uncanceled(forever, () => {
+    while tasks.sleep(stay_check_interval) is :woke {
+      has_stayed = Clock.monotonic() - @opened_at >= time
+      if not @is_current() { return false }
+      if has_stayed { return true }
+    }
+
+    false
+  })
 }
 
 // If these are still the files, no update is under way, so there's nothing to wait for.
@@ -155,7 +183,7 @@ fn Watcher.check(edit self) -> Bool {
   was_behind = replace(edit @is_behind, false)
   previous = replace(edit @latest, @latest.reopen())
   @needs_load = true
-  @settles_at = Clock.monotonic() + settle_time
+  @settles_at = @latest.opened_at + settle_time
   if was_behind { return true }
   _ = @settle()
 
