@@ -293,3 +293,34 @@ test "whatever the size of the files and the time that a rename takes, each valu
   rename_time = max(40ms, 1ms * megabytes) / (if is_quick { 2 } else { 1 })
   check_day(steps, hangups_of(gaps), 1s * megabytes / 60, Scale { megabytes, rename_time })
 }
+
+// Changes both files half a second apart, once all that came before is long over.
+fn update_on_quiet_day() {
+  pause(8s)
+  rename("a", "new")
+  pause(500ms)
+  rename("b", "new")
+  pause(5s)
+}
+
+fn expect_taken_up_together(uses: [Use]) {
+  expect uses.all(use => (use.first == "new") == (use.second == "new"))
+  expect uses.last()?.first == "new"
+}
+
+fn move(from: Path, to: Path) {
+  io.rename(from, to) catch _ { panic("the disk works") }
+}
+
+test "after a file is moved away and back during a reload, two files are still taken up together" {
+  (uses, _) = uses_during(2s, [], () => {
+    rename("b", "1")
+    pause(600ms)
+    move("b", "aside")
+    pause(1200ms)
+    move("aside", "b")
+    update_on_quiet_day()
+  })
+
+  expect_taken_up_together(uses)
+}
