@@ -1,4 +1,5 @@
 // A load takes no time in src/main.tests, so these tests give the watcher a slow one.
+import file_details
 import system { FakeDisk }
 
 with Fs, Disk, FileInfo, FileControl = FakeDisk.new(), Reload = Hangups {}
@@ -319,6 +320,44 @@ test "after a file is moved away and back during a reload, two files are still t
     move("b", "aside")
     pause(1200ms)
     move("aside", "b")
+    update_on_quiet_day()
+  })
+
+  expect_taken_up_together(uses)
+}
+
+type Event = new_copy | write_in_place | move_aside | put_back | link_to_one | link_to_two
+
+// Leaves "b" as it is if there's nothing to move.
+fn make_happen(event: Event) {
+  {
+    match event {
+      :new_copy => rename("b", "copy")
+      :write_in_place => Fs.write_file("b", "written")
+      :move_aside => if Fs.files.has("b") { io.rename("b", "aside") }
+      :put_back => if Fs.files.has("aside") { io.rename("aside", "b") }
+      :link_to_one | :link_to_two => {
+        file_details.make_symlink(if event is :link_to_one { "one" } else { "two" }, "link")
+        io.rename("link", "b")
+      }
+    }
+  } catch _ {
+    panic("the disk works")
+  }
+}
+
+test "whatever happened during an earlier reload, two files are taken up together on a quiet day" {
+  set_time_limit(120s)
+  for path in ["one", "two"] { Fs.write_file(path, path) }
+
+  events = [each(Event.all), each(Event.all), each(Event.all)]
+  last_pause = each(300ms, 1200ms)  // The first event is still settling, or it's being loaded.
+  (uses, _) = uses_during(2s, if each(false, true) { [800ms] } else { [] }, () => {
+    make_happen(events[0])
+    pause(600ms)
+    make_happen(events[1])
+    pause(last_pause)
+    make_happen(events[2])
     update_on_quiet_day()
   })
 
