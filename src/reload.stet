@@ -175,12 +175,12 @@ fn Watcher.settle(edit self) -> Bool {
 fn Watcher.check(edit self) -> Bool {
   claim if succeeds and result { were_opened_last(@latest) }
 
+  was_behind = replace(edit @is_behind, false)
   if not @needs_load and @latest.is_current() {
     @last_error = none
     return false
   }
 
-  was_behind = replace(edit @is_behind, false)
   previous = replace(edit @latest, @latest.reopen())
   @needs_load = true
   @settles_at = @latest.opened_at + settle_time

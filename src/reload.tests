@@ -333,9 +333,9 @@ fn make_happen(event: Event) {
   {
     match event {
       :new_copy => rename("b", "copy")
-      :write_in_place => Fs.write_file("b", "written")
-      :move_aside => if Fs.files.has("b") { io.rename("b", "aside") }
-      :put_back => if Fs.files.has("aside") { io.rename("aside", "b") }
+      :write_in_place => file_details.append("b", "more", mode: 0o644)
+      :move_aside => if io.stat("b") is not none { io.rename("b", "aside") }
+      :put_back => if io.stat("aside") is not none { io.rename("aside", "b") }
       :link_to_one | :link_to_two => {
         file_details.make_symlink(if event is :link_to_one { "one" } else { "two" }, "link")
         io.rename("link", "b")
