@@ -1,4 +1,5 @@
 // These tests run the real main on a simulated network and clock.
+import file_details
 import server/scenarios {
   checkpoint, main_host, move_clock, read_file, reload_config, remove_file, wait, write_file,
   run_command, send_sigterm, udp_connect_to, write_bytes,
@@ -334,6 +335,22 @@ test "flights that are written in place aren't used until the writing stops" {
     expect_change(on_first_flight, on_second_flight, () => {
       write_file("flights.csv", written + first_flight_cancelled.trim_prefix(flights_header))
       wait(6s)
+    })
+  })
+}
+
+// "cancelled" is as long as "scheduled", and `cp -p` sets the time after it has written.
+test "a cancellation that's written in place shows, though the file keeps its size and its time" {
+  with_server(() => {
+    expect_change(on_first_flight, on_second_flight, () => {
+      main_host().run_function(() => {
+        before = io.stat("flights.csv") else panic("it's there")
+        io.open_to_write("flights.csv").write_at(0, first_flight_cancelled)
+        file_details.set_times("flights.csv", before.modified, before.modified)
+        expect io.stat("flights.csv") == before
+      })
+
+      wait(4s)
     })
   })
 }
