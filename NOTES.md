@@ -49,6 +49,7 @@
   end first, since the files that replaced it may be bad.
 - A bad timetable is logged once, and isn't read again until it changes or SIGHUP comes. A file that
   can't be read is tried until it can be.
+- A change to a file's mode, owner or links has it loaded again, as a write does.
 - A pipe is read only at the start. A reload that finds one is refused, and logged.
 - A file that has shrunk to less than half its size is used, with a warning in the log.
 - A reply books no room on a flight, and a later cancellation doesn't recall it. Scan the bag again.

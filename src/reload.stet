@@ -9,9 +9,10 @@
 // updates keep coming, the files settle as they load, which leaves room for a load that's slower
 // than usual.
 import error
+import file_details
 import io
 import settings
-import system { Stat }
+import system { FileTime, Stat }
 import tasks
 
 const check_interval = 100ms
@@ -25,7 +26,7 @@ const bytes_per_ms_of_stay = 480_000
 const stay_check_interval = 10ms
 
 // While a file is open, no new file can get its inode and so be mistaken for it.
-type HeldFile { path: Path, file: io.File, stat: Stat }
+type HeldFile { path: Path, file: io.File, stat: Stat, changed: FileTime }
 
 fn HeldFile.is_replaced(self) -> Bool {
   not (io.stat(@path) is some(now) and now.is_same_file(@stat))
@@ -33,9 +34,11 @@ fn HeldFile.is_replaced(self) -> Bool {
 
 fn HeldFile.is_stream(self) -> Bool { @stat.kind is :pipe | :char_device }
 
-// A pipe's time changes as it's written, which doesn't mean that there's more to read.
+// A writer can keep a file's size and put back its `modified` time, but not its `changed` one.
 fn HeldFile.is_current(self) -> Bool {
-  if @is_stream() { not @is_replaced() } else { io.stat(@path) == @stat }
+  // A pipe's times change as it's written, which doesn't mean that there's more to read.
+  if @is_stream() { return not @is_replaced() }
+  io.stat(@path) == @stat and file_details.metadata_of(@file).changed == @changed
 }
 
 // The files that were at some paths at one time.
@@ -48,7 +51,8 @@ fn open(paths: [Path]) -> Snapshot {
   for path in paths {
     file = io.open(path)
     stat = file.stat()
-    files.push(HeldFile { path, file, stat })
+    changed = file_details.metadata_of(file).changed
+    files.push(HeldFile { path, file, stat, changed })
   }
 
   opened = Snapshot { files, opened_at: Clock.monotonic() }
