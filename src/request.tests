@@ -44,3 +44,29 @@ test "the owner leaves each stop later than the one before" {
   first = each("JFK", "JFK@2040-05-01T09:00Z", "JFK@2040-05-01T09:01Z")
   expect bag_of("20 LHR {first} SFO@2040-05-01T09:00Z") fails Refusal.stops_out_of_order
 }
+
+data Visit { airport: u8, minutes: u16 }
+
+test "a request that follows the protocol is never refused" (
+  grams: u16,
+  visits: List<Visit>,
+  goes_home: Bool,
+) {
+  codes = ["LHR", "JFK", "SFO"]
+  weight = 1 + Int(grams)
+  var fields = "{weight / 1000}.{(weight % 1000).zero_pad(3)} LHR"
+  var stops = List<Stop>(), leaves = 0
+  for visit in visits {
+    leaves += 1 + Int(visit.minutes)
+    fields.add(" {codes[visit.airport % 3]}@{minute.format(leaves)}")
+    stops.push(Stop { airport: visit.airport % 3, leaves })
+  }
+
+  if goes_home or visits.is_empty() {
+    fields.add(" SFO")
+    stops.push(Stop { airport: 2, leaves: none })
+  }
+
+  found = bag_of(fields)
+  expect found.weight * 1000 == Kilograms.read("{weight}") and found.stops == stops
+}

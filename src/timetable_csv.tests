@@ -1,3 +1,5 @@
+import random
+
 const two_airports = "name,code,handling_minutes\nHeathrow,LHR,45\nKennedy,JFK,60\n"
 const header = "flight,from,to,departs,arrives,max_bag_kg,status\n"
 const good_row = "BA1,LHR,JFK,1970-01-01T02:00Z,1970-01-01T04:00Z,32,scheduled\n"
@@ -74,4 +76,51 @@ test "a flight can't be both scheduled and cancelled, but its number may fly aga
 test "an empty file isn't taken for a day with no flights" {
   expect parse(two_airports, "") fails
   expect complaint("") == "--airports: line 1: there's no column code"
+}
+
+test "the columns that are ignored still have to be valid CSV, with names that differ" {
+  expect complaint("code,handling_minutes,note,note\nLHR,45,a,b\n").contains("the same name")
+  expect complaint("code,handling_minutes,note\nLHR,45,28\" bags\n").contains("contains a quote")
+}
+
+data Row { is_outbound: Bool, departs: u16, minutes: u16, kilograms: u8, is_cancelled: Bool }
+
+test "every flight is read as it's written, however a spreadsheet lays it out" (
+  rows: List<Row>,
+  seed: u32,
+  is_from_windows: Bool,
+) {
+  var flights = List<Flight>()
+  var lines: List<List<Text>> = [
+    ["flight", "from", "to", "departs", "arrives", "max_bag_kg", "status", "remarks"],
+  ]
+  for number, row in rows {
+    flight = Flight {
+      number: "BA{number}",
+      from: if row.is_outbound { 0 } else { 1 },
+      to: if row.is_outbound { 1 } else { 0 },
+      departs: row.departs,
+      arrives: 1 + Int(row.departs) + row.minutes,
+      max_bag_weight: Kilograms.read("{row.kilograms}.5") else panic("that's a weight"),
+      is_cancelled: row.is_cancelled,
+    }
+
+    lines.push([
+      flight.number,
+      ["LHR", "JFK"][flight.from],
+      ["LHR", "JFK"][flight.to],
+      minute.format(flight.departs),
+      minute.format(flight.arrives),
+      "{row.kilograms}.5",
+      if row.is_cancelled { "cancelled" } else { "scheduled" },
+      "\"was \"\"cancelled\"\",\nvia Zürich\"",
+    ])
+    flights.push(flight)
+  }
+
+  var columns = List.filled_by(lines[0].size, i => i), rng = random.new(seed)
+  rng.shuffle(edit columns)
+  (mark, ending) = if is_from_windows { ("\u{feff}", "\r\n") } else { ("", "\n") }
+  text = lines.map(cells => columns.map(column => copy cells[column]).join(",")).join(ending)
+  expect parse(two_airports, mark + text).flights == flights.sorted_by(flight => flight.departs)
 }
