@@ -7,11 +7,27 @@
   is held up meanwhile, and the log says why. The same goes the other way around.
 - **What if a bad timetable follows a good one at once?** The limit is given for good ones that
   follow. A good one that's replaced before the server has picked it up is never read, so if only
-  bad ones follow, its cancellations don't show until the next good one.
+  bad ones follow, its cancellations don't show until the next good one. While an earlier one is
+  being reloaded, picking it up can take a second plus a load. The alternative is to keep every copy
+  open and work back through them, at the cost of a load for each bad one.
 - **Should SIGHUP wait for an update that's half made?** It loads the files as they are, so one
   that comes during a write in place, or between two renames that aren't back to back, can have half
-  an update used until the rest is taken up. That's the one way round rule 8, and we take it that
-  whoever sends SIGHUP has finished. The same goes for starting the server.
+  an update used until the rest is taken up. We take it that whoever sends SIGHUP has finished. The
+  same goes for starting the server.
+- **Should an update say which two files belong together?** Rule 8 rests on the times of the renames
+  (see below), so a writer or a disk that stalls between them can still have two timetables mixed.
+  A version in both files, or one file for both, would rule that out, but changes the format.
+- **Must a feed be able to reuse its old files?** One that flips a link between two files, and
+  rewrites the idle one, looks like a write in place. If each is rewritten before its reload ends,
+  no update is used until the feed pauses, and that's logged just once. Allowing it would mean using
+  a file that was written to after we opened it, which may have been half of one.
+- **Must a write in place that's abandoned never be used?** It's used after a second, like one that
+  has ended. That's so even if a good copy has replaced it by then, when the server hadn't seen the
+  file before the write. Desks can be told `NO-ROUTE` until the good copy is taken up. Only a last
+  row that marks the end would tell a short file from a whole one.
+- **How many scans a second must it answer?** One core answers them in turn. With a year of flights,
+  100 a second for an airport that can't be reached left other scanners with no reply, and 20 did no
+  harm. The alternatives are more cores, or a limit on how many days ahead it looks.
 
 ## Rules that must always hold
 
@@ -40,6 +56,7 @@
 - A timetable is refused if it lists an airport twice, or the same flight number from the same
   airport at the same time. So is one with a flight that uses an unlisted airport, lands where it
   started, or doesn't arrive after it departs.
+- A file has to be valid CSV in UTF-8, with no column name twice, even in columns that are ignored.
 - Renames of the two files count as one update if they're within a second of each other. While
   updates keep coming (the next begins before the last is in use), they have to be back to back.
   That's within 40 ms, or for large files 1 ms a megabyte, up to 140 ms. The pause between updates

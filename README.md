@@ -50,15 +50,15 @@ The bag goes to the first stop that it can reach before its owner leaves, and la
 
 ## The timetable
 
-It's two CSV files, with the columns of those in example/. Other columns are ignored, and rows may be in any order. Each flight has its dates, the heaviest bag that its aircraft takes, and a status of `scheduled` or `cancelled`.
+It's two CSV files in UTF-8, with the columns of those in example/. Other columns are ignored, and rows may be in any order. Each flight has its dates, the heaviest bag that its aircraft takes, and a status of `scheduled` or `cancelled`.
 
-To cancel a flight, change its status in a copy of the file and rename that over the old one. The same goes for the airports.
+To cancel a flight, change its status in a copy of the file and rename that over the old one. The same goes for the airports. Make each copy a new file, since writing to an old one can stop a reload that's still reading it.
 
 **Once a good timetable has been renamed into place, replies come from it or a later one within 3 seconds plus twice the time that a load takes,** however often more good ones follow. The server never goes back to an older one, and goes on answering while it reloads.
 
-- If any row is bad, the server logs the line and keeps the last good timetable.
+- If any row is bad, the server logs the line and keeps the timetable that it's using. A good one that the bad one replaced within a few seconds may never have been read.
 - A file that's written in place is used once it has been left alone for a second. A writer that pauses for longer can have half a file used, so prefer a rename.
-- To change both files, write both copies first, and then rename one straight after the other.
+- To change both files, write both copies first, and then rename one straight after the other. The server tells one update from the next by their timing, and NOTES.md gives the limits.
 - SIGHUP loads the files as they are, as soon as any reload that's under way has ended. It doesn't wait for a write in place to end, or for a second rename, unless that comes straight after the first. But if the files change again before its turn comes, they're taken up in the usual way.
 
 With a year of 5,000 flights a day, it loads in about 2 s, so the limit is about 7 s, or more on a machine that's too busy to load that fast. It takes up to 700 MB while it reloads. A typical reply then took 1 ms, and one that had to search the whole year took 0.1 s.
@@ -91,4 +91,4 @@ These are proved of reloading, wherever SIGHUP falls (the top of src/main.stet):
 - Each load reads only the pair of files that was opened last, and only what has just been loaded is put to use. So the server never goes back to files that it opened earlier.
 - Between a reload and putting it to use, the check for a write to its files is always made, and has passed.
 
-The rest is only tested. That's reading the CSV (though sorting its flights is proved to lose none), the time limit on a reload, how a write is noticed, and that the two files aren't opened in the middle of an update, so that no reply mixes two timetables. The tests try generated days of renames, slow loads and SIGHUPs, and the built server on a real disk.
+The rest is only tested. That's reading the CSV (though sorting its flights is proved to lose none), the time limit on a reload, how a write is noticed, and that the two files aren't opened in the middle of an update, so that no reply mixes two timetables. The tests try generated days of renames, file sizes, slow loads and SIGHUPs, and the built server on a real disk.
