@@ -2,48 +2,37 @@
 
 ## Open questions about the spec
 
-- **Should new flights be used while the airports are bad or being written in place?** We take the
-  timetable to be both files, so that would mix two, and we wait until both are good. A cancellation
-  is held up meanwhile, and the log says why. The same goes the other way around.
-- **What if a bad timetable follows a good one at once?** The limit is given for good ones that
-  follow. A good one that's replaced before the server has picked it up is never read, so if only
-  bad ones follow, its cancellations don't show until the next good one. While an earlier one is
-  being reloaded, picking it up can take a second plus a load. The alternative is to keep every copy
-  open and work back through them, at the cost of a load for each bad one.
-- **Should SIGHUP wait for an update that's half made?** It loads the files as they are, so one
-  that comes during a write in place, or between two renames that aren't back to back, can have half
-  an update used until the rest is taken up. We take it that whoever sends SIGHUP has finished. The
-  same goes for starting the server.
-- **Should an update say which two files belong together?** Rule 8 rests on the times of the renames
-  (see below), so a writer or a disk that stalls between them can still have two timetables mixed.
-  A version in both files, or one file for both, would rule that out, but changes the format.
-- **Must a feed be able to reuse its old files?** One that flips a link between two files, and
-  rewrites the idle one, looks like a write in place. If each is rewritten before its reload ends,
-  no update is used until the feed pauses, and that's logged just once. Allowing it would mean using
-  a file that was written to after we opened it, which may have been half of one.
-- **Must a write in place that's abandoned never be used?** It's used after a second, like one that
-  has ended. That's so even if a good copy has replaced it by then, when the server hadn't seen the
-  file before the write. Desks can be told `NO-ROUTE` until the good copy is taken up. Only a last
-  row that marks the end would tell a short file from a whole one.
-- **How many scans a second must it answer?** One core answers them in turn. With a year of flights,
-  100 a second for an airport that can't be reached left other scanners with no reply, and 20 did no
-  harm. The alternatives are more cores, or a limit on how many days ahead it looks.
+- **What should a scanner be told when its change can't be saved?** The ticket only says that it's
+  never confirmed. We answer `ERROR not-saved`, which is a new reason. If the disk fails so that the
+  change may yet turn up after a restart, there's no reply, since an `ERROR` changes nothing.
+- **Should a late copy of a request be ignored?** Requests take effect in the order that they
+  arrive. So a `BOOK` that the network holds up until after the bag's `RELEASE`, or its next `BOOK`,
+  books it again. Ruling that out would need a number from the scanner that orders its requests.
 
 ## Rules that must always hold
 
 1. The bag never misses a connection: each flight leaves from where the bag is, at least that
    airport's handling time after the bag got there, in whole minutes.
 2. The bag is never sent to a stop that its owner will have left before it arrives.
-3. The bag is never put on a cancelled flight, or on an aircraft that can't take its weight.
-4. No other chain of flights gets the bag back sooner, and the desk is told that there's no route
-   only when there is none.
+3. The bag is never put on a cancelled flight, on an aircraft that can't take its weight, or on a
+   flight that's full for it.
+4. No other chain of flights with room gets the bag back sooner, and the desk is told that there's
+   no route only when there is none.
 5. A bag that's handed in by the deadline makes its first flight. The fallback is the best plan for
    a bag that misses the deadline by a minute.
 6. A reply never contains a partial route.
 7. Once a good timetable has been renamed into place, replies come from it or a later one within 3
-   seconds plus twice the time that a load takes, however busy the day is.
+   seconds plus twice the time that a load takes, however busy the day is. The exceptions are when
+   the other file is bad or being written (limit A), a bad copy replaces it before it's picked up
+   (B), the feed rewrites its old files (E), or there are more scans than the server can answer (G).
 8. The server never goes back to an older timetable than one that it has answered from, and no reply
-   mixes two.
+   mixes two. The exceptions are that half of an update may be used if SIGHUP or the start comes in
+   the middle of it (limit C), its renames are too far apart (D), or it's a write in place that
+   pauses or is abandoned (F).
+9. A bag is never booked on a flight that's full for it, and it's booked on all of its route's
+   flights or on none.
+10. A booking or a release that has been answered survives a crash.
+11. Every booked bag whose label no longer works is listed as stranded, and no other is.
 
 ## Other rules
 
@@ -69,4 +58,35 @@
 - A change to a file's mode, owner or links has it loaded again, as a write does.
 - A pipe is read only at the start. A reload that finds one is refused, and logged.
 - A file that has shrunk to less than half its size is used, with a warning in the log.
-- A reply books no room on a flight, and a later cancellation doesn't recall it. Scan the bag again.
+- `bag_places` is written in digits alone, with no sign or spaces.
+- A request with several faults gets the first of these: `no-bookings`, `bad-request`, `bad-tag`,
+  and then what `ROUTE` would say.
+- `ROUTE` has no tag, so every booking counts against it, even that of the bag being scanned.
+- A `BOOK` that's sent again counts as the bag's latest. So if its flight has since been given fewer
+  places than it has bags, the bag loses its place there and gets another route.
+- A stranded bag keeps its place even on a flight that now goes elsewhere.
+- A booking's 48 hours run from the landing that its label gives, however the flight is retimed.
+
+### Stated limits
+
+The owner has settled each of these as it's built.
+
+- **A. A timetable is both files.** New flights aren't used while the airports are bad or being
+  written in place. A cancellation is held up meanwhile, and the log says why. The same goes the
+  other way around.
+- **B. A good timetable that's replaced before the server has picked it up is never read.** So if
+  only bad ones follow, its cancellations don't show until the next good one. While an earlier one
+  is being reloaded, picking it up can take a second plus a load.
+- **C. SIGHUP loads the files as they are.** One that comes during a write in place, or between two
+  renames that aren't back to back, can have half an update used until the rest is taken up. The
+  same goes for starting the server.
+- **D. Only the times of the renames say which two files belong together** (see above). A writer or
+  a disk that stalls between them can have two timetables mixed.
+- **E. A feed can't reuse its old files.** One that flips a link between two files, and rewrites the
+  idle one, looks like a write in place. If each is rewritten before its reload ends, no update is
+  used until the feed pauses, and that's logged just once.
+- **F. A write in place that's abandoned is used after a second,** like one that has ended. That's
+  so even if a good copy has replaced it by then, when the server hadn't seen the file before the
+  write. Desks can be told `NO-ROUTE` until the good copy is taken up.
+- **G. One core answers the scans in turn.** With a year of flights, 100 a second for an airport
+  that can't be reached left other scanners with no reply, and 20 did no harm.
