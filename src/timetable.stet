@@ -40,6 +40,7 @@ pub data Flight {
   arrives: Minute,
   max_bag_weight: Kilograms,
   is_cancelled: Bool,
+  bag_places: Size? = none,  // how many stray bags it takes, or none if there's no limit
 } where departs < arrives
 
 pub fn Flight.can_carry(self, weight: Kilograms) -> Bool {

@@ -67,6 +67,21 @@ test "a bad flight is refused with its line" {
   }
 }
 
+fn places_of(cell: Str) -> Size? {
+  parse(two_airports, "bag_places,{header}{cell},{good_row}").flights[0].bag_places
+}
+
+test "a flight has no limit on its bags, unless bag_places gives one" {
+  expect places_of("0") == 0 and places_of("12") == 12 and places_of("012") == 12
+  expect places_of(each("", "\"\"", "9".repeat(30))) is none
+  expect parse(two_airports, header + good_row).flights[0].bag_places is none
+}
+
+test "bag_places that aren't a whole number from 0 make a bad row" {
+  cell = each("-1", "1.5", "2.0", "+2", "-0", " 2", " ", "1e3", "many")
+  expect places_of(cell) fails e and "{e}".starts_with("--flights: line 2: bag_places ")
+}
+
 test "a flight can't be both scheduled and cancelled, but its number may fly again" {
   expect complaint(two_airports, good_row + good_row.replace("scheduled", "cancelled"))
     == "--flights: line 3: flight BA1 is listed twice"
