@@ -1,5 +1,6 @@
 // Small timetables and bags for tests. The airports are A, B, C and D, and times count from 0.
 import ./bag { Bag, Stop }
+import ./booking { Booking, Leg, Tag }
 import ./minute { Minute }
 import ./timetable { Airport, AirportId, Airports, Flight, Timetable }
 
@@ -28,3 +29,16 @@ pub fn home(airport: AirportId) -> Stop { Stop { airport, leaves: none } }
 
 // A bag that's at A, and is exactly as heavy as a sample flight allows.
 pub fn bag_for(stops: [Stop]) -> Bag { Bag { weight: 23, location: a, stops: copy stops } }
+
+// A booking for that bag, with the default handling times and an owner who stays.
+pub fn booking_on(tag: Tag, flights: [Flight]) -> Booking {
+  schedule = timetable_of(flights)
+  legs = flights.map(leg => Leg {
+    flight: schedule.key_of(leg),
+    to: schedule.airports.list[leg.to].code,
+  })
+
+  deadline = schedule.loading_deadline(flights[0])
+  last_landing = flights[flights.size - 1].arrives
+  Booking { tag, weight: 23, deadline, legs, last_landing, owner_leaves: none }
+}

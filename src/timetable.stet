@@ -47,6 +47,9 @@ pub fn Flight.can_carry(self, weight: Kilograms) -> Bool {
   not @is_cancelled and weight <= @max_bag_weight
 }
 
+// What a flight is known by, from one timetable to the next.
+pub data FlightKey { number: Code, from: Code, departs: Minute }
+
 // A flight's position in `Timetable.flights`.
 pub type FlightId = Size
 
@@ -64,6 +67,11 @@ pub fn Timetable.new(take airports: Airports, take flights: List<Flight>) -> Tim
 
   flights.sort_by_int(flight => flight.departs)
   Timetable { airports, flights }
+}
+
+pub fn Timetable.key_of(self, flight: Flight) -> FlightKey {
+  from = @airports.list[flight.from].code
+  FlightKey { number: flight.number, from, departs: flight.departs }
 }
 
 // Returns the first flight that departs at `time` or later, or else the number of flights.
