@@ -9,6 +9,7 @@ import io
 import net
 import serving
 import tasks
+import ./bookings { Bookings }
 import ./minute { Minute }
 import ./reload
 import ./reply
@@ -64,7 +65,7 @@ fn answer(timetable: Timetable, datagram: [u8], now: Minute) -> Text? {
 
   asked = try request.parse(datagram)
   bag = asked.bag(timetable.airports) catch refusal { return reply.of_refusal(asked.id, refusal) }
-  reply.of_advice(asked.id, timetable, bag, routing.advise(timetable, bag, now))
+  reply.of_advice(asked.id, timetable, bag, routing.advise(timetable, Bookings.new(), bag, now))
 }
 
 fn handle_datagram(socket: net.Socket, datagram: Datagram) {

@@ -1,3 +1,4 @@
+import ./bookings { Bookings }
 import ./samples { bag_for, flight, home }
 import ./timetable { Airport, Airports }
 
@@ -10,7 +11,7 @@ fn reply_for_chain(count: Size, id: Str) -> Text {
 
   schedule = Timetable.new(airports, List.filled_by(count, i => flight(i, i + 1, i, i + 1)))
   stray = bag_for([home(count)])
-  of_advice(id, schedule, stray, routing.advise(schedule, stray, 0))
+  of_advice(id, schedule, stray, routing.advise(schedule, Bookings.new(), stray, 0))
 }
 
 test "a reply has every flight of its route, or none" {

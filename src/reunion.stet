@@ -1,5 +1,6 @@
 // Works out where and when a bag can first get back to its owner.
 import ./bag { Bag }
+import ./bookings { Bookings }
 import ./minute { Minute }
 import ./rules { Place, can_take, delivers, gets_to, has_left, landing, names_listed_airports }
 import ./timetable { FlightId, Timetable }
@@ -12,7 +13,7 @@ pub data Reunion { stop: Size, arrival: Minute }
 // This is a connection scan. Every flight lands after it departs, so taking them in order of
 // departure settles where the bag can be before each flight is looked at. All the stops share the
 // one pass, which only goes as far as the stop in hand needs.
-pub fn earliest(timetable: Timetable, bag: Bag, now: Minute) -> Reunion? {
+pub fn earliest(timetable: Timetable, bookings: Bookings, bag: Bag, now: Minute) -> Reunion? {
   proved require names_listed_airports(timetable.airports, bag)
   claim never panics
   claim if result is some(found) {
@@ -21,13 +22,13 @@ pub fn earliest(timetable: Timetable, bag: Bag, now: Minute) -> Reunion? {
 
   claim if result is some(found) {
     any chain: [FlightId] {
-      delivers(timetable, bag, now, chain, found.stop, found.arrival)
+      delivers(timetable, bookings, bag, now, chain, found.stop, found.arrival)
     }
   }
 
   // No chain reaches an earlier stop, or the same stop sooner.
   claim every chain: [FlightId], position: Int, time: Int {
-    if delivers(timetable, bag, now, chain, position, time) {
+    if delivers(timetable, bookings, bag, now, chain, position, time) {
       result is some(found)
         and (found.stop < position or (found.stop == position and found.arrival <= time))
     }
@@ -39,16 +40,18 @@ pub fn earliest(timetable: Timetable, bag: Bag, now: Minute) -> Reunion? {
   spec var chains: [[FlightId]] = arrivals.map(_ => [])  // how the bag gets to each airport
   var next = timetable.first_departure_from(now)
   for position, stop in bag.stops {
-    invariant are_reachable(timetable, bag, now, arrivals, chains, next)
+    invariant are_reachable(timetable, bookings, bag, now, arrivals, chains, next)
     invariant every chain: [FlightId], earlier: Int, time: Int {
-      if earlier < position { not delivers(timetable, bag, now, chain, earlier, time) }
+      if earlier < position {
+        not delivers(timetable, bookings, bag, now, chain, earlier, time)
+      }
     }
 
     while next < timetable.flights.size {
       // A flight lands after all the earlier ones have left, so it can't put the bag on one of
       // them.
-      invariant is_scanned(timetable, bag, now, arrivals, next)
-      invariant are_reachable(timetable, bag, now, arrivals, chains, next)
+      invariant is_scanned(timetable, bookings, bag, now, arrivals, next)
+      invariant are_reachable(timetable, bookings, bag, now, arrivals, chains, next)
 
       flight = timetable.flights[next]
       if not stop.is_in_time(flight.departs) or is_by(arrivals[stop.airport], flight.departs) {
@@ -57,9 +60,12 @@ pub fn earliest(timetable: Timetable, bag: Bag, now: Minute) -> Reunion? {
 
       can_board = flight.can_carry(bag.weight)
         and is_by(arrivals[flight.from], timetable.loading_deadline(flight))
-      if can_board and not is_by(arrivals[flight.to], flight.arrives) {
+      is_sooner = can_board and not is_by(arrivals[flight.to], flight.arrives)
+
+      // Looking for room costs the most, so it's left until last.
+      if is_sooner and not bookings.is_full(timetable, flight, bag.tag) {
         spec since = arrivals[flight.from] else now
-        proof one_flight_further(timetable, bag, start, chains[flight.from], since, next)
+        proof one_flight_further(timetable, bookings, bag, start, chains[flight.from], since, next)
         spec chains = chains.with_item_at(flight.to, chains[flight.from] + [next])
         arrivals[flight.to] = flight.arrives
       }
@@ -68,18 +74,18 @@ pub fn earliest(timetable: Timetable, bag: Bag, now: Minute) -> Reunion? {
     }
 
     prove every chain: [FlightId], time: Int {
-      if delivers(timetable, bag, now, chain, position, time) {
+      if delivers(timetable, bookings, bag, now, chain, position, time) {
         is_reached(arrivals, Place { airport: stop.airport, time })
       }
     } by {
-      scan_keeps_up(timetable, bag, now, arrivals, next, start, chain, Place {
+      scan_keeps_up(timetable, bookings, bag, now, arrivals, next, start, chain, Place {
         airport: stop.airport,
         time,
       })
     }
 
     if arrivals[stop.airport] is some(arrival) and stop.is_in_time(arrival) {
-      prove delivers(timetable, bag, now, chains[stop.airport], position, arrival)
+      prove delivers(timetable, bookings, bag, now, chains[stop.airport], position, arrival)
       return Reunion { stop: position, arrival }
     }
   }
@@ -98,6 +104,7 @@ spec fn is_reached(arrivals: [Minute?], place: Place) -> Bool {
 // Whether `arrivals` allows for every flight before `next`.
 spec fn is_scanned(
   timetable: Timetable,
+  bookings: Bookings,
   bag: Bag,
   now: Int,
   arrivals: [Minute?],
@@ -108,7 +115,8 @@ spec fn is_scanned(
     and is_reached(arrivals, Place { airport: bag.location, time: now })
     and every id in 0..next {
       flight = timetable.flights[id]
-      if arrivals[flight.from] is some(since) and can_take(timetable, bag, since, flight) {
+      if arrivals[flight.from] is some(since)
+          and can_take(timetable, bookings, bag, since, flight) {
         is_reached(arrivals, Place { airport: flight.to, time: flight.arrives })
       }
     }
@@ -117,6 +125,7 @@ spec fn is_scanned(
 // A chain can't beat the scan, if it ends before the next flight departs.
 proof fn scan_keeps_up(
   timetable: Timetable,
+  bookings: Bookings,
   bag: Bag,
   now: Int,
   arrivals: [Minute?],
@@ -125,14 +134,14 @@ proof fn scan_keeps_up(
   chain: [FlightId],
   goal: Place,
 ) {
-  require is_scanned(timetable, bag, now, arrivals, next)
-  claim if is_reached(arrivals, start) and gets_to(timetable, bag, start, chain, goal) {
+  require is_scanned(timetable, bookings, bag, now, arrivals, next)
+  claim if is_reached(arrivals, start) and gets_to(timetable, bookings, bag, start, chain, goal) {
     is_reached(arrivals, goal)
       or (next < timetable.flights.size and timetable.flights[next].departs < goal.time)
   }
 
   if chain.size > 0 and timetable.flights.get(chain[0]) is some(flight) {
-    scan_keeps_up(timetable, bag, now, arrivals, next, landing(flight), chain[1..], goal)
+    scan_keeps_up(timetable, bookings, bag, now, arrivals, next, landing(flight), chain[1..], goal)
   }
 }
 
@@ -140,6 +149,7 @@ proof fn scan_keeps_up(
 // hold them.
 spec fn are_reachable(
   timetable: Timetable,
+  bookings: Bookings,
   bag: Bag,
   now: Int,
   arrivals: [Minute?],
@@ -150,24 +160,38 @@ spec fn are_reachable(
   chains.size == arrivals.size and every airport, chain in chains {
     chain.size <= next
       and if arrivals[airport] is some(time) {
-        gets_to(timetable, bag, start, chain, Place { airport, time })
+        gets_to(timetable, bookings, bag, start, chain, Place { airport, time })
       }
   }
 }
 
 proof fn one_flight_further(
   timetable: Timetable,
+  bookings: Bookings,
   bag: Bag,
   start: Place,
   chain: [FlightId],
   time: Int,
   id: FlightId,
 ) {
-  require id < timetable.flights.size and can_take(timetable, bag, time, timetable.flights[id])
-  require gets_to(timetable, bag, start, chain, Place { airport: timetable.flights[id].from, time })
-  claim gets_to(timetable, bag, start, chain + [id], landing(timetable.flights[id]))
+  require id < timetable.flights.size
+    and can_take(timetable, bookings, bag, time, timetable.flights[id])
+  require gets_to(timetable, bookings, bag, start, chain, Place {
+    airport: timetable.flights[id].from,
+    time,
+  })
+
+  claim gets_to(timetable, bookings, bag, start, chain + [id], landing(timetable.flights[id]))
 
   if chain.size > 0 {
-    one_flight_further(timetable, bag, landing(timetable.flights[chain[0]]), chain[1..], time, id)
+    one_flight_further(
+      timetable,
+      bookings,
+      bag,
+      landing(timetable.flights[chain[0]]),
+      chain[1..],
+      time,
+      id,
+    )
   }
 }

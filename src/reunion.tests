@@ -3,7 +3,7 @@ import ./samples { a, b, bag_for, c, flight, home, timetable_of, until }
 import ./timetable { Flight }
 
 fn reunion_of(flights: [Flight], stops: [Stop], now: Minute = 0) -> Reunion? {
-  earliest(timetable_of(flights), bag_for(stops), now)
+  earliest(timetable_of(flights), Bookings.new(), bag_for(stops), now)
 }
 
 test "the first flight leaves the handling time of the bag's own airport" {

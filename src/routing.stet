@@ -2,6 +2,7 @@
 part proofs/routing
 
 import ./bag { Bag }
+import ./bookings { Bookings }
 import ./minute { Minute }
 import ./reunion { Reunion }
 import ./rules {
@@ -19,37 +20,37 @@ data Onward { deadline: Int, flights: List<FlightId> }
 // `fallback` is for a bag that misses the route's deadline, so a route with no deadline has none.
 pub data Advice { route: Route?, fallback: Route? }
 
-pub fn advise(timetable: Timetable, bag: Bag, now: Minute) -> Advice {
+pub fn advise(timetable: Timetable, bookings: Bookings, bag: Bag, now: Minute) -> Advice {
   proved require names_listed_airports(timetable.airports, bag)
   claim never panics
   claim terminates
-  claim is_right_advice(timetable, bag, now, result)
+  claim is_right_advice(timetable, bookings, bag, now, result)
   claim can_be_written(timetable, bag, result.route)
     and can_be_written(timetable, bag, result.fallback)
 
-  route = best_route(timetable, bag, now)
+  route = best_route(timetable, bookings, bag, now)
   deadline = route?.deadline(timetable) else return Advice { route, fallback: none }
-  Advice { route, fallback: best_route(timetable, bag, deadline + 1) }
+  Advice { route, fallback: best_route(timetable, bookings, bag, deadline + 1) }
 }
 
 // Returns the route that gets the bag back soonest. Where several do, it's the one with the fewest
 // flights, since each transfer can lose the bag again, and then the one with the latest deadline.
-pub fn best_route(timetable: Timetable, bag: Bag, now: Minute) -> Route? {
+pub fn best_route(timetable: Timetable, bookings: Bookings, bag: Bag, now: Minute) -> Route? {
   proved require names_listed_airports(timetable.airports, bag)
   claim never panics
-  claim is_right_route(timetable, bag, now, result)
+  claim is_right_route(timetable, bookings, bag, now, result)
   claim can_be_written(timetable, bag, result)
 
-  Reunion { stop, arrival } = try reunion.earliest(timetable, bag, now)
+  Reunion { stop, arrival } = try reunion.earliest(timetable, bookings, bag, now)
   destination = bag.stops[stop].airport
   spec start = Place { airport: bag.location, time: now }
   spec goal = Place { airport: destination, time: arrival }
 
   // The scan has shown that there's a chain, and `fewest_flights` finds one whenever there is.
-  prove any chain: [FlightId] { gets_to(timetable, bag, start, chain, goal) }
-  flights = fewest_flights(timetable, bag, now, destination, arrival)
+  prove any chain: [FlightId] { gets_to(timetable, bookings, bag, start, chain, goal) }
+  flights = fewest_flights(timetable, bookings, bag, now, destination, arrival)
     else panic("some chain gives the earliest arrival")
-  proof chain_is_safe(timetable, bag, start, flights, goal)
+  proof chain_is_safe(timetable, bookings, bag, start, flights, goal)
   Route { stop, flights }
 }
 
@@ -67,6 +68,7 @@ pub fn Route.deadline(self, timetable: Timetable) -> Minute? {
 // Works back from the destination, through the flights in reverse order of departure.
 fn fewest_flights(
   timetable: Timetable,
+  bookings: Bookings,
   bag: Bag,
   now: Minute,
   destination: AirportId,
@@ -77,9 +79,9 @@ fn fewest_flights(
   claim never panics
   spec start = Place { airport: bag.location, time: now }
   spec goal = Place { airport: destination, time: arrival }
-  claim if result is some(chain) { gets_to(timetable, bag, start, chain, goal) }
+  claim if result is some(chain) { gets_to(timetable, bookings, bag, start, chain, goal) }
   claim every other: [FlightId] {
-    if gets_to(timetable, bag, start, other, goal) {
+    if gets_to(timetable, bookings, bag, start, other, goal) {
       result is some(chain) and is_no_worse(timetable, chain, other)
     }
   }
@@ -93,14 +95,14 @@ fn fewest_flights(
     invariant every airport, options in ways {
       every way in options {
         now <= way.deadline
-          and leads_to(timetable, bag, airport, way, goal)
+          and leads_to(timetable, bookings, bag, airport, way, goal)
           and is_timed(timetable, way, id, arrival)
       }
     }
 
     invariant every options in ways { get_shorter(options) }
     invariant has_way(ways, goal, 0)
-    invariant is_searched(timetable, bag, now, ways, id)
+    invariant is_searched(timetable, bookings, bag, now, ways, id)
 
     flight = timetable.flights[id]
     deadline = timetable.loading_deadline(flight)
@@ -116,8 +118,11 @@ fn fewest_flights(
       continue
     }
 
+    // Looking for room costs the most, so it's left until last.
+    if bookings.is_full(timetable, flight, bag.tag) { continue }
+
     way = Onward { deadline, flights: [id] + rest.flights }
-    proof one_more_flight(timetable, bag, id, rest, way, goal)
+    proof one_more_flight(timetable, bookings, bag, id, rest, way, goal)
     spec before = ways
     ways[flight.from].push(way)
     prove every place: Place, count: Int {
@@ -126,12 +131,13 @@ fn fewest_flights(
   }
 
   prove every other: [FlightId] {
-    if gets_to(timetable, bag, start, other, goal) and other.size > 0 {
+    if gets_to(timetable, bookings, bag, start, other, goal) and other.size > 0 {
       has_way(ways, Place { airport: bag.location, time: load_by(timetable, other) }, other.size)
     }
   } by {
     search_keeps_up(
       timetable,
+      bookings,
       bag,
       now,
       ways,

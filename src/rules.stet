@@ -1,9 +1,11 @@
 // What a route has to do, in the spec's terms. Only claims use these, and they call none of the
 // code that they judge.
 import ./bag { Bag, Stop }
+import ./booking { Booking, Tag }
+import ./bookings { Bookings }
 import ./minute { first_minute }
 import ./routing { Advice, Route }
-import ./timetable { Airports, Flight, FlightId, Timetable }
+import ./timetable { Airports, Flight, FlightId, FlightKey, Timetable }
 
 pub spec fn names_listed_airports(airports: Airports, bag: Bag) -> Bool {
   bag.location < airports.list.size
@@ -24,21 +26,39 @@ pub spec fn can_be_written(timetable: Timetable, bag: Bag, found: Route?) -> Boo
 }
 
 // The fallback is for a bag that's a minute late, so only a route with flights has one.
-pub spec fn is_right_advice(timetable: Timetable, bag: Bag, now: Int, advice: Advice) -> Bool {
-  is_right_route(timetable, bag, now, advice.route)
+pub spec fn is_right_advice(
+  timetable: Timetable,
+  bookings: Bookings,
+  bag: Bag,
+  now: Int,
+  advice: Advice,
+) -> Bool {
+  is_right_route(timetable, bookings, bag, now, advice.route)
     and if advice.route is some(route) and route.flights.size > 0 {
-      is_right_route(timetable, bag, load_by(timetable, route.flights) + 1, advice.fallback)
+      is_right_route(
+        timetable,
+        bookings,
+        bag,
+        load_by(timetable, route.flights) + 1,
+        advice.fallback,
+      )
     } else {
       advice.fallback is none
     }
 }
 
-pub spec fn is_right_route(timetable: Timetable, bag: Bag, now: Int, found: Route?) -> Bool {
-  is_earliest(timetable, bag, now, found)
+pub spec fn is_right_route(
+  timetable: Timetable,
+  bookings: Bookings,
+  bag: Bag,
+  now: Int,
+  found: Route?,
+) -> Bool {
+  is_earliest(timetable, bookings, bag, now, found)
     and if found is some(route) {
-      not goes_astray(timetable, bag, now, route)
-        and has_exact_deadline(timetable, bag, now, route)
-        and wins_ties(timetable, bag, now, route)
+      not goes_astray(timetable, bookings, bag, now, route)
+        and has_exact_deadline(timetable, bookings, bag, now, route)
+        and wins_ties(timetable, bookings, bag, now, route)
     }
 }
 
@@ -51,21 +71,52 @@ pub spec fn load_by(timetable: Timetable, chain: [FlightId]) -> Int {
 }
 
 // Whether the deadline is still to come, and is the very last minute at which the route works.
-spec fn has_exact_deadline(timetable: Timetable, bag: Bag, now: Int, route: Route) -> Bool {
+spec fn has_exact_deadline(
+  timetable: Timetable,
+  bookings: Bookings,
+  bag: Bag,
+  now: Int,
+  route: Route,
+) -> Bool {
   deadline = load_by(timetable, route.flights)
   if route.flights.size > 0 {
     now <= deadline
-      and not goes_astray(timetable, bag, deadline, route)
-      and goes_astray(timetable, bag, deadline + 1, route)
+      and not goes_astray(timetable, bookings, bag, deadline, route)
+      and goes_astray(timetable, bookings, bag, deadline + 1, route)
   }
 }
 
 // Whether a bag that has been at the flight's airport `since` a time can be put on it.
-pub spec fn can_take(timetable: Timetable, bag: Bag, since: Int, flight: Flight) -> Bool {
+pub spec fn can_take(
+  timetable: Timetable,
+  bookings: Bookings,
+  bag: Bag,
+  since: Int,
+  flight: Flight,
+) -> Bool {
   not flight.is_cancelled
     and bag.weight <= flight.max_bag_weight
     and flight.from < timetable.airports.list.size
     and flight.departs - since >= timetable.airports.list[flight.from].handling_minutes
+    and not is_full_for(timetable, bookings, bag.tag, flight)
+}
+
+// Whether the bookings of bags with other tags take all of the flight's places.
+pub spec fn is_full_for(
+  timetable: Timetable,
+  bookings: Bookings,
+  tag: Tag?,
+  flight: Flight,
+) -> Bool {
+  places = flight.bag_places else return false
+  origin = timetable.airports.list.get(flight.from) else return false
+  key = FlightKey { number: flight.number, from: origin.code, departs: flight.departs }
+  bookings.slots.sum(slot => if slot?.tag == tag { 0 } else { places_held(slot, key) }) >= places
+}
+
+pub spec fn places_held(slot: Booking?, flight: FlightKey) -> Int {
+  booking = slot else return 0
+  booking.legs.count(leg => leg.flight == flight)
 }
 
 // A bag that's at `airport` at `time`.
@@ -76,6 +127,7 @@ pub spec fn landing(flight: Flight) -> Place { Place { airport: flight.to, time:
 // Whether these flights take the bag from `start` to the goal's airport, by the goal's time.
 pub spec fn gets_to(
   timetable: Timetable,
+  bookings: Bookings,
   bag: Bag,
   start: Place,
   chain: [FlightId],
@@ -89,8 +141,8 @@ pub spec fn gets_to(
 
   flight = timetable.flights.get(chain[0]) else return false
   flight.from == start.airport
-    and can_take(timetable, bag, start.time, flight)
-    and gets_to(timetable, bag, landing(flight), chain[1..], goal)
+    and can_take(timetable, bookings, bag, start.time, flight)
+    and gets_to(timetable, bookings, bag, landing(flight), chain[1..], goal)
 }
 
 pub spec fn has_left(stop: Stop, time: Int) -> Bool {
@@ -101,6 +153,7 @@ pub spec fn has_left(stop: Stop, time: Int) -> Bool {
 // when its owner has yet to leave.
 pub spec fn delivers(
   timetable: Timetable,
+  bookings: Bookings,
   bag: Bag,
   now: Int,
   chain: [FlightId],
@@ -109,7 +162,7 @@ pub spec fn delivers(
 ) -> Bool {
   stop = bag.stops.get(position) else return false
   start = Place { airport: bag.location, time: now }
-  gets_to(timetable, bag, start, chain, Place { airport: stop.airport, time })
+  gets_to(timetable, bookings, bag, start, chain, Place { airport: stop.airport, time })
     and not has_left(stop, time)
 }
 
@@ -122,15 +175,21 @@ pub spec fn end_of(timetable: Timetable, start: Place, chain: [FlightId]) -> Pla
 
 // Whether the route delivers a bag that's handed in `now`, and no other chain delivers it to an
 // earlier stop, or to the same stop sooner. There may be no route only if no chain delivers it.
-pub spec fn is_earliest(timetable: Timetable, bag: Bag, now: Int, found: Route?) -> Bool {
+pub spec fn is_earliest(
+  timetable: Timetable,
+  bookings: Bookings,
+  bag: Bag,
+  now: Int,
+  found: Route?,
+) -> Bool {
   route = found else return every chain: [FlightId], position: Int, time: Int {
-    not delivers(timetable, bag, now, chain, position, time)
+    not delivers(timetable, bookings, bag, now, chain, position, time)
   }
 
   arrival = end_of(timetable, Place { airport: bag.location, time: now }, route.flights).time
-  delivers(timetable, bag, now, route.flights, route.stop, arrival)
+  delivers(timetable, bookings, bag, now, route.flights, route.stop, arrival)
     and every chain: [FlightId], position: Int, time: Int {
-      if delivers(timetable, bag, now, chain, position, time) {
+      if delivers(timetable, bookings, bag, now, chain, position, time) {
         route.stop < position or (route.stop == position and arrival <= time)
       }
     }
@@ -138,10 +197,16 @@ pub spec fn is_earliest(timetable: Timetable, bag: Bag, now: Int, found: Route?)
 
 // Of the chains that reach its stop as soon, whether the route has the fewest flights, and then the
 // latest deadline.
-spec fn wins_ties(timetable: Timetable, bag: Bag, now: Int, route: Route) -> Bool {
+spec fn wins_ties(
+  timetable: Timetable,
+  bookings: Bookings,
+  bag: Bag,
+  now: Int,
+  route: Route,
+) -> Bool {
   arrival = end_of(timetable, Place { airport: bag.location, time: now }, route.flights).time
   every chain: [FlightId] {
-    if delivers(timetable, bag, now, chain, route.stop, arrival) {
+    if delivers(timetable, bookings, bag, now, chain, route.stop, arrival) {
       is_no_worse(timetable, route.flights, chain)
     }
   }
@@ -154,11 +219,17 @@ pub spec fn is_no_worse(timetable: Timetable, chain: [FlightId], other: [FlightI
 
 // The rest says what must never happen to a bag, a flight at a time and without the rules above.
 
-pub spec fn is_left_behind(timetable: Timetable, bag: Bag, chain: [FlightId]) -> Bool {
+pub spec fn is_left_behind(
+  timetable: Timetable,
+  bookings: Bookings,
+  bag: Bag,
+  chain: [FlightId],
+) -> Bool {
   any id in chain {
     id >= timetable.flights.size
       or timetable.flights[id].is_cancelled
       or bag.weight > timetable.flights[id].max_bag_weight
+      or is_full_for(timetable, bookings, bag.tag, timetable.flights[id])
   }
 }
 
@@ -175,11 +246,17 @@ spec fn misses(timetable: Timetable, place: Place, id: FlightId) -> Bool {
 }
 
 // Whether the bag is left behind, misses a flight, stops short or arrives after its owner has gone.
-pub spec fn goes_astray(timetable: Timetable, bag: Bag, handed_in: Int, route: Route) -> Bool {
+pub spec fn goes_astray(
+  timetable: Timetable,
+  bookings: Bookings,
+  bag: Bag,
+  handed_in: Int,
+  route: Route,
+) -> Bool {
   start = Place { airport: bag.location, time: handed_in }
   end = end_of(timetable, start, route.flights)
   stop = bag.stops.get(route.stop) else return true
-  is_left_behind(timetable, bag, route.flights)
+  is_left_behind(timetable, bookings, bag, route.flights)
     or misses_a_flight(timetable, start, route.flights)
     or end.airport != stop.airport
     or (stop.leaves is some(leaves) and end.time >= leaves)
@@ -187,19 +264,20 @@ pub spec fn goes_astray(timetable: Timetable, bag: Bag, handed_in: Int, route: R
 
 pub proof fn chain_is_safe(
   timetable: Timetable,
+  bookings: Bookings,
   bag: Bag,
   start: Place,
   chain: [FlightId],
   goal: Place,
 ) {
-  require gets_to(timetable, bag, start, chain, goal)
-  claim not is_left_behind(timetable, bag, chain)
+  require gets_to(timetable, bookings, bag, start, chain, goal)
+  claim not is_left_behind(timetable, bookings, bag, chain)
   claim not misses_a_flight(timetable, start, chain)
   claim end_of(timetable, start, chain).airport == goal.airport
     and end_of(timetable, start, chain).time <= goal.time
-  claim gets_to(timetable, bag, start, chain, end_of(timetable, start, chain))
+  claim gets_to(timetable, bookings, bag, start, chain, end_of(timetable, start, chain))
 
   if chain.size > 0 {
-    chain_is_safe(timetable, bag, landing(timetable.flights[chain[0]]), chain[1..], goal)
+    chain_is_safe(timetable, bookings, bag, landing(timetable.flights[chain[0]]), chain[1..], goal)
   }
 }

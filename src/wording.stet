@@ -2,6 +2,7 @@
 // claims use these.
 import time
 import ./bag { Bag, Stop }
+import ./bookings { Bookings }
 import ./minute
 import ./request
 import ./routing { Advice, Route }
@@ -36,7 +37,8 @@ pub spec fn is_right_reply(timetable: Timetable, datagram: [u8], now: Int, text:
   asked = request.parse(datagram) else return false
   if asked.bag(timetable.airports) returns bag {
     any advice: Advice {
-      is_right_advice(timetable, bag, now, advice) and tells(text, asked.id, timetable, bag, advice)
+      is_right_advice(timetable, Bookings.new(), bag, now, advice)
+        and tells(text, asked.id, timetable, bag, advice)
     }
   } else {
     is_refusal(text, asked.id)

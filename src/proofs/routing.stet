@@ -1,8 +1,15 @@
 // Why `fewest_flights` finds a chain whenever there is one, and the best of those that tie.
 part of routing
 
-spec fn leads_to(timetable: Timetable, bag: Bag, airport: Int, way: Onward, goal: Place) -> Bool {
-  gets_to(timetable, bag, Place { airport, time: way.deadline }, way.flights, goal)
+spec fn leads_to(
+  timetable: Timetable,
+  bookings: Bookings,
+  bag: Bag,
+  airport: Int,
+  way: Onward,
+  goal: Place,
+) -> Bool {
+  gets_to(timetable, bookings, bag, Place { airport, time: way.deadline }, way.flights, goal)
 }
 
 // Whether the way has the deadline of its first flight, which is `first` or a later one.
@@ -19,6 +26,7 @@ spec fn get_shorter(options: [Onward]) -> Bool {
 
 proof fn one_more_flight(
   timetable: Timetable,
+  bookings: Bookings,
   bag: Bag,
   id: FlightId,
   rest: Onward,
@@ -26,10 +34,10 @@ proof fn one_more_flight(
   goal: Place,
 ) {
   require id < timetable.flights.size and way.flights == [id] + rest.flights
-  require can_take(timetable, bag, way.deadline, timetable.flights[id])
+  require can_take(timetable, bookings, bag, way.deadline, timetable.flights[id])
   require timetable.flights[id].arrives <= rest.deadline
-  require leads_to(timetable, bag, timetable.flights[id].to, rest, goal)
-  claim leads_to(timetable, bag, timetable.flights[id].from, way, goal)
+  require leads_to(timetable, bookings, bag, timetable.flights[id].to, rest, goal)
+  claim leads_to(timetable, bookings, bag, timetable.flights[id].from, way, goal)
 }
 
 // Whether a bag at that place is in time for a way with at most `count` flights.
@@ -41,13 +49,14 @@ spec fn has_way(ways: [List<Onward>], place: Place, count: Int) -> Bool {
 // Whether `ways` allows for every flight from `first` on.
 spec fn is_searched(
   timetable: Timetable,
+  bookings: Bookings,
   bag: Bag,
   now: Int,
   ways: [List<Onward>],
   first: Int,
 ) -> Bool {
   ways.size == timetable.airports.list.size and every id, flight in timetable.flights {
-    if id >= first and can_take(timetable, bag, now, flight) {
+    if id >= first and can_take(timetable, bookings, bag, now, flight) {
       deadline = flight.departs - timetable.airports.list[flight.from].handling_minutes
       every rest in ways[flight.to] {
         if flight.arrives <= rest.deadline {
@@ -61,6 +70,7 @@ spec fn is_searched(
 // No chain is shorter than the ways that the search has found.
 proof fn search_keeps_up(
   timetable: Timetable,
+  bookings: Bookings,
   bag: Bag,
   now: Int,
   ways: [List<Onward>],
@@ -69,16 +79,16 @@ proof fn search_keeps_up(
   chain: [FlightId],
   goal: Place,
 ) {
-  require is_searched(timetable, bag, now, ways, first) and has_way(ways, goal, 0)
+  require is_searched(timetable, bookings, bag, now, ways, first) and has_way(ways, goal, 0)
   require every id, flight in timetable.flights {
     if id < first { flight.departs < now }
   }
 
-  claim if now <= start.time and gets_to(timetable, bag, start, chain, goal) {
+  claim if now <= start.time and gets_to(timetable, bookings, bag, start, chain, goal) {
     has_way(ways, start, chain.size)
   }
 
   if chain.size > 0 and timetable.flights.get(chain[0]) is some(flight) {
-    search_keeps_up(timetable, bag, now, ways, first, landing(flight), chain[1..], goal)
+    search_keeps_up(timetable, bookings, bag, now, ways, first, landing(flight), chain[1..], goal)
   }
 }
