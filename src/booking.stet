@@ -1,5 +1,6 @@
 // What a bag's label says. It names flights and airports by their codes, so that it means the same
 // in any timetable.
+import bytes { Bytes }
 import ./minute { Minute }
 import ./timetable { Code, FlightKey, Kilograms }
 
@@ -20,6 +21,7 @@ pub data Booking {
 
 // Either kind ends the tag's earlier booking.
 pub type Change = book(Booking) | release(Tag)
+pub Change is Bytes { is_saved = true }
 
 // `now` is rounded up, so this is true as soon as the 48 hours are over, and no sooner.
 pub fn Booking.has_ended(self, now: Minute) -> Bool {

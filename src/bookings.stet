@@ -36,10 +36,13 @@ fn Bookings.remove(edit self, tag: Str) {
   for leg in booking.legs { @taken[leg.flight] -= 1 }
 }
 
+// Whether enough slots are empty or have ended to be worth the time that `forget_ended` takes.
+pub fn Bookings.is_mostly_unused(self, now: Minute) -> Bool {
+  @slots.count(slot => slot is some(booking) and not booking.has_ended(now)) * 2 < @slots.size
+}
+
 // Frees the memory of empty slots, and of bookings that have ended.
 pub fn Bookings.forget_ended(edit self, now: Minute) {
-  if @slots.all(slot => slot is some(booking) and not booking.has_ended(now)) { return }
-
   Bookings { slots, .. } = replace(edit self, Bookings.new())
   for slot in take slots {
     if take slot is some(booking) and not booking.has_ended(now) { @add(booking) }

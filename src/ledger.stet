@@ -1,0 +1,52 @@
+// Keeps the bookings on disk, as a log of their changes.
+//
+// Nothing else runs while a change is saved. So no other request can take a place between a search
+// and its booking, and no reload can come between a search and its reply.
+import bytes
+import error
+import server/wal
+import ./booking { Change }
+import ./bookings { Bookings }
+import ./minute { Minute }
+
+// `log` is none if the server keeps no bookings. `saved` never has a change that isn't on disk.
+pub type Ledger { log: wal.BlockingLog?, saved: Frozen<Bookings> }
+
+// Makes the folder if it's missing. If what's there can't be read, this fails and changes nothing.
+pub fn open(folder: Path?) -> Ledger {
+  var saved = Bookings.new()
+  path = folder else return Ledger { log: none, saved: Frozen.of(saved) }
+  log = wal.open_blocking(path, "bookings", record => {
+    saved.apply(bytes.try_decode<Change>(record) else return false)
+    true
+  })
+
+  Ledger { log, saved: Frozen.of(saved) }
+}
+
+// Drop the result before the next change, or that will have to copy all the bookings.
+pub fn Ledger.bookings(self) -> Frozen<Bookings> { @saved }
+
+pub fn Ledger.is_kept(self) -> Bool { @log is not none }
+
+// If this fails, the change isn't made. But a restart may still find it, unless the error's
+// `had_no_effect` is true.
+pub fn Ledger.save(edit self, change: Change) fails error.Error {
+  edit log = @log else panic("only a server that keeps bookings changes them")
+  log.append(bytes.encode(change))
+  @saved.edit_value(bookings => bookings.apply(change))
+}
+
+// Recovers from a disk fault that has passed, and frees the memory and the disk that old bookings
+// take. Call it about once a second.
+pub fn Ledger.tend(edit self, now: Minute) {
+  edit log = @log else return
+  _ = log.repair()
+  if @saved.is_mostly_unused(now) { @saved.edit_value(bookings => bookings.forget_ended(now)) }
+
+  log.checkpoint_if_due(
+    put => for slot in @saved.slots {
+      if slot is some(booking) { put(bytes.encode(Change.book(booking))) }
+    }
+  )
+}
