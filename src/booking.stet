@@ -1,8 +1,10 @@
 // What a bag's label says. It names flights and airports by their codes, so that it means the same
 // in any timetable.
 import bytes { Bytes }
+import ./bag { Bag }
 import ./minute { Minute }
-import ./timetable { Code, FlightKey, Kilograms }
+import ./routing { Route }
+import ./timetable { Code, FlightKey, Kilograms, Timetable }
 
 const minutes_kept_after_landing = 48 * 60
 
@@ -22,6 +24,20 @@ pub data Booking {
 // Either kind ends the tag's earlier booking.
 pub type Change = book(Booking) | release(Tag)
 pub Change is Bytes { is_saved = true }
+
+// A bag that's held, or has no route, is left with no booking.
+pub fn for_route(tag: Tag, timetable: Timetable, bag: Bag, found: Route?) -> Change {
+  route = found else return :release(tag)
+  deadline = route.deadline(timetable) else return :release(tag)
+  legs = route.flights.map(id => {
+    flight = timetable.flights[id]
+    Leg { flight: timetable.key_of(flight), to: timetable.airports.list[flight.to].code }
+  })
+
+  last_landing = timetable.flights[route.flights[route.flights.size - 1]].arrives
+  owner_leaves = bag.stops[route.stop].leaves
+  :book(Booking { tag, weight: bag.weight, deadline, legs, last_landing, owner_leaves })
+}
 
 // `now` is rounded up, so this is true as soon as the 48 hours are over, and no sooner.
 pub fn Booking.has_ended(self, now: Minute) -> Bool {

@@ -1,4 +1,3 @@
-import io
 import system { FakeDisk }
 import ./booking { Booking, Tag }
 import ./samples { a, b, booking_on, c, flight }

@@ -1,7 +1,7 @@
-// stray-bags --listen HOST:PORT --airports FILE --flights FILE
+// stray-bags --listen HOST:PORT --airports FILE --flights FILE [--bookings FOLDER]
 //
-// A UDP server that tells a baggage scanner how to get a stray bag to its owner. It keeps nothing
-// between datagrams, so a scanner that gets no reply just asks again.
+// A UDP server that tells a baggage scanner how to get a stray bag to its owner. Every request is
+// safe to repeat, so a scanner that gets no reply just asks again.
 import cli
 import cores
 import error
@@ -9,15 +9,15 @@ import io
 import net
 import serving
 import tasks
-import ./bookings { Bookings }
+import ./desk
+import ./ledger { Ledger }
 import ./minute { Minute }
 import ./reload
 import ./reply
 import ./request
-import ./routing
 import ./timetable { Timetable }
 import ./timetable_csv
-import ./wording { is_one_whole_datagram, is_right_reply }
+import ./wording { is_one_whole_datagram, is_right_answer }
 
 const max_request_size = 65_535  // No datagram is larger, so none is dropped for its size.
 
@@ -40,6 +40,7 @@ data Options is cli.Cli {
   listen: net.Address,  // where scanners send their datagrams
   airports: cli.File,   // a CSV file of airports and their handling times
   flights: cli.File,    // a CSV file of flights
+  bookings: cli.File?,  // a folder to keep bookings in, which is made if it's missing
 }
 
 data Datagram { sender: net.Peer, bytes: List<u8> }
@@ -54,35 +55,52 @@ fn Latest.get(self) -> Frozen<Timetable> { @timetable }
 
 fn Latest.set(edit self, take timetable: Frozen<Timetable>) { @timetable = timetable }
 
-// Returns none for anything but a request. Two servers that answered each other's refusals would
-// never stop.
-fn answer(timetable: Timetable, datagram: [u8], now: Minute) -> Text? {
-  claim never panics
-  claim terminates
-  claim (result is none) == (request.parse(datagram) is none)
-  claim if result is some(text) { is_right_reply(timetable, datagram, now, text) }
-  claim if result is some(text) { is_one_whole_datagram(text) }
+shared port Books = Ledger { bookings, is_kept, save, tend }
 
-  asked = try request.parse(datagram)
-  bag = asked.bag(timetable.airports) catch refusal { return reply.of_refusal(asked.id, refusal) }
-  reply.of_advice(asked.id, timetable, bag, routing.advise(timetable, Bookings.new(), bag, now))
+fn current_minute() -> Minute {
+  minute.at_or_after(Clock.now()) else panic("the clock is between the years 0 and 9999")
 }
 
+// Nothing here may wait, or another bag could take the places that this one was offered.
 fn handle_datagram(socket: net.Socket, datagram: Datagram) {
   claim Udp.reply.calls.size <= 1 and Current.get.calls.size <= 1
-  claim if request.parse(datagram.bytes) is not none { Udp.reply called }
+  claim if request.parse(datagram.bytes) is not none { Udp.reply called or Books.save failed _ }
   claim before Udp.reply(_, scanner, text) {
     scanner == datagram.sender
       and is_one_whole_datagram(text)
-      and last Clock.now returned moment
-      and minute.at_or_after(moment) is some(now)
-      and any Current.get returned timetable {
-        is_right_reply(timetable.value, datagram.bytes, now, text)
+      and request.parse(datagram.bytes) is some(asked)
+      and any desk.answer(_, _, _, _, _) returned answer {
+        if Books.save failed _ {
+          wording.is_refusal(text, asked.id)
+        } else {
+          text == answer.text.bytes
+        }
       }
   }
 
-  now = minute.at_or_after(Clock.now()) else panic("the clock is between the years 0 and 9999")
-  text = answer(Current.get().value, datagram.bytes, now) else return
+  claim before desk.answer(timetable, bookings, are_kept, asked, now) {
+    request.parse(datagram.bytes) == asked
+      and last Clock.now returned moment
+      and minute.at_or_after(moment) == now
+      and any Current.get returned current { identical(current.value, timetable) }
+      and any Books.bookings returned saved { identical(saved.value, bookings) }
+      and Books.is_kept returned are_kept
+  }
+
+  // Only a request is answered. Two servers that answered each other's refusals would never stop.
+  asked = request.parse(datagram.bytes) else return
+  now = current_minute()
+  answer = desk.answer(Current.get().value, Books.bookings().value, Books.is_kept(), asked, now)
+  text = {
+    if answer.change is some(change) { Books.save(change) }
+    answer.text
+  } catch e {
+    Log.line("a change to the bookings wasn't saved: {e}")
+
+    // An ERROR means that nothing has changed, so silence is better if a restart might find it.
+    if not e.had_no_effect() { return }
+    reply.of_refusal(asked.id, :not_saved)
+  }
 
   // A reply that can't be sent is no different from one that's lost on the way.
   _ = Udp.reply(socket, datagram.sender, text)
@@ -118,20 +136,26 @@ fn load(files: reload.Snapshot) -> Frozen<Timetable> {
     else fail error.new(503, "the server is stopping")
 }
 
-// The exit code is 2 for a bad option or timetable, and 1 for any other failure.
+// The exit code is 2 for a bad option, timetable or folder of bookings, and 1 for any other
+// failure.
 fn main() -> u8 {
   options = cli.read<Options>("stray-bags") catch e { return cli.report(e) }
   _ = Reload.wait(-1)  // Until this is first called, SIGHUP ends the program.
   paths = [options.airports.path(), options.flights.path()]
   var watcher = reload.Watcher.new(paths) catch e { return io.report(2, "stray-bags: {e}") }
   timetable = load(watcher.latest) catch e { return io.report(2, "stray-bags: {e}") }
+  books = ledger.open(options.bookings?.path()) catch e {
+    return io.report(2, "stray-bags: --bookings: {e}")
+  }
+
   _serving = serving.begin()
   socket = net.listen_udp(options.listen.host, options.listen.port)
   port = LocalPort.of_socket(socket) else return io.report(1, "stray-bags: the socket failed")
   Console.line("listening on {options.listen.line_with_port(port)}")
-  with Current = Latest { timetable } {
-    (_, was_told_to_stop) = tasks.race(
+  with Current = Latest { timetable }, Books = take books {
+    (_, _, was_told_to_stop) = tasks.race(
       () => watcher.run(load, next => Current.set(next)),
+      () => while tasks.sleep(1s) is :woke { Books.tend(current_minute()) },
       () => tasks.cancel_when(() => serve(socket), () => { _ = Signal.wait_for_term() }),
     )
     if was_told_to_stop { 0 } else { io.report(1, "stray-bags: the socket failed") }

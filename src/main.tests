@@ -4,6 +4,7 @@ import server/scenarios {
   checkpoint, main_host, move_clock, read_file, reload_config, remove_file, wait, write_file,
   run_command, send_sigterm, udp_connect_to, write_bytes,
 }
+import ./bookings { Bookings }
 
 with scenarios
 
@@ -146,7 +147,8 @@ test "whatever bytes replace part of a request, the reply is whole" (
   start = "ROUTE a ".size + at % (good.size - "ROUTE a".size)
   end = min(start + size % 8, good.size)
   datagram = concat([good[..start], noise, good[end..]])
-  text = answer(timetable_csv.parse(airports, flights), datagram, now) else panic("it's a request")
+  asked = request.parse(datagram) else panic("it's a request")
+  text = desk.answer(timetable_csv.parse(airports, flights), Bookings.new(), true, asked, now).text
   expect text.starts_with("REPLY a\n") and text.ends_with("\nEND\n")
 }
 

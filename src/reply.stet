@@ -1,40 +1,50 @@
 // Writes the datagram that answers a scanner.
 import ./bag { Bag }
+import ./booking { Tag }
 import ./minute
 import ./request { Refusal }
 import ./routing { Advice, Route }
 import ./rules { can_be_written }
 import ./timetable { Code, FlightId, Timetable }
 import ./wording {
-  advice_text, flight_text, flights_text, gives_reason, is_one_whole_datagram, is_refusal,
+  advice_text, fits, flight_text, flights_text, gives_reason, is_one_whole_datagram, is_refusal,
   reply_text, route_text, tells,
 }
 
 // This is room for over a hundred flights, and any system can send it as one datagram.
 pub const max_size = 8192
 
-// A route that doesn't fit is refused, and never cut short.
-pub fn of_advice(id: Code, timetable: Timetable, bag: Bag, advice: Advice) -> Text {
+// Returns none if the route doesn't fit, since it's never cut short.
+pub fn of_advice(id: Code, timetable: Timetable, bag: Bag, advice: Advice) -> Text? {
   proved require can_be_written(timetable, bag, advice.route)
   proved require can_be_written(timetable, bag, advice.fallback)
-  claim tells(result, id, timetable, bag, advice)
-  claim is_one_whole_datagram(result)
+  claim (result is not none) == fits(id, timetable, bag, advice)
+  claim if result is some(text) {
+    tells(text, id, timetable, bag, advice) and is_one_whole_datagram(text)
+  }
 
   whole = framed(id, advice_lines(timetable, bag, advice))
-  if whole.size <= max_size { whole } else { framed(id, "ERROR route-too-long\n") }
+  if whole.size <= max_size { whole } else { none }
 }
+
+pub fn of_release(id: Code, tag: Tag) -> Text { framed(id, "RELEASED {tag}\n") }
 
 pub fn of_refusal(id: Code, refusal: Refusal) -> Text {
   claim is_refusal(result, id)
+  claim if refusal is :route_too_long { gives_reason(result, id, "route-too-long") }
   claim is_one_whole_datagram(result)
 
   reason = match refusal {
     :bad_request => "bad-request"
+    :bad_tag => "bad-tag"
     :bad_weight => "bad-weight"
     :bad_airport => "bad-airport"
     :unknown_airport(code) => "unknown-airport {code}"
     :bad_time => "bad-time"
     :stops_out_of_order => "stops-out-of-order"
+    :route_too_long => "route-too-long"
+    :no_bookings => "no-bookings"
+    :not_saved => "not-saved"
   }
 
   text = framed(id, "ERROR {reason}\n")

@@ -12,6 +12,7 @@ fn reply_for_chain(count: Size, id: Str) -> Text {
   schedule = Timetable.new(airports, List.filled_by(count, i => flight(i, i + 1, i, i + 1)))
   stray = bag_for([home(count)])
   of_advice(id, schedule, stray, routing.advise(schedule, Bookings.new(), stray, 0))
+    else of_refusal(id, :route_too_long)
 }
 
 test "a reply has every flight of its route, or none" {

@@ -1,5 +1,10 @@
-// Reads a scanner's datagram, which is `ROUTE ID KILOGRAMS LOCATION STOP...`.
+// Reads a scanner's datagram, which is one of these:
+//
+//     ROUTE ID KILOGRAMS LOCATION STOP...
+//     BOOK ID TAG KILOGRAMS LOCATION STOP...
+//     RELEASE ID TAG
 import ./bag { Bag, Stop }
+import ./booking { Tag }
 import ./minute
 import ./rules { names_listed_airports }
 import ./timetable { AirportId, Airports, Code, Kilograms, is_code }
@@ -7,39 +12,76 @@ import ./wording { describes_bag, describes_stop, names_airport }
 
 pub type Refusal =
   | bad_request
+  | bad_tag
   | bad_weight
   | bad_airport
   | unknown_airport(Code)
   | bad_time
   | stops_out_of_order
+  | route_too_long
+  | no_bookings
+  | not_saved
+
+pub table Verb | word: Str {
+  route        | "ROUTE"
+  book         | "BOOK"
+  release      | "RELEASE"
+}
 
 // `fields` are the words after the id.
-pub data Request { id: Code, fields: List<[u8]> }
+pub data Request { verb: Verb, id: Code, fields: List<[u8]> }
 
-// Returns none if the datagram doesn't begin with ROUTE and an id.
+// Returns none if the datagram doesn't begin with a verb and an id.
 pub fn parse(datagram: [u8]) -> Request? {
   claim (result is not none)
-    == (datagram.word_list() is ["ROUTE", id, ..] and id.utf8() is some(text) and is_code(text))
+    == (datagram.word_list() is ["ROUTE" | "BOOK" | "RELEASE", id, ..]
+      and id.utf8() is some(text)
+      and is_code(text))
   claim if result is some(asked) {
-    datagram.word_list()[1] == asked.id.bytes and datagram.word_list()[2..] == asked.fields
+    datagram.word_list()[0] == asked.verb.word.bytes
+      and datagram.word_list()[1] == asked.id.bytes
+      and datagram.word_list()[2..] == asked.fields
   }
 
   words = datagram.words().list()
-  ["ROUTE", id, ..] = words else return none
-  Request { id: try parse_code(id), fields: copy words[2..] }
+  [first, id, ..] = words else return none
+  verb = try Verb.all.first_where(verb => verb.word.bytes == first)
+  Request { verb, id: try parse_code(id), fields: copy words[2..] }
 }
 
+// The bag of a ROUTE or a BOOK.
 pub fn Request.bag(self, airports: Airports) -> Bag fails Refusal {
   claim if succeeds { names_listed_airports(airports, result) }
-  claim if succeeds { describes_bag(@fields, airports, result) }
+  claim if succeeds {
+    if @verb is :book {
+      result.tag is some(tag)
+        and @fields.first() == tag.bytes
+        and describes_bag(@fields[1..], airports, result)
+    } else {
+      result.tag is none and describes_bag(@fields, airports, result)
+    }
+  }
 
-  [weight, location, _, ..] = @fields else fail :bad_request
+  has_tag = @verb is :book
+  words = if has_tag and not @fields.is_empty() { @fields[1..] } else { @fields[..] }
+  [weight, location, _, ..] = words else fail :bad_request
   Bag {
+    tag: if has_tag { parse_tag(@fields[0]) } else { none },
     weight: parse_weight(weight) else fail :bad_weight,
     location: parse_airport(location, airports),
-    stops: parse_stops(@fields[2..], airports),
+    stops: parse_stops(words[2..], airports),
   }
 }
+
+// The tag of a request that has nothing else after its id.
+pub fn Request.only_tag(self) -> Tag fails Refusal {
+  claim if succeeds { @fields == [result.bytes] }
+
+  [word] = @fields else fail :bad_request
+  parse_tag(word)
+}
+
+fn parse_tag(word: [u8]) -> Tag fails Refusal { parse_code(word) else fail :bad_tag }
 
 fn parse_code(word: [u8]) -> Code? {
   text = try word.utf8()

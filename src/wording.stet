@@ -2,9 +2,11 @@
 // claims use these.
 import time
 import ./bag { Bag, Stop }
+import ./booking { Change, Leg, Tag }
 import ./bookings { Bookings }
+import ./desk { Answer }
 import ./minute
-import ./request
+import ./request { Request }
 import ./routing { Advice, Route }
 import ./rules { is_right_advice, load_by }
 import ./timetable { Airports, FlightId, Kilograms, Timetable }
@@ -32,17 +34,63 @@ pub spec fn names_airport(word: [u8], airports: Airports, id: Int) -> Bool {
   airports.list.get(id) is some(airport) and airport.code.bytes == word
 }
 
-// Whether the text gives the right advice for the datagram's bag, or refuses a bad request.
-pub spec fn is_right_reply(timetable: Timetable, datagram: [u8], now: Int, text: [u8]) -> Bool {
-  asked = request.parse(datagram) else return false
-  if asked.bag(timetable.airports) returns bag {
-    any advice: Advice {
-      is_right_advice(timetable, Bookings.new(), bag, now, advice)
-        and tells(text, asked.id, timetable, bag, advice)
+// Whether the text and the change to the bookings are right for the request. A refusal changes
+// nothing.
+pub spec fn is_right_answer(
+  timetable: Timetable,
+  bookings: Bookings,
+  are_kept: Bool,
+  asked: Request,
+  now: Int,
+  answer: Answer,
+) -> Bool {
+  is_refused = is_refusal(answer.text, asked.id) and answer.change is none
+  if asked.verb is not :route and not are_kept { return is_refused }
+  match asked.verb {
+    :route | :book => if asked.bag(timetable.airports) returns bag {
+      any advice: Advice {
+        is_right_advice(timetable, bookings, bag, now, advice)
+          and tells(answer.text, asked.id, timetable, bag, advice)
+          and if bag.tag is some(tag) and fits(asked.id, timetable, bag, advice) {
+            answer.change is some(change) and books(change, tag, timetable, bag, advice.route)
+          } else {
+            answer.change is none
+          }
+      }
+    } else {
+      is_refused
     }
-  } else {
-    is_refusal(text, asked.id)
+    :release => if asked.only_tag() returns tag {
+      answer.text.bytes == reply_text(asked.id, "RELEASED " + tag.bytes + "\n")
+        and answer.change == :release(tag)
+    } else {
+      is_refused
+    }
   }
+}
+
+// Whether the change books the bag on every flight of the route and no other, as its label has
+// them, or leaves it with no booking if there are no flights.
+pub spec fn books(change: Change, tag: Tag, timetable: Timetable, bag: Bag, found: Route?) -> Bool {
+  route = found else return change == :release(tag)
+  last = route.flights.last() else return change == :release(tag)
+  change is :book(booking)
+    and booking.tag == tag
+    and booking.weight == bag.weight
+    and booking.deadline == load_by(timetable, route.flights)
+    and timetable.flights.get(last)?.arrives == booking.last_landing
+    and bag.stops.get(route.stop) is some(stop)
+    and booking.owner_leaves == stop.leaves
+    and booking.legs.size == route.flights.size
+    and every i, leg in booking.legs { is_leg_for(timetable, route.flights[i], leg) }
+}
+
+spec fn is_leg_for(timetable: Timetable, id: FlightId, leg: Leg) -> Bool {
+  flight = timetable.flights.get(id) else return false
+  leg.flight.number == flight.number
+    and leg.flight.departs == flight.departs
+    and names_airport(leg.flight.from, timetable.airports, flight.from)
+    and names_airport(leg.to, timetable.airports, flight.to)
 }
 
 pub spec fn is_refusal(text: [u8], id: [u8]) -> Bool {
@@ -55,8 +103,15 @@ pub spec fn gives_reason(text: [u8], id: [u8], reason: [u8]) -> Bool {
 
 // Whether the text has all of the advice, or else none of it because it wouldn't fit.
 pub spec fn tells(text: [u8], id: [u8], timetable: Timetable, bag: Bag, advice: Advice) -> Bool {
-  whole = reply_text(id, advice_text(timetable, bag, advice))
-  text == if whole.size <= 8192 { whole } else { reply_text(id, "ERROR route-too-long\n".bytes) }
+  if fits(id, timetable, bag, advice) {
+    text == reply_text(id, advice_text(timetable, bag, advice))
+  } else {
+    gives_reason(text, id, "route-too-long")
+  }
+}
+
+pub spec fn fits(id: [u8], timetable: Timetable, bag: Bag, advice: Advice) -> Bool {
+  reply_text(id, advice_text(timetable, bag, advice)).size <= 8192
 }
 
 pub spec fn is_one_whole_datagram(text: [u8]) -> Bool {

@@ -1,0 +1,47 @@
+// Works out what a scanner is told, and how the bookings have to change before it is.
+import ./bag { Bag }
+import ./booking { Change }
+import ./bookings { Bookings }
+import ./minute { Minute }
+import ./reply
+import ./request { Refusal, Request }
+import ./routing
+import ./timetable { Code, Timetable }
+import ./wording { is_one_whole_datagram, is_right_answer }
+
+pub data Answer { text: Text, change: Change? = none }
+
+// `are_kept` is false if the server has nowhere to keep bookings.
+pub fn answer(
+  timetable: Timetable,
+  bookings: Bookings,
+  are_kept: Bool,
+  asked: Request,
+  now: Minute,
+) -> Answer {
+  claim never panics
+  claim terminates
+  claim is_right_answer(timetable, bookings, are_kept, asked, now, result)
+  claim is_one_whole_datagram(result.text)
+
+  {
+    if asked.verb is not :route and not are_kept { fail Refusal.no_bookings }
+    match asked.verb {
+      :route | :book => advise(asked.id, timetable, bookings, asked.bag(timetable.airports), now)
+      :release => {
+        tag = asked.only_tag()
+        Answer { text: reply.of_release(asked.id, tag), change: :release(tag) }
+      }
+    }
+  } catch refusal {
+    Answer { text: reply.of_refusal(asked.id, refusal) }
+  }
+}
+
+// A bag with a tag is booked, but only if the desk can be told its route.
+fn advise(id: Code, timetable: Timetable, bookings: Bookings, bag: Bag, now: Minute) -> Answer {
+  advice = routing.advise(timetable, bookings, bag, now)
+  text = reply.of_advice(id, timetable, bag, advice) else fail Refusal.route_too_long
+  tag = bag.tag else return Answer { text }
+  Answer { text, change: booking.for_route(tag, timetable, bag, advice.route) }
+}

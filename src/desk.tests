@@ -1,0 +1,241 @@
+// These tests run the real main, with its bookings on a simulated disk.
+import server/scenarios {
+  checkpoint, kill, move_clock, power_loss, read_file, reload_config, run_command, send_sigterm,
+  set_disk_fault, start, udp_connect_to, wait, write_bytes,
+}
+import tasks
+import ./main
+import ./minute
+
+with scenarios
+
+const airports = "code,handling_minutes\nLHR,45\nJFK,60\nSFO,30\n"
+
+const flights = """
+  flight,from,to,departs,arrives,max_bag_kg,status,bag_places
+  BA1,LHR,JFK,2040-05-01T08:00Z,2040-05-01T15:00Z,32,scheduled,2
+  BA3,LHR,JFK,2040-05-01T10:00Z,2040-05-01T17:00Z,32,scheduled,
+  AA5,JFK,SFO,2040-05-01T16:00Z,2040-05-01T22:00Z,32,scheduled,1
+  AA7,JFK,SFO,2040-05-01T18:00Z,2040-05-01T23:30Z,32,scheduled,1
+  """
+
+const usual_options = "--listen 127.0.0.1:8090 --airports airports.csv --flights flights.csv"
+const booking_options: Text = "{usual_options} --bookings kept"
+
+fn with_server(options: Str = booking_options, scenario: fn()) {
+  scenarios.run(
+    main.main,
+    settings: options.words().list(),
+    files: [("airports.csv", airports), ("flights.csv", flights)],
+    () => {
+      udp_connect_to("scanner", 8090)
+      scenario()
+    },
+  )
+}
+
+// Returns the reply, which is empty if there's none within a second.
+fn ask(datagram: Str, scanner: Str = "scanner") -> Text {
+  write_bytes(scanner, datagram, 1s).bytes().utf8_lossy()
+}
+
+// Returns what's between the reply's first line and its last.
+fn told(datagram: Str, scanner: Str = "scanner") -> Text {
+  text = ask(datagram, scanner)
+  id = datagram.words().get(1) else panic("a request has an id")
+  text.strip_prefix("REPLY {id}\n")?.strip_suffix("END\n") else panic("the reply is {text}")
+}
+
+fn use_flights(text: Str, with_airports: Str = airports) {
+  reload_config([("airports.csv", with_airports), ("flights.csv", text)])
+  wait(3s)
+}
+
+const ba1 = "FLIGHT BA1 LHR 2040-05-01T08:00Z JFK 2040-05-01T15:00Z\n"
+const ba3 = "FLIGHT BA3 LHR 2040-05-01T10:00Z JFK 2040-05-01T17:00Z\n"
+const aa5 = "FLIGHT AA5 JFK 2040-05-01T16:00Z SFO 2040-05-01T22:00Z\n"
+const aa7 = "FLIGHT AA7 JFK 2040-05-01T18:00Z SFO 2040-05-01T23:30Z\n"
+const early_to_jfk: Text = "SEND JFK LOAD-BY 2040-05-01T07:15Z\n{ba1}"
+const late_to_jfk: Text = "SEND JFK LOAD-BY 2040-05-01T09:15Z\n{ba3}"
+const early_to_sfo: Text = "SEND SFO LOAD-BY 2040-05-01T07:15Z\n{ba1}{aa5}"
+const late_to_sfo: Text = "SEND SFO LOAD-BY 2040-05-01T09:15Z\n{ba3}{aa7}"
+const no_fallback = "FALLBACK NO-ROUTE\n"
+
+// Leaves T1 on BA1 and AA5, T2 on BA1, and T3 on BA3 and AA7.
+fn book_three_bags() {
+  for _ in 0..2 {
+    expect told("BOOK a T1 20 LHR SFO") == "{early_to_sfo}FALLBACK {late_to_sfo}"
+  }
+
+  expect told("ROUTE b 20 LHR SFO") == late_to_sfo + no_fallback
+  expect told("ROUTE c 20 LHR JFK") == "{early_to_jfk}FALLBACK {late_to_jfk}"
+  expect told("BOOK d T2 25 LHR JFK@2040-05-01T16:00Z") == early_to_jfk + no_fallback
+  expect told("BOOK e T3 20 LHR JFK@2040-05-01T16:00Z") == "NO-ROUTE\n"
+  expect told("BOOK f T3 20 LHR SFO") == late_to_sfo + no_fallback
+  expect told("BOOK g T3 20 LHR XXX") == "ERROR unknown-airport XXX\n"
+  expect told("BOOK h T_4 20 LHR SFO") == "ERROR bad-tag\n"
+}
+
+fn release_first_and_third_bags() {
+  for _ in 0..2 { expect told("RELEASE o T1") == "RELEASED T1\n" }
+
+  expect told("ROUTE p 20 LHR SFO") == early_to_sfo + no_fallback
+  expect told("BOOK q T3 20 SFO SFO") == "HOLD SFO\n"
+  expect told("ROUTE r 20 LHR SFO") == "{early_to_sfo}FALLBACK {late_to_sfo}"
+}
+
+fn restart(how: Int) {
+  match how {
+    0 => kill()
+    1 => power_loss()
+    else => send_sigterm()
+  }
+
+  start([])
+}
+
+test "booked bags take their places, and give them back, however the server is restarted" {
+  with_server(() => {
+    how = each(0..3)
+    book_three_bags()
+    restart(how)
+    expect told("ROUTE i 20 LHR SFO") == "NO-ROUTE\n"
+    expect told("ROUTE j 20 LHR JFK") == late_to_jfk + no_fallback
+    release_first_and_third_bags()
+    restart(how)
+    expect told("ROUTE r 20 LHR SFO") == "{early_to_sfo}FALLBACK {late_to_sfo}"
+  })
+}
+
+test "a bag that's told NO-ROUTE loses its earlier booking" {
+  with_server(() => {
+    expect told("BOOK a T1 20 LHR SFO").starts_with(early_to_sfo)
+    expect told("BOOK b T1 33 LHR SFO") == "NO-ROUTE\n"
+    expect told("ROUTE c 20 LHR SFO").starts_with(early_to_sfo)
+  })
+}
+
+test "a route that's too long for a reply isn't booked, and the earlier booking stays" {
+  with_server(() => {
+    var more_airports = copy airports, more_flights = copy flights
+    first = minute.parse("2040-05-01T08:00Z") else panic("that's a time")
+    for i in 0..200 {
+      times = "{minute.format(first + i)},{minute.format(first + i + 1)}"
+      more_airports.add("A{i},0\n")
+      if i > 0 {
+        more_flights.add("\nF{i},A{i - 1},A{i},{times},32,scheduled,1")
+      }
+    }
+
+    use_flights(more_flights, more_airports)
+    expect told("BOOK a T1 20 LHR SFO").starts_with(early_to_sfo)
+    expect told("BOOK b T1 20 A0 A199") == "ERROR route-too-long\n"
+    expect told("ROUTE c 20 LHR SFO").starts_with(late_to_sfo)
+    expect told("ROUTE d 20 A0 A1").contains("FLIGHT F1 ")
+  })
+}
+
+test "a booking or a release is told what's wrong with it" {
+  with_server(() => {
+    for (datagram, reason) in [
+      ("BOOK a", "bad-request"),
+      ("BOOK a 20 LHR SFO", "bad-request"),
+      ("BOOK a T_1 20 LHR", "bad-request"),
+      ("BOOK a T_1 heavy LHR SFO", "bad-tag"),
+      ("BOOK a T1 heavy LHR SFO", "bad-weight"),
+      ("RELEASE a", "bad-request"),
+      ("RELEASE a T1 T2", "bad-request"),
+      ("RELEASE a é", "bad-tag"),
+    ] {
+      expect told(datagram) == "ERROR {reason}\n"
+    }
+
+    longest = "x".repeat(64)
+    expect told("RELEASE a {longest}") == "RELEASED {longest}\n"
+    expect told("RELEASE a {longest}x") == "ERROR bad-tag\n"
+    for datagram in ["BOOK", "RELEASE a_ T1", "RELEASED T1"] { expect ask(datagram) == "" }
+  })
+}
+
+test "without --bookings nothing is booked, but a flight with no places is still passed over" {
+  with_server(usual_options, () => {
+    for datagram in ["BOOK u T1 20 LHR SFO", "RELEASE v T1", "RELEASE v"] {
+      expect told(datagram) == "ERROR no-bookings\n"
+    }
+
+    use_flights(flights.replace("scheduled,2", "scheduled,0"))
+    expect told("ROUTE x 20 LHR JFK") == late_to_jfk + no_fallback
+    use_flights(flights.replace("scheduled,2", "scheduled,{each("-1", "1.5")}"))
+    expect told("ROUTE y 20 LHR JFK") == late_to_jfk + no_fallback
+  })
+}
+
+test "desks that book at once never share a place, even on a slow disk" {
+  with_server(() => {
+    for i in 0..4 { udp_connect_to("desk-{i}", 8090) }
+
+    set_disk_fault(:slow(100ms))
+    replies = simulate(only: [], () => {
+      tasks.map_index(4, i => told("BOOK a T{i} 20 LHR SFO", scanner: "desk-{i}"))
+    })
+
+    expect replies.count(text => text.starts_with(early_to_sfo)) == 1
+    expect replies.count(text => text.starts_with(late_to_sfo)) == 1
+    expect replies.count(text => text == "NO-ROUTE\n") == 2
+  })
+}
+
+test "a change that can't be saved isn't confirmed, and works once the disk does" {
+  with_server(() => {
+    expect told("BOOK a T1 20 LHR SFO").starts_with(early_to_sfo)
+    since = checkpoint()
+    is_full = each(true, false)
+    set_disk_fault(if is_full { :full } else { :error })
+
+    // After a failed sync, a restart might still find the booking, so that gets no ERROR.
+    refused = "REPLY b\nERROR not-saved\nEND\n"
+    expect ask("BOOK b T2 20 LHR SFO") == if is_full { refused } else { "" }
+    expect ask("RELEASE b T1") == refused
+    expect since.was_logged("wasn't saved")
+    expect told("ROUTE c 20 LHR SFO") == late_to_sfo + no_fallback
+    set_disk_fault(:ok)
+    wait(2s)
+    expect told("BOOK b T2 20 LHR SFO") == late_to_sfo + no_fallback
+    restart(1)
+    expect told("ROUTE d 20 LHR SFO") == "NO-ROUTE\n"
+  })
+}
+
+test "whatever fails, what was answered is kept, and what was refused isn't done" {
+  with_server(() => {
+    expect told("BOOK a T1 20 LHR JFK").starts_with(early_to_jfk)
+    expect told("BOOK a T2 20 JFK SFO").contains(aa5)
+
+    // A datagram may come late, so these have their own sockets, and may be done in either order.
+    for scanner in ["booker", "releaser"] { udp_connect_to(scanner, 8090) }
+
+    (booked, released) = simulate(() => {
+      (ask("BOOK b T3 20 LHR JFK", "booker"), ask("RELEASE c T2", "releaser"))
+    })
+
+    wait(2s)
+    expect told("RELEASE d T9") == "RELEASED T9\n"
+    restart(1)
+    is_booked = not told("ROUTE e 20 LHR JFK").contains(ba1)
+    is_released = told("ROUTE f 20 JFK SFO").contains(aa5)
+    if not booked.is_empty() { expect is_booked == booked.contains(ba1) }
+    if not released.is_empty() { expect is_released == released.contains("RELEASED T2") }
+  })
+}
+
+test "the server doesn't start on bookings that it can't read, and leaves them alone" {
+  paths = each("kept", "kept/bookings.0 kept/bookings.1").words().list()
+  var files: List<(Str, [u8])> = [("airports.csv", airports), ("flights.csv", flights)]
+  for path in paths { files.push((path, "something else")) }
+
+  scenarios.run(main.main, autostart: false, files: files, () => {
+    ended = run_command(booking_options)
+    expect ended.exit_code == 2 and ended.stderr.starts_with("stray-bags: --bookings: ")
+    for path in paths { expect read_file(path) == "something else" }
+  })
+}
