@@ -1,6 +1,6 @@
 import ./samples { a, b, booking_on, c, flight, timetable_of }
 
-fn with_places(places: Size?, departs: Minute = 100) -> Flight {
+fn with_places(places: u32?, departs: Minute = 100) -> Flight {
   Flight { ..flight(a, b, departs, departs + 100), bag_places: places }
 }
 

@@ -162,7 +162,7 @@ test "when some flights are full, the route and its fallback are the best of the
     var flights = copy random_timetable(edit rng).flights, held = List<Held>()
     for id, edit limited in flights {
       limited.number = "F{id}"
-      if rng.below(4) > 0 { limited.bag_places = rng.below(4) }
+      if rng.below(4) > 0 { limited.bag_places = u32(rng.below(4)) }
       for tag in tags {
         if rng.below(3) == 0 { held.push(Held { tag, id }) }
       }

@@ -40,7 +40,7 @@ pub data Flight {
   arrives: Minute,
   max_bag_weight: Kilograms,
   is_cancelled: Bool,
-  bag_places: Size? = none,  // how many stray bags it takes, or none if there's no limit
+  bag_places: u32? = none,  // how many stray bags it takes, or none if there's no limit
 } where departs < arrives
 
 pub fn Flight.can_carry(self, weight: Kilograms) -> Bool {
@@ -53,7 +53,13 @@ pub data FlightKey { number: Code, from: Code, departs: Minute }
 // A flight's position in `Timetable.flights`.
 pub type FlightId = Size
 
-pub type Timetable { pub readonly airports: Airports, pub readonly flights: List<Flight> }
+// `index` has every flight in the order of `sort_key`. The flights themselves stay in the file's
+// order where they depart together, since that decides between routes that are just as good.
+pub type Timetable {
+  pub readonly airports: Airports,
+  pub readonly flights: List<Flight>,
+  index: List<FlightId>,
+}
   claim every flight in @flights {
     flight.from < @airports.list.size and flight.to < @airports.list.size
   }
@@ -66,7 +72,17 @@ pub fn Timetable.new(take airports: Airports, take flights: List<Flight>) -> Tim
   claim is_permutation(result.flights, old flights) and result.airports.list == (old airports).list
 
   flights.sort_by_int(flight => flight.departs)
-  Timetable { airports, flights }
+  var index = List.filled_by(flights.size, id => FlightId(id))
+  index.sort_with((a, b) => flights[a].sort_key() < flights[b].sort_key())
+  Timetable { airports, flights, index }
+}
+
+fn Flight.sort_key(self) -> (Int, Int, Str) { (@departs, @from, @number) }
+
+pub fn Timetable.find(self, key: FlightKey) -> FlightId? {
+  wanted: (Int, Int, Str) = (key.departs, try @airports.find(key.from), key.number)
+  id = try @index.get(@index.partition_point(other => @flights[other].sort_key() < wanted))
+  if @flights[id].sort_key() == wanted { id } else { none }
 }
 
 pub fn Timetable.key_of(self, flight: Flight) -> FlightKey {

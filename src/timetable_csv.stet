@@ -19,12 +19,9 @@ data FlightRow {
   arrives: Text,
   max_bag_kg: WeightLimit,
   status: Status,
-  bag_places: Text?,
 }
 
 FlightRow is csv.Csv
-
-const optional_columns: [Str] = ["bag_places"]
 
 data BadRow { line: Size, reason: LogLine }
 
@@ -45,9 +42,7 @@ pub fn parse(airports_csv: Str, flights_csv: Str) -> Timetable fails settings.In
 fn reader_of<Row: csv.Csv>(text: Str) -> csv.Reader {
   rows = csv.named_reader(text, ',')
   for name in csv.column_names<Row>() {
-    if not rows.names.has(name) and not optional_columns.has(name) {
-      fail BadRow { line: 1, reason: "there's no column {name}" }
-    }
+    if not rows.names.has(name) { fail BadRow { line: 1, reason: "there's no column {name}" } }
   }
 
   rows
@@ -68,9 +63,14 @@ fn parse_airports(text: Str) -> Airports {
 fn parse_flights(text: Str, airports: Airports) -> List<Flight> {
   var flights = List<Flight>(), rows = reader_of<FlightRow>(text)
   var listed = Set<(Text, AirportId, Minute)>()
-  options = csv.RecordOptions { allow_missing: optional_columns }
+
+  // This column is optional, and decoding is slower for a field whose column is missing.
+  places_column = rows.names.find("bag_places")
   while rows.next() {
-    flight = rows.decode<FlightRow>(options).to_flight(airports, rows.line)
+    var flight = rows.decode<FlightRow>().to_flight(airports, rows.line)
+    if places_column is some(column) {
+      flight.bag_places = parse_places(rows.row[column], rows.line)
+    }
 
     // If a second row cancelled a flight, its first row would still take bags.
     if not listed.add((flight.number, flight.from, flight.departs)) {
@@ -96,26 +96,18 @@ fn FlightRow.to_flight(self, airports: Airports, line: Size) -> Flight fails Bad
     fail BadRow { line, reason: "the flight has to arrive after it departs" }
   }
 
-  Flight {
-    number: @flight,
-    from,
-    to,
-    departs,
-    arrives,
-    max_bag_weight: @max_bag_kg,
-    is_cancelled: @status is :cancelled,
-    bag_places: parse_places(@bag_places, line),
-  }
+  is_cancelled = @status is :cancelled
+  Flight { number: @flight, from, to, departs, arrives, max_bag_weight: @max_bag_kg, is_cancelled }
 }
 
-fn parse_places(cell: Text?, line: Size) -> Size? fails BadRow {
-  text = try cell
+fn parse_places(text: Str, line: Size) -> u32? fails BadRow {
+  if text.is_empty() { return none }
   if not text.bytes.all(c => c.is_digit()) {
     fail BadRow { line, reason: "bag_places has to be a whole number or empty, not {text}" }
   }
 
-  // A number that's too large for a Size is more than could ever be booked, so it's no limit.
-  Size.of(try text.to_int())
+  // A number that's too large for a u32 is more than could ever be booked, so it's no limit.
+  u32.of(try text.to_int())
 }
 
 fn parse_time(text: Str, line: Size) -> Minute fails BadRow {

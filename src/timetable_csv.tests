@@ -67,7 +67,7 @@ test "a bad flight is refused with its line" {
   }
 }
 
-fn places_of(cell: Str) -> Size? {
+fn places_of(cell: Str) -> u32? {
   parse(two_airports, "bag_places,{header}{cell},{good_row}").flights[0].bag_places
 }
 
