@@ -1,11 +1,12 @@
 // Works out what a scanner is told, and how the bookings have to change before it is.
 import ./bag { Bag }
-import ./booking { Change }
+import ./booking { Change, Tag }
 import ./bookings { Bookings }
 import ./minute { Minute }
 import ./reply
 import ./request { Refusal, Request }
 import ./routing
+import ./stranded
 import ./timetable { Code, Timetable }
 import ./wording { is_one_whole_datagram, is_right_answer }
 
@@ -31,6 +32,10 @@ pub fn answer(
       :release => {
         tag = asked.only_tag()
         Answer { text: reply.of_release(asked.id, tag), change: :release(tag) }
+      }
+      :stranded => {
+        after: Tag? = if asked.fields.is_empty() { none } else { asked.only_tag() }
+        Answer { text: reply.of_page(asked.id, stranded.page(timetable, bookings, after, now)) }
       }
     }
   } catch refusal {

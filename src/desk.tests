@@ -101,9 +101,103 @@ test "booked bags take their places, and give them back, however the server is r
     restart(how)
     expect told("ROUTE i 20 LHR SFO") == "NO-ROUTE\n"
     expect told("ROUTE j 20 LHR JFK") == late_to_jfk + no_fallback
+    expect ask("STRANDED k") == "REPLY k\nEND\n"
     release_first_and_third_bags()
     restart(how)
     expect told("ROUTE r 20 LHR SFO") == "{early_to_sfo}FALLBACK {late_to_sfo}"
+  })
+}
+
+const on_ba1 = "BA1 LHR 2040-05-01T08:00Z"
+const on_ba3 = "BA3 LHR 2040-05-01T10:00Z"
+const on_aa5 = "AA5 JFK 2040-05-01T16:00Z"
+const on_aa7 = "AA7 JFK 2040-05-01T18:00Z"
+
+test "bags are stranded by a cancellation or a lost place, until the timetable is put right" {
+  with_server(() => {
+    book_three_bags()
+    restart(each(0..3))
+    use_flights(
+      flights
+        .replace("22:00Z,32,scheduled", "22:00Z,32,cancelled")
+        .replace("scheduled,2", "scheduled,1")
+    )
+    expect ask("STRANDED l") == """
+      REPLY l
+      BAG T1 AA5 JFK 2040-05-01T16:00Z cancelled
+      BAG T2 BA1 LHR 2040-05-01T08:00Z no-room
+      END
+
+      """
+    expect told("STRANDED m T1") == "BAG T2 {on_ba1} no-room\n"
+    use_flights(flights)
+    expect told("STRANDED n") == ""
+  })
+}
+
+test "bags are stranded by a delay, a lower limit, a new time or slower handling" {
+  with_server(() => {
+    book_three_bags()
+    restart(0)
+    for (before, after, lines) in [
+      ("15:00Z", "16:00Z", "BAG T1 {on_aa5} too-late\nBAG T2 {on_ba1} too-late\n"),
+      ("15:00Z,32", "15:00Z,23", "BAG T2 {on_ba1} too-heavy\n"),
+      ("10:00Z", "10:05Z", "BAG T3 {on_ba3} gone\n"),
+      ("JFK,60", "JFK,61", "BAG T1 {on_aa5} too-late\nBAG T3 {on_aa7} too-late\n"),
+    ] {
+      use_flights(flights.replace(before, after), airports.replace(before, after))
+      expect told("STRANDED a") == lines
+      use_flights(flights)
+      expect told("STRANDED b") == ""
+    }
+  })
+}
+
+test "bookings keep their flights when the airports and the flights are listed in another order" {
+  with_server(() => {
+    book_three_bags()
+    earlier = "bag_places\nX1,CDG,SFO,2040-05-01T01:00Z,2040-05-01T02:00Z,32,scheduled,1"
+    reordered = "code,handling_minutes\nCDG,5\nSFO,30\nLHR,45\nJFK,60\n"
+    use_flights(flights.replace("bag_places", earlier), reordered)
+    expect told("ROUTE a 20 CDG SFO").contains("FLIGHT X1 ")
+    expect told("ROUTE b 20 LHR SFO") == "NO-ROUTE\n"
+    expect told("STRANDED c") == ""
+  })
+}
+
+test "a long list of stranded bags is read 30 at a time" {
+  with_server(() => {
+    book_three_bags()
+    release_first_and_third_bags()
+    var lines: List<Text> = ["BAG T2 {on_ba1} cancelled\n"]
+    for number in 1..=31 {
+      tag = "U{number.zero_pad(2)}"
+      route = if number == 1 { early_to_jfk } else { late_to_jfk }
+      expect told("BOOK a {tag} 20 LHR JFK").starts_with(route)
+      lines.push("BAG {tag} {if number == 1 { on_ba1 } else { on_ba3 }} cancelled\n")
+    }
+
+    use_flights(
+      flights
+        .replace("15:00Z,32,scheduled", "15:00Z,32,cancelled")
+        .replace("17:00Z,32,scheduled", "17:00Z,32,cancelled")
+    )
+    expect told("STRANDED s") == lines[..30].join("") + "MORE\n"
+    expect told("STRANDED t U29") == lines[30..].join("")
+  })
+}
+
+test "a booking outlasts its flights by 48 hours, to the second, and a restart doesn't bring it back" {
+  with_server(() => {
+    expect told("BOOK a T1 20 LHR SFO").starts_with(early_to_sfo)
+    use_flights(flights.replace("BA1,", "BA2,"))
+    landing = minute.parse("2040-05-01T22:00Z") else panic("that's a time")
+    move_clock(Moment.from_seconds(landing * 60) + 48h - 2s - Clock.now())
+    expect told("STRANDED b") == "BAG T1 {on_ba1} gone\n"
+    move_clock(2s)
+    expect told("STRANDED c") == ""
+    restart(0)
+    expect told("STRANDED d") == ""
   })
 }
 
@@ -135,7 +229,7 @@ test "a route that's too long for a reply isn't booked, and the earlier booking 
   })
 }
 
-test "a booking or a release is told what's wrong with it" {
+test "a request about bookings is told what's wrong with it" {
   with_server(() => {
     for (datagram, reason) in [
       ("BOOK a", "bad-request"),
@@ -146,6 +240,8 @@ test "a booking or a release is told what's wrong with it" {
       ("RELEASE a", "bad-request"),
       ("RELEASE a T1 T2", "bad-request"),
       ("RELEASE a é", "bad-tag"),
+      ("STRANDED a T1 T2", "bad-request"),
+      ("STRANDED a T_1", "bad-tag"),
     ] {
       expect told(datagram) == "ERROR {reason}\n"
     }
@@ -153,13 +249,15 @@ test "a booking or a release is told what's wrong with it" {
     longest = "x".repeat(64)
     expect told("RELEASE a {longest}") == "RELEASED {longest}\n"
     expect told("RELEASE a {longest}x") == "ERROR bad-tag\n"
-    for datagram in ["BOOK", "RELEASE a_ T1", "RELEASED T1"] { expect ask(datagram) == "" }
+    for datagram in ["BOOK", "RELEASE a_ T1", "RELEASED T1", "STRANDED"] {
+      expect ask(datagram) == ""
+    }
   })
 }
 
 test "without --bookings nothing is booked, but a flight with no places is still passed over" {
   with_server(usual_options, () => {
-    for datagram in ["BOOK u T1 20 LHR SFO", "RELEASE v T1", "RELEASE v"] {
+    for datagram in ["BOOK u T1 20 LHR SFO", "RELEASE v T1", "RELEASE v", "STRANDED w"] {
       expect told(datagram) == "ERROR no-bookings\n"
     }
 

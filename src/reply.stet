@@ -5,6 +5,7 @@ import ./minute
 import ./request { Refusal }
 import ./routing { Advice, Route }
 import ./rules { can_be_written }
+import ./stranded { Page }
 import ./timetable { Code, FlightId, Timetable }
 import ./wording {
   advice_text, fits, flight_text, flights_text, gives_reason, is_one_whole_datagram, is_refusal,
@@ -28,6 +29,17 @@ pub fn of_advice(id: Code, timetable: Timetable, bag: Bag, advice: Advice) -> Te
 }
 
 pub fn of_release(id: Code, tag: Tag) -> Text { framed(id, "RELEASED {tag}\n") }
+
+pub fn of_page(id: Code, page: Page) -> Text {
+  var lines = ""
+  for bag in page.bags {
+    flight = "{bag.flight.number} {bag.flight.from} {minute.format(bag.flight.departs)}"
+    lines.add("BAG {bag.tag} {flight} {bag.reason.word}\n")
+  }
+
+  if page.has_more { lines.add("MORE\n") }
+  framed(id, lines)
+}
 
 pub fn of_refusal(id: Code, refusal: Refusal) -> Text {
   claim is_refusal(result, id)

@@ -1,6 +1,7 @@
 import ./bookings { Bookings }
 import ./samples { bag_for, flight, home }
-import ./timetable { Airport, Airports }
+import ./stranded { Stranded }
+import ./timetable { Airport, Airports, FlightKey }
 
 // Returns the reply for a bag that needs `count` flights, one after another.
 fn reply_for_chain(count: Size, id: Str) -> Text {
@@ -32,4 +33,11 @@ test "a reply has every flight of its route, or none" {
   }
 
   expect largest == 8192 and refusals > 0
+}
+
+test "the longest list of stranded bags fits in a reply" {
+  code = "x".repeat(64)
+  longest = FlightKey { number: code, from: code, departs: 0 }
+  bags = List.filled(30, Stranded { tag: code, flight: longest, reason: :cancelled })
+  expect of_page(code, Page { bags, has_more: true }).size <= 8192
 }

@@ -3,6 +3,7 @@
 //     ROUTE ID KILOGRAMS LOCATION STOP...
 //     BOOK ID TAG KILOGRAMS LOCATION STOP...
 //     RELEASE ID TAG
+//     STRANDED ID [TAG]
 import ./bag { Bag, Stop }
 import ./booking { Tag }
 import ./minute
@@ -26,6 +27,7 @@ pub table Verb | word: Str {
   route        | "ROUTE"
   book         | "BOOK"
   release      | "RELEASE"
+  stranded     | "STRANDED"
 }
 
 // `fields` are the words after the id.
@@ -34,7 +36,7 @@ pub data Request { verb: Verb, id: Code, fields: List<[u8]> }
 // Returns none if the datagram doesn't begin with a verb and an id.
 pub fn parse(datagram: [u8]) -> Request? {
   claim (result is not none)
-    == (datagram.word_list() is ["ROUTE" | "BOOK" | "RELEASE", id, ..]
+    == (datagram.word_list() is ["ROUTE" | "BOOK" | "RELEASE" | "STRANDED", id, ..]
       and id.utf8() is some(text)
       and is_code(text))
   claim if result is some(asked) {

@@ -66,6 +66,7 @@ pub spec fn is_right_answer(
     } else {
       is_refused
     }
+    :stranded => answer.change is none
   }
 }
 
