@@ -2,7 +2,7 @@
 import ./booking { Booking, Leg, Tag }
 import ./bookings { Bookings }
 import ./minute { Minute }
-import ./timetable { Flight, FlightKey, Timetable }
+import ./timetable { Flight, FlightId, FlightKey, Timetable }
 
 const page_size = 30
 
@@ -30,32 +30,37 @@ pub fn page(timetable: Timetable, bookings: Bookings, after: Tag?, now: Minute) 
 }
 
 fn find_all(timetable: Timetable, bookings: Bookings, now: Minute) -> List<Stranded> {
-  var found = List<Stranded>(), taken_earlier = Map<FlightKey, Int>()
+  var found = List<Stranded>(), taken_earlier = Map<FlightId, Int>()
   for slot in bookings.slots {
     booking = slot else continue
     if booking.has_ended(now) { continue }
-    if first_failure(timetable, booking, taken_earlier) is some(bag) { found.push(bag) }
+    ids = booking.legs.map(leg => timetable.find(leg.flight))
+    if first_failure(timetable, booking, ids, taken_earlier) is some(bag) { found.push(bag) }
 
     // A bag that's stranded keeps its places too.
-    for leg in booking.legs { taken_earlier.increment(leg.flight) }
+    for listed in ids {
+      if listed is some(id) { taken_earlier.increment(id) }
+    }
   }
 
   found
 }
 
+// `ids` has the flight for each of the booking's legs, if it's listed.
 fn first_failure(
   timetable: Timetable,
   booking: Booking,
-  taken_earlier: Map<FlightKey, Int>,
+  ids: [FlightId?],
+  taken_earlier: Map<FlightId, Int>,
 ) -> Stranded? {
   var ready = booking.deadline  // when the bag is at the next flight's airport
   for at, leg in booking.legs {
-    id = timetable.find(leg.flight) else return stranded_on(booking, leg, :gone)
+    id = ids[at] else return stranded_on(booking, leg, :gone)
     flight = timetable.flights[id]
     if timetable.airports.list[flight.to].code != leg.to { return stranded_on(booking, leg, :gone) }
     if flight.is_cancelled { return stranded_on(booking, leg, :cancelled) }
     if flight.max_bag_weight < booking.weight { return stranded_on(booking, leg, :too_heavy) }
-    if flight.bag_places is some(places) and (taken_earlier.get(leg.flight) else 0) >= places {
+    if flight.bag_places is some(places) and (taken_earlier.get(id) else 0) >= places {
       return stranded_on(booking, leg, :no_room)
     }
 

@@ -1,4 +1,5 @@
 // The airports and flights that a bag can be routed through.
+import fnv
 import ./minute { Minute }
 
 pub type Kilograms = Decimal(3)
@@ -53,12 +54,15 @@ pub data FlightKey { number: Code, from: Code, departs: Minute }
 // A flight's position in `Timetable.flights`.
 pub type FlightId = Size
 
-// `index` has every flight in the order of `sort_key`. The flights themselves stay in the file's
-// order where they depart together, since that decides between routes that are just as good.
+const flights_per_bucket = 4
+const bucket_spread = 4096  // how many buckets the flights of one minute and airport can be in
+
+// `buckets` is a hash table for `find`. It holds only ids, since a Map of the keys would double the
+// memory that a timetable takes.
 pub type Timetable {
   pub readonly airports: Airports,
   pub readonly flights: List<Flight>,
-  index: List<FlightId>,
+  buckets: List<List<FlightId>>,
 }
   claim every flight in @flights {
     flight.from < @airports.list.size and flight.to < @airports.list.size
@@ -72,17 +76,25 @@ pub fn Timetable.new(take airports: Airports, take flights: List<Flight>) -> Tim
   claim is_permutation(result.flights, old flights) and result.airports.list == (old airports).list
 
   flights.sort_by_int(flight => flight.departs)
-  var index = List.filled_by(flights.size, id => FlightId(id))
-  index.sort_with((a, b) => flights[a].sort_key() < flights[b].sort_key())
-  Timetable { airports, flights, index }
+  var buckets = List.filled(1 + flights.size / flights_per_bucket, List<FlightId>())
+  for id, flight in flights {
+    buckets[bucket_of(flight.number, flight.from, flight.departs, buckets.size)].push(id)
+  }
+
+  Timetable { airports, flights, buckets }
 }
 
-fn Flight.sort_key(self) -> (Int, Int, Str) { (@departs, @from, @number) }
+// Flights that are close in time get nearby buckets, which keeps a load and a search in the cache.
+fn bucket_of(number: Str, from: AirportId, departs: Minute, count: Size) -> Size {
+  (departs + from + Int(fnv.hash_32(number) % bucket_spread)).floor_mod(count)
+}
 
 pub fn Timetable.find(self, key: FlightKey) -> FlightId? {
-  wanted: (Int, Int, Str) = (key.departs, try @airports.find(key.from), key.number)
-  id = try @index.get(@index.partition_point(other => @flights[other].sort_key() < wanted))
-  if @flights[id].sort_key() == wanted { id } else { none }
+  from = try @airports.find(key.from)
+  @buckets[bucket_of(key.number, from, key.departs, @buckets.size)].first_where(id => {
+    flight = @flights[id]
+    flight.departs == key.departs and flight.from == from and flight.number == key.number
+  })
 }
 
 pub fn Timetable.key_of(self, flight: Flight) -> FlightKey {
