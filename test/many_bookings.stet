@@ -1,0 +1,148 @@
+// Runs the built server with 20,000 bookings and a year of flights, on a real disk.
+import exec
+import io
+import net
+import settings
+import tasks
+import time
+
+const airport_count = 300
+const flights_per_day = 5_000
+const booking_count = 20_000
+const typical_limit = 50ms
+
+fn airports() -> Text {
+  var text = "code,handling_minutes\n"
+  for i in 0..airport_count { text.add("A{i},{30 + i % 60}\n") }
+
+  text
+}
+
+// The flights begin in two days, so this doesn't depend on the date or the time.
+fn flights() -> Text {
+  start = time.date(Clock.now()).start_of_day() + 48h
+  times = List.filled_by(366 * 1440, minutes => time.format(start + 1m * minutes))
+  var text = "flight,from,to,departs,arrives,max_bag_kg,status,bag_places\n"
+  for day in 0..365 {
+    for i in 0..flights_per_day {
+      from = i % airport_count
+      to = (from + 1 + i * i % 293) % airport_count
+      departs = day * 1440 + i * 37 % 1440
+      text.add(
+        "F{i},A{from},A{to},{times[departs]},{times[departs + 60 + i % 500]},32,scheduled,5\n"
+      )
+    }
+  }
+
+  text
+}
+
+fn start_server(port: net.Port) -> exec.Child {
+  program = Env.get("PROGRAM") else panic("PROGRAM isn't set")
+  command = exec.any_program(program, [
+    "--listen",
+    "127.0.0.1:{port}",
+    "--airports",
+    "airports.csv",
+    "--flights",
+    "flights.csv",
+    "--bookings",
+    "bookings",
+  ])
+  :started(server) = exec.start(command, exec.Start { output: :pipe, error: :inherit })
+    else panic("the server didn't start")
+  if Exec.stream(server, :output)?.next() is none { panic("the server didn't start") }
+  server
+}
+
+fn ask(scanner: net.Socket, request: Str) -> Text {
+  :sent = Udp.write(scanner, request) else panic("the request wasn't sent")
+  var bytes = List<u8>()
+  :ok(_, _) = tasks.limit_waits(20s, () => Udp.receive(scanner, edit bytes, 8_192))
+    else panic("there was no reply")
+  bytes.utf8_lossy()
+}
+
+// Returns the replies, and checks that half of them came within the limit.
+fn ask_all(scanner: net.Socket, requests: [Text]) -> List<Text> {
+  var times = List<Duration>(), replies = List<Text>()
+  for request in requests {
+    began = Clock.monotonic()
+    replies.push(ask(scanner, request))
+    times.push(Clock.monotonic() - began)
+  }
+
+  typical = times.sorted()[times.size / 2]
+  if typical >= typical_limit { panic("requests like {requests[0]} took {typical}") }
+  replies
+}
+
+fn tag_of(bag: Int) -> Text { "T{bag.zero_pad(5)}" }
+
+fn journey_of(bag: Int) -> Text {
+  from = bag % airport_count
+  "20 A{from} A{(from + 1 + bag * 7 % 293) % airport_count}"
+}
+
+// Returns the bags on each flight, which is written as STRANDED names it.
+fn book_every_bag(scanner: net.Socket) -> Map<Text, List<Int>> {
+  var bags_on = Map<Text, List<Int>>()
+  requests = List.filled_by(booking_count, bag => "BOOK a {tag_of(bag)} {journey_of(bag)}")
+  for bag, reply in ask_all(scanner, requests) {
+    if not reply.starts_with("REPLY a\nSEND ") { panic("a bag got no route") }
+    for line in reply.cut_text("FALLBACK").0.lines() {
+      ["FLIGHT", number, from, departs, ..] = line.words().list() else continue
+      bags_on.get_or_insert("{number} {from} {departs}", []).push(bag)
+    }
+  }
+
+  if bags_on.values().map(bags => bags.size).max() != 5 {
+    panic("the fullest flight doesn't have 5 bags")
+  }
+
+  bags_on
+}
+
+// Takes a place from each flight, which strands the last bag to be booked on each full one.
+fn check_stranded_bags(scanner: net.Socket, timetable: Str, bags_on: Map<Text, List<Int>>) {
+  io.save("flights.csv", timetable.replace("scheduled,5", "scheduled,4"), durable: false)
+  for _ in 0..400 {
+    if ask(scanner, "STRANDED a").contains("\nBAG ") { break }
+    _ = tasks.sleep(100ms)
+  }
+
+  stranded = Set.of(bags_on.filter_map((_, bags) => bags.get(4))).keys().sorted()
+  starts = List.filled_by(20, page => page * (stranded.size - 31) / 20)
+  replies = ask_all(scanner, starts.map(at => "STRANDED a {tag_of(stranded[at])}"))
+  for page, reply in replies {
+    lines = reply.lines()
+    if lines.size != 33 or lines[31] != "MORE" { panic("a page doesn't have 30 bags") }
+    for i in 1..=30 {
+      bag = stranded[starts[page] + i]
+      flight = lines[i].strip_prefix("BAG {tag_of(bag)} ")?.strip_suffix(" no-room")
+      if not (flight is some(name) and bags_on.get(name)?.get(4) == bag) {
+        panic("{lines[i]} is wrong")
+      }
+    }
+  }
+}
+
+fn main() {
+  port = settings.port("PORT") else panic("PORT isn't set")
+  timetable = flights()
+  io.save("airports.csv", airports())
+  io.save("flights.csv", timetable, durable: false)
+  first_server = start_server(port)
+  :ok(scanner) = Udp.connect("127.0.0.1", port) else panic("there's no socket")
+  bags_on = book_every_bag(scanner)
+  routes = List.filled_by(200, bag => "ROUTE a {journey_of(bag)}")
+  before_crash = ask_all(scanner, routes)
+  _ = exec.stop(first_server, :kill, 10s)
+
+  server = start_server(port)
+  if ask_all(scanner, routes) != before_crash { panic("the crash changed which flights are full") }
+  lists = ask_all(scanner, List.filled(20, "STRANDED a"))
+  if lists.any(reply => reply != "REPLY a\nEND\n") { panic("a good booking is listed") }
+  check_stranded_bags(scanner, timetable, bags_on)
+  if exec.stop(server, :term, 10s) is not :exited(0) { panic("the server didn't stop cleanly") }
+}
