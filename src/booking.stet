@@ -4,7 +4,9 @@ import bytes { Bytes }
 import ./bag { Bag }
 import ./minute { Minute }
 import ./routing { Route }
+import ./rules { can_be_written }
 import ./timetable { Code, FlightKey, Kilograms, Timetable }
+import ./wording { books }
 
 const minutes_kept_after_landing = 48 * 60
 
@@ -27,6 +29,10 @@ pub Change is Bytes { is_saved = true }
 
 // A bag that's held, or has no route, is left with no booking.
 pub fn for_route(tag: Tag, timetable: Timetable, bag: Bag, found: Route?) -> Change {
+  proved require can_be_written(timetable, bag, found)
+  claim never panics
+  claim books(result, tag, timetable, bag, found)
+
   route = found else return :release(tag)
   deadline = route.deadline(timetable) else return :release(tag)
   legs = route.flights.map(id => {

@@ -1,6 +1,7 @@
 // All the bookings, and the places that they take on each flight.
 import ./booking { Booking, Change, Tag }
 import ./minute { Minute }
+import ./rules { is_current, is_full_for, places_held }
 import ./timetable { Flight, FlightKey, Timetable }
 
 // `slots` are in the order of each bag's latest BOOK, which decides who has a place on an
@@ -10,10 +11,24 @@ pub type Bookings {
   positions: Map<Text, Size> = Map(),
   taken: Map<FlightKey, Int> = Map(),
 }
+  claim every tag, position in @positions {
+    position < @slots.size and @slots[position] is some(booking) and booking.tag == tag
+  }
+  claim every position, slot in @slots {
+    if slot is some(booking) { @positions.get(booking.tag) == position }
+  }
+  claim every flight: FlightKey {
+    (@taken.get(flight) else 0) == @slots.sum(slot => places_held(slot, flight))
+  }
 
 pub fn Bookings.new() -> Bookings { Bookings {} }
 
 pub fn Bookings.apply(edit self, take change: Change) {
+  claim @slots == match old change {
+    :book(booking) => without(old @slots, booking.tag) + [some(booking)]
+    :release(tag) => without(old @slots, tag)
+  }
+
   match take change {
     :book(booking) => {
       @remove(booking.tag)
@@ -24,16 +39,39 @@ pub fn Bookings.apply(edit self, take change: Change) {
 }
 
 fn Bookings.add(edit self, take booking: Booking) {
-  for leg in booking.legs { @taken.increment(leg.flight) }
+  proved require not @positions.has(booking.tag)
+  claim @slots == old @slots + [some(old booking)]
+
+  for at, leg in booking.legs {
+    invariant every flight: FlightKey {
+      (@taken.get(flight) else 0)
+        == (old @taken.get(flight) else 0) + booking.legs[..at].count(done => done.flight == flight)
+    }
+
+    @taken.get_or_insert(leg.flight, 0) += 1
+  }
 
   @positions[booking.tag] = @slots.size
   @slots.push(booking)
 }
 
 fn Bookings.remove(edit self, tag: Str) {
+  claim @slots == without(old @slots, tag) and not @positions.has(tag)
+
   position = @positions.swap_remove(tag) else return
   booking = @slots[position].take() else panic("a tag's slot holds its booking")
-  for leg in booking.legs { @taken[leg.flight] -= 1 }
+  for at, leg in booking.legs {
+    invariant every flight: FlightKey {
+      (@taken.get(flight) else 0)
+        == (old @taken.get(flight) else 0) - booking.legs[..at].count(done => done.flight == flight)
+    }
+
+    @taken[leg.flight] -= 1
+  }
+}
+
+spec fn without(slots: [Booking?], tag: [u8]) -> [Booking?] {
+  slots.map(slot => if slot is some(booking) and booking.tag.bytes == tag { none } else { slot })
 }
 
 // Whether enough slots are empty or have ended to be worth the time that `forget_ended` takes.
@@ -43,8 +81,15 @@ pub fn Bookings.is_mostly_unused(self, now: Minute) -> Bool {
 
 // Frees the memory of empty slots, and of bookings that have ended.
 pub fn Bookings.forget_ended(edit self, now: Minute) {
+  claim @slots == (old @slots).filter(slot => is_current(slot, now))
+
   Bookings { slots, .. } = replace(edit self, Bookings.new())
-  for slot in take slots {
+  for at, slot in take slots {
+    invariant @slots == (old @slots)[..at].filter(done => is_current(done, now))
+    invariant every tag, _ in @positions {
+      (old @positions).get(tag) is some(position) and position < at
+    }
+
     if take slot is some(booking) and not booking.has_ended(now) { @add(booking) }
   }
 }
@@ -52,6 +97,10 @@ pub fn Bookings.forget_ended(edit self, now: Minute) {
 // Whether other bags' bookings take all of the flight's places. A booking that has ended may still
 // be counted, which does no harm, since all of its flights have left.
 pub fn Bookings.is_full(self, timetable: Timetable, flight: Flight, tag: Tag?) -> Bool {
+  proved require flight.from < timetable.airports.list.size
+  claim never panics
+  claim result == is_full_for(timetable, self, tag, flight)
+
   places = flight.bag_places else return false
   key = timetable.key_of(flight)
   (@taken.get(key) else 0) - @own_places(key, tag) >= places

@@ -6,6 +6,7 @@ import ./minute { Minute }
 import ./reply
 import ./request { Refusal, Request }
 import ./routing
+import ./rules { names_listed_airports }
 import ./stranded
 import ./timetable { Code, Timetable }
 import ./wording { is_one_whole_datagram, is_right_answer }
@@ -45,6 +46,8 @@ pub fn answer(
 
 // A bag with a tag is booked, but only if the desk can be told its route.
 fn advise(id: Code, timetable: Timetable, bookings: Bookings, bag: Bag, now: Minute) -> Answer {
+  proved require names_listed_airports(timetable.airports, bag)
+
   advice = routing.advise(timetable, bookings, bag, now)
   text = reply.of_advice(id, timetable, bag, advice) else fail Refusal.route_too_long
   tag = bag.tag else return Answer { text }

@@ -34,6 +34,7 @@ pub fn parse(text: [u8]) -> Minute? {
 
 pub fn format(minute: Minute) -> Text {
   claim result.bytes == time_text(minute)
+  claim result.size == 17
 
   moment = Moment.from_seconds(minute * 60)
   clock = time.time_of_day(moment)

@@ -5,11 +5,11 @@ import ./minute
 import ./request { Refusal }
 import ./routing { Advice, Route }
 import ./rules { can_be_written }
-import ./stranded { Page }
+import ./stranded { Page, Stranded }
 import ./timetable { Code, FlightId, Timetable }
 import ./wording {
-  advice_text, fits, flight_text, flights_text, gives_reason, is_one_whole_datagram, is_refusal,
-  reply_text, route_text, tells,
+  advice_text, bag_text, bags_text, page_text, fits, flight_text, flights_text, gives_reason,
+  is_one_whole_datagram, is_refusal, reply_text, route_text, tells,
 }
 
 // This is room for over a hundred flights, and any system can send it as one datagram.
@@ -31,14 +31,28 @@ pub fn of_advice(id: Code, timetable: Timetable, bag: Bag, advice: Advice) -> Te
 pub fn of_release(id: Code, tag: Tag) -> Text { framed(id, "RELEASED {tag}\n") }
 
 pub fn of_page(id: Code, page: Page) -> Text {
+  proved require page.bags.size <= 30
+  claim result.bytes == page_text(id, page)
+  claim is_one_whole_datagram(result)
+
   var lines = ""
-  for bag in page.bags {
-    flight = "{bag.flight.number} {bag.flight.from} {minute.format(bag.flight.departs)}"
-    lines.add("BAG {bag.tag} {flight} {bag.reason.word}\n")
+  for at, bag in page.bags {
+    invariant lines.bytes == bags_text(page.bags[..at])
+    invariant lines.size <= 256 * at and (lines.is_empty() or lines.ends_with("\n"))
+
+    lines.add(bag_line(bag))
   }
 
   if page.has_more { lines.add("MORE\n") }
   framed(id, lines)
+}
+
+fn bag_line(bag: Stranded) -> Text {
+  claim result.bytes == bag_text(bag)
+  claim result.size <= 256 and result.ends_with("\n")
+
+  flight = "{bag.flight.number} {bag.flight.from} {minute.format(bag.flight.departs)}"
+  "BAG {bag.tag} {flight} {bag.reason.word}\n"
 }
 
 pub fn of_refusal(id: Code, refusal: Refusal) -> Text {
@@ -67,7 +81,7 @@ pub fn of_refusal(id: Code, refusal: Refusal) -> Text {
 // The last line lets a scanner notice that its own buffer cut the reply short.
 fn framed(id: Str, lines: Str) -> Text {
   claim result.bytes == reply_text(id, lines)
-  claim if lines.ends_with("\n") { result.ends_with("\nEND\n") }
+  claim if lines.is_empty() or lines.ends_with("\n") { result.ends_with("\nEND\n") }
 
   "REPLY {id}\n{lines}END\n"
 }

@@ -1,6 +1,5 @@
 import ./bookings { Bookings }
 import ./samples { bag_for, flight, home }
-import ./stranded { Stranded }
 import ./timetable { Airport, Airports, FlightKey }
 
 // Returns the reply for a bag that needs `count` flights, one after another.

@@ -114,6 +114,11 @@ pub spec fn is_full_for(
   bookings.slots.sum(slot => if slot?.tag == tag { 0 } else { places_held(slot, key) }) >= places
 }
 
+// Whether the slot has a booking, whose last landing was at most 48 hours ago.
+pub spec fn is_current(slot: Booking?, now: Int) -> Bool {
+  slot is some(booking) and now - booking.last_landing <= 48 * 60
+}
+
 pub spec fn places_held(slot: Booking?, flight: FlightKey) -> Int {
   booking = slot else return 0
   booking.legs.count(leg => leg.flight == flight)

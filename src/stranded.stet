@@ -2,6 +2,10 @@
 import ./booking { Booking, Leg, Tag }
 import ./bookings { Bookings }
 import ./minute { Minute }
+import ./stranded_rules {
+  is_first_failure, is_right_page, is_stranded, is_stranded_as, lists_in_order, places_taken,
+  ready_for, reason_for, works_up_to,
+}
 import ./timetable { Flight, FlightId, FlightKey, Timetable }
 
 const page_size = 30
@@ -21,24 +25,46 @@ pub data Page { bags: List<Stranded>, has_more: Bool }
 
 // Returns the first stranded bags in order of tag, leaving out `after` and the tags before it.
 pub fn page(timetable: Timetable, bookings: Bookings, after: Tag?, now: Minute) -> Page {
+  claim never panics
+  claim is_right_page(timetable, bookings.slots, after, now, result)
+  claim result.bags.size <= 30
+
   var bags = find_all(timetable, bookings, now)
   if after is some(tag) { bags.retain(bag => bag.tag > tag) }
   bags.sort_with((a, b) => a.tag < b.tag)
+  prove lists_in_order(timetable, bookings.slots, after, now, bags)
   has_more = bags.size > page_size
   bags.truncate(page_size)
   Page { bags, has_more }
 }
 
 fn find_all(timetable: Timetable, bookings: Bookings, now: Minute) -> List<Stranded> {
+  claim never panics
+  claim has_all_stranded(timetable, bookings.slots, now, bookings.slots.size, result)
+
   var found = List<Stranded>(), taken_earlier = Map<FlightId, Int>()
-  for slot in bookings.slots {
+  for at, slot in bookings.slots {
+    invariant found.size <= at and has_all_stranded(timetable, bookings.slots, now, at, found)
+    invariant counts_places(timetable, bookings.slots[..at], now, taken_earlier)
+
     booking = slot else continue
     if booking.has_ended(now) { continue }
     ids = booking.legs.map(leg => timetable.find(leg.flight))
-    if first_failure(timetable, booking, ids, taken_earlier) is some(bag) { found.push(bag) }
+    failure = first_failure(timetable, booking, ids, taken_earlier)
+    if failure is some(bag) { found.push(bag) }
 
     // A bag that's stranded keeps its places too.
-    for listed in ids {
+    spec before = taken_earlier
+    for done, listed in ids {
+      invariant every key: FlightKey {
+        if timetable.find(key) is some(id) {
+          (taken_earlier.get(id) else 0) == min(
+            (before.get(id) else 0) + booking.legs[..done].count(leg => leg.flight == key),
+            Int.max_value(),
+          )
+        }
+      }
+
       if listed is some(id) { taken_earlier.increment(id) }
     }
   }
@@ -53,8 +79,28 @@ fn first_failure(
   ids: [FlightId?],
   taken_earlier: Map<FlightId, Int>,
 ) -> Stranded? {
+  proved require ids.size == booking.legs.size
+    and every i, leg in booking.legs { ids[i] == timetable.find(leg.flight) }
+  claim never panics
+  claim every earlier: [Booking?], now: Int {
+    if counts_places(timetable, earlier, now, taken_earlier) {
+      if result is some(bag) {
+        is_first_failure(timetable, earlier, now, booking, bag)
+      } else {
+        works_up_to(timetable, earlier, now, booking, booking.legs.size)
+      }
+    }
+  }
+
   var ready = booking.deadline  // when the bag is at the next flight's airport
   for at, leg in booking.legs {
+    invariant ready == ready_for(timetable, booking, at)
+    invariant every earlier: [Booking?], now: Int {
+      if counts_places(timetable, earlier, now, taken_earlier) {
+        works_up_to(timetable, earlier, now, booking, at)
+      }
+    }
+
     id = ids[at] else return stranded_on(booking, leg, :gone)
     flight = timetable.flights[id]
     if timetable.airports.list[flight.to].code != leg.to { return stranded_on(booking, leg, :gone) }
@@ -78,4 +124,39 @@ fn first_failure(
 
 fn stranded_on(booking: Booking, leg: Leg, reason: Reason) -> Stranded {
   Stranded { tag: booking.tag, flight: leg.flight, reason }
+}
+
+// Whether `bags` are those of the first `count` slots that are stranded, once each.
+spec fn has_all_stranded(
+  timetable: Timetable,
+  slots: [Booking?],
+  now: Int,
+  count: Int,
+  bags: [Stranded],
+) -> Bool {
+  (every j in 0..bags.size {
+    every i in 0..j { bags[i].tag != bags[j].tag }
+  })
+    and (every bag in bags {
+      any at in 0..count { is_stranded_as(timetable, slots, now, at, bag) }
+    })
+    and every at, slot in slots {
+      if at < count and slot is some(booking) and is_stranded(timetable, slots, now, at) {
+        any bag in bags { bag.tag == booking.tag }
+      }
+    }
+}
+
+// Whether `taken` has the places that those bookings take on each listed flight.
+spec fn counts_places(
+  timetable: Timetable,
+  slots: [Booking?],
+  now: Int,
+  taken: Map<FlightId, Int>,
+) -> Bool {
+  every key: FlightKey {
+    if timetable.find(key) is some(id) {
+      (taken.get(id) else 0) == min(places_taken(slots, now, key), Int.max_value())
+    }
+  }
 }

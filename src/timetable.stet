@@ -20,6 +20,7 @@ pub type AirportId = Size
 
 pub type Airports { pub readonly list: List<Airport> = [], ids: Map<Text, AirportId> = Map() }
   claim every code, id in @ids { id < @list.size and @list[id].code == code }
+  claim every id, airport in @list { @ids.get(airport.code) == id }
 
 pub fn Airports.new() -> Airports { Airports {} }
 
@@ -70,6 +71,13 @@ pub type Timetable {
   claim every j in 0..@flights.size {
     every i in 0..j { @flights[i].departs <= @flights[j].departs }
   }
+  claim @buckets.size > 0
+  claim every bucket in @buckets {
+    every id in bucket { id < @flights.size }
+  }
+  claim every id, flight in @flights {
+    @buckets[bucket_of(flight.number, flight.from, flight.departs, @buckets.size)].has(id)
+  }
 
 pub fn Timetable.new(take airports: Airports, take flights: List<Flight>) -> Timetable {
   require flights.all(flight => flight.from < airports.list.size and flight.to < airports.list.size)
@@ -86,15 +94,32 @@ pub fn Timetable.new(take airports: Airports, take flights: List<Flight>) -> Tim
 
 // Flights that are close in time get nearby buckets, which keeps a load and a search in the cache.
 fn bucket_of(number: Str, from: AirportId, departs: Minute, count: Size) -> Size {
+  proved require count > 0
+  claim never panics
+  claim result < count
+
   (departs + from + Int(fnv.hash_32(number) % bucket_spread)).floor_mod(count)
 }
 
 pub fn Timetable.find(self, key: FlightKey) -> FlightId? {
+  claim never panics
+  claim if result is some(id) {
+    id < @flights.size and is_known_as(self, @flights[id], key)
+  } else {
+    every flight in @flights { not is_known_as(self, flight, key) }
+  }
+
   from = try @airports.find(key.from)
   @buckets[bucket_of(key.number, from, key.departs, @buckets.size)].first_where(id => {
     flight = @flights[id]
     flight.departs == key.departs and flight.from == from and flight.number == key.number
   })
+}
+
+spec fn is_known_as(timetable: Timetable, flight: Flight, key: FlightKey) -> Bool {
+  flight.number == key.number
+    and flight.departs == key.departs
+    and timetable.airports.list.get(flight.from)?.code == key.from
 }
 
 pub fn Timetable.key_of(self, flight: Flight) -> FlightKey {

@@ -9,6 +9,8 @@ import ./minute
 import ./request { Request }
 import ./routing { Advice, Route }
 import ./rules { is_right_advice, load_by }
+import ./stranded { Page, Stranded }
+import ./stranded_rules { is_right_page }
 import ./timetable { Airports, FlightId, Kilograms, Timetable }
 
 // Whether the bag has the weight, the location and all the stops that the words after the id give.
@@ -66,7 +68,27 @@ pub spec fn is_right_answer(
     } else {
       is_refused
     }
-    :stranded => answer.change is none
+    :stranded => if asked.fields.size == 0 {
+      is_right_list(timetable, bookings, none, now, asked.id, answer)
+    } else if asked.only_tag() returns tag {
+      is_right_list(timetable, bookings, tag, now, asked.id, answer)
+    } else {
+      is_refused
+    }
+  }
+}
+
+spec fn is_right_list(
+  timetable: Timetable,
+  bookings: Bookings,
+  after: Tag?,
+  now: Int,
+  id: [u8],
+  answer: Answer,
+) -> Bool {
+  answer.change is none and any page: Page {
+    is_right_page(timetable, bookings.slots, after, now, page)
+      and answer.text.bytes == page_text(id, page)
   }
 }
 
@@ -159,6 +181,26 @@ pub spec fn flight_text(timetable: Timetable, id: FlightId) -> [u8] {
     + code_text(timetable, flight.to)
     + " "
     + time_text(flight.arrives)
+    + "\n"
+}
+
+pub spec fn page_text(id: [u8], page: Page) -> [u8] {
+  reply_text(id, bags_text(page.bags) + if page.has_more { "MORE\n".bytes } else { [] })
+}
+
+pub spec fn bags_text(bags: [Stranded]) -> [u8] { bags.flat_map(bag => bag_text(bag)) }
+
+pub spec fn bag_text(bag: Stranded) -> [u8] {
+  "BAG "
+    + bag.tag.bytes
+    + " "
+    + bag.flight.number.bytes
+    + " "
+    + bag.flight.from.bytes
+    + " "
+    + time_text(bag.flight.departs)
+    + " "
+    + bag.reason.word.bytes
     + "\n"
 }
 
