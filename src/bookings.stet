@@ -56,6 +56,7 @@ fn Bookings.add(edit self, take booking: Booking) {
 }
 
 fn Bookings.remove(edit self, tag: Str) {
+  claim never panics
   claim @slots == without(old @slots, tag) and not @positions.has(tag)
 
   position = @positions.swap_remove(tag) else return

@@ -32,6 +32,14 @@ pub fn Ledger.is_kept(self) -> Bool { @log is not none }
 // If this fails, the change isn't made. But a restart may still find it, unless the error's
 // `had_no_effect` is true.
 pub fn Ledger.save(edit self, change: Change) fails error.Error {
+  claim if succeeds { wal.BlockingLog.append returned _ }
+  claim before wal.BlockingLog.append(_, record) { record == bytes.encode(change) }
+  claim before Bookings.apply(_, applied) {
+    applied == change and wal.BlockingLog.append returned _
+  }
+
+  claim if succeeds { Bookings.apply called }
+
   edit log = @log else panic("only a server that keeps bookings changes them")
   log.append(bytes.encode(change))
   @saved.edit_value(bookings => bookings.apply(change))

@@ -14,15 +14,18 @@ import ./ledger { Ledger }
 import ./minute { Minute }
 import ./reload
 import ./reply
-import ./request
+import ./request { Request }
 import ./timetable { Timetable }
 import ./timetable_csv
-import ./wording { is_one_whole_datagram, is_right_answer }
+import ./wording { is_one_whole_datagram, is_refusal }
 
 const max_request_size = 65_535  // No datagram is larger, so none is dropped for its size.
 
 // Nothing but `handle_datagram` sends anything, so its claims cover every reply.
 claim never uses Udp except [Udp.listen, Udp.receive, Udp.close, handle_datagram]
+
+// Nor does anything else book or release a bag.
+claim never uses Books.save except [handle_datagram]
 
 // The timetable in use never goes back, since each load reads the files that were opened last.
 claim before load(files) { reload.were_opened_last(files) }
@@ -61,21 +64,11 @@ fn current_minute() -> Minute {
   minute.at_or_after(Clock.now()) else panic("the clock is between the years 0 and 9999")
 }
 
-// Nothing here may wait, or another bag could take the places that this one was offered.
 fn handle_datagram(socket: net.Socket, datagram: Datagram) {
   claim Udp.reply.calls.size <= 1 and Current.get.calls.size <= 1
-  claim if request.parse(datagram.bytes) is not none { Udp.reply called or Books.save failed _ }
-  claim before Udp.reply(_, scanner, text) {
-    scanner == datagram.sender
-      and is_one_whole_datagram(text)
-      and request.parse(datagram.bytes) is some(asked)
-      and any desk.answer(_, _, _, _, _) returned answer {
-        if Books.save failed _ {
-          wording.is_refusal(text, asked.id)
-        } else {
-          text == answer.text.bytes
-        }
-      }
+  claim desk.answer.calls.size <= 1 and Books.save.calls.size <= 1
+  claim if request.parse(datagram.bytes) is not none {
+    Udp.reply called or any Books.save(_) failed e { not e.had_no_effect() }
   }
 
   claim before desk.answer(timetable, bookings, are_kept, asked, now) {
@@ -84,26 +77,48 @@ fn handle_datagram(socket: net.Socket, datagram: Datagram) {
       and minute.at_or_after(moment) == now
       and any Current.get returned current { identical(current.value, timetable) }
       and any Books.bookings returned saved { identical(saved.value, bookings) }
-      and Books.is_kept returned are_kept
+      and any Books.is_kept returned is_kept { is_kept == are_kept }
+  }
+
+  claim before Books.save(change) {
+    any desk.answer(_, _, _, _, _) returned answer { answer.change == change }
+  }
+
+  // An answer is sent only once its change is saved. Otherwise it's refused, if nothing was saved.
+  claim before Udp.reply(_, scanner, text) {
+    scanner == datagram.sender
+      and is_one_whole_datagram(text)
+      and any desk.answer(_, _, _, asked, _) returned answer {
+        if answer.change is none or Books.save returned _ {
+          text == answer.text.bytes
+        } else {
+          is_refusal(text, asked.id) and any Books.save(_) failed e { e.had_no_effect() }
+        }
+      }
   }
 
   // Only a request is answered. Two servers that answered each other's refusals would never stop.
   asked = request.parse(datagram.bytes) else return
-  now = current_minute()
-  answer = desk.answer(Current.get().value, Books.bookings().value, Books.is_kept(), asked, now)
-  text = {
-    if answer.change is some(change) { Books.save(change) }
-    answer.text
-  } catch e {
-    Log.line("a change to the bookings wasn't saved: {e}")
-
-    // An ERROR means that nothing has changed, so silence is better if a restart might find it.
-    if not e.had_no_effect() { return }
-    reply.of_refusal(asked.id, :not_saved)
-  }
+  text = without_waiting(() => carry_out(asked)) else return
 
   // A reply that can't be sent is no different from one that's lost on the way.
   _ = Udp.reply(socket, datagram.sender, text)
+}
+
+// During a wait, another bag could take the places that this one has just been offered.
+inline fn without_waiting(work: nonblocking fn() -> Text?) -> Text? { work() }
+
+// Returns none if it's unknown whether the change was saved, since an ERROR means that it wasn't.
+fn carry_out(asked: Request) -> Text? {
+  now = current_minute()
+  answer = desk.answer(Current.get().value, Books.bookings().value, Books.is_kept(), asked, now)
+  change = answer.change else return answer.text
+  Books.save(change) catch e {
+    Log.line("a change to the bookings wasn't saved: {e}")
+    return if e.had_no_effect() { reply.of_refusal(asked.id, :not_saved) } else { none }
+  }
+
+  answer.text
 }
 
 fn next_datagram(socket: net.Socket) -> tasks.Next<Datagram> {
