@@ -1,7 +1,7 @@
 // These tests run the real main, with its bookings on a simulated disk.
 import server/scenarios {
   checkpoint, kill, move_clock, power_loss, read_file, reload_config, run_command, send_sigterm,
-  set_disk_fault, start, udp_connect_to, wait, write_bytes,
+  set_disk_fault, start, udp_connect_to, wait, write_bytes, write_file,
 }
 import tasks
 import ./main
@@ -280,6 +280,26 @@ test "desks that book at once never share a place, even on a slow disk" {
     expect replies.count(text => text.starts_with(early_to_sfo)) == 1
     expect replies.count(text => text.starts_with(late_to_sfo)) == 1
     expect replies.count(text => text == "NO-ROUTE\n") == 2
+  })
+}
+
+test "a cancellation still shows within 3 seconds while desks keep a slow disk busy" {
+  with_server(() => {
+    for i in 0..8 { udp_connect_to("desk-{i}", 8090) }
+
+    set_disk_fault(:slow(each(30ms, 100ms)))
+    began = Clock.monotonic()
+    write_file("flights.csv", flights.replace("15:00Z,32,scheduled", "15:00Z,32,cancelled"))
+    _ = tasks.map_index(
+      8,
+      i => while Clock.monotonic() - began < 6s {
+        is_due = Clock.monotonic() - began >= 3s
+        text = told("BOOK a T{i} 20 LHR JFK", scanner: "desk-{i}")
+        if is_due { expect text == late_to_jfk + no_fallback }
+      },
+    )
+
+    expect told("STRANDED b") == ""
   })
 }
 
