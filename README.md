@@ -1,11 +1,11 @@
 # Stray bag routing
 
-A UDP server that answers a baggage scanner with the earliest chain of flights that can get a stray suitcase to its owner.
+A UDP server that answers a baggage scanner with the earliest chain of flights that can get a stray suitcase to its owner. It can book room for the bag on those flights, and list the booked bags that a change to the timetable has stranded.
 
 ## Running it
 
     stet build
-    tmp/main --listen 127.0.0.1:9000 --airports example/airports.csv --flights example/flights.csv
+    tmp/main --listen 127.0.0.1:9000 --airports example/airports.csv --flights example/flights.csv --bookings data
 
 Then, in bash, ask about a 21.5 kg bag at LHR, whose owner leaves JFK at 14:00 UTC and goes home to SFO:
 
@@ -24,67 +24,117 @@ The bag can't reach JFK in time, so it's sent on to SFO:
     FLIGHT AA7 JFK 2040-05-01T18:00Z SFO 2040-05-02T00:00Z
     END
 
-There's no sign-in, so listen only on a network that you trust. SIGTERM stops the server. It exits with 2 for a bad option or timetable.
+There's no sign-in, so listen only on a network that you trust. SIGTERM stops the server. It exits with 2 for a bad option or timetable, or bookings that it can't read.
 
 ## The protocol
 
-A request is one datagram of words. Anything that doesn't begin with `ROUTE` and an id gets no reply.
+A request is one datagram of words. Anything that doesn't begin with one of these four words and an id gets no reply.
 
     ROUTE ID KILOGRAMS LOCATION STOP...
+    BOOK ID TAG KILOGRAMS LOCATION STOP...
+    RELEASE ID TAG
+    STRANDED ID [TAG]
 
-- `ID` comes back in the reply. Use a new one for each scan, and send the request again if no reply comes. Ids, airport codes and flight numbers are 1 to 64 letters, digits or dashes, and case matters.
+- `ID` comes back in the reply. Use a new one for each scan, and send the request again if no reply comes. Ids, tags, airport codes and flight numbers are 1 to 64 letters, digits or dashes, and case matters.
 - `KILOGRAMS` is more than zero, with at most three decimal places.
 - Each `STOP` is `AIRPORT@TIME`, with the time that the owner leaves it, in the order of their trip. The last may be just `AIRPORT`, if they stay there.
 - A time is a whole minute with a zone, such as `2040-05-01T09:30Z` or `2040-05-01T11:30+02:00`. Replies use UTC. The time of the scan is the server's clock, rounded up to a minute.
 
-A reply is one datagram of at most 8,192 bytes. Its first line is `REPLY ID`, and its last is `END`. Don't print a label from one that lacks the `END`. Between them is one of these:
+A reply is one datagram of at most 8,192 bytes. Its first line is `REPLY ID`, and its last is `END`. Don't print a label from one that lacks the `END`. Between them, `ROUTE` and `BOOK` get one of these, and any request may get an `ERROR`:
 
 | Line | Meaning |
 |-|-|
 | `SEND AIRPORT LOAD-BY TIME` | Hand the bag in by that time, which is the first departure less the handling time of the bag's airport. A `FLIGHT NUMBER FROM DEPARTS TO ARRIVES` line follows for each flight. Then comes `FALLBACK` and a `SEND`, `HOLD` or `NO-ROUTE`, for a bag that's a minute late. |
 | `HOLD AIRPORT` | Keep the bag where it is, since its owner is there or is coming. |
 | `NO-ROUTE` | No chain of flights reaches any stop in time. |
-| `ERROR REASON` | The reason is `bad-request`, `bad-weight`, `bad-airport`, `unknown-airport CODE`, `bad-time`, `stops-out-of-order`, or `route-too-long` if the route and its fallback don't fit in a reply (over a hundred flights, with ordinary codes). |
+| `ERROR REASON` | The reason is `bad-request`, `bad-tag`, `bad-weight`, `bad-airport`, `unknown-airport CODE`, `bad-time`, `stops-out-of-order`, or `route-too-long` if the route and its fallback don't fit in a reply (over a hundred flights, with ordinary codes). `no-bookings` and `not-saved` are explained below. An `ERROR` changes nothing. |
 
-The bag goes to the first stop that it can reach before its owner leaves, and lands there as early as it can. Of routes that tie, it takes the one with the fewest flights, and then the one with the latest deadline.
+The bag goes to the first stop that it can reach before its owner leaves, and lands there as early as it can. Of routes that tie, it takes the one with the fewest flights, and then the one with the latest deadline. No route or fallback uses a flight that's full for the bag, which it is once other bags' bookings take all its places.
+
+## Bookings
+
+`ROUTE` books nothing. `BOOK` gets the same reply, and books the bag with that tag on every flight of the route, but not of the fallback. That replaces the tag's earlier booking, so sending it again takes no more room. `HOLD` and `NO-ROUTE` leave the tag with no booking.
+
+`RELEASE` ends a booking, and is answered `RELEASED TAG`, even if there was none. Otherwise a booking lasts until 48 hours after the last landing on its label.
+
+`STRANDED` lists the bookings that don't work with the timetable in use, in byte order of tag:
+
+    REPLY desk-4
+    BAG T1 AA5 JFK 2040-05-01T16:00Z cancelled
+    BAG T2 BA1 LHR 2040-05-01T08:00Z no-room
+    END
+
+Each line gives the first flight that fails, as it was booked, and the first of these reasons that applies:
+
+| Reason | Meaning |
+|-|-|
+| `gone` | The flight is no longer listed, or now goes elsewhere. A flight is known by its number, origin and departure time, so one that leaves at a new time is gone. |
+| `cancelled` | It's cancelled. |
+| `too-heavy` | Its limit is now below the bag's weight. |
+| `no-room` | Bags whose latest `BOOK` came earlier take all its places. |
+| `too-late` | It leaves less than the handling time after the flight before it lands, or for the first flight, after the label's deadline. Or it's the last, and doesn't land before the owner leaves. |
+
+A reply lists at most 30 bags, and then `MORE` if others remain. Send the last tag to get those after it. A stranded bag keeps its places, and leaves the list if the timetable is put right, or it's booked again or released.
+
+**Keep each flight in the timetable until 48 hours after the last landing of any bag that's booked on it,** or that bag is listed as `gone`. So after a flight departs, keep it for 48 hours plus the longest journey that a bag makes, counting its waits. If no journey takes over five days, a week is enough.
+
+### Where they're kept
+
+`--bookings PATH` names a folder, which is made if it's missing. Without it, `BOOK`, `RELEASE` and `STRANDED` get `ERROR no-bookings`. Only one server can use a folder at a time. Stop the server before you move or restore it.
+
+- A change is on disk before it's answered, and other requests wait while it's saved.
+- A change that can't be saved, as on a full disk, gets `ERROR not-saved`. If the disk fails so that a restart might still find the change, there's no reply, so send it again.
+- If what's there can't be read, the server exits with 2 and leaves it alone. A change that a crash cut short is dropped. Damage to just the last change, or a file that has lost its end, looks the same and isn't refused.
+
+With 20,000 bookings and a year of 5,000 flights a day, a typical `ROUTE` or `BOOK` took 1 to 5 ms, on a disk that syncs in 0.1 ms, and `STRANDED` took 10 to 25 ms.
 
 ## The timetable
 
-It's two CSV files in UTF-8, with the columns of those in example/. Other columns are ignored, and rows may be in any order. Each flight has its dates, the heaviest bag that its aircraft takes, and a status of `scheduled` or `cancelled`.
+It's two CSV files in UTF-8, with the columns of those in example/. Other columns are ignored, and rows may be in any order. Each flight has its dates, the heaviest bag that its aircraft takes, and a status of `scheduled` or `cancelled`. The column `bag_places` may be left out. It's how many stray bags the flight takes, as a whole number from 0, or empty for no limit.
 
 To cancel a flight, change its status in a copy of the file and rename that over the old one. The same goes for the airports. Make each copy a new file, since writing to an old one can stop a reload that's still reading it.
 
-**Once a good timetable has been renamed into place, replies come from it or a later one within 3 seconds plus twice the time that a load takes,** however often more good ones follow. The server never goes back to an older one, and goes on answering while it reloads.
+**Once a good timetable has been renamed into place, replies come from it or a later one within 3 seconds plus twice the time that a load takes,** however often more good ones follow. The server never goes back to an older one, and goes on answering while it reloads. NOTES.md names the exceptions, under rules 7 and 8.
 
 - If any row is bad, the server logs the line and keeps the timetable that it's using. A good one that the bad one replaced within a few seconds may never have been read.
 - A file that's written in place is used once it has been left alone for a second. A writer that pauses for longer can have half a file used, so prefer a rename.
 - To change both files, write both copies first, and then rename one straight after the other. The server tells one update from the next by their timing, and NOTES.md gives the limits.
 - SIGHUP loads the files as they are, as soon as any reload that's under way has ended. It doesn't wait for a write in place to end, or for a second rename, unless that comes straight after the first. But if the files change again before its turn comes, they're taken up in the usual way.
 
-With a year of 5,000 flights a day, it loads in about 2 s, so the limit is about 7 s, or more on a machine that's too busy to load that fast. It takes up to 700 MB while it reloads. A typical reply then took 1 ms, and one that had to search the whole year took 0.1 s.
+With a year of 5,000 flights a day, it loads in about 2 s, so the limit is about 7 s, or more on a machine that's too busy to load that fast. It takes up to 750 MB while it reloads. A typical reply then took 1 ms, and one that had to search the whole year took 0.1 s.
 
 ## What's proved, and what's tested
 
-These are proved of every route and fallback that the search returns, for any timetable and bag (`advise` in src/routing.stet, in the terms of src/rules.stet):
+These are proved of every route and fallback that the search returns, for any timetable, bookings and bag (`advise` in src/routing.stet, in the terms of src/rules.stet):
 
 - Each flight leaves from where the bag is, at least that airport's handling time after it got there.
 - The flights go all the way to one of the owner's stops, and the bag is there before the owner leaves.
-- No flight is cancelled, or has a limit below the bag's weight.
-- No other chain reaches an earlier stop in time, or the same stop sooner. There's no route only if no chain reaches any stop in time.
+- No flight is cancelled, has a limit below the bag's weight, or is full for it.
+- No other chain of flights that can take the bag reaches an earlier stop in time, or the same stop sooner. There's no route only if no chain reaches any stop in time.
 - Of the chains that reach that stop as soon, none has fewer flights, or as many and a later deadline.
 - The deadline hasn't passed, and is the last minute at which those flights work.
 - The fallback meets all of the above for a bag that's handed in a minute after the route's deadline.
 
-These are proved of every reply that's handed to the socket (`handle_datagram` in src/main.stet, in the terms of src/wording.stet):
+These are proved of every reply that's handed to the socket (`handle_datagram` in src/main.stet and `answer` in src/desk.stet, in the terms of src/wording.stet):
 
-- Its text is exactly the protocol's for that advice: the destination, the deadline and every flight of the route in order, and then the same for the fallback, with each time in UTC. If that's over 8,192 bytes, it's `ERROR route-too-long`, with no flights at all.
-- A request whose bag can't be read gets one `ERROR` line. Which reason it gives is only tested.
+- For a `ROUTE` or a `BOOK`, its text is exactly the protocol's for that advice: the destination, the deadline and every flight of the route in order, and then the same for the fallback, with each time in UTC. If that's over 8,192 bytes, it's `ERROR route-too-long`, with no flights at all. The replies to `RELEASE` and `STRANDED` are exactly the protocol's too.
+- A request whose bag or tag can't be read gets one `ERROR` line instead, and so does one that needs bookings where none are kept, or whose change was refused by the disk. Which reason it gives is only tested.
 - It has at most 8,192 bytes, and ends with the `END` line.
-- It's worked out from one timetable and the server's clock, and goes to the scanner that asked. A request that's handled gets one reply, and nothing else is ever sent.
+- It's worked out from one timetable, the bookings and the server's clock, and goes to the scanner that asked. A request that's handled gets one reply, unless it's unknown whether its change was saved, and nothing else is ever sent.
 
-It's also proved that working out a reply always ends and never panics, whatever the datagram holds (`answer` in src/main.stet). So the search always finds the flights for its earliest arrival. The routes are tested too, against a model that tries every chain.
+These are proved of bookings (those two functions, src/bookings.stet and src/ledger.stet):
 
-A bag that's read from a request is proved to have the weight, the location and all the stops that its words give, in order, and a stop with a time is never taken for one where the owner stays. The clock is proved to be rounded up. That a good request isn't refused, and which minute a written time stands for, are only tested.
+- `BOOK` books the bag on all of its route's flights and no others, in one change. `HOLD`, `NO-ROUTE` and `RELEASE` leave it with no booking. No other reply changes anything, and no other bag's booking is touched.
+- The count of places that the search uses is always that of the bookings, less the bag's own. The compiler checks that nothing waits between a search and its booking.
+- A change is confirmed only after the log has reported it saved.
+- `STRANDED` lists every booking that hasn't ended and has a flight that fails, and no other, with the first such flight and its first reason. They're in order, up to 30 after the given tag, with `MORE` just when some are left out (in the terms of src/stranded_rules.stet).
+- Tidying drops only the bookings that have ended, and keeps the order of the rest.
+
+That the bookings come back after a crash is only tested, with kills, power cuts, and full and failing disks. The tests also play random days of bookings and timetable changes against a plain model.
+
+It's also proved that working out the answer to a request always ends and never panics, whatever its words are (`answer` in src/desk.stet). So the search always finds the flights for its earliest arrival. The routes are tested too, against a model that tries every chain.
+
+A bag that's read from a request is proved to have the tag, the weight, the location and all the stops that its words give, in order, and a stop with a time is never taken for one where the owner stays. The clock is proved to be rounded up. That a good request isn't refused, and which minute a written time stands for, are only tested.
 
 These are proved of reloading, wherever SIGHUP falls (the top of src/main.stet):
 
