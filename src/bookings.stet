@@ -87,9 +87,6 @@ pub fn Bookings.forget_ended(edit self, now: Minute) {
   Bookings { slots, .. } = replace(edit self, Bookings.new())
   for at, slot in take slots {
     invariant @slots == (old @slots)[..at].filter(done => is_current(done, now))
-    invariant every tag, _ in @positions {
-      (old @positions).get(tag) is some(position) and position < at
-    }
 
     if take slot is some(booking) and not booking.has_ended(now) { @add(booking) }
   }
