@@ -125,14 +125,14 @@ These are proved of every reply that's handed to the socket (`handle_datagram` i
 These are proved of bookings (those two functions, src/bookings.stet and src/ledger.stet):
 
 - `BOOK` books the bag on all of its route's flights and no others, in one change. `HOLD`, `NO-ROUTE` and `RELEASE` leave it with no booking. No other reply changes anything, and no other bag's booking is touched.
-- The count of places that the search uses is always that of the bookings, less the bag's own. The compiler checks that nothing waits between a search and its booking.
+- The count of places that the search uses is always that of the bookings, less the bag's own. It includes any that have ended and await tidying, whose flights have all left. The compiler checks that nothing waits between a search and its booking.
 - A change is confirmed only after the log has reported it saved.
 - `STRANDED` lists every booking that hasn't ended and has a flight that fails, and no other, with the first such flight and its first reason. They're in order, up to 30 after the given tag, with `MORE` just when some are left out (in the terms of src/stranded_rules.stet).
 - Tidying drops only the bookings that have ended, and keeps the order of the rest.
 
 That the bookings come back after a crash is only tested, with kills, power cuts, and full and failing disks. The tests also play random days of bookings and timetable changes against a plain model.
 
-It's also proved that working out the answer to a request always ends and never panics, whatever its words are (`answer` in src/desk.stet). So the search always finds the flights for its earliest arrival. The routes are tested too, against a model that tries every chain.
+It's also proved that working out a reply always ends and never panics, whatever the datagram holds (`parse` in src/request.stet and `answer` in src/desk.stet). So the search always finds the flights for its earliest arrival. The routes are tested too, against a model that tries every chain.
 
 A bag that's read from a request is proved to have the tag, the weight, the location and all the stops that its words give, in order, and a stop with a time is never taken for one where the owner stays. The clock is proved to be rounded up. That a good request isn't refused, and which minute a written time stands for, are only tested.
 

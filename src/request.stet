@@ -9,7 +9,7 @@ import ./booking { Tag }
 import ./minute
 import ./rules { names_listed_airports }
 import ./timetable { AirportId, Airports, Code, Kilograms, is_code }
-import ./wording { describes_bag, describes_stop, names_airport }
+import ./wording { describes_bag, describes_stop, names_airport, verb_text }
 
 pub type Refusal =
   | bad_request
@@ -35,12 +35,14 @@ pub data Request { verb: Verb, id: Code, fields: List<[u8]> }
 
 // Returns none if the datagram doesn't begin with a verb and an id.
 pub fn parse(datagram: [u8]) -> Request? {
+  claim never panics
+  claim terminates
   claim (result is not none)
     == (datagram.word_list() is ["ROUTE" | "BOOK" | "RELEASE" | "STRANDED", id, ..]
       and id.utf8() is some(text)
       and is_code(text))
   claim if result is some(asked) {
-    datagram.word_list()[0] == asked.verb.word.bytes
+    datagram.word_list()[0] == verb_text(asked.verb)
       and datagram.word_list()[1] == asked.id.bytes
       and datagram.word_list()[2..] == asked.fields
   }

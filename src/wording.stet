@@ -6,12 +6,21 @@ import ./booking { Change, Leg, Tag }
 import ./bookings { Bookings }
 import ./desk { Answer }
 import ./minute
-import ./request { Request }
+import ./request { Request, Verb }
 import ./routing { Advice, Route }
 import ./rules { is_right_advice, load_by }
-import ./stranded { Page, Stranded }
+import ./stranded { Page, Reason, Stranded }
 import ./stranded_rules { is_right_page }
 import ./timetable { Airports, FlightId, Kilograms, Timetable }
+
+pub spec fn verb_text(verb: Verb) -> [u8] {
+  match verb {
+    :route => "ROUTE"
+    :book => "BOOK"
+    :release => "RELEASE"
+    :stranded => "STRANDED"
+  }
+}
 
 // Whether the bag has the weight, the location and all the stops that the words after the id give.
 pub spec fn describes_bag(words: [[u8]], airports: Airports, bag: Bag) -> Bool {
@@ -200,8 +209,18 @@ pub spec fn bag_text(bag: Stranded) -> [u8] {
     + " "
     + time_text(bag.flight.departs)
     + " "
-    + bag.reason.word.bytes
+    + reason_text(bag.reason)
     + "\n"
+}
+
+spec fn reason_text(reason: Reason) -> [u8] {
+  match reason {
+    :gone => "gone"
+    :cancelled => "cancelled"
+    :too_heavy => "too-heavy"
+    :no_room => "no-room"
+    :too_late => "too-late"
+  }
 }
 
 spec fn code_text(timetable: Timetable, id: Int) -> [u8] {
