@@ -2,12 +2,13 @@
 
 ## Open questions about the spec
 
-- **What should a scanner be told when its change can't be saved?** The ticket only says that it's
-  never confirmed. We answer `ERROR not-saved`, which is a new reason. If the disk fails so that the
-  change may yet turn up after a restart, there's no reply, since an `ERROR` changes nothing.
-- **Should a late copy of a request be ignored?** Requests take effect in the order that they
-  arrive. So a `BOOK` that the network holds up until after the bag's `RELEASE`, or its next `BOOK`,
-  books it again. Ruling that out would need a number from the scanner that orders its requests.
+- **Should a bag be moved onto a fallback that no longer works?** A fallback holds no places, and
+  the timetable can change after it's printed. Rules 1, 2, 3, 5 and 9 forbid the move, so `MISSED`
+  gets `ERROR no-fallback` if the bag would be stranded on it, or its deadline has passed. That
+  includes a `MISSED` that's sent late for a bag that did make its fallback.
+- **Should `MISSED` be confirmed again if the fallback has failed since the move?** The handler may
+  never have seen the first reply, or may have missed this deadline too. So it gets
+  `ERROR no-fallback` in the same cases, and the bag stays booked on the fallback.
 
 ## Rules that must always hold
 
@@ -17,7 +18,7 @@
 3. The bag is never put on a cancelled flight, on an aircraft that can't take its weight, or on a
    flight that's full for it.
 4. No other chain of flights with room gets the bag back sooner, and the desk is told that there's
-   no route only when there is none.
+   no route only when there is none. The exception is `MISSED`, which keeps to the printed fallback.
 5. A bag that's handed in by the deadline makes its first flight. The fallback is the best plan for
    a bag that misses the deadline by a minute.
 6. A reply never contains a partial route.
@@ -31,8 +32,10 @@
    pauses or is abandoned (F).
 9. A bag is never booked on a flight that's full for it, and it's booked on all of its route's
    flights or on none.
-10. A booking or a release that has been answered survives a crash.
+10. A booking, a move or a release that has been answered survives a crash.
 11. Every booked bag whose label no longer works is listed as stranded, and no other is.
+12. A moved bag is booked on just the flights of its printed fallback, and its other places are free
+    again.
 
 ## Other rules
 
@@ -64,6 +67,10 @@
 - `ROUTE` has no tag, so every booking counts against it, even that of the bag being scanned.
 - A `BOOK` that's sent again counts as the bag's latest. So if its flight has since been given fewer
   places than it has bags, the bag loses its place there and gets another route.
+- A `MISSED` that's sent again keeps the bag's turn for a place. It saves nothing, so it never gets
+  `not-saved`.
+- `MISSED` gives the times that were printed, even if a flight now lands at another that still works.
+- A fallback ends with its booking, even if its own flights have yet to leave.
 - A stranded bag keeps its place even on a flight that now goes elsewhere.
 - A booking's 48 hours run from the landing that its label gives, however the flight is retimed.
 
@@ -90,3 +97,6 @@ The owner has settled each of these as it's built.
   write. Desks can be told `NO-ROUTE` until the good copy is taken up.
 - **G. One core answers the scans in turn.** With a year of flights, 100 a second for an airport
   that can't be reached left other scanners with no reply, and 20 did no harm.
+- **H. Requests take effect in the order that they arrive.** So a `BOOK` that the network holds up
+  until after the bag's `RELEASE`, `MISSED` or next `BOOK` books it again. A `MISSED` that's held up
+  until after the next `BOOK` moves the bag onto that one's fallback.

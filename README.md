@@ -78,6 +78,8 @@ A reply lists at most 30 bags, and then `MORE` if others remain. Send the last t
 
 **Keep each flight in the timetable until 48 hours after the last landing of any bag that's booked on it,** or that bag is listed as `gone`. So after a flight departs, keep it for 48 hours plus the longest journey that a bag makes, counting its waits. If no journey takes over five days, a week is enough.
 
+**Requests take effect in the order that they arrive,** which may not be the order that they were sent in. That's a limit, since the server can't tell a late copy from a new request. A `BOOK` that the network holds up until after the bag's `RELEASE`, or its next `BOOK`, books it again.
+
 ### Where they're kept
 
 `--bookings PATH` names a folder, which is made if it's missing. Without it, `BOOK`, `RELEASE` and `STRANDED` get `ERROR no-bookings`. Only one server can use a folder at a time. Stop the server before you move or restore it.
