@@ -3,10 +3,10 @@
 import bytes { Bytes }
 import ./bag { Bag }
 import ./minute { Minute }
-import ./routing { Route }
+import ./routing { Advice, Route }
 import ./rules { can_be_written }
 import ./timetable { Code, FlightKey, Kilograms, Timetable }
-import ./wording { books }
+import ./wording { books, has_flights, is_journey_for, route_text }
 
 const minutes_kept_after_landing = 48 * 60
 
@@ -20,29 +20,61 @@ pub data Booking {
   deadline: Minute,
   legs: List<Leg>,
   last_landing: Minute,
-  owner_leaves: Minute?,  // none if the owner stays at the last airport
+  owner_leaves: Minute?,       // none if the owner stays at the last airport
+  fallback: Fallback? = none,  // none if it has no flights, or was booked before these were kept
 }
+
+// The fields of a booking that a move to its fallback replaces.
+pub data Journey { deadline: Minute, legs: List<Leg>, last_landing: Minute, owner_leaves: Minute? }
+
+// Whole lines that fit in a reply, along with the longest id.
+pub type Lines = Text where it.ends_with("\n") and it.size <= 8117
+
+// A fallback takes no places. `lines` are its SEND and FLIGHT lines, as BOOK gave them.
+pub data Fallback { journey: Journey, lines: Lines }
 
 // Either kind ends the tag's earlier booking.
 pub type Change = book(Booking) | release(Tag)
 pub Change is Bytes { is_saved = true }
 
-// A bag that's held, or has no route, is left with no booking.
-pub fn for_route(tag: Tag, timetable: Timetable, bag: Bag, found: Route?) -> Change {
+// A bag that's held, or has no route, is left with no booking. `fallback_lines` are what the desk
+// is told of the fallback.
+pub fn for_advice(
+  tag: Tag,
+  timetable: Timetable,
+  bag: Bag,
+  advice: Advice,
+  fallback_lines: Lines,
+) -> Change {
+  proved require can_be_written(timetable, bag, advice.route)
+  proved require can_be_written(timetable, bag, advice.fallback)
+  proved require fallback_lines.bytes == route_text(timetable, bag, advice.fallback)
+  claim never panics
+  claim books(result, tag, timetable, bag, advice)
+
+  Journey { deadline, legs, last_landing, owner_leaves } =
+    journey_for(timetable, bag, advice.route) else return :release(tag)
+  fallback = journey_for(timetable, bag, advice.fallback)
+    .map(journey => Fallback { journey, lines: fallback_lines })
+  :book(Booking { tag, weight: bag.weight, deadline, legs, last_landing, owner_leaves, fallback })
+}
+
+// Returns none if there are no flights.
+fn journey_for(timetable: Timetable, bag: Bag, found: Route?) -> Journey? {
   proved require can_be_written(timetable, bag, found)
   claim never panics
-  claim books(result, tag, timetable, bag, found)
+  claim (result is not none) == has_flights(found)
+  claim if result is some(journey) { is_journey_for(timetable, bag, found, journey) }
 
-  route = found else return :release(tag)
-  deadline = route.deadline(timetable) else return :release(tag)
+  route = try found
+  deadline = try route.deadline(timetable)
   legs = route.flights.map(id => {
     flight = timetable.flights[id]
     Leg { flight: timetable.key_of(flight), to: timetable.airports.list[flight.to].code }
   })
 
   last_landing = timetable.flights[route.flights[route.flights.size - 1]].arrives
-  owner_leaves = bag.stops[route.stop].leaves
-  :book(Booking { tag, weight: bag.weight, deadline, legs, last_landing, owner_leaves })
+  Journey { deadline, legs, last_landing, owner_leaves: bag.stops[route.stop].leaves }
 }
 
 // `now` is rounded up, so this is true as soon as the 48 hours are over, and no sooner.

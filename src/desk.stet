@@ -51,5 +51,6 @@ fn advise(id: Code, timetable: Timetable, bookings: Bookings, bag: Bag, now: Min
   advice = routing.advise(timetable, bookings, bag, now)
   text = reply.of_advice(id, timetable, bag, advice) else fail Refusal.route_too_long
   tag = bag.tag else return Answer { text }
-  Answer { text, change: booking.for_route(tag, timetable, bag, advice.route) }
+  fallback_lines = reply.fallback_lines(id, timetable, bag, advice)
+  Answer { text, change: booking.for_advice(tag, timetable, bag, advice, fallback_lines) }
 }

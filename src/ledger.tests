@@ -1,6 +1,6 @@
 import system { FakeDisk }
 import ./booking { Booking, Tag }
-import ./samples { a, b, booking_on, c, flight }
+import ./samples { a, b, booking_on, c, fallback_on, flight, log_without_fallbacks, unused_log }
 
 with Fs, Disk, FileInfo, FileControl = FakeDisk.new()
 
@@ -8,7 +8,8 @@ const folder: Path = "kept"
 
 fn sample(tag: Tag, departs: Minute = 100) -> Booking {
   flights = [flight(a, b, departs, departs + 100), flight(b, c, departs + 200, departs + 300)]
-  Booking { ..booking_on(tag, flights), weight: 21.125, owner_leaves: departs + 301 }
+  fallback = fallback_on([flight(a, c, departs + 50, departs + 400)], owner_leaves: departs + 401)
+  Booking { ..booking_on(tag, flights), weight: 21.125, owner_leaves: departs + 301, fallback }
 }
 
 fn Ledger.all(self) -> List<Booking> { @saved.slots.filter_map(slot => slot) }
@@ -31,6 +32,15 @@ test "bookings come back whole and in order after a power cut, and released ones
   save_all([:book(sample("T1", 900)), :release("T2")])
   Disk.restart(each(0..10))
   expect open(folder).all() == [sample("T3"), sample("T1", 900)]
+}
+
+test "bookings from before fallbacks were kept stay, and have none" {
+  Fs.files["kept/bookings.0"] = log_without_fallbacks()
+  Fs.files["kept/bookings.1"] = copy unused_log.bytes
+  book_all(["T2"])
+  [kept, added] = open(folder).all() else panic("there are two bookings")
+  expect kept.tag == "T1" and kept.legs.map(leg => copy leg.flight.number) == ["BA1", "AA5"]
+  expect kept.fallback is none and added == sample("T2")
 }
 
 test "a change that the disk has no room for isn't made" {

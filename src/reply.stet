@@ -1,6 +1,6 @@
 // Writes the datagram that answers a scanner.
 import ./bag { Bag }
-import ./booking { Tag }
+import ./booking { Lines, Tag }
 import ./minute
 import ./request { Refusal }
 import ./routing { Advice, Route }
@@ -26,6 +26,16 @@ pub fn of_advice(id: Code, timetable: Timetable, bag: Bag, advice: Advice) -> Te
 
   whole = framed(id, advice_lines(timetable, bag, advice))
   if whole.size <= max_size { whole } else { none }
+}
+
+// These fit with any id, since the route that they came with took more room than an id can.
+pub fn fallback_lines(id: Code, timetable: Timetable, bag: Bag, advice: Advice) -> Lines {
+  proved require can_be_written(timetable, bag, advice.route)
+  proved require can_be_written(timetable, bag, advice.fallback)
+  proved require fits(id, timetable, bag, advice)
+  claim result.bytes == route_text(timetable, bag, advice.fallback)
+
+  route_lines(timetable, bag, advice.fallback)
 }
 
 pub fn of_release(id: Code, tag: Tag) -> Text { framed(id, "RELEASED {tag}\n") }

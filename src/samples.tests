@@ -1,6 +1,7 @@
 // Small timetables and bags for tests. The airports are A, B, C and D, and times count from 0.
+import codec
 import ./bag { Bag, Stop }
-import ./booking { Booking, Leg, Tag }
+import ./booking { Booking, Fallback, Journey, Leg, Tag }
 import ./minute { Minute }
 import ./timetable { Airport, AirportId, Airports, Flight, Timetable }
 
@@ -42,3 +43,22 @@ pub fn booking_on(tag: Tag, flights: [Flight]) -> Booking {
   last_landing = flights[flights.size - 1].arrives
   Booking { tag, weight: 23, deadline, legs, last_landing, owner_leaves: none }
 }
+
+pub fn fallback_on(flights: [Flight], owner_leaves: Minute? = none) -> Fallback {
+  Booking { deadline, legs, last_landing, .. } = booking_on("T", flights)
+  lines = flights.map(leg => "FLIGHT {leg.number}\n").join("")
+  Fallback { journey: Journey { deadline, legs, last_landing, owner_leaves }, lines }
+}
+
+// The log that the last version without fallbacks wrote for `BOOK v T1 20 LHR SFO`, less the zeros
+// at its end. The bag is on BA1 and AA5.
+pub fn log_without_fallbacks() -> List<u8> {
+  rows = [
+    "0a323138343231333439362031200a0a3332353339383238373720313520c1ac4b86412f894b64bc22bd19ce3d",
+    "f1a202890261fb4a83b8155b28766b434c48521be070340243424131434a464b83b8155b28766b434a464b1bc0",
+    "723402434141354353464f1bb37034024254311b2874340219204ee00a0a313533303333333937203d3131390a",
+  ]
+  codec.from_hex(rows.join("")) else panic("that's hex")
+}
+
+pub const unused_log: Text = "\n{"-".repeat(62)}\n"

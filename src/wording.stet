@@ -2,7 +2,7 @@
 // claims use these.
 import time
 import ./bag { Bag, Stop }
-import ./booking { Change, Leg, Tag }
+import ./booking { Booking, Change, Journey, Leg, Tag }
 import ./bookings { Bookings }
 import ./desk { Answer }
 import ./minute
@@ -63,7 +63,7 @@ pub spec fn is_right_answer(
         is_right_advice(timetable, bookings, bag, now, advice)
           and tells(answer.text, asked.id, timetable, bag, advice)
           and if bag.tag is some(tag) and fits(asked.id, timetable, bag, advice) {
-            answer.change is some(change) and books(change, tag, timetable, bag, advice.route)
+            answer.change is some(change) and books(change, tag, timetable, bag, advice)
           } else {
             answer.change is none
           }
@@ -101,20 +101,54 @@ spec fn is_right_list(
   }
 }
 
-// Whether the change books the bag on every flight of the route and no other, as its label has
-// them, or leaves it with no booking if there are no flights.
-pub spec fn books(change: Change, tag: Tag, timetable: Timetable, bag: Bag, found: Route?) -> Bool {
-  route = found else return change == :release(tag)
-  last = route.flights.last() else return change == :release(tag)
+// Whether the change books the bag on every flight of the route and no other, and keeps its
+// fallback, as its label has them. If the route has no flights, it leaves the bag with no booking.
+pub spec fn books(
+  change: Change,
+  tag: Tag,
+  timetable: Timetable,
+  bag: Bag,
+  advice: Advice,
+) -> Bool {
+  if not has_flights(advice.route) { return change == :release(tag) }
   change is :book(booking)
     and booking.tag == tag
     and booking.weight == bag.weight
-    and booking.deadline == load_by(timetable, route.flights)
-    and timetable.flights.get(last)?.arrives == booking.last_landing
+    and is_journey_for(timetable, bag, advice.route, journey_of(booking))
+    and if has_flights(advice.fallback) {
+      booking.fallback is some(fallback)
+        and is_journey_for(timetable, bag, advice.fallback, fallback.journey)
+        and fallback.lines.bytes == route_text(timetable, bag, advice.fallback)
+    } else {
+      booking.fallback is none
+    }
+}
+
+pub spec fn has_flights(found: Route?) -> Bool { found is some(route) and route.flights.size > 0 }
+
+pub spec fn journey_of(booking: Booking) -> Journey {
+  Journey {
+    deadline: booking.deadline,
+    legs: booking.legs,
+    last_landing: booking.last_landing,
+    owner_leaves: booking.owner_leaves,
+  }
+}
+
+pub spec fn is_journey_for(
+  timetable: Timetable,
+  bag: Bag,
+  found: Route?,
+  journey: Journey,
+) -> Bool {
+  route = found else return false
+  last = route.flights.last() else return false
+  journey.deadline == load_by(timetable, route.flights)
+    and timetable.flights.get(last)?.arrives == journey.last_landing
     and bag.stops.get(route.stop) is some(stop)
-    and booking.owner_leaves == stop.leaves
-    and booking.legs.size == route.flights.size
-    and every i, leg in booking.legs { is_leg_for(timetable, route.flights[i], leg) }
+    and journey.owner_leaves == stop.leaves
+    and journey.legs.size == route.flights.size
+    and every i, leg in journey.legs { is_leg_for(timetable, route.flights[i], leg) }
 }
 
 spec fn is_leg_for(timetable: Timetable, id: FlightId, leg: Leg) -> Bool {
