@@ -77,6 +77,12 @@ fn journey_for(timetable: Timetable, bag: Bag, found: Route?) -> Journey? {
   Journey { deadline, legs, last_landing, owner_leaves: bag.stops[route.stop].leaves }
 }
 
+// It keeps its fallback, so that a move can be confirmed again.
+pub fn Booking.on(self, take journey: Journey) -> Booking {
+  Journey { deadline, legs, last_landing, owner_leaves } = take journey
+  Booking { ..self, deadline, legs, last_landing, owner_leaves }
+}
+
 // `now` is rounded up, so this is true as soon as the 48 hours are over, and no sooner.
 pub fn Booking.has_ended(self, now: Minute) -> Bool {
   now > @last_landing + minutes_kept_after_landing

@@ -72,6 +72,36 @@ fn find_all(timetable: Timetable, bookings: Bookings, now: Minute) -> List<Stran
   found
 }
 
+// Whether all of the booking's flights work, if the other bags in `ahead` get their places first.
+pub fn works_behind(
+  timetable: Timetable,
+  ahead: [Booking?],
+  booking: Booking,
+  now: Minute,
+) -> Bool {
+  ids = booking.legs.map(leg => timetable.find(leg.flight))
+  var taken = Map<FlightId, Int>()
+  for at, leg in booking.legs {
+    if ids[at] is some(id) {
+      taken[id] = taken_by_others(ahead, booking.tag, leg.flight, now)
+    }
+  }
+
+  first_failure(timetable, booking, ids, taken) is none
+}
+
+fn taken_by_others(slots: [Booking?], tag: Tag, flight: FlightKey, now: Minute) -> Int {
+  var count = 0
+  for slot in slots {
+    other = slot else continue
+    if other.tag != tag and not other.has_ended(now) {
+      count = count.saturating_add(other.places_on(flight))
+    }
+  }
+
+  count
+}
+
 // `ids` has the flight for each of the booking's legs, if it's listed.
 fn first_failure(
   timetable: Timetable,
