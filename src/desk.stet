@@ -3,6 +3,7 @@ import ./bag { Bag }
 import ./booking { Change, Tag }
 import ./bookings { Bookings }
 import ./minute { Minute }
+import ./missed
 import ./reply
 import ./request { Refusal, Request }
 import ./routing
@@ -30,6 +31,11 @@ pub fn answer(
     if asked.verb is not :route and not are_kept { fail Refusal.no_bookings }
     match asked.verb {
       :route | :book => advise(asked.id, timetable, bookings, asked.bag(timetable.airports), now)
+      :missed => {
+        move = missed.to_fallback(timetable, bookings, asked.only_tag(), now)
+          else fail Refusal.no_fallback
+        Answer { text: reply.of_move(asked.id, move.lines), change: move.change }
+      }
       :release => {
         tag = asked.only_tag()
         Answer { text: reply.of_release(asked.id, tag), change: :release(tag) }

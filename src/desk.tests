@@ -6,6 +6,7 @@ import server/scenarios {
 import tasks
 import ./main
 import ./minute
+import ./samples { log_without_fallbacks, unused_log }
 
 with scenarios
 
@@ -237,6 +238,9 @@ test "a request about bookings is told what's wrong with it" {
       ("BOOK a T_1 20 LHR", "bad-request"),
       ("BOOK a T_1 heavy LHR SFO", "bad-tag"),
       ("BOOK a T1 heavy LHR SFO", "bad-weight"),
+      ("MISSED u", "bad-request"),
+      ("MISSED u T5 T6", "bad-request"),
+      ("MISSED u T_5", "bad-tag"),
       ("RELEASE a", "bad-request"),
       ("RELEASE a T1 T2", "bad-request"),
       ("RELEASE a é", "bad-tag"),
@@ -249,7 +253,7 @@ test "a request about bookings is told what's wrong with it" {
     longest = "x".repeat(64)
     expect told("RELEASE a {longest}") == "RELEASED {longest}\n"
     expect told("RELEASE a {longest}x") == "ERROR bad-tag\n"
-    for datagram in ["BOOK", "RELEASE a_ T1", "RELEASED T1", "STRANDED"] {
+    for datagram in ["BOOK", "MISSED", "RELEASE a_ T1", "RELEASED T1", "STRANDED"] {
       expect ask(datagram) == ""
     }
   })
@@ -260,6 +264,8 @@ test "without --bookings nothing is booked, but a flight with no places is still
     for datagram in ["BOOK u T1 20 LHR SFO", "RELEASE v T1", "RELEASE v", "STRANDED w"] {
       expect told(datagram) == "ERROR no-bookings\n"
     }
+
+    for datagram in ["MISSED u T5", "MISSED u"] { expect told(datagram) == "ERROR no-bookings\n" }
 
     use_flights(flights.replace("scheduled,2", "scheduled,0"))
     expect told("ROUTE x 20 LHR JFK") == late_to_jfk + no_fallback
@@ -356,4 +362,109 @@ test "the server doesn't start on bookings that it can't read, and leaves them a
     expect ended.exit_code == 2 and ended.stderr.starts_with("stray-bags: --bookings: ")
     for path in paths { expect read_file(path) == "something else" }
   })
+}
+
+// The rest are about MISSED, which needs a third flight to JFK.
+const five_flights = """
+  flight,from,to,departs,arrives,max_bag_kg,status,bag_places
+  BA1,LHR,JFK,2040-05-01T08:00Z,2040-05-01T15:00Z,32,scheduled,1
+  BA3,LHR,JFK,2040-05-01T10:00Z,2040-05-01T17:00Z,32,scheduled,3
+  BA5,LHR,JFK,2040-05-01T12:00Z,2040-05-01T19:00Z,32,scheduled,
+  AA5,JFK,SFO,2040-05-01T16:00Z,2040-05-01T22:00Z,32,scheduled,1
+  AA7,JFK,SFO,2040-05-01T18:00Z,2040-05-01T23:30Z,32,scheduled,2
+  """
+
+const ba5 = "FLIGHT BA5 LHR 2040-05-01T12:00Z JFK 2040-05-01T19:00Z\n"
+const last_to_jfk: Text = "SEND JFK LOAD-BY 2040-05-01T11:15Z\n{ba5}"
+const cannot_move = "ERROR no-fallback\n"
+
+fn with_five_flights(scenario: fn()) {
+  with_server(() => {
+    use_flights(five_flights)
+    scenario()
+  })
+}
+
+// Leaves T1 on BA3 and AA7, and then T3 and T2 on BA3.
+fn move_two_bags(how_to_restart: Int) {
+  expect told("BOOK a T1 20 LHR SFO") == "{early_to_sfo}FALLBACK {late_to_sfo}"
+  for _ in 0..2 {
+    expect ask("MISSED b T1") == """
+      REPLY b
+      SEND SFO LOAD-BY 2040-05-01T09:15Z
+      FLIGHT BA3 LHR 2040-05-01T10:00Z JFK 2040-05-01T17:00Z
+      FLIGHT AA7 JFK 2040-05-01T18:00Z SFO 2040-05-01T23:30Z
+      END
+
+      """
+  }
+
+  expect told("ROUTE c 20 LHR SFO") == "{early_to_sfo}FALLBACK {late_to_sfo}"
+  expect told("BOOK d T2 20 LHR JFK@2040-05-01T18:00Z") == "{early_to_jfk}FALLBACK {late_to_jfk}"
+  expect told("BOOK e T3 20 LHR JFK") == "{late_to_jfk}FALLBACK {last_to_jfk}"
+  restart(how_to_restart)
+  expect told("MISSED f T2") == late_to_jfk
+  restart(how_to_restart)
+  expect told("ROUTE g 20 LHR JFK") == "{early_to_jfk}FALLBACK {last_to_jfk}"
+}
+
+test "a moved bag gives up its route for its fallback, which is then its label" {
+  with_five_flights(() => {
+    move_two_bags(each(0..3))
+    for (changed, lines) in [
+      (five_flights.replace("scheduled,1", "cancelled,1"), ""),
+      (five_flights.replace("scheduled,3", "scheduled,2"), "BAG T2 {on_ba3} no-room\n"),
+      (
+        five_flights.replace("17:00Z", "18:00Z"),
+        "BAG T1 {on_aa7} too-late\nBAG T2 {on_ba3} too-late\n",
+      ),
+    ] {
+      use_flights(changed)
+      expect told("STRANDED h") == lines
+      use_flights(five_flights)
+    }
+  })
+}
+
+test "a bag is moved onto the printed fallback of its latest BOOK, if that has flights" {
+  with_five_flights(() => {
+    move_two_bags(0)
+    for tag in ["T1", "T2", "T3"] { expect told("RELEASE h {tag}") == "RELEASED {tag}\n" }
+
+    leaving_jfk = "20 LHR JFK@2040-05-01T16:00Z"
+    expect told("BOOK i T4 {leaving_jfk} SFO") == "{early_to_jfk}FALLBACK {late_to_sfo}"
+    use_flights("{five_flights}\nUA9,LHR,SFO,2040-05-01T09:00Z,2040-05-01T20:00Z,32,scheduled,")
+    expect told("MISSED j T4") == late_to_sfo
+    expect told("STRANDED k") == ""
+    use_flights(five_flights)
+
+    expect told("BOOK l T4 20 LHR JFK") == "{early_to_jfk}FALLBACK {late_to_jfk}"
+    expect told("MISSED m T4") == late_to_jfk
+    expect told("RELEASE n T4") == "RELEASED T4\n"
+    expect told("MISSED o T4") == cannot_move
+
+    expect told("BOOK p T5 {leaving_jfk}") == early_to_jfk + no_fallback
+    expect told("MISSED q T5") == cannot_move
+    expect told("BOOK r T5 {leaving_jfk} LHR") == "{early_to_jfk}FALLBACK HOLD LHR\n"
+    expect told("MISSED s T5") == cannot_move
+    expect told("ROUTE t 20 LHR JFK").starts_with(late_to_jfk)
+  })
+}
+
+test "a booking from before fallbacks were kept stays, and can't be moved" {
+  scenarios.run(
+    main.main,
+    settings: booking_options.words().list(),
+    files: [
+      ("airports.csv", airports),
+      ("flights.csv", five_flights),
+      ("kept/bookings.0", log_without_fallbacks()),
+      ("kept/bookings.1", unused_log),
+    ],
+    () => {
+      udp_connect_to("scanner", 8090)
+      expect told("MISSED w T1") == cannot_move
+      expect told("ROUTE x 20 LHR SFO").starts_with(late_to_sfo)
+    },
+  )
 }

@@ -24,7 +24,7 @@ const max_request_size = 65_535  // No datagram is larger, so none is dropped fo
 // Nothing but `handle_datagram` sends anything, so its claims cover every reply.
 claim never uses Udp except [Udp.listen, Udp.receive, Udp.close, handle_datagram]
 
-// Nor does anything else book or release a bag.
+// Nor does anything else book, move or release a bag.
 claim never uses Books.save except [handle_datagram]
 
 // The timetable in use never goes back, since each load reads the files that were opened last.

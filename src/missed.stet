@@ -2,6 +2,7 @@
 import ./booking { Booking, Change, Lines, Tag }
 import ./bookings { Bookings }
 import ./minute { Minute }
+import ./missed_rules { is_right_move }
 import ./stranded
 import ./timetable { Timetable }
 
@@ -11,6 +12,9 @@ pub data Move { lines: Lines, change: Change? }
 // Returns none if there's no fallback to put the bag on. One that was printed may since have filled
 // up, left, or been broken by a new timetable, so it's checked each time that it's asked for.
 pub fn to_fallback(timetable: Timetable, bookings: Bookings, tag: Tag, now: Minute) -> Move? {
+  claim never panics
+  claim is_right_move(timetable, bookings.slots, tag, now, result)
+
   position = try bookings.position_of(tag)
   booking = bookings.slots[position] else panic("a tag's slot holds its booking")
   fallback = try booking.fallback

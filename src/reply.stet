@@ -38,6 +38,8 @@ pub fn fallback_lines(id: Code, timetable: Timetable, bag: Bag, advice: Advice) 
   route_lines(timetable, bag, advice.fallback)
 }
 
+pub fn of_move(id: Code, lines: Lines) -> Text { framed(id, lines) }
+
 pub fn of_release(id: Code, tag: Tag) -> Text { framed(id, "RELEASED {tag}\n") }
 
 pub fn of_page(id: Code, page: Page) -> Text {
@@ -68,6 +70,7 @@ fn bag_line(bag: Stranded) -> Text {
 pub fn of_refusal(id: Code, refusal: Refusal) -> Text {
   claim is_refusal(result, id)
   claim if refusal is :route_too_long { gives_reason(result, id, "route-too-long") }
+  claim if refusal is :no_fallback { gives_reason(result, id, "no-fallback") }
   claim is_one_whole_datagram(result)
 
   reason = match refusal {
@@ -80,6 +83,7 @@ pub fn of_refusal(id: Code, refusal: Refusal) -> Text {
     :stops_out_of_order => "stops-out-of-order"
     :route_too_long => "route-too-long"
     :no_bookings => "no-bookings"
+    :no_fallback => "no-fallback"
     :not_saved => "not-saved"
   }
 

@@ -2,6 +2,7 @@
 //
 //     ROUTE ID KILOGRAMS LOCATION STOP...
 //     BOOK ID TAG KILOGRAMS LOCATION STOP...
+//     MISSED ID TAG
 //     RELEASE ID TAG
 //     STRANDED ID [TAG]
 import ./bag { Bag, Stop }
@@ -21,11 +22,13 @@ pub type Refusal =
   | stops_out_of_order
   | route_too_long
   | no_bookings
+  | no_fallback
   | not_saved
 
 pub table Verb | word: Str {
   route        | "ROUTE"
   book         | "BOOK"
+  missed       | "MISSED"
   release      | "RELEASE"
   stranded     | "STRANDED"
 }
@@ -38,7 +41,7 @@ pub fn parse(datagram: [u8]) -> Request? {
   claim never panics
   claim terminates
   claim (result is not none)
-    == (datagram.word_list() is ["ROUTE" | "BOOK" | "RELEASE" | "STRANDED", id, ..]
+    == (datagram.word_list() is ["ROUTE" | "BOOK" | "MISSED" | "RELEASE" | "STRANDED", id, ..]
       and id.utf8() is some(text)
       and is_code(text))
   claim if result is some(asked) {

@@ -6,6 +6,8 @@ import ./booking { Booking, Change, Journey, Leg, Tag }
 import ./bookings { Bookings }
 import ./desk { Answer }
 import ./minute
+import ./missed { Move }
+import ./missed_rules { is_right_move }
 import ./request { Request, Verb }
 import ./routing { Advice, Route }
 import ./rules { is_right_advice, load_by }
@@ -17,6 +19,7 @@ pub spec fn verb_text(verb: Verb) -> [u8] {
   match verb {
     :route => "ROUTE"
     :book => "BOOK"
+    :missed => "MISSED"
     :release => "RELEASE"
     :stranded => "STRANDED"
   }
@@ -66,6 +69,18 @@ pub spec fn is_right_answer(
             answer.change is some(change) and books(change, tag, timetable, bag, advice)
           } else {
             answer.change is none
+          }
+      }
+    } else {
+      is_refused
+    }
+    :missed => if asked.only_tag() returns tag {
+      any found: Move? {
+        is_right_move(timetable, bookings.slots, tag, now, found)
+          and if found is some(move) {
+            answer.text.bytes == reply_text(asked.id, move.lines) and answer.change == move.change
+          } else {
+            gives_reason(answer.text, asked.id, "no-fallback") and answer.change is none
           }
       }
     } else {
