@@ -468,3 +468,107 @@ test "a booking from before fallbacks were kept stays, and can't be moved" {
     },
   )
 }
+
+test "a bag whose fallback has filled up or been cancelled keeps its route, until it works again" {
+  with_five_flights(() => {
+    expect told("BOOK a T1 20 LHR SFO").starts_with(early_to_sfo)
+    for tag in ["T2", "T3"] {
+      expect told("BOOK b {tag} 20 LHR SFO").starts_with(late_to_sfo)
+    }
+
+    expect told("MISSED c T1") == cannot_move
+    expect told("RELEASE d T3") == "RELEASED T3\n"
+    use_flights(five_flights.replace("scheduled,2", "cancelled,2"))
+    expect told("MISSED e T1") == cannot_move
+    use_flights(five_flights)
+    expect told("ROUTE f 20 LHR SFO") == late_to_sfo + no_fallback
+
+    // The reply has the times that were printed.
+    use_flights(five_flights.replace("23:30Z", "23:45Z"))
+    expect told("MISSED g T1") == late_to_sfo
+  })
+}
+
+test "sending MISSED again doesn't cost a bag its turn for a place" {
+  with_five_flights(() => {
+    move_two_bags(0)
+    use_flights(five_flights.replace("scheduled,3", "scheduled,2"))
+    expect told("MISSED h T1") == late_to_sfo
+    expect told("MISSED i T2") == cannot_move
+    expect told("STRANDED j") == "BAG T2 {on_ba3} no-room\n"
+  })
+}
+
+fn move_clock_to(time: Str, offset: Duration) {
+  minutes = minute.parse(time) else panic("that's a time")
+  move_clock(Moment.from_seconds(minutes * 60) + offset - Clock.now())
+}
+
+test "a move is confirmed until its deadline, and lasts until 48 hours after its own landing" {
+  with_five_flights(() => {
+    expect told("BOOK a T1 20 LHR SFO").starts_with(early_to_sfo)
+    move_clock_to("2040-05-01T09:15Z", -1s)
+    expect told("MISSED b T1") == late_to_sfo
+    move_clock(2s)
+    expect told("MISSED c T1") == cannot_move
+    use_flights(five_flights.replace("BA3,", "BA4,"))
+    move_clock_to("2040-05-01T23:30Z", 48h - 1s)
+    expect told("STRANDED d") == "BAG T1 {on_ba3} gone\n"
+    move_clock(2s)
+    expect told("STRANDED e") == ""
+  })
+}
+
+test "bags that are moved at once never share a place, even on a slow disk" {
+  with_five_flights(() => {
+    use_flights(five_flights.replace("scheduled,1", "scheduled,4"))
+    for i in 0..4 {
+      udp_connect_to("desk-{i}", 8090)
+      expect told("BOOK a T{i} 20 LHR SFO") == "{early_to_sfo}FALLBACK {late_to_sfo}"
+    }
+
+    set_disk_fault(:slow(100ms))
+    replies = simulate(only: [], () => {
+      tasks.map_index(4, i => told("MISSED b T{i}", scanner: "desk-{i}"))
+    })
+
+    expect replies.count(text => text == late_to_sfo) == 2
+    expect replies.count(text => text == cannot_move) == 2
+    expect told("STRANDED c") == ""
+  })
+}
+
+test "a move that can't be saved isn't confirmed, and works once the disk does" {
+  with_five_flights(() => {
+    expect told("BOOK a T1 20 LHR SFO").starts_with(early_to_sfo)
+    is_full = each(true, false)
+    set_disk_fault(if is_full { :full } else { :error })
+    expect ask("MISSED b T1") == if is_full { "REPLY b\nERROR not-saved\nEND\n" } else { "" }
+    expect told("MISSED b T1") == "ERROR not-saved\n"
+    expect told("ROUTE c 20 LHR SFO").starts_with(late_to_sfo)
+    set_disk_fault(:ok)
+    wait(2s)
+    expect told("MISSED b T1") == late_to_sfo
+    restart(1)
+    set_disk_fault(:full, optional: true)  // Sending it again has nothing to save.
+    expect told("MISSED b T1") == late_to_sfo
+    expect told("ROUTE d 20 LHR SFO").starts_with(early_to_sfo)
+  })
+}
+
+test "whatever fails, a bag is on its route or its fallback, and a move that was answered is kept" {
+  with_server(() => {
+    expect told("BOOK a T1 20 LHR SFO").starts_with(early_to_sfo)
+    udp_connect_to("handler", 8090)
+    reply = simulate(() => ask("MISSED b T1", "handler"))
+    wait(2s)
+    expect told("RELEASE c T9") == "RELEASED T9\n"
+    restart(1)
+    free = told("ROUTE d 20 LHR SFO")
+    is_moved = free == early_to_sfo + no_fallback
+    expect is_moved or free == late_to_sfo + no_fallback
+    if not reply.is_empty() {
+      expect reply == "REPLY b\n{if is_moved { late_to_sfo } else { "ERROR not-saved\n" }}END\n"
+    }
+  })
+}
