@@ -1,5 +1,5 @@
-// Plays random days of bookings and timetable changes against a plain model, which is written from
-// the ticket and knows a booking only by the reply that confirmed it.
+// Plays random days of bookings, moves and timetable changes against a plain model, which is
+// written from the tickets and knows a booking only by the reply that confirmed it.
 import random
 import ./bookings { Bookings }
 import ./desk
@@ -12,14 +12,27 @@ const codes = ["A", "B", "C", "D"]
 
 // `name` is a flight's number, origin and departure time, as replies write them.
 data Hop { name: Text, to: Text, lands: Minute }
-data Label { tag: Text, weight: Kilograms, deadline: Minute, hops: List<Hop>, owner_leaves: Minute }
+data Stay { airport: Text, owner_leaves: Minute }
+
+// `fallback` is the lines that BOOK gave for it, without the word FALLBACK.
+data Label {
+  tag: Text,
+  weight: Kilograms,
+  stays: List<Stay>,
+  fallback: List<Text>,
+  is_moved: Bool = false,
+  deadline: Minute = 0,
+  hops: List<Hop> = [],
+  owner_leaves: Minute = 0,
+}
 
 type Day {
   flights: List<Flight>,
   handling: List<u32> = [1, 1, 1, 1],
   now: Minute = 0,
-  labels: List<Label> = [],  // in the order of their latest BOOK
+  labels: List<Label> = [],  // in the order of their latest BOOK or move
   bookings: Bookings = Bookings.new(),
+  outcomes: Set<Text> = Set(),  // of MISSED
 }
 
 fn name_of(listed: Flight) -> Text {
@@ -41,21 +54,63 @@ fn Day.ask(edit self, datagram: Str) -> List<Text> {
   lines[1..lines.size - 1].map(line => Text(line))
 }
 
-fn Day.book(edit self, tag: Str, weight: Kilograms, from: Str, to: Str, owner_leaves: Minute) {
-  lines = @ask("BOOK a {tag} {weight} {from} {to}@{minute.format(owner_leaves)}")
-  @labels.retain(label => label.tag != tag)
-  ["SEND", _, "LOAD-BY", deadline] = lines[0].words().list() else return
+// Returns the label with the flights that the lines begin with, if they begin with SEND.
+fn Label.sent_by(self, lines: [Text]) -> Label? {
+  ["SEND", stop, "LOAD-BY", deadline] = (try lines.first()).words().list() else return none
   var hops = List<Hop>()
   for line in lines[1..] {
     ["FLIGHT", number, origin, departs, next, lands] = line.words().list() else break
     hops.push(Hop { name: "{number} {origin} {departs}", to: next, lands: time_in(lands) })
   }
 
-  @labels.push(Label { tag, weight, deadline: time_in(deadline), hops, owner_leaves })
+  stay = @stays.first_where(other => other.airport == stop) else panic("that's one of the stops")
+  Label { ..self, deadline: time_in(deadline), hops, owner_leaves: stay.owner_leaves }
+}
+
+fn Day.book(edit self, tag: Str, weight: Kilograms, from: Str, stays: [Stay]) {
+  stops = stays.map(stay => "{stay.airport}@{minute.format(stay.owner_leaves)}").join(" ")
+  lines = @ask("BOOK a {tag} {weight} {from} {stops}")
+  @labels.retain(label => label.tag != tag)
+  at = lines.find_where(line => line.starts_with("FALLBACK ")) else return
+  fallback = lines[at..].map(line => Text(line.trim_prefix("FALLBACK ")))
+  label = Label { tag, weight, stays: copy stays, fallback }
+  @labels.push(label.sent_by(lines) else panic("only a SEND has a fallback"))
 
   // No label is wrong when it's printed, and so no flight has been given more bags than places.
   expect @failure_of(@labels.size - 1) is none
 }
+
+// Moves the bag, and then takes that back if its new label doesn't work.
+fn Day.miss(edit self, tag: Str) {
+  lines = @ask("MISSED a {tag}")
+  before = copy @labels
+  outcome = @move(tag)
+  if outcome is "moved" | "moved-before" {
+    expect lines == @labels.first_where(label => label.tag == tag)?.fallback
+  } else {
+    expect lines == ["ERROR no-fallback"]
+    @labels = before
+  }
+
+  @outcomes.add(outcome)
+}
+
+fn Day.move(edit self, tag: Str) -> Text {
+  var position = @labels.find_where(label => label.tag == tag) else return "not-booked"
+  label = copy @labels[position]
+  moved = label.sent_by(label.fallback) else return "no-flights"
+  if not label.is_moved {
+    _ = @labels.remove(position)
+    position = @labels.size
+    @labels.push(Label { ..moved, is_moved: true })
+  }
+
+  if @now > moved.deadline { return "left" }
+  if @failure_of(position) is some(line) { return reason_in(line) }
+  if label.is_moved { "moved-before" } else { "moved" }
+}
+
+fn reason_in(line: Str) -> Text { line.cut_last(' ').1 else "" }
 
 fn Day.failure_of(self, position: Size) -> Text? {
   label = @labels[position]
@@ -95,7 +150,7 @@ fn Day.take_step(edit self, edit rng: random.Rng) {
   tag = "T{rng.below(12)}"
   at = rng.below(@flights.size)
   was = copy @flights[at]
-  match rng.below(16) {
+  match rng.below(22) {
     0 => {
       expect @ask("RELEASE a {tag}") == ["RELEASED {tag}"]
       @labels.retain(label => label.tag != tag)
@@ -106,9 +161,15 @@ fn Day.take_step(edit self, edit rng: random.Rng) {
     4 => @handling[rng.below(4)] = u32(rng.below(3))
     5 => @bookings.forget_ended(@now)
     6 => @now += rng.below(2)
+    7..=12 => @miss(tag)
     else => {
       weight: Kilograms = if rng.below(2) == 0 { 23 } else { 23.001 }
-      @book(tag, weight, codes[rng.below(4)], codes[rng.below(4)], rng.below(40))
+      (to, leaves) = (rng.below(4), rng.below(40))
+      stays = [
+        Stay { airport: codes[to], owner_leaves: leaves },
+        Stay { airport: codes[(to + 1) % 4], owner_leaves: leaves + 1 + rng.below(20) },
+      ]
+      @book(tag, weight, codes[rng.below(4)], stays[..1 + rng.below(2)])
     }
   }
 }
@@ -123,17 +184,22 @@ fn Day.expect_right_list(edit self) -> List<Text> {
 }
 
 test "on any day, no flight is overbooked, and just the bags whose labels fail are stranded" {
-  var rng = random.new(1), reasons_seen = Set<Text>()
+  var rng = random.new(1), reasons_seen = Set<Text>(), outcomes_seen = Set<Text>()
   for _ in 0..150 {
     flights =
       List.filled_by(24, number => random_flight(edit rng, number, number % 4, rng.below(24)))
     var day = Day { flights }
-    for step in 0..100 {
+    for step in 0..140 {
       // In the last steps, the bookings end one after another.
-      if step < 90 { day.take_step(edit rng) } else { day.now = 48 * 60 + (step - 89) * 3 }
-      for line in day.expect_right_list() { reasons_seen.add(line.cut_last(' ').1 else "") }
+      if step < 130 { day.take_step(edit rng) } else { day.now = 48 * 60 + (step - 129) * 3 }
+      for line in day.expect_right_list() { reasons_seen.add(reason_in(line)) }
     }
+
+    outcomes_seen.add_all(day.outcomes)
   }
 
   expect reasons_seen == Set.of<Text>(["gone", "cancelled", "too-heavy", "no-room", "too-late"])
+  expect outcomes_seen == reasons_seen.union(Set.of<Text>([
+    "moved", "moved-before", "not-booked", "no-flights", "left",
+  ]))
 }

@@ -1,6 +1,7 @@
 import ./bookings { Bookings }
+import ./desk
 import ./samples { bag_for, flight, home }
-import ./timetable { Airport, Airports, FlightKey }
+import ./timetable { Airport, Airports, Flight, FlightKey }
 
 // Returns the reply for a bag that needs `count` flights, one after another.
 fn reply_for_chain(count: Size, id: Str) -> Text {
@@ -32,6 +33,38 @@ test "a reply has every flight of its route, or none" {
   }
 
   expect largest == 8192 and refusals > 0
+}
+
+test "the longest fallback that BOOK can give fits in the reply to MISSED, with the longest id" {
+  count = 132
+  var airports = Airports.new()
+  for i in 0..=count {
+    code = if i == 0 { "A" } else if i == count { "B" } else { "A{i}" }
+    _ = airports.add(Airport { code, handling_minutes: 0 })
+  }
+
+  // The route is as short as can be, and a flight's number moves the fallback's size to the limit.
+  var flights = List.filled_by(count, i => flight(i, i + 1, i + 1, i + 2))
+  flights.push(Flight { ..flight(0, count, 0, 1), number: "F" })
+  var largest = 0
+  for size in 1..=64 {
+    flights[0].number = "x".repeat(size)
+    schedule = Timetable.new(airports, flights)
+    booked = answer_to("BOOK a T1 20 A B", schedule, Bookings.new())
+    var bookings = Bookings.new()
+    bookings.apply(booked.change else break)
+    largest = booked.text.size
+    id = "x".repeat(64)
+    moved = answer_to("MISSED {id} T1", schedule, bookings).text
+    expect moved.size <= 8192
+      and moved.strip_prefix("REPLY {id}\n") == booked.text.cut_text("FALLBACK ").1
+  }
+
+  expect largest == 8192
+}
+
+fn answer_to(datagram: Str, schedule: Timetable, bookings: Bookings) -> desk.Answer {
+  desk.answer(schedule, bookings, true, request.parse(datagram) else panic("that's a request"), 0)
 }
 
 test "the longest list of stranded bags fits in a reply" {
