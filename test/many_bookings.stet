@@ -1,4 +1,4 @@
-// Runs the built server with 20,000 bookings and a year of flights, on a real disk.
+// Runs the built server with 20,000 bookings, some moves and a year of flights, on a real disk.
 import exec
 import io
 import net
@@ -84,15 +84,23 @@ fn journey_of(bag: Int) -> Text {
   "20 A{from} A{(from + 1 + bag * 7 % 293) % airport_count}"
 }
 
-// Returns the bags on each flight, which is written as STRANDED names it.
-fn book_every_bag(scanner: net.Socket) -> Map<Text, List<Int>> {
+// Each flight is written as STRANDED names it.
+fn flights_in(lines: Str) -> List<Text> {
+  lines.lines().filter_map(line => {
+    ["FLIGHT", number, from, departs, ..] = line.words().list() else return none
+    "{number} {from} {departs}"
+  })
+}
+
+// Returns the bags on each flight, in their turn for a place, and the reply for each bag.
+fn book_every_bag(scanner: net.Socket) -> (Map<Text, List<Int>>, List<Text>) {
   var bags_on = Map<Text, List<Int>>()
   requests = List.filled_by(booking_count, bag => "BOOK a {tag_of(bag)} {journey_of(bag)}")
-  for bag, reply in ask_all(scanner, requests) {
+  labels = ask_all(scanner, requests)
+  for bag, reply in labels {
     if not reply.starts_with("REPLY a\nSEND ") { panic("a bag got no route") }
-    for line in reply.cut_text("FALLBACK").0.lines() {
-      ["FLIGHT", number, from, departs, ..] = line.words().list() else continue
-      bags_on.get_or_insert("{number} {from} {departs}", []).push(bag)
+    for flight in flights_in(reply.cut_text("FALLBACK").0) {
+      bags_on.get_or_insert(flight, []).push(bag)
     }
   }
 
@@ -100,7 +108,31 @@ fn book_every_bag(scanner: net.Socket) -> Map<Text, List<Int>> {
     panic("the fullest flight doesn't have 5 bags")
   }
 
-  bags_on
+  (bags_on, labels)
+}
+
+// Every tenth bag misses its deadline, and is moved unless other bags have filled its fallback.
+fn move_some_bags(scanner: net.Socket, labels: [Text], edit bags_on: Map<Text, List<Int>>) {
+  bags = List.filled_by(booking_count / 10, i => i * 10)
+  var refusals = 0
+  for i, reply in ask_all(scanner, bags.map(bag => "MISSED a {tag_of(bag)}")) {
+    bag = bags[i]
+    (route, some(fallback)) = labels[bag].cut_text("FALLBACK ") else panic("there's no fallback")
+    is_full = flights_in(fallback).any(
+      flight => bags_on.get(flight) is some(booked) and booked.count(other => other != bag) >= 5
+    )
+    if is_full {
+      if reply != "REPLY a\nERROR no-fallback\nEND\n" { panic("a flight is overbooked") }
+      refusals += 1
+      continue
+    }
+
+    if reply != "REPLY a\n{fallback}" { panic("a bag didn't get its fallback") }
+    for flight in flights_in(route) { bags_on[flight].retain(other => other != bag) }
+    for flight in flights_in(fallback) { bags_on.get_or_insert(flight, []).push(bag) }
+  }
+
+  if refusals == 0 or refusals == bags.size { panic("every bag got the same answer") }
 }
 
 // Takes a place from each flight, which strands the last bag to be booked on each full one.
@@ -134,7 +166,8 @@ fn main() {
   io.save("flights.csv", timetable, durable: false)
   first_server = start_server(port)
   :ok(scanner) = Udp.connect("127.0.0.1", port) else panic("there's no socket")
-  bags_on = book_every_bag(scanner)
+  var (bags_on, labels) = book_every_bag(scanner)
+  move_some_bags(scanner, labels, edit bags_on)
   routes = List.filled_by(200, bag => "ROUTE a {journey_of(bag)}")
   before_crash = ask_all(scanner, routes)
   _ = exec.stop(first_server, :kill, 10s)
