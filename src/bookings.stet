@@ -73,7 +73,7 @@ fn Bookings.remove(edit self, tag: Str) {
   }
 }
 
-pub spec fn without(slots: [Booking?], tag: [u8]) -> [Booking?] {
+spec fn without(slots: [Booking?], tag: [u8]) -> [Booking?] {
   slots.map(slot => if slot is some(booking) and booking.tag.bytes == tag { none } else { slot })
 }
 

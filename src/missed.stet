@@ -13,7 +13,7 @@ pub data Move { lines: Lines, change: Change? }
 // up, left, or been broken by a new timetable, so it's checked each time that it's asked for.
 pub fn to_fallback(timetable: Timetable, bookings: Bookings, tag: Tag, now: Minute) -> Move? {
   claim never panics
-  claim is_right_move(timetable, bookings.slots, tag, now, result)
+  claim is_right_move(timetable, bookings, tag, now, result)
 
   position = try bookings.position_of(tag)
   booking = bookings.slots[position] else panic("a tag's slot holds its booking")
@@ -21,8 +21,19 @@ pub fn to_fallback(timetable: Timetable, bookings: Bookings, tag: Tag, now: Minu
   if booking.has_ended(now) or fallback.journey.deadline < now { return none }
 
   moved = booking.on(fallback.journey)
+  if not stranded.works_alone(timetable, moved) { return none }
+
+  // On an overbooked flight, a bag that has already been moved may be one of those with a place.
   was_moved = moved == booking
-  ahead = if was_moved { bookings.slots[..position] } else { bookings.slots[..] }
-  if not stranded.works_behind(timetable, ahead, moved, now) { return none }
+  has_places = has_room(timetable, bookings, moved)
+    or (was_moved and not stranded.is_listed(timetable, bookings, tag, now))
+  if not has_places { return none }
   Move { lines: fallback.lines, change: if was_moved { none } else { :book(moved) } }
+}
+
+fn has_room(timetable: Timetable, bookings: Bookings, booking: Booking) -> Bool {
+  booking.legs.all(leg => {
+    timetable.find(leg.flight) is some(id)
+      and not bookings.is_full(timetable, timetable.flights[id], booking.tag)
+  })
 }

@@ -87,3 +87,8 @@ test "on an overbooked flight, a move is confirmed again only if the bag still h
   expect missed([moved(), other], [first, second_for_one]) is some(Move { change: none, .. })
   expect missed([other, moved()], [first, second_for_one]) is none
 }
+
+test "a bag that moves goes behind the others, even on a flight that's in its route too" {
+  labels = [with_fallback([route, second]), booking_on("T2", [second])]
+  expect missed(labels, [route, first, second_for_one]) is none
+}

@@ -72,34 +72,25 @@ fn find_all(timetable: Timetable, bookings: Bookings, now: Minute) -> List<Stran
   found
 }
 
-// Whether all of the booking's flights work, if the other bags in `ahead` get their places first.
-pub fn works_behind(
-  timetable: Timetable,
-  ahead: [Booking?],
-  booking: Booking,
-  now: Minute,
-) -> Bool {
-  ids = booking.legs.map(leg => timetable.find(leg.flight))
-  var taken = Map<FlightId, Int>()
-  for at, leg in booking.legs {
-    if ids[at] is some(id) {
-      taken[id] = taken_by_others(ahead, booking.tag, leg.flight, now)
-    }
+// Whether STRANDED lists the bag. This takes as long as a page does.
+pub fn is_listed(timetable: Timetable, bookings: Bookings, tag: Tag, now: Minute) -> Bool {
+  claim never panics
+  claim every at, slot in bookings.slots {
+    if slot?.tag == tag { result == is_stranded(timetable, bookings.slots, now, at) }
   }
 
-  first_failure(timetable, booking, ids, taken) is none
+  find_all(timetable, bookings, now).any(bag => bag.tag == tag)
 }
 
-fn taken_by_others(slots: [Booking?], tag: Tag, flight: FlightKey, now: Minute) -> Int {
-  var count = 0
-  for slot in slots {
-    other = slot else continue
-    if other.tag != tag and not other.has_ended(now) {
-      count = count.saturating_add(other.places_on(flight))
-    }
+// Whether all of the booking's flights would work, if no other bag took a place on them.
+pub fn works_alone(timetable: Timetable, booking: Booking) -> Bool {
+  claim never panics
+  claim every now: Int {
+    result == works_up_to(timetable, [], now, booking, booking.legs.size)
   }
 
-  count
+  ids = booking.legs.map(leg => timetable.find(leg.flight))
+  first_failure(timetable, booking, ids, Map()) is none
 }
 
 // `ids` has the flight for each of the booking's legs, if it's listed.

@@ -137,7 +137,7 @@ pub spec fn places_taken(slots: [Booking?], now: Int, flight: FlightKey) -> Int 
 }
 
 // `find` has claims of its own, which say that it finds a flight with that key if there's one.
-spec fn listed(timetable: Timetable, key: FlightKey) -> Flight? {
+pub spec fn listed(timetable: Timetable, key: FlightKey) -> Flight? {
   id = timetable.find(key) else return none
   timetable.flights.get(id)
 }

@@ -76,7 +76,7 @@ pub spec fn is_right_answer(
     }
     :missed => if asked.only_tag() returns tag {
       any found: Move? {
-        is_right_move(timetable, bookings.slots, tag, now, found)
+        is_right_move(timetable, bookings, tag, now, found)
           and if found is some(move) {
             answer.text.bytes == reply_text(asked.id, move.lines) and answer.change == move.change
           } else {
