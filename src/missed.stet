@@ -2,7 +2,7 @@
 import ./booking { Booking, Change, Lines, Tag }
 import ./bookings { Bookings }
 import ./minute { Minute }
-import ./missed_rules { is_right_move }
+import ./missed_rules { has_room_on, is_lost_on_fallback, is_right_move }
 import ./stranded
 import ./timetable { Timetable }
 
@@ -14,6 +14,16 @@ pub data Move { lines: Lines, change: Change? }
 pub fn to_fallback(timetable: Timetable, bookings: Bookings, tag: Tag, now: Minute) -> Move? {
   claim never panics
   claim is_right_move(timetable, bookings, tag, now, result)
+  claim every slot in bookings.slots {
+    if result is not none and slot is some(label) and label.tag == tag {
+      not is_lost_on_fallback(timetable, label, now)
+    }
+  }
+
+  // No flight is given more bags than it has places.
+  claim if result?.change is some(:book(label)) {
+    every leg in label.legs { has_room_on(timetable, bookings, label.tag, leg) }
+  }
 
   position = try bookings.position_of(tag)
   booking = bookings.slots[position] else panic("a tag's slot holds its booking")

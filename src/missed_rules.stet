@@ -1,10 +1,10 @@
 // When a bag is moved onto its fallback, and what that does. Only claims use these.
-import ./booking { Booking, Leg, Tag }
+import ./booking { Booking, Journey, Leg, Tag }
 import ./bookings { Bookings }
 import ./missed { Move }
 import ./rules { is_current, is_full_for }
 import ./stranded_rules { is_stranded, listed, works_up_to }
-import ./timetable { Timetable }
+import ./timetable { Kilograms, Timetable }
 import ./wording { journey_of }
 
 // Whether there's a move just when the tag's booking can be moved, and it's the right one.
@@ -64,4 +64,38 @@ spec fn on_fallback(booking: Booking) -> Booking {
     last_landing: fallback.journey.last_landing,
     owner_leaves: fallback.journey.owner_leaves,
   }
+}
+
+// The rest says what must never happen to a bag that's sent on its fallback, without those rules.
+
+// Whether a bag that's handed in `now` is left behind by one of its fallback's flights, or lands
+// after its owner has gone.
+pub spec fn is_lost_on_fallback(timetable: Timetable, booking: Booking, now: Int) -> Bool {
+  journey = booking.fallback?.journey else return true
+  any i in 0..journey.legs.size { is_lost_at(timetable, journey, booking.weight, now, i) }
+}
+
+spec fn is_lost_at(
+  timetable: Timetable,
+  journey: Journey,
+  weight: Kilograms,
+  now: Int,
+  i: Int,
+) -> Bool {
+  leg = journey.legs.get(i) else return true
+  flight = listed(timetable, leg.flight) else return true
+  origin = timetable.airports.list.get(flight.from) else return true
+  landed = if journey.legs.get(i - 1) is some(before) {
+    listed(timetable, before.flight)
+  } else {
+    none
+  }
+
+  flight.is_cancelled
+    or weight > flight.max_bag_weight
+    or (landed?.arrives else now) + origin.handling_minutes > flight.departs
+    or timetable.airports.list.get(flight.to)?.code != leg.to
+    or (i == journey.legs.size - 1
+      and journey.owner_leaves is some(leaves)
+      and flight.arrives >= leaves)
 }
