@@ -1,6 +1,6 @@
 # Stray bag routing
 
-A UDP server that answers a baggage scanner with the earliest chain of flights that can get a stray suitcase to its owner. It can book room for the bag on those flights, and list the booked bags that a change to the timetable has stranded.
+A UDP server that answers a baggage scanner with the earliest chain of flights that can get a stray suitcase to its owner. It can book room for the bag on those flights, move it onto its fallback if it misses the deadline, and list the booked bags that a change to the timetable has stranded.
 
 ## Running it
 
@@ -28,10 +28,11 @@ There's no sign-in, so listen only on a network that you trust. SIGTERM stops th
 
 ## The protocol
 
-A request is one datagram of words. Anything that doesn't begin with one of these four words and an id gets no reply.
+A request is one datagram of words. Anything that doesn't begin with one of these five words and an id gets no reply.
 
     ROUTE ID KILOGRAMS LOCATION STOP...
     BOOK ID TAG KILOGRAMS LOCATION STOP...
+    MISSED ID TAG
     RELEASE ID TAG
     STRANDED ID [TAG]
 
@@ -47,13 +48,28 @@ A reply is one datagram of at most 8,192 bytes. Its first line is `REPLY ID`, an
 | `SEND AIRPORT LOAD-BY TIME` | Hand the bag in by that time, which is the first departure less the handling time of the bag's airport. A `FLIGHT NUMBER FROM DEPARTS TO ARRIVES` line follows for each flight. Then comes `FALLBACK` and a `SEND`, `HOLD` or `NO-ROUTE`, for a bag that's a minute late. |
 | `HOLD AIRPORT` | Keep the bag where it is, since its owner is there or is coming. |
 | `NO-ROUTE` | No chain of flights reaches any stop in time. |
-| `ERROR REASON` | The reason is `bad-request`, `bad-tag`, `bad-weight`, `bad-airport`, `unknown-airport CODE`, `bad-time`, `stops-out-of-order`, or `route-too-long` if the route and its fallback don't fit in a reply (over a hundred flights, with ordinary codes). `no-bookings` and `not-saved` are explained below. An `ERROR` changes nothing. |
+| `ERROR REASON` | The reason is `bad-request`, `bad-tag`, `bad-weight`, `bad-airport`, `unknown-airport CODE`, `bad-time`, `stops-out-of-order`, or `route-too-long` if the route and its fallback don't fit in a reply (over a hundred flights, with ordinary codes). `no-fallback`, `no-bookings` and `not-saved` are explained below. An `ERROR` changes nothing. |
 
 The bag goes to the first stop that it can reach before its owner leaves, and lands there as early as it can. Of routes that tie, it takes the one with the fewest flights, and then the one with the latest deadline. No route or fallback uses a flight that's full for the bag, which it is once other bags' bookings take all its places.
 
 ## Bookings
 
 `ROUTE` books nothing. `BOOK` gets the same reply, and books the bag with that tag on every flight of the route, but not of the fallback. That replaces the tag's earlier booking, so sending it again takes no more room. `HOLD` and `NO-ROUTE` leave the tag with no booking.
+
+`MISSED` books the bag on the fallback that its latest `BOOK` was given, in place of its route. That's the printed fallback, even if a quicker route has opened since. It may be sent before the route's deadline has passed. The reply has the fallback's lines as `BOOK` gave them, and no further fallback:
+
+    REPLY belt-2
+    SEND SFO LOAD-BY 2040-05-01T09:15Z
+    FLIGHT BA3 LHR 2040-05-01T10:00Z JFK 2040-05-01T17:00Z
+    FLIGHT AA7 JFK 2040-05-01T18:00Z SFO 2040-05-02T00:00Z
+    END
+
+Those flights, with their deadline and their stop, are then the bag's label, and the move counts as its latest `BOOK`. Sending `MISSED` again changes nothing more.
+
+If there's no fallback to put the bag on, the reply is `ERROR no-fallback`. Nothing changes, and the bag goes back to the desk for a new `BOOK`. That's so in these cases:
+
+- The tag has no booking, its fallback is `HOLD` or `NO-ROUTE`, or it was booked by a version that had no `MISSED`.
+- The fallback's own deadline has passed, or the bag would be stranded on it, for any of the reasons below. **A fallback holds no places,** so other bags may have filled it. This is checked even when `MISSED` is sent again.
 
 `RELEASE` ends a booking, and is answered `RELEASED TAG`, even if there was none. Otherwise a booking lasts until 48 hours after the last landing on its label.
 
@@ -78,17 +94,18 @@ A reply lists at most 30 bags, and then `MORE` if others remain. Send the last t
 
 **Keep each flight in the timetable until 48 hours after the last landing of any bag that's booked on it,** or that bag is listed as `gone`. So after a flight departs, keep it for 48 hours plus the longest journey that a bag makes, counting its waits. If no journey takes over five days, a week is enough.
 
-**Requests take effect in the order that they arrive,** which may not be the order that they were sent in. That's a limit, since the server can't tell a late copy from a new request. A `BOOK` that the network holds up until after the bag's `RELEASE`, or its next `BOOK`, books it again.
+**Requests take effect in the order that they arrive,** which may not be the order that they were sent in. That's a limit, since the server can't tell a late copy from a new request. A `BOOK` that the network holds up until after the bag's `RELEASE`, `MISSED` or next `BOOK` books it again. A `MISSED` that's held up until after the next `BOOK` moves the bag onto that one's fallback.
 
 ### Where they're kept
 
-`--bookings PATH` names a folder, which is made if it's missing. Without it, `BOOK`, `RELEASE` and `STRANDED` get `ERROR no-bookings`. Only one server can use a folder at a time. Stop the server before you move or restore it.
+`--bookings PATH` names a folder, which is made if it's missing. Without it, `BOOK`, `MISSED`, `RELEASE` and `STRANDED` get `ERROR no-bookings`. Only one server can use a folder at a time. Stop the server before you move or restore it.
 
 - A change is on disk before it's answered, and other requests wait while it's saved.
 - A change that can't be saved, as on a full disk, gets `ERROR not-saved`. If the disk fails so that a restart might still find the change, there's no reply, so send it again.
 - If what's there can't be read, the server exits with 2 and leaves it alone. A change that a crash cut short is dropped. Damage to just the last change, or a file that has lost its end, looks the same and isn't refused.
+- A version that had no `MISSED` can't read the folder once this one has booked a bag with a fallback. So copy it before you upgrade, if you may need to go back.
 
-With 20,000 bookings and a year of 5,000 flights a day, a typical `ROUTE` or `BOOK` took 1 to 5 ms, on a disk that syncs in 0.1 ms, and `STRANDED` took 10 to 25 ms.
+With 20,000 bookings and a year of 5,000 flights a day, a typical `ROUTE` or `BOOK` took 1 to 5 ms, on a disk that syncs in 0.1 ms, and `STRANDED` took 15 to 30 ms. `MISSED` took under 1 ms, but one that's sent again for an overbooked flight does the work of a `STRANDED`.
 
 ## The timetable
 
@@ -120,19 +137,23 @@ These are proved of every route and fallback that the search returns, for any ti
 These are proved of every reply that's handed to the socket (`handle_datagram` in src/main.stet and `answer` in src/desk.stet, in the terms of src/wording.stet):
 
 - For a `ROUTE` or a `BOOK`, its text is exactly the protocol's for that advice: the destination, the deadline and every flight of the route in order, and then the same for the fallback, with each time in UTC. If that's over 8,192 bytes, it's `ERROR route-too-long`, with no flights at all. The replies to `RELEASE` and `STRANDED` are exactly the protocol's too.
-- A request whose bag or tag can't be read gets one `ERROR` line instead, and so does one that needs bookings where none are kept, or whose change was refused by the disk. Which reason it gives is only tested.
+- For a `MISSED`, it's exactly the lines that were kept with the booking, or `ERROR no-fallback`. Those that `BOOK` keeps are the ones that it gave for the fallback.
+- A request whose bag or tag can't be read gets one `ERROR` line instead, and so does one that needs bookings where none are kept, or whose change was refused by the disk. Which of those reasons it gives is only tested.
 - It has at most 8,192 bytes, and ends with the `END` line.
 - It's worked out from one timetable, the bookings and the server's clock, and goes to the scanner that asked. A request that's handled gets one reply, unless it's unknown whether its change was saved, and nothing else is ever sent.
 
-These are proved of bookings (those two functions, src/bookings.stet and src/ledger.stet):
+These are proved of bookings (those two functions, src/bookings.stet, src/missed.stet and src/ledger.stet):
 
-- `BOOK` books the bag on all of its route's flights and no others, in one change. `HOLD`, `NO-ROUTE` and `RELEASE` leave it with no booking. No other reply changes anything, and no other bag's booking is touched.
+- `BOOK` books the bag on all of its route's flights and no others, in one change. `HOLD`, `NO-ROUTE` and `RELEASE` leave it with no booking.
+- `MISSED` books the bag on just the flights of the fallback that `BOOK` kept, with its deadline and the time that the owner leaves its stop, in one change that frees the bag's other places. If the bag is already on them, it changes nothing. It gets `no-fallback` in just the cases given above (in the terms of src/missed_rules.stet).
+- `MISSED` never sends a bag on a flight that's gone, cancelled or can't take its weight, that it has too little time to catch, or that lands after its owner leaves. It never moves one onto a flight that's full for it.
+- No other reply changes anything, and no other bag's booking is touched.
 - The count of places that the search uses is always that of the bookings, less the bag's own. It includes any that have ended and await tidying, whose flights have all left. The compiler checks that nothing waits between a search and its booking.
 - A change is confirmed only after the log has reported it saved.
 - `STRANDED` lists every booking that hasn't ended and has a flight that fails, and no other, with the first such flight and its first reason. They're in order, up to 30 after the given tag, with `MORE` just when some are left out (in the terms of src/stranded_rules.stet).
 - Tidying drops only the bookings that have ended, and keeps the order of the rest.
 
-That the bookings come back after a crash is only tested, with kills, power cuts, and full and failing disks. The tests also play random days of bookings and timetable changes against a plain model.
+That the bookings come back after a crash, with their fallbacks and moves, is only tested, with kills, power cuts, and full and failing disks. So is reading those of the version before `MISSED`. The tests also play random days of bookings, moves and timetable changes against a plain model.
 
 It's also proved that working out a reply always ends and never panics, whatever the datagram holds (`parse` in src/request.stet and `answer` in src/desk.stet). So the search always finds the flights for its earliest arrival. The routes are tested too, against a model that tries every chain.
 
