@@ -67,8 +67,8 @@
 - `ROUTE` has no tag, so every booking counts against it, even that of the bag being scanned.
 - A `BOOK` that's sent again counts as the bag's latest. So if its flight has since been given fewer
   places than it has bags, the bag loses its place there and gets another route.
-- A `MISSED` that's sent again keeps the bag's turn for a place. It saves nothing, so it never gets
-  `not-saved`.
+- A `MISSED` for a bag that has already been moved keeps its turn for a place. It saves nothing, so
+  it never gets `not-saved`.
 - `MISSED` gives the times that were printed, even if a flight now lands at another that still works.
 - A fallback ends with its booking, even if its own flights have yet to leave.
 - A stranded bag keeps its place even on a flight that now goes elsewhere.
