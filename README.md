@@ -124,7 +124,11 @@ With a year of 5,000 flights a day, it loads in about 2 s, so the limit is about
 
 ## What's proved, and what's tested
 
-These are proved of every route and fallback that the search returns, for any timetable, bookings and bag (`advise` in src/routing.stet, in the terms of src/rules.stet):
+The proofs are about the timetable and the bookings that the server has in memory. That those match your files is only tested: see the last list.
+
+### Routes
+
+These are proved of every route that `ROUTE` or `BOOK` gives, for any timetable, bookings and bag (src/routing.stet and src/rules.stet):
 
 - Each flight leaves from where the bag is, at least that airport's handling time after it got there.
 - The flights go all the way to one of the owner's stops, and the bag is there before the owner leaves.
@@ -132,36 +136,46 @@ These are proved of every route and fallback that the search returns, for any ti
 - No other chain of flights that can take the bag reaches an earlier stop in time, or the same stop sooner. There's no route only if no chain reaches any stop in time.
 - Of the chains that reach that stop as soon, none has fewer flights, or as many and a later deadline.
 - The deadline hasn't passed, and is the last minute at which those flights work.
-- The fallback meets all of the above for a bag that's handed in a minute after the route's deadline.
+- When it's printed, the fallback meets all of the above for a bag that's handed in a minute after the route's deadline.
 
-These are proved of every reply that's handed to the socket (`handle_datagram` in src/main.stet and `answer` in src/desk.stet, in the terms of src/wording.stet):
+### Requests and replies
 
-- For a `ROUTE` or a `BOOK`, its text is exactly the protocol's for that advice: the destination, the deadline and every flight of the route in order, and then the same for the fallback, with each time in UTC. If that's over 8,192 bytes, it's `ERROR route-too-long`, with no flights at all. The replies to `RELEASE` and `STRANDED` are exactly the protocol's too.
-- For a `MISSED`, it's exactly the lines that were kept with the booking, or `ERROR no-fallback`. Those that `BOOK` keeps are the ones that it gave for the fallback.
-- A request whose bag or tag can't be read gets one `ERROR` line instead, and so does one that needs bookings where none are kept, or whose change was refused by the disk. Which of those reasons it gives is only tested.
-- It has at most 8,192 bytes, and ends with the `END` line.
-- It's worked out from one timetable, the bookings and the server's clock, and goes to the scanner that asked. A request that's handled gets one reply, unless it's unknown whether its change was saved, and nothing else is ever sent.
+These are proved (src/main.stet, src/desk.stet, src/request.stet and src/wording.stet):
 
-These are proved of bookings (those two functions, src/bookings.stet, src/missed.stet and src/ledger.stet):
+- Working out a reply always ends and never panics, whatever the datagram holds.
+- A bag is read with the tag, the weight, the location and all the stops that its request gives, in order. A stop with a time is never taken for one where the owner stays. The time of the scan is the server's clock, rounded up.
+- A reply to `ROUTE` or `BOOK` has the whole route and the whole fallback, written as the protocol says. If they don't fit, it's `ERROR route-too-long`, with no flights at all.
+- `MISSED` repeats the lines that `BOOK` gave for the fallback, or is refused. The replies to `RELEASE` and `STRANDED` are written as the protocol says.
+- A request gets one `ERROR` line if its bag or tag can't be read, it needs bookings where none are kept, or the disk refuses its change.
+- Every reply has at most 8,192 bytes, ends with the `END` line, and is worked out from just one load of the timetable.
+- Each request that the server takes in gets one reply, sent to the scanner that asked, unless it's unknown whether its change was saved. Nothing else is ever sent.
+
+### Booking, moving and listing bags
+
+These are proved (src/bookings.stet, src/missed.stet, src/stranded.stet and src/ledger.stet, and the rules in src/wording.stet, src/missed_rules.stet and src/stranded_rules.stet):
 
 - `BOOK` books the bag on all of its route's flights and no others, in one change. `HOLD`, `NO-ROUTE` and `RELEASE` leave it with no booking.
-- `MISSED` books the bag on just the flights of the fallback that `BOOK` kept, with its deadline and the time that the owner leaves its stop, in one change that frees the bag's other places. If the bag is already on them, it changes nothing. It gets `no-fallback` in just the cases given above (in the terms of src/missed_rules.stet).
+- `MISSED` books the bag on just the flights of its printed fallback, and frees its other places, in one change. The fallback's deadline and stop become the bag's. If it has already been moved, nothing changes.
+- `MISSED` gets `no-fallback` in just the cases that are listed under "Bookings" above.
 - `MISSED` never sends a bag on a flight that's gone, cancelled or can't take its weight, that it has too little time to catch, or that lands after its owner leaves. It never moves one onto a flight that's full for it.
 - No other reply changes anything, and no other bag's booking is touched.
-- The count of places that the search uses is always that of the bookings, less the bag's own. It includes any that have ended and await tidying, whose flights have all left. The compiler checks that nothing waits between a search and its booking.
-- A change is confirmed only after the log has reported it saved.
-- `STRANDED` lists every booking that hasn't ended and has a flight that fails, and no other, with the first such flight and its first reason. They're in order, up to 30 after the given tag, with `MORE` just when some are left out (in the terms of src/stranded_rules.stet).
-- Tidying drops only the bookings that have ended, and keeps the order of the rest.
+- The places that count against a bag are exactly those of other bags' bookings. No other request can take one between a bag's search and its booking.
+- A change is confirmed only after it has been reported saved to disk.
+- `STRANDED` lists every booking that hasn't ended and has a flight that fails, and no other, with the first such flight and its first reason. They're in order, up to 30 after the given tag, with `MORE` just when some are left out.
+- Clearing old bookings from memory drops only those that have ended, and the rest keep their turn for a place.
 
-That the bookings come back after a crash, with their fallbacks and moves, is only tested, with kills, power cuts, and full and failing disks. So is reading those of the version before `MISSED`. The tests also play random days of bookings, moves and timetable changes against a plain model.
+### Reloading
 
-It's also proved that working out a reply always ends and never panics, whatever the datagram holds (`parse` in src/request.stet and `answer` in src/desk.stet). So the search always finds the flights for its earliest arrival. The routes are tested too, against a model that tries every chain.
+These are proved, whenever SIGHUP comes (the top of src/main.stet):
 
-A bag that's read from a request is proved to have the tag, the weight, the location and all the stops that its words give, in order, and a stop with a time is never taken for one where the owner stays. The clock is proved to be rounded up. That a good request isn't refused, and which minute a written time stands for, are only tested.
+- A reload reads the pair of files that was opened last, and puts only what it has just read to use. So it never goes back to files that were opened earlier.
+- What it read is used only after a check for writes to those files has passed.
 
-These are proved of reloading, wherever SIGHUP falls (the top of src/main.stet):
+### Only tested
 
-- Each load reads only the pair of files that was opened last, and only what has just been loaded is put to use. So the server never goes back to files that it opened earlier.
-- Between a reload and putting it to use, the check for a write to its files is always made, and has passed.
+- That bookings, with their fallbacks and moves, come back after a restart or a crash. The tests use kills, power cuts, full and failing disks, and bookings from the version before `MISSED`.
+- That the CSV files are read correctly.
+- That a reload comes within its time limit, notices a write, and doesn't pair the airports of one update with the flights of another. The tests try generated days of renames, file sizes, slow loads and SIGHUPs, and the built server on a real disk.
+- That a good request isn't refused, that a bad one gets the right reason, and which minute a written time stands for.
 
-The rest is only tested. That's reading the CSV (though sorting its flights is proved to lose none), the time limit on a reload, how a write is noticed, and that the two files aren't opened in the middle of an update, so that no reply mixes two timetables. The tests try generated days of renames, file sizes, slow loads and SIGHUPs, and the built server on a real disk.
+The tests also compare routes with a model that tries every chain, and play random days of bookings, moves and timetable changes against a plain model.
