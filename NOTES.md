@@ -2,13 +2,7 @@
 
 ## Open questions about the spec
 
-- **Should a bag be moved onto a fallback that no longer works?** A fallback holds no places, and
-  the timetable can change after it's printed. Rules 1, 2, 3, 5 and 9 forbid the move, so `MISSED`
-  gets `ERROR no-fallback` if the bag would be stranded on it, or its deadline has passed. That
-  includes a `MISSED` that's sent late for a bag that did make its fallback.
-- **Should `MISSED` be confirmed again if the fallback has failed since the move?** The handler may
-  never have seen the first reply, or may have missed this deadline too. So it gets
-  `ERROR no-fallback` in the same cases, and the bag stays booked on the fallback.
+None.
 
 ## Rules that must always hold
 

@@ -69,7 +69,7 @@ Those flights, with their deadline and their stop, are then the bag's label, and
 If there's no fallback to put the bag on, the reply is `ERROR no-fallback`. Nothing changes, and the bag goes back to the desk for a new `BOOK`. That's so in these cases:
 
 - The tag has no booking, its fallback is `HOLD` or `NO-ROUTE`, or it was booked by a version that had no `MISSED`.
-- The fallback's own deadline has passed, or the bag would be stranded on it, for any of the reasons below. **A fallback holds no places,** so other bags may have filled it. This is checked even when `MISSED` is sent again.
+- The fallback's own deadline has passed, even if the bag made it, or the bag would be stranded on it, for any of the reasons below. **A fallback holds no places,** so other bags may have filled it. This is checked even when `MISSED` is sent again, and the bag then stays booked on the fallback.
 
 `RELEASE` ends a booking, and is answered `RELEASED TAG`, even if there was none. Otherwise a booking lasts until 48 hours after the last landing on its label.
 
@@ -91,6 +91,8 @@ Each line gives the first flight that fails, as it was booked, and the first of 
 | `too-late` | It leaves less than the handling time after the flight before it lands, or for the first flight, after the label's deadline. Or it's the last, and doesn't land before the owner leaves. |
 
 A reply lists at most 30 bags, and then `MORE` if others remain. Send the last tag to get those after it. A stranded bag keeps its places, and leaves the list if the timetable is put right, or it's booked again or released.
+
+**`STRANDED` can list a bag that has already flown,** since the server doesn't know where a bag is. So desks should release each bag on delivery.
 
 **Keep each flight in the timetable until 48 hours after the last landing of any bag that's booked on it,** or that bag is listed as `gone`. So after a flight departs, keep it for 48 hours plus the longest journey that a bag makes, counting its waits. If no journey takes over five days, a week is enough.
 
