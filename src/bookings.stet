@@ -1,7 +1,7 @@
 // All the bookings, and the places that they take on each flight.
 import ./booking { Booking, Change, Tag }
 import ./minute { Minute }
-import ./rules { is_current, is_full_for, places_held }
+import ./rules { is_current, is_full_for, places_booked }
 import ./timetable { Flight, FlightKey, Timetable }
 
 // `slots` are in the order of each bag's latest BOOK, which decides who has a place on an
@@ -18,7 +18,7 @@ pub type Bookings {
     if slot is some(booking) { @positions.get(booking.tag) == position }
   }
   claim every flight: FlightKey {
-    (@taken.get(flight) else 0) == @slots.sum(slot => places_held(slot, flight))
+    (@taken.get(flight) else 0) == @slots.sum(slot => places_booked(slot, flight))
   }
 
 pub fn Bookings.new() -> Bookings { Bookings {} }

@@ -41,8 +41,18 @@ fn name_of(listed: Flight) -> Text {
 
 fn time_in(word: Str) -> Minute { minute.parse(word) else panic("that's a time") }
 
-fn bags_on(labels: [Label], name: Str) -> Int {
-  labels.count(label => label.hops.any(hop => hop.name == name))
+fn Day.is_listed(self, name: Str) -> Bool { @flights.any(listed => name_of(listed) == name) }
+
+fn Day.takes_place(self, hop: Hop, listed: Flight) -> Bool {
+  if @is_listed(hop.name) { return hop.name == name_of(listed) }
+  [number, origin, departs] = hop.name.words().list() else panic("that's a flight's name")
+  number == listed.number
+    and origin == codes[listed.from]
+    and (listed.departs - time_in(departs)).abs() <= 360
+}
+
+fn Day.bags_on(self, labels: [Label], listed: Flight) -> Int {
+  labels.count(label => label.hops.any(hop => @takes_place(hop, listed)))
 }
 
 // Returns the lines between the reply's first and its last.
@@ -121,7 +131,7 @@ fn Day.failure_of(self, position: Size) -> Text? {
       else return "{line} gone"
     if listed.is_cancelled { return "{line} cancelled" }
     if listed.max_bag_weight < label.weight { return "{line} too-heavy" }
-    if listed.bag_places is some(places) and bags_on(@labels[..position], hop.name) >= places {
+    if listed.bag_places is some(places) and @bags_on(@labels[..position], listed) >= places {
       return "{line} no-room"
     }
 
@@ -146,25 +156,39 @@ fn random_flight(edit rng: random.Rng, number: Int, from: Int, departs: Minute) 
   }
 }
 
+// Gives a flight a new time, which is close to its old one or about six hours from it. It may take
+// the number of another flight from its airport too.
+fn Day.retime(edit self, edit rng: random.Rng, at: Size) {
+  was = copy @flights[at]
+  shift = rng.below(5) - 2 + (if was.departs > 300 { -360 } else { 360 }) * (rng.below(3) / 2)
+  number = if rng.below(4) == 0 { "F{at % 4 + 4 * rng.below(6)}" } else { copy was.number }
+  retimed = Flight { ..was, number, departs: was.departs + shift, arrives: was.arrives + shift }
+  if not @is_listed(name_of(retimed)) { @flights[at] = retimed }
+}
+
 fn Day.take_step(edit self, edit rng: random.Rng) {
   tag = "T{rng.below(12)}"
   at = rng.below(@flights.size)
   was = copy @flights[at]
-  match rng.below(22) {
+  match rng.below(26) {
     0 => {
       expect @ask("RELEASE a {tag}") == ["RELEASED {tag}"]
       @labels.retain(label => label.tag != tag)
     }
-    1 => @flights[at] = random_flight(edit rng, at, was.from, was.departs + rng.below(2))
+    1 => {
+      other = random_flight(edit rng, at, was.from, was.departs + rng.below(2))
+      if name_of(other) == name_of(was) or not @is_listed(name_of(other)) { @flights[at] = other }
+    }
     2 => @flights[at].arrives += rng.below(4)
     3 => @flights[at].bag_places = u32(rng.below(2))
     4 => @handling[rng.below(4)] = u32(rng.below(3))
     5 => @bookings.forget_ended(@now)
     6 => @now += rng.below(2)
     7..=12 => @miss(tag)
+    13..=16 => @retime(edit rng, at)
     else => {
       weight: Kilograms = if rng.below(2) == 0 { 23 } else { 23.001 }
-      (to, leaves) = (rng.below(4), rng.below(40))
+      (to, leaves) = (rng.below(4), rng.below(40) + 360 * (rng.below(3) / 2))
       stays = [
         Stay { airport: codes[to], owner_leaves: leaves },
         Stay { airport: codes[(to + 1) % 4], owner_leaves: leaves + 1 + rng.below(20) },

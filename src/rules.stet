@@ -111,7 +111,8 @@ pub spec fn is_full_for(
   places = flight.bag_places else return false
   origin = timetable.airports.list.get(flight.from) else return false
   key = FlightKey { number: flight.number, from: origin.code, departs: flight.departs }
-  bookings.slots.sum(slot => if slot?.tag == tag { 0 } else { places_held(slot, key) }) >= places
+  bookings.slots.sum(slot => if slot?.tag == tag { 0 } else { places_held(timetable, slot, key) })
+    >= places
 }
 
 // Whether the slot has a booking, whose last landing was at most 48 hours ago.
@@ -119,9 +120,24 @@ pub spec fn is_current(slot: Booking?, now: Int) -> Bool {
   slot is some(booking) and now - booking.last_landing <= 48 * 60
 }
 
-pub spec fn places_held(slot: Booking?, flight: FlightKey) -> Int {
+// The places that the slot's bag takes on a listed flight.
+pub spec fn places_held(timetable: Timetable, slot: Booking?, flight: FlightKey) -> Int {
+  booking = slot else return 0
+  booking.legs.count(leg => leg.flight == flight or may_be_retimed(timetable, leg.flight, flight))
+}
+
+pub spec fn places_booked(slot: Booking?, flight: FlightKey) -> Int {
   booking = slot else return 0
   booking.legs.count(leg => leg.flight == flight)
+}
+
+// Whether `booked` isn't listed, and `flight` has its number and origin and leaves up to six hours
+// earlier or later. `find` has claims of its own, which say that it finds a flight if there's one.
+pub spec fn may_be_retimed(timetable: Timetable, booked: FlightKey, flight: FlightKey) -> Bool {
+  timetable.find(booked) is none
+    and flight.number == booked.number
+    and flight.from == booked.from
+    and -6 * 60 <= flight.departs - booked.departs <= 6 * 60
 }
 
 // A bag that's at `airport` at `time`.

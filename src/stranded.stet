@@ -177,7 +177,7 @@ spec fn counts_places(
 ) -> Bool {
   every key: FlightKey {
     if timetable.find(key) is some(id) {
-      (taken.get(id) else 0) == min(places_taken(slots, now, key), Int.max_value())
+      (taken.get(id) else 0) == min(places_taken(timetable, slots, now, key), Int.max_value())
     }
   }
 }

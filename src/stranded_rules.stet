@@ -108,7 +108,8 @@ pub spec fn reason_for(
   if timetable.airports.list.get(flight.to)?.code != leg.to { return :gone }
   if flight.is_cancelled { return :cancelled }
   if booking.weight > flight.max_bag_weight { return :too_heavy }
-  if flight.bag_places is some(places) and places <= places_taken(earlier, now, leg.flight) {
+  if flight.bag_places is some(places)
+      and places <= places_taken(timetable, earlier, now, leg.flight) {
     return :no_room
   }
 
@@ -132,8 +133,13 @@ pub spec fn ready_for(timetable: Timetable, booking: Booking, i: Int) -> Int {
   flight.arrives
 }
 
-pub spec fn places_taken(slots: [Booking?], now: Int, flight: FlightKey) -> Int {
-  slots.sum(slot => if is_current(slot, now) { places_held(slot, flight) } else { 0 })
+pub spec fn places_taken(
+  timetable: Timetable,
+  slots: [Booking?],
+  now: Int,
+  flight: FlightKey,
+) -> Int {
+  slots.sum(slot => if is_current(slot, now) { places_held(timetable, slot, flight) } else { 0 })
 }
 
 // `find` has claims of its own, which say that it finds a flight with that key if there's one.
