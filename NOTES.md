@@ -30,6 +30,7 @@ None.
 11. Every booked bag whose label no longer works is listed as stranded, and no other is.
 12. A moved bag is booked on just the flights of its printed fallback, and its other places are free
     again.
+13. A bag keeps its place on a flight that's retimed by up to six hours.
 
 ## Other rules
 
@@ -66,6 +67,8 @@ None.
 - `MISSED` gives the times that were printed, even if a flight now lands at another that still works.
 - A fallback ends with its booking, even if its own flights have yet to leave.
 - A stranded bag keeps its place even on a flight that now goes elsewhere.
+- A flight that's cancelled or goes elsewhere is still listed at its booked time, so its bags take no
+  place on another flight with its number.
 - A booking's 48 hours run from the landing that its label gives, however the flight is retimed.
 
 ### Stated limits

@@ -92,6 +92,8 @@ Each line gives the first flight that fails, as it was booked, and the first of 
 
 A reply lists at most 30 bags, and then `MORE` if others remain. Send the last tag to get those after it. A stranded bag keeps its places, and leaves the list if the timetable is put right, or it's booked again or released.
 
+**A bag keeps its place on a flight that's retimed by up to six hours.** While a booked flight isn't listed at its booked time, the bag takes a place on every flight with that number and origin that leaves up to six hours earlier or later. That counts for routes, fallbacks, `MISSED` and `no-room`. The bag is still listed as `gone`, and a new `BOOK` can give it the retimed flight. If a flight is retimed by more than six hours, its places are free for other bags.
+
 **`STRANDED` can list a bag that has already flown,** since the server doesn't know where a bag is. So desks should release each bag on delivery.
 
 **Keep each flight in the timetable until 48 hours after the last landing of any bag that's booked on it,** or that bag is listed as `gone`. So after a flight departs, keep it for 48 hours plus the longest journey that a bag makes, counting its waits. If no journey takes over five days, a week is enough.

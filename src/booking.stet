@@ -87,7 +87,3 @@ pub fn Booking.on(self, take journey: Journey) -> Booking {
 pub fn Booking.has_ended(self, now: Minute) -> Bool {
   now > @last_landing + minutes_kept_after_landing
 }
-
-pub fn Booking.places_on(self, flight: FlightKey) -> Size {
-  @legs.count(leg => leg.flight == flight)
-}

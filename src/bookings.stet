@@ -1,6 +1,7 @@
 // All the bookings, and the places that they take on each flight.
 import ./booking { Booking, Change, Tag }
 import ./minute { Minute }
+import ./places { Places, is_retimed }
 import ./rules { is_current, is_full_for, places_booked }
 import ./timetable { Flight, FlightKey, Timetable }
 
@@ -9,7 +10,7 @@ import ./timetable { Flight, FlightKey, Timetable }
 pub type Bookings {
   pub readonly slots: List<Booking?> = [],
   positions: Map<Text, Size> = Map(),
-  taken: Map<FlightKey, Int> = Map(),
+  taken: Places = Places.new(),
 }
   claim every tag, position in @positions {
     position < @slots.size and @slots[position] is some(booking) and booking.tag == tag
@@ -18,7 +19,7 @@ pub type Bookings {
     if slot is some(booking) { @positions.get(booking.tag) == position }
   }
   claim every flight: FlightKey {
-    (@taken.get(flight) else 0) == @slots.sum(slot => places_booked(slot, flight))
+    @taken.booked_on(flight) == @slots.sum(slot => places_booked(slot, flight))
   }
 
 pub fn Bookings.new() -> Bookings { Bookings {} }
@@ -46,11 +47,11 @@ fn Bookings.add(edit self, take booking: Booking) {
 
   for at, leg in booking.legs {
     invariant every flight: FlightKey {
-      (@taken.get(flight) else 0)
-        == (old @taken.get(flight) else 0) + booking.legs[..at].count(done => done.flight == flight)
+      @taken.booked_on(flight)
+        == (old @taken).booked_on(flight) + booking.legs[..at].count(done => done.flight == flight)
     }
 
-    @taken.get_or_insert(leg.flight, 0) += 1
+    @taken.add(leg.flight)
   }
 
   @positions[booking.tag] = @slots.size
@@ -65,11 +66,11 @@ fn Bookings.remove(edit self, tag: Str) {
   booking = @slots[position].take() else panic("a tag's slot holds its booking")
   for at, leg in booking.legs {
     invariant every flight: FlightKey {
-      (@taken.get(flight) else 0)
-        == (old @taken.get(flight) else 0) - booking.legs[..at].count(done => done.flight == flight)
+      @taken.booked_on(flight)
+        == (old @taken).booked_on(flight) - booking.legs[..at].count(done => done.flight == flight)
     }
 
-    @taken[leg.flight] -= 1
+    @taken.remove(leg.flight)
   }
 }
 
@@ -101,14 +102,15 @@ pub fn Bookings.is_full(self, timetable: Timetable, flight: Flight, tag: Tag?) -
   claim never panics
   claim result == is_full_for(timetable, self, tag, flight)
 
-  places = flight.bag_places else return false
+  limit = flight.bag_places else return false
   key = timetable.key_of(flight)
-  (@taken.get(key) else 0) - @own_places(key, tag) >= places
+  free = limit + @own_places(timetable, key, tag) - @taken.booked_on(key)
+  @taken.has_retimed(timetable, key, free)
 }
 
-fn Bookings.own_places(self, flight: FlightKey, tag: Tag?) -> Size {
+fn Bookings.own_places(self, timetable: Timetable, flight: FlightKey, tag: Tag?) -> Size {
   name = tag else return 0
   position = @positions.get(name) else return 0
   booking = @slots[position] else panic("a tag's slot holds its booking")
-  booking.places_on(flight)
+  booking.legs.count(leg => leg.flight == flight or is_retimed(timetable, leg.flight, flight))
 }

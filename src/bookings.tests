@@ -11,8 +11,9 @@ fn booked_on(flight: Flight, tags: [Tag]) -> Bookings {
   bookings
 }
 
-fn Bookings.has_room(self, flight: Flight, tag: Tag? = none) -> Bool {
-  not @is_full(timetable_of([]), flight, tag)
+// The timetable has that flight and the `others`.
+fn Bookings.has_room(self, flight: Flight, tag: Tag? = none, others: [Flight] = []) -> Bool {
+  not @is_full(timetable_of([flight] + others), flight, tag)
 }
 
 fn Bookings.tags(self) -> List<Tag> { @slots.filter_map(slot => slot?.tag) }
@@ -36,7 +37,31 @@ test "a flight is known by its number, its origin and its departure time" {
   expect not bookings.has_room(Flight { ..one, to: c, arrives: 500 })
   expect bookings.has_room(Flight { ..one, number: "X1" })
   expect bookings.has_room(Flight { ..one, from: c })
-  expect bookings.has_room(Flight { ..one, departs: 101 })
+  expect bookings.has_room(Flight { ..one, departs: 101 }, others: [one])
+}
+
+test "a bag takes a place up to six hours either side of a flight that's unlisted, across midnight too" {
+  booked = with_places(1, departs: each(-361, -360, -1, 0, 359, 360, 720, 1079, 1080))
+  bookings = booked_on(booked, ["T1"])
+  for shift in -400..=400 {
+    retimed = Flight { ..booked, departs: booked.departs + shift, arrives: 2_000 }
+    expect bookings.has_room(retimed) == (shift.abs() > 360)
+    expect bookings.has_room(retimed, "T1")
+    expect bookings.has_room(Flight { ..retimed, number: "X1" })
+    expect bookings.has_room(Flight { ..retimed, from: c })
+  }
+}
+
+test "bags from several earlier times add up, on every flight that theirs may have become" {
+  at = [100, 110, 120, 130].map(departs => Flight { ..with_places(3, departs), number: "F1" })
+  var bookings = booked_on(at[0], ["T1"])
+  bookings.apply(:book(booking_on("T2", [at[1]])))
+  bookings.apply(:book(booking_on("T3", [at[2]])))
+  expect not bookings.has_room(at[2], others: [at[3]])
+  expect bookings.has_room(at[3], others: [at[2]]) and not bookings.has_room(at[3])
+  expect bookings.has_room(at[2], others: [Flight { ..at[0], is_cancelled: true }])
+  bookings.apply(:release("T1"))
+  expect bookings.has_room(at[2])
 }
 
 test "booking again takes no more room, and counts as the latest booking" {

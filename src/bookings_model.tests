@@ -170,7 +170,7 @@ fn Day.take_step(edit self, edit rng: random.Rng) {
   tag = "T{rng.below(12)}"
   at = rng.below(@flights.size)
   was = copy @flights[at]
-  match rng.below(26) {
+  match rng.below(28) {
     0 => {
       expect @ask("RELEASE a {tag}") == ["RELEASED {tag}"]
       @labels.retain(label => label.tag != tag)
@@ -183,9 +183,11 @@ fn Day.take_step(edit self, edit rng: random.Rng) {
     3 => @flights[at].bag_places = u32(rng.below(2))
     4 => @handling[rng.below(4)] = u32(rng.below(3))
     5 => @bookings.forget_ended(@now)
-    6 => @now += rng.below(2)
+    6 => @now += rng.below(3)
     7..=12 => @miss(tag)
     13..=16 => @retime(edit rng, at)
+    17 => @flights[at].max_bag_weight = if rng.below(2) == 0 { 23 } else { 32 }
+    18 => @flights[at].is_cancelled = rng.below(2) == 0
     else => {
       weight: Kilograms = if rng.below(2) == 0 { 23 } else { 23.001 }
       (to, leaves) = (rng.below(4), rng.below(40) + 360 * (rng.below(3) / 2))
@@ -209,7 +211,7 @@ fn Day.expect_right_list(edit self) -> List<Text> {
 
 test "on any day, no flight is overbooked, and just the bags whose labels fail are stranded" {
   var rng = random.new(1), reasons_seen = Set<Text>(), outcomes_seen = Set<Text>()
-  for _ in 0..150 {
+  for _ in 0..300 {
     flights =
       List.filled_by(24, number => random_flight(edit rng, number, number % 4, rng.below(24)))
     var day = Day { flights }

@@ -2,6 +2,8 @@
 import ./booking { Booking, Leg, Tag }
 import ./bookings { Bookings }
 import ./minute { Minute }
+import ./places { Places }
+import ./rules { is_current, places_booked }
 import ./stranded_rules {
   is_first_failure, is_right_page, is_stranded, is_stranded_as, lists_in_order, places_taken,
   ready_for, reason_for, works_up_to,
@@ -23,6 +25,18 @@ pub data Stranded { tag: Tag, flight: FlightKey, reason: Reason }
 
 pub data Page { bags: List<Stranded>, has_more: Bool }
 
+// The bags on each flight. Most flights are listed, and those are quicker to count by their ids.
+data Taken { listed: Map<FlightId, Int> = Map(), unlisted: Places = Places.new() }
+
+fn Taken.fills(self, timetable: Timetable, id: FlightId, key: FlightKey, limit: u32) -> Bool {
+  @unlisted.has_retimed(timetable, key, limit - (@listed.get(id) else 0))
+}
+
+spec fn Taken.booked_on(self, timetable: Timetable, key: FlightKey) -> Int {
+  id = timetable.find(key) else return @unlisted.booked_on(key)
+  @listed.get(id) else 0
+}
+
 // Returns the first stranded bags in order of tag, leaving out `after` and the tags before it.
 pub fn page(timetable: Timetable, bookings: Bookings, after: Tag?, now: Minute) -> Page {
   claim never panics
@@ -42,7 +56,7 @@ fn find_all(timetable: Timetable, bookings: Bookings, now: Minute) -> List<Stran
   claim never panics
   claim has_all_stranded(timetable, bookings.slots, now, bookings.slots.size, result)
 
-  var found = List<Stranded>(), taken_earlier = Map<FlightId, Int>()
+  var found = List<Stranded>(), taken_earlier = Taken {}
   for at, slot in bookings.slots {
     invariant found.size <= at and has_all_stranded(timetable, bookings.slots, now, at, found)
     invariant counts_places(timetable, bookings.slots[..at], now, taken_earlier)
@@ -57,15 +71,17 @@ fn find_all(timetable: Timetable, bookings: Bookings, now: Minute) -> List<Stran
     spec before = taken_earlier
     for done, listed in ids {
       invariant every key: FlightKey {
-        if timetable.find(key) is some(id) {
-          (taken_earlier.get(id) else 0) == min(
-            (before.get(id) else 0) + booking.legs[..done].count(leg => leg.flight == key),
-            Int.max_value(),
-          )
-        }
+        taken_earlier.booked_on(timetable, key) == min(
+          before.booked_on(timetable, key) + booking.legs[..done].count(leg => leg.flight == key),
+          Int.max_value(),
+        )
       }
 
-      if listed is some(id) { taken_earlier.increment(id) }
+      if listed is some(id) {
+        taken_earlier.listed.increment(id)
+      } else {
+        taken_earlier.unlisted.add(booking.legs[done].flight)
+      }
     }
   }
 
@@ -90,7 +106,7 @@ pub fn works_alone(timetable: Timetable, booking: Booking) -> Bool {
   }
 
   ids = booking.legs.map(leg => timetable.find(leg.flight))
-  first_failure(timetable, booking, ids, Map()) is none
+  first_failure(timetable, booking, ids, Taken {}) is none
 }
 
 // `ids` has the flight for each of the booking's legs, if it's listed.
@@ -98,7 +114,7 @@ fn first_failure(
   timetable: Timetable,
   booking: Booking,
   ids: [FlightId?],
-  taken_earlier: Map<FlightId, Int>,
+  taken_earlier: Taken,
 ) -> Stranded? {
   proved require ids.size == booking.legs.size
     and every i, leg in booking.legs { ids[i] == timetable.find(leg.flight) }
@@ -127,7 +143,7 @@ fn first_failure(
     if timetable.airports.list[flight.to].code != leg.to { return stranded_on(booking, leg, :gone) }
     if flight.is_cancelled { return stranded_on(booking, leg, :cancelled) }
     if flight.max_bag_weight < booking.weight { return stranded_on(booking, leg, :too_heavy) }
-    if flight.bag_places is some(places) and (taken_earlier.get(id) else 0) >= places {
+    if flight.bag_places is some(limit) and taken_earlier.fills(timetable, id, leg.flight, limit) {
       return stranded_on(booking, leg, :no_room)
     }
 
@@ -168,16 +184,12 @@ spec fn has_all_stranded(
     }
 }
 
-// Whether `taken` has the places that those bookings take on each listed flight.
-spec fn counts_places(
-  timetable: Timetable,
-  slots: [Booking?],
-  now: Int,
-  taken: Map<FlightId, Int>,
-) -> Bool {
+// Whether `taken` has the bags that those bookings have on each flight.
+spec fn counts_places(timetable: Timetable, slots: [Booking?], now: Int, taken: Taken) -> Bool {
   every key: FlightKey {
-    if timetable.find(key) is some(id) {
-      (taken.get(id) else 0) == min(places_taken(timetable, slots, now, key), Int.max_value())
-    }
+    taken.booked_on(timetable, key) == min(
+      slots.sum(slot => if is_current(slot, now) { places_booked(slot, key) } else { 0 }),
+      Int.max_value(),
+    )
   }
 }
