@@ -2,7 +2,7 @@
 import ./booking { Booking, Change, Tag }
 import ./minute { Minute }
 import ./places { Places, is_retimed }
-import ./rules { is_current, is_full_for, places_booked }
+import ./rules { is_current, is_full_for, places_booked, places_held }
 import ./timetable { Flight, FlightKey, Timetable }
 
 // `slots` are in the order of each bag's latest BOOK, which decides who has a place on an
@@ -109,8 +109,13 @@ pub fn Bookings.is_full(self, timetable: Timetable, flight: Flight, tag: Tag?) -
 }
 
 fn Bookings.own_places(self, timetable: Timetable, flight: FlightKey, tag: Tag?) -> Size {
+  claim never panics
+  claim result
+    == @slots.sum(slot => if slot?.tag == tag { places_held(timetable, slot, flight) } else { 0 })
+
   name = tag else return 0
   position = @positions.get(name) else return 0
   booking = @slots[position] else panic("a tag's slot holds its booking")
-  booking.legs.count(leg => leg.flight == flight or is_retimed(timetable, leg.flight, flight))
+  booking.legs.count(leg => leg.flight == flight)
+    + booking.legs.count(leg => is_retimed(timetable, leg.flight, flight))
 }

@@ -1,5 +1,9 @@
 // Counts bags by the flight that they were booked on, even if it has since been retimed.
+part proofs/places
+
+import ./booking { Booking, Leg }
 import ./minute { Minute }
+import ./rules { may_be_retimed, places_booked, places_retimed }
 import ./timetable { Code, FlightKey, Timetable }
 
 const max_retiming = 6 * 60
@@ -9,39 +13,74 @@ const minutes_per_day = 24 * 60
 data Service { number: Code, from: Code, day: Int }
 
 // `nearby` has the booked times from which a flight could be retimed to one of the service's.
-pub type Places { counts: Map<FlightKey, Int> = Map(), nearby: Map<Service, List<Minute>> = Map() }
-
-pub fn Places.new() -> Places { Places {} }
-
-pub fn Places.booked_on(self, flight: FlightKey) -> Int { @counts.get(flight) else 0 }
-
-pub fn Places.add(edit self, flight: FlightKey) {
-  if not @counts.has(flight) {
-    for shift in [-max_retiming, max_retiming] {
-      @nearby.get_or_insert(service_of(flight, shift), []).push_unique(flight.departs)
+pub type Places { counts: Map<FlightKey, Size> = Map(), nearby: Map<Service, List<Minute>> = Map() }
+  claim every _, times in @nearby { are_distinct(times) }
+  claim every booked: FlightKey, service: Service {
+    if @counts.has(booked) and is_near(booked, service) {
+      @nearby.get(service) is some(times) and times.has(booked.departs)
     }
   }
 
-  @counts.increment(flight)
+pub fn Places.new() -> Places { Places {} }
+
+pub fn Places.booked_on(self, flight: FlightKey) -> Size { @counts.get(flight) else 0 }
+
+pub fn Places.add(edit self, flight: FlightKey) {
+  claim every key: FlightKey {
+    @booked_on(key) == (old self).booked_on(key) + Int(key == flight)
+  }
+
+  if not @counts.has(flight) {
+    @nearby.get_or_insert(service_of(flight, -max_retiming), []).push_unique(flight.departs)
+    @nearby.get_or_insert(service_of(flight, max_retiming), []).push_unique(flight.departs)
+  }
+
+  @counts.get_or_insert(flight, 0) += 1
 }
 
-pub fn Places.remove(edit self, flight: FlightKey) { @counts[flight] -= 1 }
+pub fn Places.remove(edit self, flight: FlightKey) {
+  proved require @booked_on(flight) > 0
+  claim never panics
+  claim every key: FlightKey {
+    @booked_on(key) == (old self).booked_on(key) - Int(key == flight)
+  }
 
-fn service_of(flight: FlightKey, shift: Int) -> Service {
+  @counts[flight] -= 1
+}
+
+fn service_of(flight: FlightKey, shift: i32) -> Service {
   day = (flight.departs + shift).floor_div(minutes_per_day)
   Service { number: flight.number, from: flight.from, day }
 }
 
 // Whether at least `wanted` bags take a place on the flight because theirs has been retimed.
 pub fn Places.has_retimed(self, timetable: Timetable, flight: FlightKey, wanted: Int) -> Bool {
-  var missing = wanted
-  if missing <= 0 { return true }
-  if @nearby.is_empty() { return false }
+  claim never panics
+  claim every slots: [Booking?] {
+    if @counts_unlisted(timetable, slots) {
+      result == (slots.sum(slot => places_retimed(timetable, slot, flight)) >= wanted)
+    }
+  } by {
+    all_times_count(self, timetable, slots, flight)
+  }
+
+  if wanted <= 0 { return true }
+  if @nearby.is_empty() { return false }  // This is usual for STRANDED, and saves copying a key.
   times = @nearby.get(service_of(flight, 0)) else return false
-  for departs in times {
+  var missing = wanted
+  for at, departs in times {
+    invariant missing > 0
+    invariant missing == wanted - times[..at].sum(time => @retimed_from(timetable, flight, time))
+
     if departs == flight.departs { continue }
     booked = FlightKey { ..flight, departs }
     if is_retimed(timetable, booked, flight) { missing -= @booked_on(booked) }
+    prove every time in times[at + 1..] { @retimed_from(timetable, flight, time) >= 0 }
+    prove times[at + 1..].sum(time => @retimed_from(timetable, flight, time)) >= 0
+    prove missing >= wanted - times.sum(time => @retimed_from(timetable, flight, time)) by {
+      sum_join(times[..at + 1], times[at + 1..], time => @retimed_from(timetable, flight, time))
+    }
+
     if missing <= 0 { return true }
   }
 
@@ -50,7 +89,10 @@ pub fn Places.has_retimed(self, timetable: Timetable, flight: FlightKey, wanted:
 
 // Whether a bag that's booked on one flight takes a place on the other instead.
 pub fn is_retimed(timetable: Timetable, booked: FlightKey, flight: FlightKey) -> Bool {
-  (booked.departs - flight.departs).abs() <= max_retiming
+  claim never panics
+  claim result == may_be_retimed(timetable, booked, flight)
+
+  0 < (booked.departs - flight.departs).abs() <= max_retiming
     and booked.number == flight.number
     and booked.from == flight.from
     and timetable.find(booked) is none

@@ -122,13 +122,17 @@ pub spec fn is_current(slot: Booking?, now: Int) -> Bool {
 
 // The places that the slot's bag takes on a listed flight.
 pub spec fn places_held(timetable: Timetable, slot: Booking?, flight: FlightKey) -> Int {
-  booking = slot else return 0
-  booking.legs.count(leg => leg.flight == flight or may_be_retimed(timetable, leg.flight, flight))
+  places_booked(slot, flight) + places_retimed(timetable, slot, flight)
 }
 
 pub spec fn places_booked(slot: Booking?, flight: FlightKey) -> Int {
   booking = slot else return 0
   booking.legs.count(leg => leg.flight == flight)
+}
+
+pub spec fn places_retimed(timetable: Timetable, slot: Booking?, flight: FlightKey) -> Int {
+  booking = slot else return 0
+  booking.legs.count(leg => may_be_retimed(timetable, leg.flight, flight))
 }
 
 // Whether `booked` isn't listed, and `flight` has its number and origin and leaves up to six hours
@@ -137,6 +141,7 @@ pub spec fn may_be_retimed(timetable: Timetable, booked: FlightKey, flight: Flig
   timetable.find(booked) is none
     and flight.number == booked.number
     and flight.from == booked.from
+    and flight.departs != booked.departs
     and -6 * 60 <= flight.departs - booked.departs <= 6 * 60
 }
 

@@ -26,9 +26,19 @@ pub data Stranded { tag: Tag, flight: FlightKey, reason: Reason }
 pub data Page { bags: List<Stranded>, has_more: Bool }
 
 // The bags on each flight. Most flights are listed, and those are quicker to count by their ids.
-data Taken { listed: Map<FlightId, Int> = Map(), unlisted: Places = Places.new() }
+data Taken { listed: Map<FlightId, Size> = Map(), unlisted: Places = Places.new() }
 
 fn Taken.fills(self, timetable: Timetable, id: FlightId, key: FlightKey, limit: u32) -> Bool {
+  proved require timetable.find(key) == id
+  claim never panics
+  claim every earlier: [Booking?], now: Int {
+    if counts_places(timetable, earlier, now, self) {
+      result == (limit <= places_taken(timetable, earlier, now, key))
+    }
+  } by {
+    prove @unlisted.counts_unlisted(timetable, earlier.filter(slot => is_current(slot, now)))
+  }
+
   @unlisted.has_retimed(timetable, key, limit - (@listed.get(id) else 0))
 }
 
@@ -71,14 +81,13 @@ fn find_all(timetable: Timetable, bookings: Bookings, now: Minute) -> List<Stran
     spec before = taken_earlier
     for done, listed in ids {
       invariant every key: FlightKey {
-        taken_earlier.booked_on(timetable, key) == min(
-          before.booked_on(timetable, key) + booking.legs[..done].count(leg => leg.flight == key),
-          Int.max_value(),
-        )
+        taken_earlier.booked_on(timetable, key)
+          == before.booked_on(timetable, key) + booking.legs[..done].count(leg => leg.flight == key)
       }
 
+      proof count_has_room(bookings, now, at, booking, done)
       if listed is some(id) {
-        taken_earlier.listed.increment(id)
+        taken_earlier.listed.get_or_insert(id, 0) += 1
       } else {
         taken_earlier.unlisted.add(booking.legs[done].flight)
       }
@@ -187,9 +196,29 @@ spec fn has_all_stranded(
 // Whether `taken` has the bags that those bookings have on each flight.
 spec fn counts_places(timetable: Timetable, slots: [Booking?], now: Int, taken: Taken) -> Bool {
   every key: FlightKey {
-    taken.booked_on(timetable, key) == min(
-      slots.sum(slot => if is_current(slot, now) { places_booked(slot, key) } else { 0 }),
-      Int.max_value(),
-    )
+    taken.booked_on(timetable, key)
+      == slots.sum(slot => if is_current(slot, now) { places_booked(slot, key) } else { 0 })
   }
+}
+
+// No count can overflow, since `bookings` holds the count of all the bags on each flight.
+proof fn count_has_room(bookings: Bookings, now: Int, at: Int, booking: Booking, done: Int) {
+  require 0 <= at < bookings.slots.size and bookings.slots[at] == booking
+  require 0 <= done < booking.legs.size
+
+  spec key = booking.legs[done].flight
+  claim bookings.slots[..at].sum(slot => if is_current(slot, now) {
+    places_booked(slot, key)
+  } else {
+    0
+  }) + booking.legs[..done].count(leg => leg.flight == key) < 1 << 56
+
+  sum_le(
+    bookings.slots[..at],
+    slot => if is_current(slot, now) { places_booked(slot, key) } else { 0 },
+    slot => places_booked(slot, key),
+  )
+  prove booking.legs[..done].count(leg => leg.flight == key) < places_booked(booking, key)
+  sum_join(bookings.slots[..at], bookings.slots[at..], slot => places_booked(slot, key))
+  prove bookings.slots[at..].sum(slot => places_booked(slot, key)) >= places_booked(booking, key)
 }
