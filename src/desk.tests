@@ -639,3 +639,43 @@ test "a bag keeps its turn for a place on a retimed flight" {
     expect told("STRANDED j") == ""
   })
 }
+
+const scan_again = "ERROR scan-again\n"
+const book_t1 = "BOOK k T1 20 LHR JFK"
+
+// Leaves T1 on BA3, and BA1 with a free place.
+fn book_behind_a_released_bag() {
+  expect told("BOOK j T0 20 LHR JFK").starts_with(early_to_jfk)
+  expect told(book_t1) == by_ba3
+  expect told("RELEASE l T0") == "RELEASED T0\n"
+}
+
+test "a BOOK that's sent again gets its first reply, however the server is restarted" {
+  with_jfk_flights(() => {
+    book_behind_a_released_bag()
+    expect told(book_t1) == by_ba3
+    restart(each(0..3))
+    set_disk_fault(:full, optional: true)  // Sending it again has nothing to save.
+    expect told(book_t1) == by_ba3
+    expect told(" BOOK  k\tT1 20 LHR JFK\n") == by_ba3
+    use_flights(jfk_flights.replace("19:00Z,32,scheduled", "19:00Z,32,cancelled"))
+    expect told(book_t1) == by_ba3
+    expect told("ROUTE m 20 LHR JFK").starts_with(early_to_jfk)
+  })
+}
+
+test "a BOOK that's sent again is refused while the bag is stranded, and once it has been moved" {
+  with_jfk_flights(() => {
+    book_behind_a_released_bag()
+    use_flights(jfk_flights.replace("scheduled,3", "cancelled,3"))
+    expect told(book_t1) == scan_again
+    expect told("STRANDED n") == "BAG T1 {on_ba3} cancelled\n"
+    use_flights(jfk_flights)
+    expect told(book_t1) == by_ba3
+    expect told("MISSED o T1") == last_to_jfk
+    restart(each(0..3))
+    expect told(book_t1) == scan_again
+    expect told("MISSED p T1") == last_to_jfk
+    expect told("BOOK k T1 21 LHR JFK").starts_with(early_to_jfk)
+  })
+}
