@@ -22,7 +22,13 @@ pub data Booking {
   last_landing: Minute,
   owner_leaves: Minute?,       // none if the owner stays at the last airport
   fallback: Fallback? = none,  // none if it has no flights, or was booked before these were kept
+  receipt: Receipt? = none,    // none if it was booked before these were kept
 }
+
+// The BOOK that made a booking, with the words after its id, and the whole reply that it got.
+pub data Receipt { id: Code, words: List<List<u8>>, reply: Reply }
+
+pub type Reply = Text where it.ends_with("\nEND\n") and it.size <= 8192
 
 // The fields of a booking that a move to its fallback replaces.
 pub data Journey { deadline: Minute, legs: List<Leg>, last_landing: Minute, owner_leaves: Minute? }

@@ -13,9 +13,13 @@ const codes = ["A", "B", "C", "D"]
 // `name` is a flight's number, origin and departure time, as replies write them.
 data Hop { name: Text, to: Text, lands: Minute }
 data Stay { airport: Text, owner_leaves: Minute }
+data Scan { id: Int, tag: Text, weight: Kilograms, from: Text, stays: List<Stay> }
 
-// `fallback` is the lines that BOOK gave for it, without the word FALLBACK.
+// `request` is the BOOK that made it, and `reply` the lines that it got. `fallback` is those for
+// the fallback, without the word FALLBACK.
 data Label {
+  request: Text,
+  reply: List<Text>,
   tag: Text,
   weight: Kilograms,
   stays: List<Stay>,
@@ -32,7 +36,8 @@ type Day {
   now: Minute = 0,
   labels: List<Label> = [],  // in the order of their latest BOOK or move
   bookings: Bookings = Bookings.new(),
-  outcomes: Set<Text> = Set(),  // of MISSED
+  scans: List<Scan> = [],       // every BOOK that has been sent
+  outcomes: Set<Text> = Set(),  // of MISSED, and of a BOOK that's sent again
 }
 
 fn name_of(listed: Flight) -> Text {
@@ -77,17 +82,43 @@ fn Label.sent_by(self, lines: [Text]) -> Label? {
   Label { ..self, deadline: time_in(deadline), hops, owner_leaves: stay.owner_leaves }
 }
 
-fn Day.book(edit self, tag: Str, weight: Kilograms, from: Str, stays: [Stay]) {
+fn Day.book(edit self, take scan: Scan) {
+  @scans.push(scan)
+  Scan { id, tag, weight, from, stays } = take scan
   stops = stays.map(stay => "{stay.airport}@{minute.format(stay.owner_leaves)}").join(" ")
-  lines = @ask("BOOK a {tag} {weight} {from} {stops}")
+  datagram = "BOOK {id} {tag} {weight} {from} {stops}"
+  if @labels.find_where(label => label.request == datagram) is some(position) {
+    return @send_again(position)
+  }
+
+  lines = @ask(datagram)
+  expect lines != ["ERROR scan-again"]
   @labels.retain(label => label.tag != tag)
   at = lines.find_where(line => line.starts_with("FALLBACK ")) else return
   fallback = lines[at..].map(line => Text(line.trim_prefix("FALLBACK ")))
-  label = Label { tag, weight, stays: copy stays, fallback }
+  label = Label { request: datagram, reply: lines, tag, weight, stays, fallback }
   @labels.push(label.sent_by(lines) else panic("only a SEND has a fallback"))
 
   // No label is wrong when it's printed, and so no flight has been given more bags than places.
   expect @failure_of(@labels.size - 1) is none
+}
+
+fn Day.send_again(edit self, position: Size) {
+  label = copy @labels[position]
+  outcome = if label.is_moved {
+    "again-moved"
+  } else if @failure_of(position) is not none {
+    "again-stranded"
+  } else if @now > label.deadline {
+    "again-late"
+  } else {
+    "again"
+  }
+
+  before = copy @bookings.slots
+  expect @ask(label.request) == if outcome == "again" { label.reply } else { ["ERROR scan-again"] }
+  expect @bookings.slots == before
+  @outcomes.add(outcome)
 }
 
 // Moves the bag, and then takes that back if its new label doesn't work.
@@ -170,7 +201,7 @@ fn Day.take_step(edit self, edit rng: random.Rng) {
   tag = "T{rng.below(12)}"
   at = rng.below(@flights.size)
   was = copy @flights[at]
-  match rng.below(28) {
+  match rng.below(32) {
     0 => {
       expect @ask("RELEASE a {tag}") == ["RELEASED {tag}"]
       @labels.retain(label => label.tag != tag)
@@ -188,6 +219,9 @@ fn Day.take_step(edit self, edit rng: random.Rng) {
     13..=16 => @retime(edit rng, at)
     17 => @flights[at].max_bag_weight = if rng.below(2) == 0 { 23 } else { 32 }
     18 => @flights[at].is_cancelled = rng.below(2) == 0
+    19..=22 => if rng.choice(@scans.last_items(8)) is some(scan) {
+      @book(Scan { ..scan, id: scan.id + rng.below(4) / 3 })
+    }
     else => {
       weight: Kilograms = if rng.below(2) == 0 { 23 } else { 23.001 }
       (to, leaves) = (rng.below(4), rng.below(40) + 360 * (rng.below(3) / 2))
@@ -195,7 +229,13 @@ fn Day.take_step(edit self, edit rng: random.Rng) {
         Stay { airport: codes[to], owner_leaves: leaves },
         Stay { airport: codes[(to + 1) % 4], owner_leaves: leaves + 1 + rng.below(20) },
       ]
-      @book(tag, weight, codes[rng.below(4)], stays[..1 + rng.below(2)])
+      @book(Scan {
+        id: 0,
+        tag,
+        weight,
+        from: codes[rng.below(4)],
+        stays: copy stays[..1 + rng.below(2)],
+      })
     }
   }
 }
@@ -226,6 +266,7 @@ test "on any day, no flight is overbooked, and just the bags whose labels fail a
 
   expect reasons_seen == Set.of<Text>(["gone", "cancelled", "too-heavy", "no-room", "too-late"])
   expect outcomes_seen == reasons_seen.union(Set.of<Text>([
-    "moved", "moved-before", "not-booked", "no-flights", "left",
+    "moved", "moved-before", "not-booked", "no-flights", "left", "again", "again-moved",
+    "again-stranded", "again-late",
   ]))
 }

@@ -1,16 +1,16 @@
 // Works out what a scanner is told, and how the bookings have to change before it is.
 import ./bag { Bag }
-import ./booking { Change, Tag }
+import ./booking { Change, Journey, Tag }
 import ./bookings { Bookings }
 import ./minute { Minute }
 import ./missed
 import ./reply
 import ./request { Refusal, Request }
 import ./routing
-import ./rules { names_listed_airports }
+import ./rules { is_current, names_listed_airports }
 import ./stranded
 import ./timetable { Code, Timetable }
-import ./wording { is_one_whole_datagram, is_right_answer }
+import ./wording { gives_reason, is_one_whole_datagram, is_right_answer }
 
 pub data Answer { text: Text, change: Change? = none }
 
@@ -59,4 +59,31 @@ fn advise(id: Code, timetable: Timetable, bookings: Bookings, bag: Bag, now: Min
   tag = bag.tag else return Answer { text }
   fallback_lines = reply.fallback_lines(id, timetable, bag, advice)
   Answer { text, change: booking.for_advice(tag, timetable, bag, advice, fallback_lines) }
+}
+
+// Whatever has happened to the timetable and the other bags, and even if this one has been moved, a
+// BOOK that's sent again leaves its booking alone, and never gets a second label.
+pub proof fn resending_changes_nothing(
+  asked: Request,
+  timetable: Timetable,
+  bookings: Bookings,
+  now: Minute,
+  later_timetable: Timetable,
+  later_bookings: Bookings,
+  later: Minute,
+  moved_to: Journey,
+) {
+  claim {
+    first = answer(timetable, bookings, true, asked, now)
+    again = answer(later_timetable, later_bookings, true, asked, later)
+    every slot in later_bookings.slots {
+      if asked.verb is :book
+          and first.change is some(:book(made))
+          and (slot == made or slot == made.on(moved_to))
+          and is_current(slot, later) {
+        again.change is none
+          and (again.text == first.text or gives_reason(again.text, asked.id, "scan-again"))
+      }
+    }
+  }
 }

@@ -51,7 +51,7 @@ pub spec fn has_room_on(timetable: Timetable, bookings: Bookings, tag: Tag, leg:
     and not is_full_for(timetable, bookings, tag, flight)
 }
 
-spec fn is_on_fallback(booking: Booking) -> Bool {
+pub spec fn is_on_fallback(booking: Booking) -> Bool {
   booking.fallback?.journey == journey_of(booking)
 }
 

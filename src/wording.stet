@@ -10,6 +10,7 @@ import ./missed { Move }
 import ./missed_rules { is_right_move }
 import ./request { Request, Verb }
 import ./routing { Advice, Route }
+import ./resent_rules { is_made_by, is_resent, is_right_repeat }
 import ./rules { is_right_advice, load_by }
 import ./stranded { Page, Reason, Stranded }
 import ./stranded_rules { is_right_page }
@@ -60,13 +61,21 @@ pub spec fn is_right_answer(
 ) -> Bool {
   is_refused = is_refusal(answer.text, asked.id) and answer.change is none
   if asked.verb is not :route and not are_kept { return is_refused }
+  if any at in 0..bookings.slots.size { is_resent(bookings, asked, now, at) } {
+    return is_right_repeat(timetable, bookings, asked, now, answer)
+  }
+
   match asked.verb {
     :route | :book => if asked.bag(timetable.airports) returns bag {
       any advice: Advice {
         is_right_advice(timetable, bookings, bag, now, advice)
           and tells(answer.text, asked.id, timetable, bag, advice)
           and if bag.tag is some(tag) and fits(asked.id, timetable, bag, advice) {
-            answer.change is some(change) and books(change, tag, timetable, bag, advice)
+            answer.change is some(change)
+              and books(change, tag, timetable, bag, advice)
+              and if change is :book(made) {
+                is_made_by(made, asked) and made.receipt?.reply == answer.text
+              }
           } else {
             answer.change is none
           }
