@@ -12,9 +12,10 @@ None.
 3. The bag is never put on a cancelled flight, on an aircraft that can't take its weight, or on a
    flight that's full for it.
 4. No other chain of flights with room gets the bag back sooner, and the desk is told that there's
-   no route only when there is none. The exception is `MISSED`, which keeps to the printed fallback.
+   no route only when there is none. The exceptions are `MISSED` and a `BOOK` that's sent again,
+   which keep to what was printed.
 5. A bag that's handed in by the deadline makes its first flight. The fallback is the best plan for
-   a bag that misses the deadline by a minute.
+   a bag that misses the deadline by a minute, when it's first printed.
 6. A reply never contains a partial route.
 7. Once a good timetable has been renamed into place, replies come from it or a later one within 3
    seconds plus twice the time that a load takes, however busy the day is. The exceptions are when
@@ -31,6 +32,7 @@ None.
 12. A moved bag is booked on just the flights of its printed fallback, and its other places are free
     again.
 13. A bag keeps its place on a flight that's retimed by up to six hours.
+14. Sending a `BOOK` again never changes the booking that it made.
 
 ## Other rules
 
@@ -60,8 +62,11 @@ None.
 - A request with several faults gets the first of these: `no-bookings`, `bad-request`, `bad-tag`,
   and then what `ROUTE` would say.
 - `ROUTE` has no tag, so every booking counts against it, even that of the bag being scanned.
-- A `BOOK` that's sent again counts as the bag's latest. So if its flight has since been given fewer
-  places than it has bags, the bag loses its place there and gets another route.
+- A new `BOOK` counts as the bag's latest. So if its flight has since been given fewer places than
+  it has bags, the bag loses its place there and gets another route.
+- A `BOOK` that's sent again keeps its turn for a place, and saves nothing, so it never gets
+  `not-saved`. Its words have to match byte for byte (`20.0` isn't `20`), but the spaces between
+  them needn't. It gets its first reply even if one of its other stops is no longer listed.
 - A `MISSED` for a bag that has already been moved keeps its turn for a place. It saves nothing, so
   it never gets `not-saved`.
 - `MISSED` gives the times that were printed, even if a flight now lands at another that still works.
@@ -95,5 +100,5 @@ The owner has settled each of these as it's built.
 - **G. One core answers the scans in turn.** With a year of flights, 100 a second for an airport
   that can't be reached left other scanners with no reply, and 20 did no harm.
 - **H. Requests take effect in the order that they arrive.** So a `BOOK` that the network holds up
-  until after the bag's `RELEASE`, `MISSED` or next `BOOK` books it again. A `MISSED` that's held up
-  until after the next `BOOK` moves the bag onto that one's fallback.
+  until after the bag's `RELEASE` or next `BOOK` books it again. A `MISSED` that's held up until
+  after the next `BOOK` moves the bag onto that one's fallback.

@@ -48,13 +48,15 @@ A reply is one datagram of at most 8,192 bytes. Its first line is `REPLY ID`, an
 | `SEND AIRPORT LOAD-BY TIME` | Hand the bag in by that time, which is the first departure less the handling time of the bag's airport. A `FLIGHT NUMBER FROM DEPARTS TO ARRIVES` line follows for each flight. Then comes `FALLBACK` and a `SEND`, `HOLD` or `NO-ROUTE`, for a bag that's a minute late. |
 | `HOLD AIRPORT` | Keep the bag where it is, since its owner is there or is coming. |
 | `NO-ROUTE` | No chain of flights reaches any stop in time. |
-| `ERROR REASON` | The reason is `bad-request`, `bad-tag`, `bad-weight`, `bad-airport`, `unknown-airport CODE`, `bad-time`, `stops-out-of-order`, or `route-too-long` if the route and its fallback don't fit in a reply (over a hundred flights, with ordinary codes). `no-fallback`, `no-bookings` and `not-saved` are explained below. An `ERROR` changes nothing. |
+| `ERROR REASON` | The reason is `bad-request`, `bad-tag`, `bad-weight`, `bad-airport`, `unknown-airport CODE`, `bad-time`, `stops-out-of-order`, or `route-too-long` if the route and its fallback don't fit in a reply (over a hundred flights, with ordinary codes). `no-fallback`, `scan-again`, `no-bookings` and `not-saved` are explained below. An `ERROR` changes nothing. |
 
 The bag goes to the first stop that it can reach before its owner leaves, and lands there as early as it can. Of routes that tie, it takes the one with the fewest flights, and then the one with the latest deadline. No route or fallback uses a flight that's full for the bag, which it is once other bags' bookings take all its places.
 
 ## Bookings
 
-`ROUTE` books nothing. `BOOK` gets the same reply, and books the bag with that tag on every flight of the route, but not of the fallback. That replaces the tag's earlier booking, so sending it again takes no more room. `HOLD` and `NO-ROUTE` leave the tag with no booking.
+`ROUTE` books nothing. `BOOK` gets the same reply, and books the bag with that tag on every flight of the route, but not of the fallback. That replaces the tag's earlier booking. `HOLD` and `NO-ROUTE` leave the tag with no booking.
+
+**A `BOOK` with the same id and words as the one that made the tag's booking changes nothing,** even after a restart. It gets the first reply again, even if a quicker route has opened or the fallback has failed since. But if the bag has been moved, is stranded or is past its deadline, it gets `ERROR scan-again`, and the desk uses a new id. Any other `BOOK` is a new one. That includes a repeat of one that got `HOLD` or `NO-ROUTE`, and any for a booking that was made by a version that had no `scan-again`.
 
 `MISSED` books the bag on the fallback that its latest `BOOK` was given, in place of its route. That's the printed fallback, even if a quicker route has opened since. It may be sent before the route's deadline has passed. The reply has the fallback's lines as `BOOK` gave them, and no further fallback:
 
@@ -98,7 +100,7 @@ A reply lists at most 30 bags, and then `MORE` if others remain. Send the last t
 
 **Keep each flight in the timetable until 48 hours after the last landing of any bag that's booked on it,** or that bag is listed as `gone`. So after a flight departs, keep it for 48 hours plus the longest journey that a bag makes, counting its waits. If no journey takes over five days, a week is enough.
 
-**Requests take effect in the order that they arrive,** which may not be the order that they were sent in. That's a limit, since the server can't tell a late copy from a new request. A `BOOK` that the network holds up until after the bag's `RELEASE`, `MISSED` or next `BOOK` books it again. A `MISSED` that's held up until after the next `BOOK` moves the bag onto that one's fallback.
+**Requests take effect in the order that they arrive,** which may not be the order that they were sent in. That's a limit, since the server only knows the `BOOK` that made a bag's present booking. A `BOOK` that the network holds up until after the bag's `RELEASE` or next `BOOK` books it again. A `MISSED` that's held up until after the next `BOOK` moves the bag onto that one's fallback.
 
 ### Where they're kept
 
@@ -107,7 +109,7 @@ A reply lists at most 30 bags, and then `MORE` if others remain. Send the last t
 - A change is on disk before it's answered, and other requests wait while it's saved.
 - A change that can't be saved, as on a full disk, gets `ERROR not-saved`. If the disk fails so that a restart might still find the change, there's no reply, so send it again.
 - If what's there can't be read, the server exits with 2 and leaves it alone. A change that a crash cut short is dropped. Damage to just the last change, or a file that has lost its end, looks the same and isn't refused.
-- A version that had no `MISSED` can't read the folder once this one has booked a bag with a fallback. So copy it before you upgrade, if you may need to go back.
+- A version that had no `scan-again` can't read the folder once this one has booked a bag. So copy it before you upgrade, if you may need to go back.
 
 With 20,000 bookings and a year of 5,000 flights a day, a typical `ROUTE` or `BOOK` took 1 to 5 ms, on a disk that syncs in 0.1 ms, and `STRANDED` took 15 to 30 ms. `MISSED` took under 1 ms, but one that's sent again for an overbooked flight does the work of a `STRANDED`.
 

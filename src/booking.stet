@@ -51,18 +51,29 @@ pub fn for_advice(
   bag: Bag,
   advice: Advice,
   fallback_lines: Lines,
+  take receipt: Receipt,
 ) -> Change {
   proved require can_be_written(timetable, bag, advice.route)
   proved require can_be_written(timetable, bag, advice.fallback)
   proved require fallback_lines.bytes == route_text(timetable, bag, advice.fallback)
   claim never panics
   claim books(result, tag, timetable, bag, advice)
+  claim if result is :book(made) { made.receipt == old receipt }
 
   Journey { deadline, legs, last_landing, owner_leaves } =
     journey_for(timetable, bag, advice.route) else return :release(tag)
   fallback = journey_for(timetable, bag, advice.fallback)
     .map(journey => Fallback { journey, lines: fallback_lines })
-  :book(Booking { tag, weight: bag.weight, deadline, legs, last_landing, owner_leaves, fallback })
+  :book(Booking {
+    tag,
+    weight: bag.weight,
+    deadline,
+    legs,
+    last_landing,
+    owner_leaves,
+    fallback,
+    receipt,
+  })
 }
 
 // Returns none if there are no flights.
@@ -83,10 +94,14 @@ fn journey_for(timetable: Timetable, bag: Bag, found: Route?) -> Journey? {
   Journey { deadline, legs, last_landing, owner_leaves: bag.stops[route.stop].leaves }
 }
 
-// It keeps its fallback, so that a move can be confirmed again.
+// It keeps its fallback and its receipt, so that a MISSED or a BOOK that's sent again is known.
 pub fn Booking.on(self, take journey: Journey) -> Booking {
   Journey { deadline, legs, last_landing, owner_leaves } = take journey
   Booking { ..self, deadline, legs, last_landing, owner_leaves }
+}
+
+pub fn Booking.is_moved(self) -> Bool {
+  @fallback is some(fallback) and @on(fallback.journey) == self
 }
 
 // `now` is rounded up, so this is true as soon as the 48 hours are over, and no sooner.

@@ -7,13 +7,15 @@ import ./timetable { Flight }
 const first: Flight = flight(a, b, 100, 200)
 const later: List<Flight> = [flight(a, b, 150, 250), flight(b, c, 300, 400)]
 
-// The owner leaves B too soon for any flight but the first.
+// The owner leaves B too soon for any flight but the first. The receipt is checked, and left out.
 fn booking_for(other_stops: Str) -> Booking {
   datagram = "BOOK a T1 23 A B@1970-01-01T04:00Z {other_stops}"
   asked = request.parse(datagram) else panic("that's a request")
   answer = desk.answer(timetable_of([first] + later), Bookings.new(), true, asked, 0)
   some(:book(booking)) = answer.change else panic("the bag is booked")
-  booking
+  words = datagram.words().list()[2..].map(word => copy word.bytes)
+  expect booking.receipt == Receipt { id: "a", words, reply: answer.text }
+  Booking { ..booking, receipt: none }
 }
 
 test "a booking keeps its fallback as it was printed, with its own deadline and stop" {

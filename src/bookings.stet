@@ -24,7 +24,7 @@ pub type Bookings {
 
 pub fn Bookings.new() -> Bookings { Bookings {} }
 
-pub fn Bookings.position_of(self, tag: Tag) -> Size? { @positions.get(tag) }
+pub fn Bookings.position_of(self, tag: Str) -> Size? { @positions.get(tag) }
 
 pub fn Bookings.apply(edit self, take change: Change) {
   claim @slots == match old change {

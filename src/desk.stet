@@ -6,10 +6,11 @@ import ./minute { Minute }
 import ./missed
 import ./reply
 import ./request { Refusal, Request }
+import ./resent
 import ./routing
 import ./rules { is_current, names_listed_airports }
 import ./stranded
-import ./timetable { Code, Timetable }
+import ./timetable { Timetable }
 import ./wording { gives_reason, is_one_whole_datagram, is_right_answer }
 
 pub data Answer { text: Text, change: Change? = none }
@@ -30,7 +31,13 @@ pub fn answer(
   {
     if asked.verb is not :route and not are_kept { fail Refusal.no_bookings }
     match asked.verb {
-      :route | :book => advise(asked.id, timetable, bookings, asked.bag(timetable.airports), now)
+      :route | :book => {
+        if resent.first_reply(timetable, bookings, asked, now) is some(text) {
+          return Answer { text }
+        }
+
+        advise(asked, timetable, bookings, asked.bag(timetable.airports), now)
+      }
       :missed => {
         move = missed.to_fallback(timetable, bookings, asked.only_tag(), now)
           else fail Refusal.no_fallback
@@ -51,14 +58,21 @@ pub fn answer(
 }
 
 // A bag with a tag is booked, but only if the desk can be told its route.
-fn advise(id: Code, timetable: Timetable, bookings: Bookings, bag: Bag, now: Minute) -> Answer {
+fn advise(
+  asked: Request,
+  timetable: Timetable,
+  bookings: Bookings,
+  bag: Bag,
+  now: Minute,
+) -> Answer {
   proved require names_listed_airports(timetable.airports, bag)
 
   advice = routing.advise(timetable, bookings, bag, now)
-  text = reply.of_advice(id, timetable, bag, advice) else fail Refusal.route_too_long
+  text = reply.of_advice(asked.id, timetable, bag, advice) else fail Refusal.route_too_long
   tag = bag.tag else return Answer { text }
-  fallback_lines = reply.fallback_lines(id, timetable, bag, advice)
-  Answer { text, change: booking.for_advice(tag, timetable, bag, advice, fallback_lines) }
+  fallback_lines = reply.fallback_lines(asked.id, timetable, bag, advice)
+  receipt = resent.receipt_for(asked, text)
+  Answer { text, change: booking.for_advice(tag, timetable, bag, advice, fallback_lines, receipt) }
 }
 
 // Whatever has happened to the timetable and the other bags, and even if this one has been moved, a

@@ -6,7 +6,7 @@ import server/scenarios {
 import tasks
 import ./main
 import ./minute
-import ./samples { log_without_fallbacks, unused_log }
+import ./samples { log_without_fallbacks, log_without_receipts, unused_log }
 
 with scenarios
 
@@ -300,7 +300,8 @@ test "a cancellation still shows within 3 seconds while desks keep a slow disk b
       8,
       i => while Clock.monotonic() - began < 6s {
         is_due = Clock.monotonic() - began >= 3s
-        text = told("BOOK a T{i} 20 LHR JFK", scanner: "desk-{i}")
+        id = (Clock.monotonic() - began).micros()
+        text = told("BOOK {id} T{i} 20 LHR JFK", scanner: "desk-{i}")
         if is_due { expect text == late_to_jfk + no_fallback }
       },
     )
@@ -677,5 +678,78 @@ test "a BOOK that's sent again is refused while the bag is stranded, and once it
     expect told(book_t1) == scan_again
     expect told("MISSED p T1") == last_to_jfk
     expect told("BOOK k T1 21 LHR JFK").starts_with(early_to_jfk)
+  })
+}
+
+test "a BOOK that's sent again keeps its turn for a place, and doesn't need its other stops" {
+  with_jfk_flights(() => {
+    use_flights(with_ba1_at("08:00", places: 2))
+    requests = ["T1", "T2"].map(tag => "BOOK a {tag} 20 LHR JFK@2040-05-02T00:00Z SFO")
+    labels = requests.map(request => told(request))
+    use_flights(jfk_flights, airports.replace("SFO,30\n", ""))
+    expect told(requests[0]) == labels[0] and labels[0].starts_with(early_to_jfk)
+    expect told(requests[1]) == scan_again
+    expect told("STRANDED b") == "BAG T2 {on_ba1} no-room\n"
+  })
+}
+
+test "a BOOK that's sent again is confirmed until its deadline, and is new once its booking ends" {
+  with_jfk_flights(() => {
+    book_behind_a_released_bag()
+    move_clock_to("2040-05-01T09:15Z", -1s)
+    expect told(book_t1) == by_ba3
+    move_clock(2s)
+    expect told(book_t1) == scan_again
+    move_clock_to("2040-05-01T17:00Z", 48h - 1s)
+    expect told(book_t1) == scan_again
+    move_clock(2s)
+    expect told(book_t1) == "NO-ROUTE\n"
+  })
+}
+
+test "a BOOK is new if its id or any word differs, or it didn't make the tag's present booking" {
+  with_jfk_flights(() => {
+    book_behind_a_released_bag()
+    other = each("BOOK K T1 20 LHR JFK", "BOOK k T1 20.0 LHR JFK", "RELEASE k T1")
+    expect told(other)
+      .starts_with(if other.starts_with("BOOK") { early_to_jfk } else { "RELEASED" })
+    expect told(book_t1).starts_with(early_to_jfk)
+  })
+}
+
+test "a booking from before receipts were kept stays, and any BOOK for it is new" {
+  scenarios.run(
+    main.main,
+    settings: booking_options.words().list(),
+    files: [
+      ("airports.csv", airports),
+      ("flights.csv", jfk_flights),
+      ("kept/bookings.0", log_without_receipts()),
+      ("kept/bookings.1", unused_log),
+    ],
+    () => {
+      udp_connect_to("scanner", 8090)
+      expect told("ROUTE a 20 LHR JFK") == by_ba3
+      expect told("MISSED b T1") == late_to_jfk
+      expect told(book_t1) == "{early_to_jfk}FALLBACK {late_to_jfk}"
+    },
+  )
+}
+
+test "copies of one BOOK that are sent at once all get one label, while a place is freed" {
+  with_jfk_flights(() => {
+    expect told("BOOK j T0 20 LHR JFK").starts_with(early_to_jfk)
+    for i in 0..4 { udp_connect_to("desk-{i}", 8090) }
+
+    set_disk_fault(:slow(100ms))
+    (labels, _) = simulate(only: [], () => {
+      tasks.all(
+        () => tasks.map_index(4, i => told(book_t1, scanner: "desk-{i}")),
+        () => told("RELEASE l T0"),
+      )
+    })
+
+    expect labels.all(label => label == labels[0])
+    expect told("ROUTE m 20 LHR JFK").starts_with(early_to_jfk) == (labels[0] == by_ba3)
   })
 }

@@ -1,5 +1,5 @@
 // Moves a bag that missed its deadline onto its fallback.
-import ./booking { Booking, Change, Lines, Tag }
+import ./booking { Change, Lines, Tag }
 import ./bookings { Bookings }
 import ./minute { Minute }
 import ./missed_rules { has_room_on, is_lost_on_fallback, is_right_move }
@@ -34,16 +34,9 @@ pub fn to_fallback(timetable: Timetable, bookings: Bookings, tag: Tag, now: Minu
   if not stranded.works_alone(timetable, moved) { return none }
 
   // On an overbooked flight, a bag that has already been moved may be one of those with a place.
-  was_moved = moved == booking
-  has_places = has_room(timetable, bookings, moved)
+  was_moved = booking.is_moved()
+  has_places = stranded.has_room(timetable, bookings, moved)
     or (was_moved and not stranded.is_listed(timetable, bookings, tag, now))
   if not has_places { return none }
   Move { lines: fallback.lines, change: if was_moved { none } else { :book(moved) } }
-}
-
-fn has_room(timetable: Timetable, bookings: Bookings, booking: Booking) -> Bool {
-  booking.legs.all(leg => {
-    timetable.find(leg.flight) is some(id)
-      and not bookings.is_full(timetable, timetable.flights[id], booking.tag)
-  })
 }

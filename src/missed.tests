@@ -1,3 +1,4 @@
+import ./booking { Booking }
 import ./samples { a, b, booking_on, c, d, fallback_on, flight, timetable_of }
 import ./timetable { Flight }
 

@@ -71,6 +71,7 @@ pub fn of_refusal(id: Code, refusal: Refusal) -> Text {
   claim is_refusal(result, id)
   claim if refusal is :route_too_long { gives_reason(result, id, "route-too-long") }
   claim if refusal is :no_fallback { gives_reason(result, id, "no-fallback") }
+  claim if refusal is :scan_again { gives_reason(result, id, "scan-again") }
   claim is_one_whole_datagram(result)
 
   reason = match refusal {
@@ -84,6 +85,7 @@ pub fn of_refusal(id: Code, refusal: Refusal) -> Text {
     :route_too_long => "route-too-long"
     :no_bookings => "no-bookings"
     :no_fallback => "no-fallback"
+    :scan_again => "scan-again"
     :not_saved => "not-saved"
   }
 

@@ -23,6 +23,7 @@ pub type Refusal =
   | route_too_long
   | no_bookings
   | no_fallback
+  | scan_again
   | not_saved
 
 pub table Verb | word: Str {

@@ -1,9 +1,11 @@
 // Finds the bookings that don't work with a timetable.
+part proofs/stranded
+
 import ./booking { Booking, Leg, Tag }
 import ./bookings { Bookings }
 import ./minute { Minute }
 import ./places { Places }
-import ./rules { is_current, places_booked }
+import ./rules { is_current, is_full_for, places_booked, places_held }
 import ./stranded_rules {
   is_first_failure, is_right_page, is_stranded, is_stranded_as, lists_in_order, places_taken,
   ready_for, reason_for, works_up_to,
@@ -97,14 +99,29 @@ fn find_all(timetable: Timetable, bookings: Bookings, now: Minute) -> List<Stran
   found
 }
 
-// Whether STRANDED lists the bag. This takes as long as a page does.
+// Whether STRANDED lists the bag. If it's on an overbooked flight, this takes as long as a page
+// does.
 pub fn is_listed(timetable: Timetable, bookings: Bookings, tag: Tag, now: Minute) -> Bool {
   claim never panics
   claim every at, slot in bookings.slots {
     if slot?.tag == tag { result == is_stranded(timetable, bookings.slots, now, at) }
   }
 
+  position = bookings.position_of(tag) else return false
+  booking = bookings.slots[position] else panic("a tag's slot holds its booking")
+  if booking.has_ended(now) { return false }
+  proof others_only_take_room(timetable, bookings, now, position, booking)
+  if not works_alone(timetable, booking) { return true }
+  if has_room(timetable, bookings, booking) { return false }
   find_all(timetable, bookings, now).any(bag => bag.tag == tag)
+}
+
+// Whether all of the booking's flights are listed, and none is full for its bag.
+pub fn has_room(timetable: Timetable, bookings: Bookings, booking: Booking) -> Bool {
+  booking.legs.all(leg => {
+    timetable.find(leg.flight) is some(id)
+      and not bookings.is_full(timetable, timetable.flights[id], booking.tag)
+  })
 }
 
 // Whether all of the booking's flights would work, if no other bag took a place on them.
@@ -199,26 +216,4 @@ spec fn counts_places(timetable: Timetable, slots: [Booking?], now: Int, taken: 
     taken.booked_on(timetable, key)
       == slots.sum(slot => if is_current(slot, now) { places_booked(slot, key) } else { 0 })
   }
-}
-
-// No count can overflow, since `bookings` holds the count of all the bags on each flight.
-proof fn count_has_room(bookings: Bookings, now: Int, at: Int, booking: Booking, done: Int) {
-  require 0 <= at < bookings.slots.size and bookings.slots[at] == booking
-  require 0 <= done < booking.legs.size
-
-  spec key = booking.legs[done].flight
-  claim bookings.slots[..at].sum(slot => if is_current(slot, now) {
-    places_booked(slot, key)
-  } else {
-    0
-  }) + booking.legs[..done].count(leg => leg.flight == key) < 1 << 56
-
-  sum_le(
-    bookings.slots[..at],
-    slot => if is_current(slot, now) { places_booked(slot, key) } else { 0 },
-    slot => places_booked(slot, key),
-  )
-  prove booking.legs[..done].count(leg => leg.flight == key) < places_booked(booking, key)
-  sum_join(bookings.slots[..at], bookings.slots[at..], slot => places_booked(slot, key))
-  prove bookings.slots[at..].sum(slot => places_booked(slot, key)) >= places_booked(booking, key)
 }
