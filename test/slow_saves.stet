@@ -1,0 +1,124 @@
+// Runs the built server while strace slows each sync of its bookings. A scene can't show this,
+// since its slow disk holds up the timetable's feed too.
+import exec
+import io
+import net
+import settings
+import tasks
+
+const header = "flight,from,to,departs,arrives,max_bag_kg,status,bag_places\n"
+
+// `folder` has the server's files, and its scanners send to `port`.
+data Server { folder: Path, port: net.Port }
+
+fn traced(sync_time: Duration, command: List<Text>) -> exec.Command {
+  options = "-D -f -qq -o /dev/null --seccomp-bpf -e trace=fdatasync"
+  delay = "inject=fdatasync:delay_exit={sync_time.micros()}"
+  exec.any_program("strace", options.words().map(word => Text(word)) + ["-e", delay] + command)
+}
+
+fn can_trace() -> Bool {
+  :started(child) =
+    exec.start(traced(1ms, ["echo"]), exec.Start { output: :pipe }) else return false
+  Exec.stream(child, :output)?.next() is not none
+}
+
+fn with_server(
+  folder: Path,
+  sync_time: Duration,
+  airports: Str,
+  flights: Str,
+  scenario: fn(Server) fails io.Error,
+) {
+  io.make_folders(folder)
+  io.save("{folder}/airports.csv", airports)
+  io.save("{folder}/flights.csv", flights)
+  program = Env.get("PROGRAM") else panic("PROGRAM isn't set")
+  command = traced(sync_time, [
+    copy Str(program),
+    "--listen",
+    "127.0.0.1:0",
+    "--airports",
+    "{folder}/airports.csv",
+    "--flights",
+    "{folder}/flights.csv",
+    "--bookings",
+    "{folder}/bookings",
+  ])
+  :started(child) =
+    exec.start(command, exec.Start { output: :pipe }) else panic("the server didn't start")
+  line = Exec.stream(child, :output)?.next() else panic("the server didn't start")
+  port = line.trim().cut_last(':').1?.to_int() else panic("the server gave no port")
+  scenario(Server { folder, port: net.Port(port) })
+  if exec.stop(child, :term, 10s) is not :exited(0) { panic("the server didn't stop cleanly") }
+}
+
+fn Server.ask(self, request: Str) -> Text {
+  :ok(scanner) = Udp.connect("127.0.0.1", @port) else panic("there's no socket")
+  :sent = Udp.write(scanner, request) else panic("the request wasn't sent")
+  var bytes = List<u8>()
+  :ok(_, _) = tasks.limit_waits(20s, () => Udp.receive(scanner, edit bytes, 8_192))
+    else panic("there was no reply")
+  bytes.utf8_lossy()
+}
+
+fn pause(time: Duration) { _ = tasks.sleep(time) }
+
+// Renames both files into place, `gap` apart. Returns false if a busy machine took them further
+// apart than the 40 ms that NOTES.md allows, so that the server can't be blamed for mixing them.
+fn Server.update(self, airports: Str, flights: Str, gap: Duration) -> Bool {
+  io.save("{@folder}/airports.new", airports, durable: false)
+  io.save("{@folder}/flights.new", flights, durable: false)
+  began = Clock.monotonic()
+  io.rename("{@folder}/airports.new", "{@folder}/airports.csv", durable: false)
+  pause(gap)
+  io.rename("{@folder}/flights.new", "{@folder}/flights.csv", durable: false)
+  Clock.monotonic() - began <= 40ms
+}
+
+fn airports_with(handling: Int) -> Text {
+  "code,handling_minutes\nLHR,45\nJFK,{handling}\nSFO,30\n"
+}
+
+fn flights_with(number: Str, departs: Str, arrives: Str) -> Text {
+  first = "BA1,LHR,JFK,2040-05-01T08:00Z,2040-05-01T15:00Z,32,scheduled,\n"
+  "{header}{first}{number},JFK,SFO,2040-05-01T{departs}Z,2040-05-01T{arrives}Z,32,scheduled,\n"
+}
+
+// Each timetable has a route to SFO, but no later airports leave time for its connection. It's the
+// `offset` from the server's own checks that decides whether a sync comes at a bad time.
+fn book_between_two_updates(folder: Path, offset: Duration) {
+  with_server(folder, 250ms, airports_with(60), flights_with("AA1", "16:00", "22:00"), server => {
+    pause(500ms + offset)
+    (was_in_time, _, replies) = tasks.all(
+      () => {
+        _ = server.update(airports_with(90), flights_with("AA2", "16:30", "22:30"), 0ms)
+        pause(315ms)
+        server.update(airports_with(120), flights_with("AA3", "17:00", "23:00"), 30ms)
+      },
+      () => {
+        pause(80ms)
+        if not server.ask("BOOK a T1 20 LHR JFK").contains(" BA1 ") { panic("T1 wasn't booked") }
+      },
+      () => List.filled_by(70, _ => {
+        pause(50ms)
+        server.ask("ROUTE b 20 LHR SFO")
+      }),
+    )
+
+    if was_in_time and not replies.all(text => text.contains(" BA1 ") and text.contains(" AA")) {
+      panic("a bag got no route, though every timetable has one")
+    }
+
+    if not replies[replies.size - 1].contains(" AA3 ") { panic("the last update wasn't used") }
+  })
+}
+
+fn main() {
+  if not can_trace() {
+    skip_file = settings.path("SKIP_FILE") else panic("SKIP_FILE isn't set")
+    return io.save(skip_file, "strace can't be run here")
+  }
+
+  tasks.each_index(10, i => book_between_two_updates("case-{i}", 10ms * i))
+}
