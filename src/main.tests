@@ -1,5 +1,6 @@
 // These tests run the real main on a simulated network and clock.
 import file_details
+import random
 import server/scenarios {
   checkpoint, main_host, move_clock, read_file, reload_config, remove_file, wait, write_file,
   run_command, send_sigterm, udp_connect_to, write_bytes,
@@ -655,6 +656,38 @@ test "a write in place that has ended isn't held up by renames after it" {
     Burst { update: :rewrite_flights_in_place, pause_tenths: 10, seconds: 0 },
     Burst { update: :rename_flights, pause_tenths: 0, seconds: 0 },
   ])
+}
+
+// Makes updates about as fast as NOTES.md allows, while the machine keeps being frozen.
+fn update_while_frozen(count: Int, seed: Int, longest_freeze: Duration) {
+  var rng = random.new(seed), thaws_at = Clock.monotonic()
+  for number in 1..=count {
+    for step in 0..4 {
+      if Clock.monotonic() > thaws_at and rng.below(3) == 0 {
+        freeze = 1ms * (1 + rng.below(longest_freeze.ms()))
+        main_host().pause(freeze)
+        thaws_at = Clock.monotonic() + freeze
+      }
+
+      if step == 3 { rename_into_place("airports.csv", numbered_airports(number)) }
+      wait(if step == 3 { 33ms } else { 40ms + 1ms * rng.below(10) })
+    }
+
+    rename_into_place("flights.csv", numbered_flights(number))
+  }
+}
+
+test "however the server is held up, no reply mixes two timetables" {
+  set_time_limit(120s)
+  (seed, longest_freeze) = (each(0..8), each(40ms, 100ms, 250ms, 800ms))
+  with_server(() => {
+    reload_config([("airports.csv", numbered_airports(0)), ("flights.csv", numbered_flights(0))])
+    editions =
+      List.filled_by(101, n => Edition { since: Clock.monotonic(), airports: n, flights: n })
+    for heard in replies_during(() => update_while_frozen(100, seed, longest_freeze)) {
+      expect editions.any(edition => edition.gives(heard.text))
+    }
+  })
 }
 
 test "the server doesn't start on a bad timetable" {

@@ -5,6 +5,7 @@ import io
 import net
 import settings
 import tasks
+import time
 
 const header = "flight,from,to,departs,arrives,max_bag_kg,status,bag_places\n"
 
@@ -114,6 +115,59 @@ fn book_between_two_updates(folder: Path, offset: Duration) {
   })
 }
 
+// A reply gives away both files' numbers, in its deadline and its flight.
+fn numbered_files(number: Int) -> (Text, Text) {
+  flight = "F{number},JFK,SFO,2040-05-01T23:59Z,2040-05-02T06:00Z,32,scheduled,\n"
+  (airports_with(number), header + flight)
+}
+
+fn numbers_in(reply: Str) -> (Int, Int) {
+  [_, _, "SEND", _, _, deadline, "FLIGHT", flight, ..] =
+    reply.words().list() else panic("a bag got no route")
+  handling = (time.parse("2040-05-01T23:59:00Z") else panic("that's a time"))
+    - (time.parse(deadline.replace("Z", ":00Z")) else panic("a deadline isn't a time"))
+  (handling.seconds() / 60, flight.trim_prefix("F").to_int() else panic("a flight has no number"))
+}
+
+data Update { made_at: MonotonicTime, was_in_time: Bool }
+
+// A desk books without a pause, while updates come about five times a second. Every reply has to be
+// from one timetable, which is recent.
+fn book_through_a_busy_day(folder: Path, sync_time: Duration) {
+  (airports, flights) = numbered_files(0)
+  with_server(folder, sync_time, airports, flights, server => {
+    ends = Clock.monotonic() + 15s
+    var updates: List<Update> = [Update { made_at: Clock.monotonic(), was_in_time: true }]
+    (_, replies) = tasks.all(
+      () => while Clock.monotonic() < ends {
+        pause(130ms + 1ms * Random.below(100))
+        (next_airports, next_flights) = numbered_files(updates.size)
+        was_in_time = server.update(next_airports, next_flights, 30ms)
+        updates.push(Update { made_at: Clock.monotonic(), was_in_time })
+      },
+      () => {
+        var heard = List<(MonotonicTime, Text)>()
+        while Clock.monotonic() < ends {
+          heard.push((Clock.monotonic(), server.ask("BOOK {heard.size} T1 20 JFK SFO")))
+        }
+
+        heard
+      },
+    )
+
+    for (asked_at, reply) in replies {
+      (of_airports, of_flights) = numbers_in(reply)
+      if of_airports != of_flights and updates[of_airports].was_in_time {
+        panic("airports {of_airports} were used with flights {of_flights}")
+      }
+
+      if updates.get(of_flights + 1) is some(next) and asked_at - next.made_at > 3s {
+        panic("with syncs of {sync_time}, an update wasn't used within 3 s")
+      }
+    }
+  })
+}
+
 fn main() {
   if not can_trace() {
     skip_file = settings.path("SKIP_FILE") else panic("SKIP_FILE isn't set")
@@ -121,4 +175,5 @@ fn main() {
   }
 
   tasks.each_index(10, i => book_between_two_updates("case-{i}", 10ms * i))
+  _ = tasks.map([100, 125, 250, 400, 1500], ms => book_through_a_busy_day("day-{ms}", 1ms * ms))
 }
