@@ -22,9 +22,9 @@ None.
    the other file is bad or being written (limit A), a bad copy replaces it before it's picked up
    (B), the feed rewrites its old files (E), or there are more scans than the server can answer (G).
 8. The server never goes back to an older timetable than one that it has answered from, and no reply
-   mixes two. The exceptions are that half of an update may be used if SIGHUP or the start comes in
-   the middle of it (limit C), its renames are too far apart (D), or it's a write in place that
-   pauses or is abandoned (F).
+   mixes two, however long a save takes. The exceptions are that half of an update may be used if
+   SIGHUP or the start comes in the middle of it (limit C), its renames are too far apart (D), or
+   it's a write in place that pauses or is abandoned (F).
 9. A bag is never booked on a flight that's full for it, and it's booked on all of its route's
    flights or on none.
 10. A booking, a move or a release that has been answered survives a crash.
@@ -51,6 +51,8 @@ None.
   That's within 40 ms, or for large files 1 ms a megabyte, up to 140 ms. The pause between updates
   has to be three times as long as their renames take, and at least 100 ms. Or else the pair that
   was in place between the renames may be used as a timetable of its own.
+- If the whole server is frozen while updates keep coming, it waits to see a pause between two of
+  them, even if that makes the reload late.
 - If a timetable that the server has picked up is replaced while it settles, SIGHUP lets that reload
   end first, since the files that replaced it may be bad.
 - A bad timetable is logged once, and isn't read again until it changes or SIGHUP comes. A file that

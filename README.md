@@ -119,7 +119,7 @@ It's two CSV files in UTF-8, with the columns of those in example/. Other column
 
 To cancel a flight, change its status in a copy of the file and rename that over the old one. The same goes for the airports. Make each copy a new file, since writing to an old one can stop a reload that's still reading it.
 
-**Once a good timetable has been renamed into place, replies come from it or a later one within 3 seconds plus twice the time that a load takes,** however often more good ones follow. The server never goes back to an older one, and goes on answering while it reloads. NOTES.md names the exceptions, under rules 7 and 8.
+**Once a good timetable has been renamed into place, replies come from it or a later one within 3 seconds plus twice the time that a load takes,** however often more good ones follow. The server never goes back to an older one, and goes on answering while it reloads. Slow saves of the bookings don't hold up a reload. NOTES.md names the exceptions, under rules 7 and 8.
 
 - If any row is bad, the server logs the line and keeps the timetable that it's using. A good one that the bad one replaced within a few seconds may never have been read.
 - A file that's written in place is used once it has been left alone for a second. A writer that pauses for longer can have half a file used, so prefer a rename.
@@ -181,7 +181,7 @@ These are proved, whenever SIGHUP comes (the top of src/main.stet):
 
 - That bookings, with their fallbacks and moves, come back after a restart or a crash. The tests use kills, power cuts, full and failing disks, and bookings from the version before `MISSED`.
 - That the CSV files are read correctly.
-- That a reload comes within its time limit, notices a write, and doesn't pair the airports of one update with the flights of another. The tests try generated days of renames, file sizes, slow loads and SIGHUPs, and the built server on a real disk.
+- That a reload comes within its time limit, notices a write, and doesn't pair the airports of one update with the flights of another. The tests try generated days of renames, file sizes, slow loads, SIGHUPs and a frozen server, and the built server on a real disk. Where strace can be run, they also slow its saves by up to 1.5 s each.
 - That a good request isn't refused, that a bad one gets the right reason, and which minute a written time stands for.
 
 The tests also compare routes with a model that tries every chain, and play random days of bookings, moves and timetable changes against a plain model.

@@ -1,7 +1,7 @@
 // Keeps the bookings on disk, as a log of their changes.
 //
-// Nothing else runs while a change is saved. So no other request can take a place between a search
-// and its booking, and no reload can come between a search and its reply.
+// No other request runs while a change is saved, so none can take a place between a search and its
+// booking.
 import bytes
 import error
 import server/wal

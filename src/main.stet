@@ -28,7 +28,7 @@ claim never uses Udp except [Udp.listen, Udp.receive, Udp.close, handle_datagram
 claim never uses Books.save except [handle_datagram]
 
 // The timetable in use never goes back, since each load reads the files that were opened last.
-claim before load(files) { reload.were_opened_last(files) }
+claim before load(files) inside load_first, keep_reloading { reload.were_opened_last(files) }
 
 // Only what has just been loaded is put to use, and only if its files weren't written to meanwhile.
 claim before Current.set(next) inside reload.Watcher.take_up {
@@ -50,7 +50,7 @@ data Datagram { sender: net.Peer, bytes: List<u8> }
 
 // The timetable in use. A reload replaces all of it, and a request reads it just once, so a route
 // and its fallback never come from different timetables.
-shared port Current = Latest { get, set }
+locked port Current = Latest { get, set }
 
 type Latest { timetable: Frozen<Timetable> }
 
@@ -141,7 +141,7 @@ fn serve(socket: net.Socket) -> Bool {
   tasks.is_canceled()
 }
 
-// A long timetable is parsed on another thread, so that scanners are answered meanwhile.
+// A long timetable is parsed on another thread, so that signals are noticed meanwhile.
 fn load(files: reload.Snapshot) -> Frozen<Timetable> {
   claim never uses files except [reload.Snapshot.read_text]
 
@@ -151,14 +151,33 @@ fn load(files: reload.Snapshot) -> Frozen<Timetable> {
     else fail error.new(503, "the server is stopping")
 }
 
+fn load_first(paths: [Path]) -> (reload.Watcher, Frozen<Timetable>) {
+  watcher = reload.Watcher.new(paths)
+  timetable = load(watcher.latest)
+  (watcher, timetable)
+}
+
+// Takes the watcher to its own thread.
+locked port Handover = Handed { collect }
+
+type Handed { watcher: reload.Watcher? }
+
+fn Handed.collect(edit self) -> reload.Watcher? { @watcher.take() }
+
+// The watcher tells one update from the next by their timing. So it has a thread of its own, where
+// no save or search can hold it up.
+fn keep_reloading() {
+  var watcher = Handover.collect() else panic("only one thread reloads")
+  watcher.run(load, next => Current.set(next))
+}
+
 // The exit code is 2 for a bad option, timetable or folder of bookings, and 1 for any other
 // failure.
 fn main() -> u8 {
   options = cli.read<Options>("stray-bags") catch e { return cli.report(e) }
   _ = Reload.wait(-1)  // Until this is first called, SIGHUP ends the program.
   paths = [options.airports.path(), options.flights.path()]
-  var watcher = reload.Watcher.new(paths) catch e { return io.report(2, "stray-bags: {e}") }
-  timetable = load(watcher.latest) catch e { return io.report(2, "stray-bags: {e}") }
+  (watcher, timetable) = load_first(paths) catch e { return io.report(2, "stray-bags: {e}") }
   books = ledger.open(options.bookings?.path()) catch e {
     return io.report(2, "stray-bags: --bookings: {e}")
   }
@@ -167,9 +186,9 @@ fn main() -> u8 {
   socket = net.listen_udp(options.listen.host, options.listen.port)
   port = LocalPort.of_socket(socket) else return io.report(1, "stray-bags: the socket failed")
   Console.line("listening on {options.listen.line_with_port(port)}")
-  with Current = Latest { timetable }, Books = take books {
+  with Current = Latest { timetable }, Books = take books, Handover = Handed { watcher } {
     (_, _, was_told_to_stop) = tasks.race(
-      () => watcher.run(load, next => Current.set(next)),
+      () => cores.each(2, core => if core == 1 { keep_reloading() }),
       () => while tasks.sleep(1s) is :woke { Books.tend(current_minute()) },
       () => tasks.cancel_when(() => serve(socket), () => { _ = Signal.wait_for_term() }),
     )

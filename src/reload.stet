@@ -79,15 +79,19 @@ pub fn Snapshot.read_text(self, index: Size) -> Text {
 //
 // Updates may keep coming, so the files only have to stay for half of the time that's left. The
 // wait shrinks by at most half from one try to the next, so it fits the pause between two updates
-// before it fits the shorter one between their renames.
+// before it fits the shorter one between their renames. That only holds while the files are being
+// watched, so the tries start again if this was held up for long enough to miss that pause.
 fn open_between_updates(paths: [Path]) -> Snapshot {
   claim if succeeds { were_opened_last(result) }
 
   var next = open(paths)
-  deadline = next.opened_at + next.stay_for_size() * 2
+  var deadline = next.opened_at + next.stay_for_size() * 2
   while next.opened_at < deadline + min_stay * 2 {
-    if next.stays_for(max((deadline - next.opened_at) / 2, min_stay)) { break }
+    :changed(last_seen) = next.watch_for(max((deadline - next.opened_at) / 2, min_stay)) else break
     next = open(paths)
+    if next.opened_at - last_seen > next.stay_for_size() / 2 {
+      deadline = next.opened_at + next.stay_for_size() * 2
+    }
   }
 
   next
@@ -98,17 +102,22 @@ fn Snapshot.stay_for_size(self) -> Duration {
   min(min_stay + Duration.from_ms(extra_ms), max_stay)
 }
 
-// Waits until the files have been open for `time`, and returns false as soon as one changes. SIGHUP
-// cancels a check, and mustn't cut this wait short.
-fn Snapshot.stays_for(self, time: Duration) -> Bool {
+// `changed` has the last time at which the files were seen to be in place.
+type Stay = stayed | changed(MonotonicTime)
+
+// Waits until the files have been open for `time`, or one changes. SIGHUP cancels a check, and
+// mustn't cut this wait short.
+fn Snapshot.watch_for(self, time: Duration) -> Stay {
   tasks.uncanceled(forever, () => {
+    var last_seen = @opened_at
     while tasks.sleep(stay_check_interval) is :woke {
-      has_stayed = Clock.monotonic() - @opened_at >= time
-      if not @is_current() { return false }
-      if has_stayed { return true }
+      now = Clock.monotonic()
+      if not @is_current() { break }
+      if now - @opened_at >= time { return :stayed }
+      last_seen = now
     }
 
-    false
+    :changed(last_seen)
   })
 }
 

@@ -19,9 +19,8 @@ fn traced(sync_time: Duration, command: List<Text>) -> exec.Command {
 }
 
 fn can_trace() -> Bool {
-  :started(child) =
-    exec.start(traced(1ms, ["echo"]), exec.Start { output: :pipe }) else return false
-  Exec.stream(child, :output)?.next() is not none
+  :started(child) = exec.start(traced(1ms, ["true"])) else return false
+  exec.wait_for_end(child) is :exited(0)
 }
 
 fn with_server(
