@@ -1,7 +1,7 @@
 // These tests run the real main, with its bookings on a simulated disk.
 import server/scenarios {
   checkpoint, kill, move_clock, power_loss, read_file, reload_config, run_command, send_sigterm,
-  set_disk_fault, start, udp_connect_to, wait, write_bytes, write_file,
+  set_disk_fault, start, start_command, udp_connect_to, wait, write_bytes, write_file,
 }
 import tasks
 import ./main
@@ -574,7 +574,7 @@ test "whatever fails, a bag is on its route or its fallback, and a move that was
   })
 }
 
-// The rest are about retimed flights and repeated requests, which need only the flights to JFK.
+// The rest need only the flights to JFK.
 const jfk_flights: Text = five_flights.lines()[..4].join("\n")
 
 fn with_jfk_flights(scenario: fn()) {
@@ -751,5 +751,55 @@ test "copies of one BOOK that are sent at once all get one label, while a place 
 
     expect labels.all(label => label == labels[0])
     expect told("ROUTE m 20 LHR JFK").starts_with(early_to_jfk) == (labels[0] == by_ba3)
+  })
+}
+
+const misspelt_names: List<Text> = [
+  "Bag_Places", "bag-places", "bagplaces", " bag_places", "bag_places ",
+]
+
+fn without_starting(flights_csv: Str, files: [(Str, [u8])] = [], scenario: fn()) {
+  timetable_files: List<(Str, [u8])> = [("airports.csv", airports), ("flights.csv", flights_csv)]
+  scenarios.run(main.main, autostart: false, files: timetable_files + files, scenario)
+}
+
+test "the server doesn't start on a misspelt bag_places, and names the column" {
+  name = each(misspelt_names)
+  without_starting(jfk_flights.replace("bag_places", name), () => {
+    run = start_command(each(usual_options, booking_options))
+    wait(1s)
+    expect run.exit_code() == 2 and run.stderr().contains("\"{name}\"")
+  })
+}
+
+test "a reload with a misspelt bag_places is refused, so the limits stay" {
+  with_jfk_flights(() => {
+    (name, since) = (each(misspelt_names), checkpoint())
+    use_flights(jfk_flights.replace("bag_places", name))
+    expect told("BOOK a T1 20 LHR JFK").starts_with(early_to_jfk)
+    expect told("BOOK b T2 20 LHR JFK") == by_ba3
+    expect since.log_lines().any(line => line.contains("failed") and line.contains("\"{name}\""))
+  })
+}
+
+test "each load of flights with no bag_places logs a warning, if bookings are kept" {
+  are_kept = each(true, false)
+  unlimited = jfk_flights.replace("bag_places", "places")
+  without_starting(unlimited, () => {
+    since = checkpoint()
+    start((if are_kept { booking_options } else { usual_options }).words().map(word => Text(word)))
+    wait(1s)
+    udp_connect_to("scanner", 8090)
+    if are_kept {
+      for tag in ["T1", "T2"] {
+        expect told("BOOK a {tag} 20 LHR JFK").starts_with(early_to_jfk)
+      }
+    }
+
+    for (text, loads) in [(unlimited, 2), (jfk_flights, 2), (Text(unlimited.cut('\n').0), 3)] {
+      use_flights(text)
+      warnings = since.log_lines().count(line => line.contains("no column bag_places"))
+      expect warnings == if are_kept { loads } else { 0 }
+    }
   })
 }
