@@ -139,3 +139,41 @@ test "every flight is read as it's written, however a spreadsheet lays it out" (
   text = lines.map(cells => columns.map(column => copy cells[column]).join(",")).join(ending)
   expect parse(two_airports, mark + text).flights == flights.sorted_by(flight => flight.departs)
 }
+
+const separators: List<Text> = ["", "", "", "", " ", "-", "_", "\t", "\u{a0}", "\u{2013}"]
+
+// Writes the letters in either case, with spaces, dashes and underscores around them.
+fn spelling_of(letters: Str, edit rng: random.Rng) -> Text {
+  var name = copy separators[rng.below(separators.size)]
+  for letter in letters.chars {
+    name.add(if rng.below(3) == 0 { "{letter}".upper_ascii() } else { "{letter}" })
+    name.add(separators[rng.below(separators.size)])
+  }
+
+  name
+}
+
+test "a column that's meant to be bag_places is never ignored, wherever it is" (
+  seed: u32,
+  is_first: Bool,
+  has_right_one_too: Bool,
+  has_rows: Bool,
+) {
+  var rng = random.new(seed)
+  name = spelling_of("bagplaces", edit rng)
+  if name == "bag_places" { return }
+  other = if has_right_one_too { "bag_places" } else { "remarks" }
+  (first, last) = if is_first { (name[..], other) } else { (other, name[..]) }
+  rows = if has_rows { "1,{good_row.trim()},1" } else { "" }
+  expect parse(two_airports, "{first},{header.trim()},{last}\n{rows}") fails e
+    and "{e}".starts_with("--flights: line 1: ")
+    and "{e}".contains("{quoted_line(name)}")
+}
+
+test "any other column is still ignored, in either file" (seed: u32) {
+  var rng = random.new(seed)
+  name =
+    spelling_of(each("places", "bagplace", "bagplaces2", "maxbagplaces", "bag.places"), edit rng)
+  airports = "Bag_Places,code,handling_minutes\n1,LHR,45\n1,JFK,60\n"
+  expect parse(airports, "{name},{header}1,{good_row}").flights[0].bag_places is none
+}
