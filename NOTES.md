@@ -61,6 +61,8 @@ None.
 - A pipe is read only at the start. A reload that finds one is refused, and logged.
 - A file that has shrunk to less than half its size is used, with a warning in the log.
 - `bag_places` is written in digits alone, with no sign or spaces.
+- A misspelt `bag_places` is refused even beside a right one, and even without `--bookings`. Tabs,
+  no-break spaces and long dashes count as spaces and dashes there.
 - A request with several faults gets the first of these: `no-bookings`, `bad-request`, `bad-tag`,
   and then what `ROUTE` would say.
 - `ROUTE` has no tag, so every booking counts against it, even that of the bag being scanned.

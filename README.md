@@ -115,7 +115,7 @@ With 20,000 bookings and a year of 5,000 flights a day, a typical `ROUTE` or `BO
 
 ## The timetable
 
-It's two CSV files in UTF-8, with the columns of those in example/. Other columns are ignored, and rows may be in any order. Each flight has its dates, the heaviest bag that its aircraft takes, and a status of `scheduled` or `cancelled`. The column `bag_places` may be left out. It's how many stray bags the flight takes, as a whole number from 0, or empty for no limit.
+It's two CSV files in UTF-8, with the columns of those in example/. Other columns are ignored, and rows may be in any order. Each flight has its dates, the heaviest bag that its aircraft takes, and a status of `scheduled` or `cancelled`. The column `bag_places` may be left out. It's how many stray bags the flight takes, as a whole number from 0, or empty for no limit. With `--bookings`, each load of flights without that column logs a warning. Flights with a column whose name differs from `bag_places` only in case, spaces, dashes or underscores are refused like any bad timetable, and the message names it.
 
 To cancel a flight, change its status in a copy of the file and rename that over the old one. The same goes for the airports. Make each copy a new file, since writing to an old one can stop a reload that's still reading it.
 

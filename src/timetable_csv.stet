@@ -38,6 +38,22 @@ pub fn parse(airports_csv: Str, flights_csv: Str) -> Timetable fails settings.In
   Timetable.new(airports, flights)
 }
 
+pub fn has_places_column(flights_csv: Str) -> Bool {
+  rows = csv.named_reader(flights_csv, ',') catch _ { return false }
+  rows.names.has("bag_places")
+}
+
+// Whether the name differs from `bag_places` only in case, spaces, dashes or underscores.
+fn is_misspelt_places(name: Str) -> Bool {
+  var letters = ""
+  for c in name.chars {
+    is_dash = c is '-' | '\u{2010}'..='\u{2015}'
+    if not (c.is_space() or is_dash or c == '_') { letters.push_char(c.lower_ascii()) }
+  }
+
+  letters == "bagplaces" and name != "bag_places"
+}
+
 // Checks the header, which decoding wouldn't do for a file with no rows.
 fn reader_of<Row: csv.Csv>(text: Str) -> csv.Reader {
   rows = csv.named_reader(text, ',')
@@ -63,6 +79,11 @@ fn parse_airports(text: Str) -> Airports {
 fn parse_flights(text: Str, airports: Airports) -> List<Flight> {
   var flights = List<Flight>(), rows = reader_of<FlightRow>(text)
   var listed = Set<(Text, AirportId, Minute)>()
+
+  // If it were ignored like other columns, no flight would have a limit.
+  if rows.names.first_where(name => is_misspelt_places(name)) is some(name) {
+    fail BadRow { line: 1, reason: "column {quoted_line(name)} has to be spelt bag_places" }
+  }
 
   // This column is optional, and decoding is slower for a field whose column is missing.
   places_column = rows.names.find("bag_places")
