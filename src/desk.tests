@@ -803,3 +803,11 @@ test "each load of flights with no bag_places logs a warning, if bookings are ke
     }
   })
 }
+
+test "if --bookings names a file, the server says so and leaves it alone" {
+  without_starting(flights, [("keep/held.txt", "held")], () => {
+    ended = run_command("{usual_options} --bookings keep/held.txt")
+    expect ended.exit_code == 2 and read_file("keep/held.txt") == "held"
+    expect ended.stderr == "stray-bags: --bookings: keep/held.txt isn't a folder\n"
+  })
+}
