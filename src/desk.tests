@@ -1,7 +1,7 @@
 // These tests run the real main, with its bookings on a simulated disk.
 import server/scenarios {
-  checkpoint, kill, move_clock, power_loss, read_file, reload_config, run_command, send_sigterm,
-  set_disk_fault, start, start_command, udp_connect_to, wait, write_bytes, write_file,
+  DiskFault, checkpoint, kill, move_clock, power_loss, read_file, reload_config, run_command,
+  send_sigterm, set_disk_fault, start, start_command, udp_connect_to, wait, write_bytes, write_file,
 }
 import tasks
 import ./main
@@ -810,4 +810,37 @@ test "if --bookings names a file, the server says so and leaves it alone" {
     expect ended.exit_code == 2 and read_file("keep/held.txt") == "held"
     expect ended.stderr == "stray-bags: --bookings: keep/held.txt isn't a folder\n"
   })
+}
+
+test "whatever keeps the bookings from being opened, the message blames the path that was given" {
+  (path, obstacles) = each<(Str, Str)>(
+    ("keep/it", "keep/it"),
+    ("keep/it/", "keep/it"),
+    ("keep/it/below", "keep/it"),
+    ("keep/it", "keep/it/bookings.0 keep/it/bookings.1"),
+    ("keep/it", "keep/it/bookings.0/other"),
+    ("keep/it", "keep/it/bookings.1/other"),
+  )
+  files = obstacles.words().map(name => (name, "something else".bytes))
+  without_starting(flights, files, () => expect_blamed(path))
+}
+
+test "the path is blamed too if the disk fails, or another server has the bookings" {
+  without_starting(flights, () => {
+    if each<DiskFault?>(:full, :error, none) is some(fault) {
+      set_disk_fault(fault, checks_next_run: false)
+    } else {
+      _ = start_command("{usual_options.replace("8090", "8091")} --bookings keep/it")
+      wait(1s)
+    }
+
+    expect_blamed("keep/it")
+  })
+}
+
+fn expect_blamed(path: Str) {
+  ended = run_command("{usual_options} --bookings {path}")
+  message = ended.stderr.lines().last() else ""
+  expect ended.exit_code == 2 and message.starts_with("stray-bags: --bookings: {path} ")
+  expect not message.contains("\"bookings\"")
 }
