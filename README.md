@@ -104,7 +104,7 @@ A reply lists at most 30 bags, and then `MORE` if others remain. Send the last t
 
 ### Where they're kept
 
-`--bookings PATH` names a folder, which is made if it's missing. Without it, `BOOK`, `MISSED`, `RELEASE` and `STRANDED` get `ERROR no-bookings`. Only one server can use a folder at a time. Stop the server before you move or restore it.
+`--bookings PATH` names a folder, which is made if it's missing. If it can't be used, the server exits with 2, and gives that path and the reason. Without it, `BOOK`, `MISSED`, `RELEASE` and `STRANDED` get `ERROR no-bookings`. Only one server can use a folder at a time. Stop the server before you move or restore it.
 
 - A change is on disk before it's answered, and other requests wait while it's saved.
 - A change that can't be saved, as on a full disk, gets `ERROR not-saved`. If the disk fails so that a restart might still find the change, there's no reply, so send it again.

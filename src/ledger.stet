@@ -4,6 +4,7 @@
 // booking.
 import bytes
 import error
+import io
 import server/wal
 import ./booking { Change }
 import ./bookings { Bookings }
@@ -12,6 +13,8 @@ import ./minute { Minute }
 // `log` is none if the server keeps no bookings. `saved` never has a change that isn't on disk.
 pub type Ledger { log: wal.BlockingLog?, saved: Frozen<Bookings> }
 
+pub data Unopened { folder: Path, reason: LogLine }
+
 // Makes the folder if it's missing. If what's there can't be read, this fails and changes nothing.
 pub fn open(folder: Path?) -> Ledger {
   var saved = Bookings.new()
@@ -19,9 +22,21 @@ pub fn open(folder: Path?) -> Ledger {
   log = wal.open_blocking(path, "bookings", record => {
     saved.apply(bytes.try_decode<Change>(record) else return false)
     true
-  })
+  }) catch e {
+    fail Unopened { folder: path, reason: reason_for(path, e) }
+  }
 
   Ledger { log, saved: Frozen.of(saved) }
+}
+
+// This leaves out the file that the error names, which may be just the log's name.
+fn reason_for(folder: Path, e: error.Error) -> LogLine {
+  found = io.stat(folder) catch _ { none }
+  if found is some(stat) and stat.kind is not :folder {
+    "isn't a folder"
+  } else {
+    "can't be used: {e.reason}"
+  }
 }
 
 // Drop the result before the next change, or that will have to copy all the bookings.

@@ -188,7 +188,7 @@ fn main() -> u8 {
   }
 
   books = ledger.open(options.bookings?.path()) catch e {
-    return io.report(2, "stray-bags: --bookings: {e}")
+    return io.report(2, "stray-bags: --bookings: {e.folder} {e.reason}")
   }
 
   _serving = serving.begin()
