@@ -62,23 +62,10 @@ proof fn all_times_count(
       prove every leg in booking.legs {
         may_be_retimed(timetable, leg.flight, flight) == is_from(timetable, leg, flight, times)
       } by {
-        prove places_booked(slot, leg.flight) > 0
         prove slots.sum(other => places_booked(other, leg.flight)) > 0
       }
-
-      count_same(
-        booking.legs,
-        leg => may_be_retimed(timetable, leg.flight, flight),
-        leg => is_from(timetable, leg, flight, times),
-      )
     }
   }
-
-  sum_same(
-    slots,
-    slot => places_retimed(timetable, slot, flight),
-    slot => places_from(timetable, slot, flight, times),
-  )
 }
 
 proof fn times_add_up(

@@ -19,8 +19,6 @@ proof fn count_has_room(bookings: Bookings, now: Int, at: Int, booking: Booking,
     slot => places_booked(slot, key),
   )
   prove booking.legs[..done].count(leg => leg.flight == key) < places_booked(booking, key)
-  sum_join(bookings.slots[..at], bookings.slots[at..], slot => places_booked(slot, key))
-  prove bookings.slots[at..].sum(slot => places_booked(slot, key)) >= places_booked(booking, key)
 }
 
 // Earlier bookings can only strand a bag by filling one of its flights.
@@ -70,9 +68,4 @@ proof fn earlier_bags_are_others(
     slot => if is_current(slot, now) { places_held(timetable, slot, key) } else { 0 },
     slot => if slot?.tag == booking.tag { 0 } else { places_held(timetable, slot, key) },
   )
-  sum_join(bookings.slots[..at], bookings.slots[at..], slot => if slot?.tag == booking.tag {
-    0
-  } else {
-    places_held(timetable, slot, key)
-  })
 }
