@@ -9,6 +9,7 @@ import time
 const airport_count = 300
 const flights_per_day = 5_000
 const booking_count = 20_000
+const max_datagram_size = 65_507
 const typical_limit = 50ms
 
 fn airports() -> Text {
@@ -18,9 +19,7 @@ fn airports() -> Text {
   text
 }
 
-// The flights begin in two days, so this doesn't depend on the date or the time.
-fn flights() -> Text {
-  start = time.date(Clock.now()).start_of_day() + 48h
+fn flights(start: Moment) -> Text {
   times = List.filled_by(366 * 1440, minutes => time.format(start + 1m * minutes))
   var text = "flight,from,to,departs,arrives,max_bag_kg,status,bag_places\n"
   for day in 0..365 {
@@ -84,6 +83,8 @@ fn journey_of(bag: Int) -> Text {
   "20 A{from} A{(from + 1 + bag * 7 % 293) % airport_count}"
 }
 
+fn booking_of(bag: Int) -> Text { "BOOK a {tag_of(bag)} {journey_of(bag)}" }
+
 // Each flight is written as STRANDED names it.
 fn flights_in(lines: Str) -> List<Text> {
   lines.lines().filter_map(line => {
@@ -95,8 +96,7 @@ fn flights_in(lines: Str) -> List<Text> {
 // Returns the bags on each flight, in their turn for a place, and the reply for each bag.
 fn book_every_bag(scanner: net.Socket) -> (Map<Text, List<Int>>, List<Text>) {
   var bags_on = Map<Text, List<Int>>()
-  requests = List.filled_by(booking_count, bag => "BOOK a {tag_of(bag)} {journey_of(bag)}")
-  labels = ask_all(scanner, requests)
+  labels = ask_all(scanner, List.filled_by(booking_count, bag => booking_of(bag)))
   for bag, reply in labels {
     if not reply.starts_with("REPLY a\nSEND ") { panic("a bag got no route") }
     for flight in flights_in(reply.cut_text("FALLBACK").0) {
@@ -139,7 +139,7 @@ fn move_some_bags(scanner: net.Socket, labels: [Text], edit bags_on: Map<Text, L
 fn check_stranded_bags(scanner: net.Socket, timetable: Str, bags_on: Map<Text, List<Int>>) {
   io.save("flights.csv", timetable.replace("scheduled,5", "scheduled,4"), durable: false)
   for _ in 0..400 {
-    if ask(scanner, "STRANDED a").contains("\nBAG ") { break }
+    if ask(scanner, "STRANDED a").contains(" no-room\n") { break }
     _ = tasks.sleep(100ms)
   }
 
@@ -159,15 +159,59 @@ fn check_stranded_bags(scanner: net.Socket, timetable: Str, bags_on: Map<Text, L
   }
 }
 
+// A bag that's no longer on its label's flights has been moved.
+fn resend_every_booking(scanner: net.Socket, labels: [Text], bags_on: Map<Text, List<Int>>) {
+  for bag, reply in ask_all(scanner, List.filled_by(booking_count, bag => booking_of(bag))) {
+    is_moved = not bags_on[flights_in(labels[bag])[0]].has(bag)
+    if reply != if is_moved { "REPLY a\nERROR scan-again\nEND\n" } else { labels[bag][..] } {
+      panic("a BOOK that was sent again got the wrong reply")
+    }
+  }
+}
+
+// The bag is booked to its first stop, and the rest fill the datagram.
+fn largest_booking(start: Moment) -> Text {
+  var request = "BOOK a LARGE 20 A0", leaves = start + 240h
+  while request.size < max_datagram_size - 40 {
+    request.add(" A1@{time.format(leaves)}")
+    leaves += 1m
+  }
+
+  request.pad_end(max_datagram_size)
+}
+
+// Delays every flight, which frees none of their places, so the routes keep their flight numbers.
+fn check_delay(scanner: net.Socket, start: Moment, routes: [Text], before: [Text]) {
+  io.save("flights.csv", flights(start + 5m), durable: false)
+  for _ in 0..400 {
+    if ask(scanner, "STRANDED a").contains(" gone\n") { break }
+    _ = tasks.sleep(100ms)
+  }
+
+  lists = ask_all(scanner, List.filled(20, "STRANDED a"))
+  if lists.any(reply => reply.count(" gone\n") != 30) { panic("the delay didn't strand the bags") }
+  for i, reply in ask_all(scanner, routes) {
+    if numbers_in(reply) != numbers_in(before[i]) {
+      panic("the delay changed which flights are full")
+    }
+  }
+}
+
+fn numbers_in(reply: Str) -> List<Text> { flights_in(reply).map(name => Text(name.cut(' ').0)) }
+
 fn main() {
   port = settings.port("PORT") else panic("PORT isn't set")
-  timetable = flights()
+
+  // The flights begin in two days, so this doesn't depend on the date or the time.
+  start = time.date(Clock.now()).start_of_day() + 48h
+  timetable = flights(start)
   io.save("airports.csv", airports())
   io.save("flights.csv", timetable, durable: false)
   first_server = start_server(port)
   :ok(scanner) = Udp.connect("127.0.0.1", port) else panic("there's no socket")
   var (bags_on, labels) = book_every_bag(scanner)
   move_some_bags(scanner, labels, edit bags_on)
+  large_label = ask(scanner, largest_booking(start))
   routes = List.filled_by(200, bag => "ROUTE a {journey_of(bag)}")
   before_crash = ask_all(scanner, routes)
   _ = exec.stop(first_server, :kill, 10s)
@@ -176,6 +220,13 @@ fn main() {
   if ask_all(scanner, routes) != before_crash { panic("the crash changed which flights are full") }
   lists = ask_all(scanner, List.filled(20, "STRANDED a"))
   if lists.any(reply => reply != "REPLY a\nEND\n") { panic("a good booking is listed") }
+  resend_every_booking(scanner, labels, bags_on)
+  if not large_label.contains("\nFLIGHT ") or ask(scanner, largest_booking(start)) != large_label {
+    panic("the largest BOOK didn't keep its label")
+  }
+
+  check_delay(scanner, start, routes, before_crash)
+  _ = ask(scanner, "RELEASE a LARGE")
   check_stranded_bags(scanner, timetable, bags_on)
   if exec.stop(server, :term, 10s) is not :exited(0) { panic("the server didn't stop cleanly") }
 }
