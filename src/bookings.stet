@@ -104,6 +104,8 @@ pub fn Bookings.is_full(self, timetable: Timetable, flight: Flight, tag: Tag?) -
 
   limit = flight.bag_places else return false
   key = timetable.key_of(flight)
+
+  // It's full if bags from retimed flights take whatever its own bookings leave.
   free = limit + @own_places(timetable, key, tag) - @taken.booked_on(key)
   @taken.has_retimed(timetable, key, free)
 }

@@ -75,12 +75,7 @@ pub fn Places.has_retimed(self, timetable: Timetable, flight: FlightKey, wanted:
     if departs == flight.departs { continue }
     booked = FlightKey { ..flight, departs }
     if is_retimed(timetable, booked, flight) { missing -= @booked_on(booked) }
-    prove every time in times[at + 1..] { @retimed_from(timetable, flight, time) >= 0 }
-    prove times[at + 1..].sum(time => @retimed_from(timetable, flight, time)) >= 0
-    prove missing >= wanted - times.sum(time => @retimed_from(timetable, flight, time)) by {
-      sum_join(times[..at + 1], times[at + 1..], time => @retimed_from(timetable, flight, time))
-    }
-
+    proof later_times_only_add(self, timetable, flight, times, at + 1)
     if missing <= 0 { return true }
   }
 
