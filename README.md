@@ -54,7 +54,7 @@ The bag goes to the first stop that it can reach before its owner leaves, and la
 
 ## Bookings
 
-`ROUTE` books nothing. `BOOK` gets the same reply, and books the bag with that tag on every flight of the route, but not of the fallback. That replaces the tag's earlier booking. `HOLD` and `NO-ROUTE` leave the tag with no booking.
+`ROUTE` books nothing. A new `BOOK` gets the same reply, and books the bag with that tag on every flight of the route, but not of the fallback. That replaces the tag's earlier booking. `HOLD` and `NO-ROUTE` leave the tag with no booking.
 
 **A `BOOK` with the same id and words as the one that made the tag's booking changes nothing,** even after a restart. It gets the first reply again, even if a quicker route has opened or the fallback has failed since. But if the bag has been moved, is stranded or is past its deadline, it gets `ERROR scan-again`, and the desk uses a new id. Any other `BOOK` is a new one. That includes a repeat of one that got `HOLD` or `NO-ROUTE`, and any for a booking that was made by a version that had no `scan-again`.
 
@@ -111,7 +111,7 @@ A reply lists at most 30 bags, and then `MORE` if others remain. Send the last t
 - If what's there can't be read, the server exits with 2 and leaves it alone. A change that a crash cut short is dropped. Damage to just the last change, or a file that has lost its end, looks the same and isn't refused.
 - A version that had no `scan-again` can't read the folder once this one has booked a bag. So copy it before you upgrade, if you may need to go back.
 
-With 20,000 bookings and a year of 5,000 flights a day, a typical `ROUTE` or `BOOK` took 1 to 5 ms, on a disk that syncs in 0.1 ms, and `STRANDED` took 15 to 30 ms. `MISSED` took under 1 ms, but one that's sent again for an overbooked flight does the work of a `STRANDED`.
+With 20,000 bookings and a year of 5,000 flights a day, a typical `ROUTE` or `BOOK` took 1 to 5 ms, on a disk that syncs in 0.1 ms, and `STRANDED` took 15 to 30 ms. `MISSED` took under 1 ms, and so did a `BOOK` that was sent again. But either one that's sent again for an overbooked flight does the work of a `STRANDED`.
 
 ## The timetable
 
@@ -134,7 +134,7 @@ The proofs are about the timetable and the bookings that the server has in memor
 
 ### Routes
 
-These are proved of every route that `ROUTE` or `BOOK` gives, for any timetable, bookings and bag (src/routing.stet and src/rules.stet):
+These are proved of every route that `ROUTE` or a new `BOOK` gives, for any timetable, bookings and bag (src/routing.stet and src/rules.stet):
 
 - Each flight leaves from where the bag is, at least that airport's handling time after it got there.
 - The flights go all the way to one of the owner's stops, and the bag is there before the owner leaves.
@@ -150,22 +150,23 @@ These are proved (src/main.stet, src/desk.stet, src/request.stet and src/wording
 
 - Working out a reply always ends and never panics, whatever the datagram holds.
 - A bag is read with the tag, the weight, the location and all the stops that its request gives, in order. A stop with a time is never taken for one where the owner stays. The time of the scan is the server's clock, rounded up.
-- A reply to `ROUTE` or `BOOK` has the whole route and the whole fallback, written as the protocol says. If they don't fit, it's `ERROR route-too-long`, with no flights at all.
+- A reply to `ROUTE` or a new `BOOK` has the whole route and the whole fallback, written as the protocol says. If they don't fit, it's `ERROR route-too-long`, with no flights at all.
 - `MISSED` repeats the lines that `BOOK` gave for the fallback, or is refused. The replies to `RELEASE` and `STRANDED` are written as the protocol says.
-- A request gets one `ERROR` line if its bag or tag can't be read, it needs bookings where none are kept, or the disk refuses its change.
+- A request gets one `ERROR` line if its bag or tag can't be read (unless it's a `BOOK` that's sent again), it needs bookings where none are kept, or the disk refuses its change.
 - Every reply has at most 8,192 bytes, ends with the `END` line, and is worked out from just one load of the timetable.
 - Each request that the server takes in gets one reply, sent to the scanner that asked, unless it's unknown whether its change was saved. Nothing else is ever sent.
 
 ### Booking, moving and listing bags
 
-These are proved (src/bookings.stet, src/missed.stet, src/stranded.stet and src/ledger.stet, and the rules in src/wording.stet, src/missed_rules.stet and src/stranded_rules.stet):
+These are proved (src/desk.stet, src/bookings.stet, src/missed.stet, src/stranded.stet and src/ledger.stet, and the rules in src/rules.stet, src/wording.stet, src/resent_rules.stet, src/missed_rules.stet and src/stranded_rules.stet):
 
-- `BOOK` books the bag on all of its route's flights and no others, in one change. `HOLD`, `NO-ROUTE` and `RELEASE` leave it with no booking.
+- A new `BOOK` books the bag on all of its route's flights and no others, in one change. `HOLD`, `NO-ROUTE` and `RELEASE` leave it with no booking.
+- A `BOOK` that's sent again never changes the booking that it made, whatever has happened to the timetable or the other bags. It gets exactly its first reply, or `scan-again` just when the bag has been moved, is stranded or is past its deadline.
 - `MISSED` books the bag on just the flights of its printed fallback, and frees its other places, in one change. The fallback's deadline and stop become the bag's. If it has already been moved, nothing changes.
 - `MISSED` gets `no-fallback` in just the cases that are listed under "Bookings" above.
 - `MISSED` never sends a bag on a flight that's gone, cancelled or can't take its weight, that it has too little time to catch, or that lands after its owner leaves. It never moves one onto a flight that's full for it.
 - No other reply changes anything, and no other bag's booking is touched.
-- The places that count against a bag are exactly those of other bags' bookings. No other request can take one between a bag's search and its booking.
+- The places that count against a bag are exactly those of other bags' bookings, including those on a flight that's been retimed by up to six hours. No other request can take one between a bag's search and its booking.
 - A change is confirmed only after it has been reported saved to disk.
 - `STRANDED` lists every booking that hasn't ended and has a flight that fails, and no other, with the first such flight and its first reason. They're in order, up to 30 after the given tag, with `MORE` just when some are left out.
 - Clearing old bookings from memory drops only those that have ended, and the rest keep their turn for a place.
@@ -179,9 +180,10 @@ These are proved, whenever SIGHUP comes (the top of src/main.stet):
 
 ### Only tested
 
-- That bookings, with their fallbacks and moves, come back after a restart or a crash. The tests use kills, power cuts, full and failing disks, and bookings from the version before `MISSED`.
-- That the CSV files are read correctly.
+- That bookings, with their fallbacks, moves and first replies, come back after a restart or a crash. The tests use kills, power cuts, full and failing disks, and bookings from the versions before `MISSED` and `scan-again`.
+- That the CSV files are read correctly, and a misspelt or missing `bag_places` is reported.
+- That the message for bookings that can't be opened gives the right path.
 - That a reload comes within its time limit, notices a write, and doesn't pair the airports of one update with the flights of another. The tests try generated days of renames, file sizes, slow loads, SIGHUPs and a frozen server, and the built server on a real disk. Where strace can be run, they also slow its saves by up to 1.5 s each.
 - That a good request isn't refused, that a bad one gets the right reason, and which minute a written time stands for.
 
-The tests also compare routes with a model that tries every chain, and play random days of bookings, moves and timetable changes against a plain model.
+The tests also compare routes with a model that tries every chain, and play random days of bookings, repeats, moves and timetable changes against a plain model.
