@@ -126,7 +126,7 @@ To cancel a flight, change its status in a copy of the file and rename that over
 - To change both files, write both copies first, and then rename one straight after the other. The server tells one update from the next by their timing, and NOTES.md gives the limits.
 - SIGHUP loads the files as they are, as soon as any reload that's under way has ended. It doesn't wait for a write in place to end, or for a second rename, unless that comes straight after the first. But if the files change again before its turn comes, they're taken up in the usual way.
 
-With a year of 5,000 flights a day, it loads in about 2 s, so the limit is about 7 s, or more on a machine that's too busy to load that fast. It takes up to 750 MB while it reloads. A typical reply then took 1 ms, and one that had to search the whole year took 0.1 s.
+With a year of 5,000 flights a day, it loads in about 2 s, so the limit is about 7 s, or more on a machine that's too busy to load that fast. It takes up to 750 MB while it reloads, or 830 MB with 20,000 bookings. A typical reply then took 1 ms, and one that had to search the whole year took 0.1 s.
 
 ## What's proved, and what's tested
 
