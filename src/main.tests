@@ -3,50 +3,18 @@ import file_details
 import random
 import server/scenarios {
   checkpoint, main_host, move_clock, read_file, reload_config, remove_file, wait, write_file,
-  run_command, send_sigterm, udp_connect_to, write_bytes,
+  run_command, send_sigterm,
 }
 import ./bookings { Bookings }
+import ./scenes/setup {
+  ask, connect, minute_of, set_clock, with_server, without_bookings, without_starting,
+}
+import ./scenes/timetables { airports, plain_flights }
 
 with scenarios
 
-const airports = "code,handling_minutes\nLHR,45\nJFK,60\nSFO,30\n"
-
-const flights = """
-  flight,from,to,departs,arrives,max_bag_kg,status
-  BA1,LHR,JFK,2040-05-01T08:00Z,2040-05-01T15:00Z,32,scheduled
-  BA3,LHR,JFK,2040-05-01T10:00Z,2040-05-01T17:00Z,32,scheduled
-  AA5,JFK,SFO,2040-05-01T16:00Z,2040-05-01T22:00Z,23,scheduled
-  AA7,JFK,SFO,2040-05-01T18:00Z,2040-05-02T00:00Z,32,scheduled
-  """
-
-// Sets the clock to half a minute before a time on 1 May 2040, which the server rounds up to it.
-fn set_clock(time: Str) {
-  wanted = minute.parse("2040-05-01T{time}Z") else panic("that's a time")
-  move_clock(Moment.from_seconds(wanted * 60 - 30) - Clock.now())
-}
-
-fn with_server(scenario: fn()) {
-  scenarios.run(
-    main,
-    settings: [
-      "--listen", "127.0.0.1:8090", "--airports", "airports.csv", "--flights", "flights.csv",
-    ],
-    files: [("airports.csv", airports), ("flights.csv", flights)],
-    () => {
-      set_clock("06:00")
-      udp_connect_to("scanner", 8090)
-      scenario()
-    },
-  )
-}
-
-// Returns the reply, which is empty if there's none within a second.
-fn ask(datagram: Str, scanner: Str = "scanner") -> Text {
-  write_bytes(scanner, datagram, 1s).bytes().utf8_lossy()
-}
-
 test "a scanner is told the flights, the loading deadline and a fallback" {
-  with_server(() => {
+  with_server(plain_flights, without_bookings, () => {
     expect ask("ROUTE a 23 LHR SFO") == """
       REPLY a
       SEND SFO LOAD-BY 2040-05-01T07:15Z
@@ -62,7 +30,7 @@ test "a scanner is told the flights, the loading deadline and a fallback" {
 }
 
 test "if the next flight is too late, the fallback is a later stop, a hold or nothing" {
-  with_server(() => {
+  with_server(plain_flights, without_bookings, () => {
     visit = "ROUTE a 20 LHR JFK@2040-05-01T16:00Z"
     expect ask("{visit} SFO").starts_with("REPLY a\nSEND JFK ")
     expect ask("{visit} SFO").contains("\nFALLBACK SEND SFO ")
@@ -72,21 +40,21 @@ test "if the next flight is too late, the fallback is a later stop, a hold or no
 }
 
 test "a heavy bag waits for an aircraft that can take it" {
-  with_server(() => {
+  with_server(plain_flights, without_bookings, () => {
     expect ask("ROUTE a 23.1 LHR SFO").contains("FLIGHT AA7 ")
     expect ask("ROUTE b 32.1 LHR SFO") == "REPLY b\nNO-ROUTE\nEND\n"
   })
 }
 
 test "a bag isn't sent part of the way to an owner whom it can't catch" {
-  with_server(() => {
+  with_server(plain_flights, without_bookings, () => {
     expect ask("ROUTE a 20 LHR SFO@2040-05-01T21:00Z") == "REPLY a\nNO-ROUTE\nEND\n"
   })
 }
 
 test "a flight isn't offered once its deadline has passed, even by seconds" {
-  with_server(() => {
-    set_clock("07:15")
+  with_server(plain_flights, without_bookings, () => {
+    set_clock("2040-05-01T07:15Z", -30s)
     expect ask("ROUTE a 20 LHR JFK").contains("FLIGHT BA1 ")
     move_clock(31s)
     expect not ask("ROUTE b 20 LHR JFK").contains("FLIGHT BA1 ")
@@ -94,9 +62,9 @@ test "a flight isn't offered once its deadline has passed, even by seconds" {
 }
 
 test "scanners that ask at once each get their own reply" {
-  with_server(() => {
+  with_server(plain_flights, without_bookings, () => {
     stops = ["LHR", "JFK", "SFO"]
-    for stop in stops { udp_connect_to(stop, 8090) }
+    for stop in stops { connect(stop) }
 
     expected = stops.map(stop => ask("ROUTE {stop} 20 LHR {stop}"))
     replies = simulate(only: [], () => {
@@ -108,15 +76,16 @@ test "scanners that ask at once each get their own reply" {
 }
 
 test "a bag is held where its owner is, until they leave" {
-  with_server(() => {
+  with_server(plain_flights, without_bookings, () => {
+    set_clock("2040-05-01T06:00Z", -30s)
     expect ask("ROUTE a 20 LHR LHR@2040-05-01T06:01Z") == "REPLY a\nHOLD LHR\nEND\n"
-    set_clock("06:01")
+    set_clock("2040-05-01T06:01Z", -30s)
     expect ask("ROUTE b 20 LHR LHR@2040-05-01T06:01Z") == "REPLY b\nNO-ROUTE\nEND\n"
   })
 }
 
 test "a bad request is told what's wrong with it" {
-  with_server(() => {
+  with_server(plain_flights, without_bookings, () => {
     for (fields, reason) in [
       ("20 LHR", "bad-request"),
       ("heavy LHR JFK", "bad-weight"),
@@ -131,7 +100,7 @@ test "a bad request is told what's wrong with it" {
 }
 
 test "a datagram that isn't a request gets no reply" {
-  with_server(() => {
+  with_server(plain_flights, without_bookings, () => {
     expect ask("REPLY a\nERROR bad-request\nEND\n") == ""
     expect ask("\0") == ""
     expect ask("ROUTE a 20 LHR LHR") == "REPLY a\nHOLD LHR\nEND\n"
@@ -149,14 +118,16 @@ test "whatever bytes replace part of a request, the reply is whole" (
   end = min(start + size % 8, good.size)
   datagram = concat([good[..start], noise, good[end..]])
   asked = request.parse(datagram) else panic("it's a request")
-  text = desk.answer(timetable_csv.parse(airports, flights), Bookings.new(), true, asked, now).text
+  text =
+    desk.answer(timetable_csv.parse(airports, plain_flights), Bookings.new(), true, asked, now).text
   expect text.starts_with("REPLY a\n") and text.ends_with("\nEND\n")
 }
 
-const first_flight_cancelled: Text = flights.replace("15:00Z,32,scheduled", "15:00Z,32,cancelled")
+const first_flight_cancelled: Text =
+  plain_flights.replace("15:00Z,32,scheduled", "15:00Z,32,cancelled")
 
 test "a cancellation is taken up while the server runs" {
-  with_server(() => {
+  with_server(plain_flights, without_bookings, () => {
     expect ask("ROUTE a 20 LHR JFK").contains("FLIGHT BA1 ")
     write_file("flights.csv", first_flight_cancelled)
     wait(3s)
@@ -166,7 +137,7 @@ test "a cancellation is taken up while the server runs" {
 }
 
 test "a bad edit leaves the last good timetable in use, until it's mended" {
-  with_server(() => {
+  with_server(plain_flights, without_bookings, () => {
     before = ask("ROUTE a 20 LHR SFO")
     reload_config([("flights.csv", "{first_flight_cancelled}\nBA9,LHR")])
     wait(3s)
@@ -177,9 +148,9 @@ test "a bad edit leaves the last good timetable in use, until it's mended" {
 }
 
 test "scanners that ask during a reload get the old answer or the new one, and never a mix" {
-  with_server(() => {
+  with_server(plain_flights, without_bookings, () => {
     question = "ROUTE a 20 LHR SFO"
-    for i in 0..3 { udp_connect_to("scanner-{i}", 8090) }
+    for i in 0..3 { connect("scanner-{i}") }
 
     before = ask(question)
     (replies, _) = simulate(
@@ -215,7 +186,7 @@ const on_second_flight = """
   """
 
 const reload_limit = 3s  // A load takes no time in a scene.
-const flights_header: Text = flights.cut('\n').0
+const flights_header: Text = plain_flights.cut('\n').0
 
 fn june_flight(number: Int) -> Text {
   "\nX{number},SFO,JFK,2040-06-01T08:00Z,2040-06-01T14:00Z,32,scheduled"
@@ -280,7 +251,7 @@ fn keep_renaming(path: Path, contents: Str, every: Duration) {
 }
 
 test "a cancellation shows while copies of the flights keep coming" {
-  with_server(() => {
+  with_server(plain_flights, without_bookings, () => {
     expect_change(on_first_flight, on_second_flight, () => {
       keep_renaming("flights.csv", first_flight_cancelled, 1s)
     })
@@ -288,7 +259,7 @@ test "a cancellation shows while copies of the flights keep coming" {
 }
 
 test "a cancellation shows while different flights come five times a second" {
-  with_server(() => {
+  with_server(plain_flights, without_bookings, () => {
     expect_change(on_first_flight, on_second_flight, () => {
       repeat_for(10s, 200ms, turn => {
         rename_into_place("flights.csv", first_flight_cancelled + june_flight(turn))
@@ -298,7 +269,7 @@ test "a cancellation shows while different flights come five times a second" {
 }
 
 test "a new handling time shows while copies of the airports keep coming" {
-  with_server(() => {
+  with_server(plain_flights, without_bookings, () => {
     expect_change(on_first_flight, on_first_flight.replace(":15Z", ":10Z"), () => {
       keep_renaming("airports.csv", airports.replace("LHR,45", "LHR,50"), 500ms)
     })
@@ -306,18 +277,21 @@ test "a new handling time shows while copies of the airports keep coming" {
 }
 
 test "a run of bad copies is logged, and doesn't delay the good ones after it" {
-  with_server(() => {
+  with_server(plain_flights, without_bookings, () => {
     expect_change(on_first_flight, on_second_flight, () => {
       keep_renaming("flights.csv", first_flight_cancelled, 1s)
     })
 
     since = checkpoint()
-    expect_no_change(on_second_flight, () => keep_renaming("flights.csv", "{flights}\nBA9,LHR", 1s))
+    expect_no_change(
+      on_second_flight,
+      () => keep_renaming("flights.csv", "{plain_flights}\nBA9,LHR", 1s),
+    )
     expect since.was_logged("line 6")
     expect_change(
       on_second_flight,
       on_first_flight,
-      () => keep_renaming("flights.csv", flights, 1s),
+      () => keep_renaming("flights.csv", plain_flights, 1s),
     )
   })
 }
@@ -332,7 +306,7 @@ fn write_june_flights_in_place(time: Duration) {
 }
 
 test "flights that are written in place aren't used until the writing stops" {
-  with_server(() => {
+  with_server(plain_flights, without_bookings, () => {
     expect_no_change(on_first_flight, () => write_june_flights_in_place(10s))
     written = read_file("flights.csv") else panic("it was just written")
     expect_change(on_first_flight, on_second_flight, () => {
@@ -344,7 +318,7 @@ test "flights that are written in place aren't used until the writing stops" {
 
 // "cancelled" is as long as "scheduled", and `cp -p` sets the time after it has written.
 test "a cancellation that's written in place shows, though the file keeps its size and its time" {
-  with_server(() => {
+  with_server(plain_flights, without_bookings, () => {
     expect_change(on_first_flight, on_second_flight, () => {
       main_host().run_function(() => {
         before = io.stat("flights.csv") else panic("it's there")
@@ -359,7 +333,7 @@ test "a cancellation that's written in place shows, though the file keeps its si
 }
 
 test "a new file that's still being written isn't taken for a renamed one" {
-  with_server(() => {
+  with_server(plain_flights, without_bookings, () => {
     expect_no_change(on_first_flight, () => {
       remove_file("flights.csv")
       write_june_flights_in_place(5s)
@@ -368,10 +342,14 @@ test "a new file that's still being written isn't taken for a renamed one" {
 }
 
 test "a write in place just after a run of renames isn't used, or logged as a bad timetable" {
-  with_server(() => {
+  with_server(plain_flights, without_bookings, () => {
     since = checkpoint()
     expect_no_change(on_first_flight, () => {
-      repeat_for(2s + 200ms * each(0..6), 200ms, _ => rename_into_place("flights.csv", flights))
+      repeat_for(
+        2s + 200ms * each(0..6),
+        200ms,
+        _ => rename_into_place("flights.csv", plain_flights),
+      )
       cut_row = each("", "\nBA9,LHR")
       var written = copy flights_header
       repeat_for(4s, 800ms, turn => {
@@ -385,17 +363,17 @@ test "a write in place just after a run of renames isn't used, or logged as a ba
 }
 
 test "a write in place that's given up for a rename is never used" {
-  with_server(() => {
+  with_server(plain_flights, without_bookings, () => {
     expect_no_change(on_first_flight, () => {
       write_june_flights_in_place(2s + 200ms * each(0..6))
-      rename_into_place("flights.csv", flights)
+      rename_into_place("flights.csv", plain_flights)
       wait(4s)
     })
   })
 }
 
 test "on a quiet day, two files that are renamed within a second are taken up together" {
-  with_server(() => {
+  with_server(plain_flights, without_bookings, () => {
     expect_change(on_first_flight, on_second_flight.replace(":15Z", ":10Z"), () => {
       rename_into_place("airports.csv", airports.replace("LHR,45", "LHR,50"))
       wait(each(100ms, 500ms, 950ms))
@@ -406,7 +384,7 @@ test "on a quiet day, two files that are renamed within a second are taken up to
 }
 
 test "a cancellation that was seen isn't lost to a bad copy just after it" {
-  with_server(() => {
+  with_server(plain_flights, without_bookings, () => {
     if each(false, true) {
       remove_file("flights.csv")
       wait(2s)
@@ -415,19 +393,19 @@ test "a cancellation that was seen isn't lost to a bad copy just after it" {
     expect_change(on_first_flight, on_second_flight, () => {
       rename_into_place("flights.csv", first_flight_cancelled)
       wait(300ms)
-      rename_into_place("flights.csv", "{flights}\nBA9,LHR")
+      rename_into_place("flights.csv", "{plain_flights}\nBA9,LHR")
       wait(4s)
     })
   })
 }
 
 test "a cancellation that was seen isn't lost if SIGHUP finds a bad copy, or none" {
-  with_server(() => {
+  with_server(plain_flights, without_bookings, () => {
     expect_change(on_first_flight, on_second_flight, () => {
       rename_into_place("flights.csv", first_flight_cancelled)
       wait(300ms)
       if each(true, false) {
-        rename_into_place("flights.csv", "{flights}\nBA9,LHR")
+        rename_into_place("flights.csv", "{plain_flights}\nBA9,LHR")
       } else {
         // `remove_file` would also empty the file that the server has open.
         main_host().run_function(() => io.remove("flights.csv"))
@@ -440,7 +418,7 @@ test "a cancellation that was seen isn't lost if SIGHUP finds a bad copy, or non
 }
 
 test "a file that's missing or isn't text is logged once, and taken up when it's mended" {
-  with_server(() => {
+  with_server(plain_flights, without_bookings, () => {
     since = checkpoint()
     expect_no_change(on_first_flight, () => {
       if each(true, false) { remove_file("flights.csv") } else { write_file("flights.csv", [0xff]) }
@@ -456,7 +434,7 @@ test "a file that's missing or isn't text is logged once, and taken up when it's
 }
 
 test "a file that shrinks by more than half is used, with a warning" {
-  with_server(() => {
+  with_server(plain_flights, without_bookings, () => {
     since = checkpoint()
     reload_config([("flights.csv", flights_header)])
     expect ask("ROUTE a 20 LHR JFK") == "REPLY a\nNO-ROUTE\nEND\n"
@@ -479,8 +457,8 @@ fn change_both_files(between_renames: fn()) {
 const after_both_change: Text = on_second_flight.replace(":15Z", ":10Z")
 
 test "after a run of renames ends with SIGHUP, two files are still taken up together" {
-  with_server(() => {
-    repeat_for(2s + 200ms * each(0..6), 200ms, _ => rename_into_place("flights.csv", flights))
+  with_server(plain_flights, without_bookings, () => {
+    repeat_for(2s + 200ms * each(0..6), 200ms, _ => rename_into_place("flights.csv", plain_flights))
     send_sighup()
     wait(5s)
     expect_change(on_first_flight, after_both_change, () => change_both_files(() => wait(500ms)))
@@ -488,8 +466,8 @@ test "after a run of renames ends with SIGHUP, two files are still taken up toge
 }
 
 test "after a run of renames ends with a file missing, two files are still taken up together" {
-  with_server(() => {
-    repeat_for(2s + 200ms * each(0..6), 200ms, _ => rename_into_place("flights.csv", flights))
+  with_server(plain_flights, without_bookings, () => {
+    repeat_for(2s + 200ms * each(0..6), 200ms, _ => rename_into_place("flights.csv", plain_flights))
     remove_file("airports.csv")
     wait(5s)
     expect_change(on_first_flight, after_both_change, () => change_both_files(() => wait(500ms)))
@@ -497,7 +475,7 @@ test "after a run of renames ends with a file missing, two files are still taken
 }
 
 test "a SIGHUP between the renames of one update doesn't use half of it" {
-  with_server(() => {
+  with_server(plain_flights, without_bookings, () => {
     wait(20ms * each(0..5))
     expect_change(on_first_flight, after_both_change, () => {
       _ = tasks.all(
@@ -512,7 +490,7 @@ test "a SIGHUP between the renames of one update doesn't use half of it" {
 }
 
 test "SIGHUP takes up an update that's still settling at once, and all of it" {
-  with_server(() => {
+  with_server(plain_flights, without_bookings, () => {
     rename_into_place("airports.csv", airports.replace("LHR,45", "LHR,50"))
     wait(each(0ms, 300ms))
     rename_into_place("flights.csv", first_flight_cancelled)
@@ -524,7 +502,7 @@ test "SIGHUP takes up an update that's still settling at once, and all of it" {
 }
 
 test "SIGHUP takes up a write in place at once, whenever the last of it came" {
-  with_server(() => {
+  with_server(plain_flights, without_bookings, () => {
     write_file("flights.csv", flights_header)
     wait(300ms + 20ms * each(0..5))
     reload_config([("flights.csv", first_flight_cancelled)])
@@ -554,7 +532,7 @@ fn numbered_flights(number: Int) -> Text {
 }
 
 fn Edition.gives(self, text: Str) -> Bool {
-  departs = minute.parse("2040-05-09T08:00Z") else panic("that's a time")
+  departs = minute_of("2040-05-09T08:00Z")
   deadline = minute.format(departs - @airports)
   @is_good and text.contains("LOAD-BY {deadline}\nFLIGHT F{@flights} ")
 }
@@ -615,7 +593,7 @@ fn oldest_allowed(history: [Edition], now: MonotonicTime) -> Size {
 }
 
 fn check_day(bursts: [Burst]) {
-  with_server(() => {
+  with_server(plain_flights, without_bookings, () => {
     reload_config([("airports.csv", numbered_airports(0)), ("flights.csv", numbered_flights(0))])
     with Editions = History { editions: [Edition { since: Clock.monotonic() }] } {
       replies = replies_during(() => {
@@ -680,7 +658,7 @@ fn update_while_frozen(count: Int, seed: Int, longest_freeze: Duration) {
 test "however the server is held up, no reply mixes two timetables" {
   set_time_limit(120s)
   (seed, longest_freeze) = (each(0..8), each(40ms, 100ms, 250ms, 800ms))
-  with_server(() => {
+  with_server(plain_flights, without_bookings, () => {
     reload_config([("airports.csv", numbered_airports(0)), ("flights.csv", numbered_flights(0))])
     editions =
       List.filled_by(101, n => Edition { since: Clock.monotonic(), airports: n, flights: n })
@@ -691,21 +669,16 @@ test "however the server is held up, no reply mixes two timetables" {
 }
 
 test "the server doesn't start on a bad timetable" {
-  repeated = "{airports}LHR,5\n"
-  scenarios.run(
-    main,
-    autostart: false,
-    files: [("airports.csv", repeated), ("flights.csv", flights)],
-    () => {
-      ended = run_command("--listen 127.0.0.1:8090 --airports airports.csv --flights flights.csv")
-      expect ended.exit_code == 2
-      expect ended.stderr == "stray-bags: --airports: line 5: airport LHR is listed twice\n"
-    },
-  )
+  without_starting(plain_flights, () => {
+    write_file("airports.csv", "{airports}LHR,5\n")
+    ended = run_command(without_bookings)
+    expect ended.exit_code == 2
+    expect ended.stderr == "stray-bags: --airports: line 5: airport LHR is listed twice\n"
+  })
 }
 
 test "SIGTERM stops the server" {
-  with_server(() => {
+  with_server(plain_flights, without_bookings, () => {
     since = checkpoint()
     send_sigterm()
     expect since.exit_codes() == [0]
