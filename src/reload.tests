@@ -1,4 +1,4 @@
-// A load takes no time in src/main.tests, so these tests give the watcher a slow one.
+// A load takes no time in src/scenes/, so these tests give the watcher a slow one.
 import file_details
 import system { FakeDisk }
 

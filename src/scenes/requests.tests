@@ -1,9 +1,32 @@
 // Requests that are refused or ignored.
 import server/scenarios
 import ./setup { ask, told, use_flights, with_server, without_bookings }
-import ./timetables { fallback_no_route, four_flights, late_to_jfk }
+import ./timetables { fallback_no_route, four_flights, late_to_jfk, plain_flights }
 
 with scenarios
+
+test "a bad request is told what's wrong with it" {
+  with_server(plain_flights, without_bookings, () => {
+    for (fields, reason) in [
+      ("20 LHR", "bad-request"),
+      ("heavy LHR JFK", "bad-weight"),
+      ("20 LHR J.K", "bad-airport"),
+      ("20 LHR CDG", "unknown-airport CDG"),
+      ("20 LHR JFK@noon", "bad-time"),
+      ("20 LHR JFK SFO", "stops-out-of-order"),
+    ] {
+      expect ask("ROUTE a {fields}") == "REPLY a\nERROR {reason}\nEND\n"
+    }
+  })
+}
+
+test "a datagram that isn't a request gets no reply" {
+  with_server(plain_flights, without_bookings, () => {
+    expect ask("REPLY a\nERROR bad-request\nEND\n") == ""
+    expect ask("\0") == ""
+    expect ask("ROUTE a 20 LHR LHR") == "REPLY a\nHOLD LHR\nEND\n"
+  })
+}
 
 test "a request about bookings is told what's wrong with it" {
   with_server(four_flights, () => {

@@ -1,9 +1,21 @@
 // What keeps the server from starting, and how it stops.
-import server/scenarios { DiskFault, read_file, run_command, set_disk_fault, start_command, wait }
-import ./setup { with_bookings, without_bookings, without_starting }
-import ./timetables { four_flights }
+import server/scenarios {
+  DiskFault, checkpoint, read_file, run_command, send_sigterm, set_disk_fault, start_command, wait,
+  write_file,
+}
+import ./setup { with_bookings, with_server, without_bookings, without_starting }
+import ./timetables { airports, four_flights, plain_flights }
 
 with scenarios
+
+test "the server doesn't start on a bad timetable" {
+  without_starting(plain_flights, () => {
+    write_file("airports.csv", "{airports}LHR,5\n")
+    ended = run_command(without_bookings)
+    expect ended.exit_code == 2
+    expect ended.stderr == "stray-bags: --airports: line 5: airport LHR is listed twice\n"
+  })
+}
 
 test "the server doesn't start on bookings that it can't read, and leaves them alone" {
   paths = each("kept", "kept/bookings.0 kept/bookings.1").words().list()
@@ -52,5 +64,13 @@ test "the path is blamed too if the disk fails, or another server has the bookin
     }
 
     expect_blamed("keep/it")
+  })
+}
+
+test "SIGTERM stops the server" {
+  with_server(plain_flights, without_bookings, () => {
+    since = checkpoint()
+    send_sigterm()
+    expect since.exit_codes() == [0]
   })
 }
