@@ -1,6 +1,7 @@
 import system { FakeDisk }
 import ./booking { Booking, Tag }
-import ./samples { a, b, booking_on, c, fallback_on, flight, log_without_fallbacks, unused_log }
+import ./sample_logs { log_without_fallbacks, unused_log }
+import ./samples { a, b, booking_on, c, fallback_on, flight }
 
 with Fs, Disk, FileInfo, FileControl = FakeDisk.new()
 

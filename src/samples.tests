@@ -1,5 +1,4 @@
 // Small timetables and bags for tests. The airports are A, B, C and D, and times count from 0.
-import codec
 import ./bag { Bag, Stop }
 import ./booking { Booking, Fallback, Journey, Leg, Tag }
 import ./minute { Minute }
@@ -49,30 +48,3 @@ pub fn fallback_on(flights: [Flight], owner_leaves: Minute? = none) -> Fallback 
   lines = flights.map(leg => "FLIGHT {leg.number}\n").join("")
   Fallback { journey: Journey { deadline, legs, last_landing, owner_leaves }, lines }
 }
-
-// The log that the last version without fallbacks wrote for `BOOK v T1 20 LHR SFO`, less the zeros
-// at its end. The bag is on BA1 and AA5.
-pub fn log_without_fallbacks() -> List<u8> {
-  rows = [
-    "0a323138343231333439362031200a0a3332353339383238373720313520c1ac4b86412f894b64bc22bd19ce3d",
-    "f1a202890261fb4a83b8155b28766b434c48521be070340243424131434a464b83b8155b28766b434a464b1bc0",
-    "723402434141354353464f1bb37034024254311b2874340219204ee00a0a313533303333333937203d3131390a",
-  ]
-  codec.from_hex(rows.join("")) else panic("that's hex")
-}
-
-// The same from the last version without receipts, for `BOOK k T1 20 LHR JFK`. The bag is on BA1,
-// with a fallback of BA3.
-pub fn log_without_receipts() -> List<u8> {
-  rows = [
-    "0a323138343231333439362031200a0a3234313630373633333720313520c1ac4b87412f894b64bc22bd19ce3d",
-    "f1c7f5a102890261fb4a83b8155b28766b434c48521be070340243424131434a464b1bb37034024254311b8472",
-    "340219204ee082ef28d8c784412f894b22bd3df1a102890261fb4a83b8155b28766b434c48521b587134024342",
-    "4133434a464b1b2b7134021bfc723402e0585a53454e44204a464b204c4f41442d425920323034302d30352d30",
-    "315430393a31355afb4a464c4947485420424133204c485220323034302d30352d30315431303a30305a204a46",
-    "4b20323034302d30352d30315431373a30305afb4a0a0a333038333836383930203d3234370a",
-  ]
-  codec.from_hex(rows.join("")) else panic("that's hex")
-}
-
-pub const unused_log: Text = "\n{"-".repeat(62)}\n"

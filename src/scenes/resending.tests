@@ -3,8 +3,8 @@ import tasks
 import server/scenarios { move_clock, set_disk_fault }
 import ./setup { Shutdown, connect, restart_after, set_clock, told, use_flights, with_server }
 import ./timetables {
-  airports, ba3_or_ba5, early_to_jfk, error_scan_again, jfk_flights, jfk_flights_with_ba1_at,
-  last_to_jfk, on_ba1, on_ba3,
+  airports, ba3_or_ba5, early_to_jfk, error_scan_again, fallback_no_route, jfk_flights,
+  jfk_flights_with_ba1_at, last_to_jfk, late_to_jfk, on_ba1, on_ba3, scarce_flights,
 }
 
 with scenarios
@@ -98,5 +98,28 @@ test "copies of one BOOK that are sent at once all get one label, while a place 
 
     expect labels.all(label => label == labels[0])
     expect told("ROUTE m 20 LHR JFK").starts_with(early_to_jfk) == (labels[0] == ba3_or_ba5)
+  })
+}
+
+test "a BOOK that got NO-ROUTE is new when it's sent again" {
+  with_server(scarce_flights, () => {
+    expect told("BOOK a T1 20 LHR JFK").starts_with(early_to_jfk)
+    book_t2 = "BOOK b T2 20 LHR JFK@2040-05-01T16:00Z"
+    expect told(book_t2) == "NO-ROUTE\n"
+    expect told("RELEASE c T1") == "RELEASED T1\n"
+    expect told(book_t2) == early_to_jfk + fallback_no_route
+  })
+}
+
+test "a refused BOOK and a quicker flight don't change what an earlier BOOK is told again" {
+  with_server(scarce_flights, () => {
+    label = "{early_to_jfk}FALLBACK {late_to_jfk}"
+    expect told("BOOK a T1 20 LHR JFK") == label
+    use_flights("{scarce_flights}\nBA9,LHR,JFK,2040-05-01T07:00Z,2040-05-01T14:00Z,32,scheduled,")
+    expect told("BOOK b T1 20 LHR XXX") == "ERROR unknown-airport XXX\n"
+    expect told("BOOK a T1 20 LHR JFK") == label
+    ba9 = "FLIGHT BA9 LHR 2040-05-01T07:00Z JFK 2040-05-01T14:00Z\n"
+    expect told("BOOK c T1 20 LHR JFK")
+      == "SEND JFK LOAD-BY 2040-05-01T06:15Z\n{ba9}FALLBACK {early_to_jfk}"
   })
 }

@@ -1,8 +1,10 @@
 // What ROUTE tells a scanner.
 import tasks
 import server/scenarios { move_clock }
-import ./setup { ask, connect, set_clock, with_server, without_bookings }
-import ./timetables { plain_flights }
+import ./setup { ask, connect, set_clock, told, use_flights, with_server, without_bookings }
+import ./timetables {
+  airports, early_to_jfk, early_to_sfo, fallback_no_route, late_to_sfo, plain_flights,
+}
 
 with scenarios
 
@@ -74,5 +76,20 @@ test "a bag is held where its owner is, until they leave" {
     expect ask("ROUTE a 20 LHR LHR@2040-05-01T06:01Z") == "REPLY a\nHOLD LHR\nEND\n"
     set_clock("2040-05-01T06:01Z", -30s)
     expect ask("ROUTE b 20 LHR LHR@2040-05-01T06:01Z") == "REPLY b\nNO-ROUTE\nEND\n"
+  })
+}
+
+const example_airports: [u8] = embed "../../example/airports.csv"
+const example_flights: [u8] = embed "../../example/flights.csv"
+
+test "with the example's files, a minute or a gram changes the route" {
+  with_server(plain_flights, () => {
+    use_flights(example_flights.utf8_lossy(), example_airports.utf8_lossy())
+    by_aa7 = late_to_sfo.replace("05-01T23:30Z", "05-02T00:00Z")
+    expect told("ROUTE a 23 LHR JFK@2040-05-01T11:01-04:00 SFO")
+      == "{early_to_jfk}FALLBACK {by_aa7}"
+    expect told("ROUTE a 23 LHR JFK@2040-05-01T11:00-04:00 SFO")
+      == "{early_to_sfo}FALLBACK {by_aa7}"
+    expect told("ROUTE b 23.001 LHR SFO") == by_aa7 + fallback_no_route
   })
 }

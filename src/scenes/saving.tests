@@ -1,10 +1,11 @@
 // The bookings on a disk that fails, and those that older versions saved.
-import server/scenarios { checkpoint, set_disk_fault, wait }
-import ../samples { log_without_fallbacks, log_without_receipts }
-import ./setup { ask, bookings_in, connect, restart_after, told, with_server }
+import server/scenarios { checkpoint, read_file_bytes, set_disk_fault, wait }
+import ../sample_logs { log_with_receipts, log_without_fallbacks, log_without_receipts }
+import ./setup { ask, bookings_in, connect, restart_after, told, use_flights, with_server }
 import ./timetables {
-  aa5, ba1, ba3_or_ba5, early_to_jfk, early_to_sfo, error_no_fallback, fallback_no_route,
-  five_flights, four_flights, jfk_flights, late_to_jfk, late_to_sfo,
+  aa5, ba1, ba3_or_ba5, early_to_jfk, early_to_sfo, error_no_fallback, error_scan_again,
+  fallback_no_route, five_flights, four_flights, jfk_flights, late_to_jfk, late_to_sfo, on_ba3,
+  scarce_flights,
 }
 
 with scenarios
@@ -99,5 +100,26 @@ test "a booking from before receipts were kept stays, and any BOOK for it is new
     expect told("ROUTE a 20 LHR JFK") == ba3_or_ba5
     expect told("MISSED b T1") == late_to_jfk
     expect told("BOOK k T1 20 LHR JFK") == "{early_to_jfk}FALLBACK {late_to_jfk}"
+  })
+}
+
+test "bookings that an earlier build saved keep their first replies, their moves and their turns" {
+  with_server(scarce_flights, files: bookings_in(log_with_receipts()), () => {
+    expect told("BOOK b T2 20 LHR JFK") == late_to_jfk + fallback_no_route
+    expect told("BOOK a T1 20 LHR JFK") == error_scan_again
+    expect told("MISSED d T1") == late_to_jfk
+    use_flights(scarce_flights.replace("scheduled,2", "scheduled,1"))
+    expect told("STRANDED e") == "BAG T1 {on_ba3} no-room\n"
+  })
+}
+
+test "bookings are saved in the very bytes that the earlier build wrote" {
+  with_server(scarce_flights, () => {
+    for request in ["BOOK a T1 20 LHR JFK", "BOOK b T2 20 LHR JFK", "MISSED c T1"] {
+      expect told(request).starts_with("SEND ")
+    }
+
+    log = read_file_bytes("kept/bookings.0") else panic("the bags were saved")
+    expect log.strip_prefix(log_with_receipts()) is some(rest) and rest.all(byte => byte == 0)
   })
 }

@@ -6,7 +6,7 @@ import server/scenarios {
 }
 import ../main
 import ../minute { Minute }
-import ../samples { unused_log }
+import ../sample_logs { unused_log }
 import ./timetables { airports }
 
 pub const without_bookings = "--listen 127.0.0.1:8090 --airports airports.csv --flights flights.csv"

@@ -29,6 +29,15 @@ pub const five_flights = """
   AA7,JFK,SFO,2040-05-01T18:00Z,2040-05-01T23:30Z,32,scheduled,2
   """
 
+// It takes only a bag or two to fill most of these.
+pub const scarce_flights = """
+  flight,from,to,departs,arrives,max_bag_kg,status,bag_places
+  BA1,LHR,JFK,2040-05-01T08:00Z,2040-05-01T15:00Z,32,scheduled,1
+  BA3,LHR,JFK,2040-05-01T10:00Z,2040-05-01T17:00Z,32,scheduled,2
+  AA5,JFK,SFO,2040-05-01T16:00Z,2040-05-01T22:00Z,32,scheduled,1
+  AA7,JFK,SFO,2040-05-01T18:00Z,2040-05-01T23:30Z,32,scheduled,
+  """
+
 pub const jfk_flights: Text = five_flights.lines()[..4].join("\n")
 
 pub fn jfk_flights_with_ba1_at(time: Str, places: Int = 1) -> Text {
