@@ -1,14 +1,11 @@
-import ./samples { a, b, booking_on, c, flight, timetable_of }
+import ./samples { a, b, booking_on, bookings_of, c, flight, timetable_of }
 
 fn with_places(places: u32?, departs: Minute = 100) -> Flight {
   Flight { ..flight(a, b, departs, departs + 100), bag_places: places }
 }
 
 fn booked_on(flight: Flight, tags: [Tag]) -> Bookings {
-  var bookings = Bookings.new()
-  for tag in tags { bookings.apply(:book(booking_on(tag, [flight]))) }
-
-  bookings
+  bookings_of(tags.map(tag => booking_on(tag, [flight])))
 }
 
 // The timetable has that flight and the `others`.
@@ -54,9 +51,7 @@ test "a bag takes a place up to six hours either side of a flight that's unliste
 
 test "bags from several earlier times add up, on every flight that theirs may have become" {
   at = [100, 110, 120, 130].map(departs => Flight { ..with_places(3, departs), number: "F1" })
-  var bookings = booked_on(at[0], ["T1"])
-  bookings.apply(:book(booking_on("T2", [at[1]])))
-  bookings.apply(:book(booking_on("T3", [at[2]])))
+  var bookings = bookings_of(List.filled_by(3, i => booking_on("T{i + 1}", [at[i]])))
   expect not bookings.has_room(at[2], others: [at[3]])
   expect bookings.has_room(at[3], others: [at[2]]) and not bookings.has_room(at[3])
   expect bookings.has_room(at[2], others: [Flight { ..at[0], is_cancelled: true }])
@@ -72,8 +67,7 @@ test "booking again takes no more room, and counts as the latest booking" {
 
 test "a release or a new booking gives back every place of the old one" {
   legs = [with_places(1), Flight { ..flight(b, c, 300, 400), bag_places: 1 }]
-  var bookings = Bookings.new()
-  bookings.apply(:book(booking_on("T1", legs)))
+  var bookings = bookings_of([booking_on("T1", legs)])
   bookings.apply(:release("T2"))
   expect legs.all(leg => not bookings.has_room(leg))
   bookings.apply(each<Change>(:release("T1"), :book(booking_on("T1", [with_places(1, 500)]))))

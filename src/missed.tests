@@ -1,5 +1,5 @@
 import ./booking { Booking }
-import ./samples { a, b, booking_on, c, d, fallback_on, flight, timetable_of }
+import ./samples { a, b, booking_on, bookings_of, c, d, fallback_on, flight, timetable_of }
 import ./timetable { Flight }
 
 // Handling takes 10 minutes at A and 20 at B, so the fallback has no time to spare.
@@ -23,10 +23,7 @@ fn missed(
   handling: [u32] = [10, 20, 30, 40],
   now: Minute = 0,
 ) -> Move? {
-  var bookings = Bookings.new()
-  for label in labels { bookings.apply(:book(label)) }
-
-  to_fallback(timetable_of(flights, handling), bookings, "T1", now)
+  to_fallback(timetable_of(flights, handling), bookings_of(labels), "T1", now)
 }
 
 test "a bag takes its fallback's flights, deadline and stop, and is moved only once" {

@@ -1,6 +1,7 @@
 // Small timetables and bags for tests. The airports are A, B, C and D, and times count from 0.
 import ./bag { Bag, Stop }
 import ./booking { Booking, Fallback, Journey, Leg, Tag }
+import ./bookings { Bookings }
 import ./minute { Minute }
 import ./timetable { Airport, AirportId, Airports, Flight, Timetable }
 
@@ -41,6 +42,14 @@ pub fn booking_on(tag: Tag, flights: [Flight]) -> Booking {
   deadline = schedule.loading_deadline(flights[0])
   last_landing = flights[flights.size - 1].arrives
   Booking { tag, weight: 23, deadline, legs, last_landing, owner_leaves: none }
+}
+
+// The bags are booked in that order.
+pub fn bookings_of(labels: [Booking]) -> Bookings {
+  var bookings = Bookings.new()
+  for label in labels { bookings.apply(:book(label)) }
+
+  bookings
 }
 
 pub fn fallback_on(flights: [Flight], owner_leaves: Minute? = none) -> Fallback {

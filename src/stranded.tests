@@ -1,18 +1,11 @@
-import ./samples { a, b, booking_on, c, d, flight, timetable_of }
+import ./samples { a, b, booking_on, bookings_of, c, d, flight, timetable_of }
 
 // Handling takes 10 minutes at A and 20 at B, so there's no time to spare.
 const first: Flight = flight(a, b, 100, 200)
 const second: Flight = flight(b, c, 220, 300)
 
-fn booked(labels: [Booking]) -> Bookings {
-  var bookings = Bookings.new()
-  for label in labels { bookings.apply(:book(label)) }
-
-  bookings
-}
-
 fn listed(schedule: Timetable, labels: [Booking], now: Minute = 0) -> List<Text> {
-  bags = page(schedule, booked(labels), none, now).bags
+  bags = page(schedule, bookings_of(labels), none, now).bags
   bags.map(bag => "{bag.tag} {bag.flight.number} {bag.reason.word}")
 }
 
@@ -73,14 +66,14 @@ test "48 hours after its last landing, a booking isn't listed and takes no place
 
 test "tags are listed in byte order" {
   tags: List<Tag> = ["a", "T2", "T10", "9", "-", "T1"]
-  bags = page(timetable_of([]), booked(tags.map(tag => booking_on(tag, [first]))), "0", 0).bags
+  bags = page(timetable_of([]), bookings_of(tags.map(tag => booking_on(tag, [first]))), "0", 0).bags
   expect bags.map(bag => copy bag.tag) == ["9", "T1", "T10", "T2", "a"]
 }
 
 test "each page has up to 30 bags, and says whether there are more" {
   count = each(0, 29, 30, 31, 60, 61)
   tags: List<Tag> = List.filled_by(count, i => "T{i * 37 % 100}")
-  bookings = booked(tags.map(tag => booking_on(tag, [first])))
+  bookings = bookings_of(tags.map(tag => booking_on(tag, [first])))
   var seen = List<Tag>()
   loop {
     Page { bags, has_more } = page(timetable_of([]), bookings, seen.last(), 0)
