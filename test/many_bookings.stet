@@ -1,15 +1,11 @@
 // Runs the built server with 20,000 bookings, some moves and a year of flights, on a real disk.
-import exec
 import io
-import net
-import settings
-import tasks
 import time
+import ./server { Server, Setup, max_request_size, own_port, start }
 
 const airport_count = 300
 const flights_per_day = 5_000
 const booking_count = 20_000
-const max_datagram_size = 65_507
 const typical_limit = 50ms
 
 fn airports() -> Text {
@@ -19,8 +15,8 @@ fn airports() -> Text {
   text
 }
 
-fn flights(start: Moment) -> Text {
-  times = List.filled_by(366 * 1440, minutes => time.format(start + 1m * minutes))
+fn flights(first_day: Moment) -> Text {
+  times = List.filled_by(366 * 1440, minutes => time.format(first_day + 1m * minutes))
   var text = "flight,from,to,departs,arrives,max_bag_kg,status,bag_places\n"
   for day in 0..365 {
     for i in 0..flights_per_day {
@@ -36,38 +32,12 @@ fn flights(start: Moment) -> Text {
   text
 }
 
-fn start_server(port: net.Port) -> exec.Child {
-  program = Env.get("PROGRAM") else panic("PROGRAM isn't set")
-  command = exec.any_program(program, [
-    "--listen",
-    "127.0.0.1:{port}",
-    "--airports",
-    "airports.csv",
-    "--flights",
-    "flights.csv",
-    "--bookings",
-    "bookings",
-  ])
-  :started(server) = exec.start(command, exec.Start { output: :pipe, error: :inherit })
-    else panic("the server didn't start")
-  if Exec.stream(server, :output)?.next() is none { panic("the server didn't start") }
-  server
-}
-
-fn ask(scanner: net.Socket, request: Str) -> Text {
-  :sent = Udp.write(scanner, request) else panic("the request wasn't sent")
-  var bytes = List<u8>()
-  :ok(_, _) = tasks.limit_waits(20s, () => Udp.receive(scanner, edit bytes, 8_192))
-    else panic("there was no reply")
-  bytes.utf8_lossy()
-}
-
 // Returns the replies, and checks that half of them came within the limit.
-fn ask_all(scanner: net.Socket, requests: [Text]) -> List<Text> {
+fn ask_all(server: Server, requests: [Text]) -> List<Text> {
   var times = List<Duration>(), replies = List<Text>()
   for request in requests {
     began = Clock.monotonic()
-    replies.push(ask(scanner, request))
+    replies.push(server.ask(request))
     times.push(Clock.monotonic() - began)
   }
 
@@ -94,9 +64,9 @@ fn flights_in(lines: Str) -> List<Text> {
 }
 
 // Returns the bags on each flight, in their turn for a place, and the reply for each bag.
-fn book_every_bag(scanner: net.Socket) -> (Map<Text, List<Int>>, List<Text>) {
+fn book_every_bag(server: Server) -> (Map<Text, List<Int>>, List<Text>) {
   var bags_on = Map<Text, List<Int>>()
-  labels = ask_all(scanner, List.filled_by(booking_count, bag => booking_of(bag)))
+  labels = ask_all(server, List.filled_by(booking_count, bag => booking_of(bag)))
   for bag, reply in labels {
     if not reply.starts_with("REPLY a\nSEND ") { panic("a bag got no route") }
     for flight in flights_in(reply.cut_text("FALLBACK").0) {
@@ -112,10 +82,10 @@ fn book_every_bag(scanner: net.Socket) -> (Map<Text, List<Int>>, List<Text>) {
 }
 
 // Every tenth bag misses its deadline, and is moved unless other bags have filled its fallback.
-fn move_some_bags(scanner: net.Socket, labels: [Text], edit bags_on: Map<Text, List<Int>>) {
+fn move_some_bags(server: Server, labels: [Text], edit bags_on: Map<Text, List<Int>>) {
   bags = List.filled_by(booking_count / 10, i => i * 10)
   var refusals = 0
-  for i, reply in ask_all(scanner, bags.map(bag => "MISSED a {tag_of(bag)}")) {
+  for i, reply in ask_all(server, bags.map(bag => "MISSED a {tag_of(bag)}")) {
     bag = bags[i]
     (route, some(fallback)) = labels[bag].cut_text("FALLBACK ") else panic("there's no fallback")
     is_full = flights_in(fallback).any(
@@ -136,16 +106,12 @@ fn move_some_bags(scanner: net.Socket, labels: [Text], edit bags_on: Map<Text, L
 }
 
 // Takes a place from each flight, which strands the last bag to be booked on each full one.
-fn check_stranded_bags(scanner: net.Socket, timetable: Str, bags_on: Map<Text, List<Int>>) {
+fn check_stranded_bags(server: Server, timetable: Str, bags_on: Map<Text, List<Int>>) {
   io.save("flights.csv", timetable.replace("scheduled,5", "scheduled,4"), durable: false)
-  for _ in 0..400 {
-    if ask(scanner, "STRANDED a").contains(" no-room\n") { break }
-    _ = tasks.sleep(100ms)
-  }
-
+  server.ask_until("STRANDED a", " no-room\n")
   stranded = Set.of(bags_on.filter_map((_, bags) => bags.get(4))).keys().sorted()
   starts = List.filled_by(20, page => page * (stranded.size - 31) / 20)
-  replies = ask_all(scanner, starts.map(at => "STRANDED a {tag_of(stranded[at])}"))
+  replies = ask_all(server, starts.map(at => "STRANDED a {tag_of(stranded[at])}"))
   for page, reply in replies {
     lines = reply.lines()
     if lines.size != 33 or lines[31] != "MORE" { panic("a page doesn't have 30 bags") }
@@ -160,8 +126,8 @@ fn check_stranded_bags(scanner: net.Socket, timetable: Str, bags_on: Map<Text, L
 }
 
 // A bag that's no longer on its label's flights has been moved.
-fn resend_every_booking(scanner: net.Socket, labels: [Text], bags_on: Map<Text, List<Int>>) {
-  for bag, reply in ask_all(scanner, List.filled_by(booking_count, bag => booking_of(bag))) {
+fn resend_every_booking(server: Server, labels: [Text], bags_on: Map<Text, List<Int>>) {
+  for bag, reply in ask_all(server, List.filled_by(booking_count, bag => booking_of(bag))) {
     is_moved = not bags_on[flights_in(labels[bag])[0]].has(bag)
     if reply != if is_moved { "REPLY a\nERROR scan-again\nEND\n" } else { labels[bag][..] } {
       panic("a BOOK that was sent again got the wrong reply")
@@ -170,27 +136,23 @@ fn resend_every_booking(scanner: net.Socket, labels: [Text], bags_on: Map<Text, 
 }
 
 // The bag is booked to its first stop, and the rest fill the datagram.
-fn largest_booking(start: Moment) -> Text {
-  var request = "BOOK a LARGE 20 A0", leaves = start + 240h
-  while request.size < max_datagram_size - 40 {
+fn largest_booking(first_day: Moment) -> Text {
+  var request = "BOOK a LARGE 20 A0", leaves = first_day + 240h
+  while request.size < max_request_size - 40 {
     request.add(" A1@{time.format(leaves)}")
     leaves += 1m
   }
 
-  request.pad_end(max_datagram_size)
+  request.pad_end(max_request_size)
 }
 
 // Delays every flight, which frees none of their places, so the routes keep their flight numbers.
-fn check_delay(scanner: net.Socket, start: Moment, routes: [Text], before: [Text]) {
-  io.save("flights.csv", flights(start + 5m), durable: false)
-  for _ in 0..400 {
-    if ask(scanner, "STRANDED a").contains(" gone\n") { break }
-    _ = tasks.sleep(100ms)
-  }
-
-  lists = ask_all(scanner, List.filled(20, "STRANDED a"))
+fn check_delay(server: Server, first_day: Moment, routes: [Text], before: [Text]) {
+  io.save("flights.csv", flights(first_day + 5m), durable: false)
+  server.ask_until("STRANDED a", " gone\n")
+  lists = ask_all(server, List.filled(20, "STRANDED a"))
   if lists.any(reply => reply.count(" gone\n") != 30) { panic("the delay didn't strand the bags") }
-  for i, reply in ask_all(scanner, routes) {
+  for i, reply in ask_all(server, routes) {
     if numbers_in(reply) != numbers_in(before[i]) {
       panic("the delay changed which flights are full")
     }
@@ -200,33 +162,32 @@ fn check_delay(scanner: net.Socket, start: Moment, routes: [Text], before: [Text
 fn numbers_in(reply: Str) -> List<Text> { flights_in(reply).map(name => Text(name.cut(' ').0)) }
 
 fn main() {
-  port = settings.port("PORT") else panic("PORT isn't set")
-
   // The flights begin in two days, so this doesn't depend on the date or the time.
-  start = time.date(Clock.now()).start_of_day() + 48h
-  timetable = flights(start)
+  first_day = time.date(Clock.now()).start_of_day() + 48h
+  timetable = flights(first_day)
   io.save("airports.csv", airports())
   io.save("flights.csv", timetable, durable: false)
-  first_server = start_server(port)
-  :ok(scanner) = Udp.connect("127.0.0.1", port) else panic("there's no socket")
-  var (bags_on, labels) = book_every_bag(scanner)
-  move_some_bags(scanner, labels, edit bags_on)
-  large_label = ask(scanner, largest_booking(start))
+  setup = Setup { port: own_port(), keeps_bookings: true }
+  var server = start(setup)
+  var (bags_on, labels) = book_every_bag(server)
+  move_some_bags(server, labels, edit bags_on)
+  large_label = server.ask(largest_booking(first_day))
   routes = List.filled_by(200, bag => "ROUTE a {journey_of(bag)}")
-  before_crash = ask_all(scanner, routes)
-  _ = exec.stop(first_server, :kill, 10s)
+  before_crash = ask_all(server, routes)
+  server.kill()
 
-  server = start_server(port)
-  if ask_all(scanner, routes) != before_crash { panic("the crash changed which flights are full") }
-  lists = ask_all(scanner, List.filled(20, "STRANDED a"))
+  server = start(setup)
+  if ask_all(server, routes) != before_crash { panic("the crash changed which flights are full") }
+  lists = ask_all(server, List.filled(20, "STRANDED a"))
   if lists.any(reply => reply != "REPLY a\nEND\n") { panic("a good booking is listed") }
-  resend_every_booking(scanner, labels, bags_on)
-  if not large_label.contains("\nFLIGHT ") or ask(scanner, largest_booking(start)) != large_label {
+  resend_every_booking(server, labels, bags_on)
+  if not large_label.contains("\nFLIGHT ")
+      or server.ask(largest_booking(first_day)) != large_label {
     panic("the largest BOOK didn't keep its label")
   }
 
-  check_delay(scanner, start, routes, before_crash)
-  _ = ask(scanner, "RELEASE a LARGE")
-  check_stranded_bags(scanner, timetable, bags_on)
-  if exec.stop(server, :term, 10s) is not :exited(0) { panic("the server didn't stop cleanly") }
+  check_delay(server, first_day, routes, before_crash)
+  _ = server.ask("RELEASE a LARGE")
+  check_stranded_bags(server, timetable, bags_on)
+  server.stop()
 }

@@ -1,16 +1,12 @@
 // Runs the built server on real sockets, with a large airline's timetable and the largest request.
 // Tests of behavior are in src/.
-import exec
 import io
-import net
-import settings
-import tasks
 import time
+import ./server { Server, Setup, max_request_size, own_port, start }
 
 const airport_count = 300
 const flights_per_day = 5_000
 const days = 60
-const max_datagram_size = 65_507
 
 // The flights begin tomorrow, so this doesn't depend on the date.
 fn time_of(minutes: Int) -> Text {
@@ -40,61 +36,34 @@ fn flights() -> Text {
   text
 }
 
-fn ask(scanner: net.Socket, request: Str) -> Text {
-  :sent = Udp.write(scanner, request) else panic("the request wasn't sent")
-  var bytes = List<u8>()
-  :ok(_, _) = tasks.limit_waits(20s, () => Udp.receive(scanner, edit bytes, max_datagram_size))
-    else panic("there was no reply")
-  bytes.utf8_lossy()
-}
-
-fn check_routes(scanner: net.Socket) {
+fn check_routes(server: Server) {
   for i in 1..airport_count {
-    reply = ask(scanner, "ROUTE {i} 30 A0 A{i}")
+    reply = server.ask("ROUTE {i} 30 A0 A{i}")
     is_whole = reply.starts_with("REPLY {i}\nSEND A{i} ") and reply.ends_with("\nEND\n")
     if not is_whole or not reply.contains("\nFALLBACK SEND A{i} ") { panic("a route is wrong") }
   }
 }
 
-fn check_largest_request(scanner: net.Socket) {
+fn check_largest_request(server: Server) {
   var request = "ROUTE big 20 A0"
   for i in 0..2_100 { request.add(" ISLE@{time_of(i * 60)}") }
 
-  reply = ask(scanner, request.pad_end(max_datagram_size))
+  reply = server.ask(request.pad_end(max_request_size))
   if reply != "REPLY big\nNO-ROUTE\nEND\n" { panic("the largest request wasn't answered") }
 }
 
-fn check_reload(scanner: net.Socket, timetable: Str) {
+fn check_reload(server: Server, timetable: Str) {
   io.save("flights.csv", timetable.replace("scheduled", "cancelled"))
-  for _ in 0..400 {
-    if ask(scanner, "ROUTE 1 20 A0 A1") == "REPLY 1\nNO-ROUTE\nEND\n" { return }
-    _ = tasks.sleep(100ms)
-  }
-
-  panic("the cancellations weren't taken up")
+  server.ask_until("ROUTE 1 20 A0 A1", "REPLY 1\nNO-ROUTE\nEND\n")
 }
 
 fn main() {
-  program = Env.get("PROGRAM") else panic("PROGRAM isn't set")
-  port = settings.port("PORT") else panic("PORT isn't set")
   timetable = flights()
   io.save("airports.csv", airports())
   io.save("flights.csv", timetable)
-  command = exec.any_program(program, [
-    "--listen",
-    "127.0.0.1:{port}",
-    "--airports",
-    "airports.csv",
-    "--flights",
-    "flights.csv",
-  ])
-  :started(server) = exec.start(command, exec.Start { output: :pipe, error: :inherit })
-    else panic("the server didn't start")
-  if Exec.stream(server, :output)?.next() is none { panic("the server didn't start") }
-
-  :ok(scanner) = Udp.connect("127.0.0.1", port) else panic("there's no socket")
-  check_routes(scanner)
-  check_largest_request(scanner)
-  check_reload(scanner, timetable)
-  if exec.stop(server, :term, 10s) is not :exited(0) { panic("the server didn't stop cleanly") }
+  server = start(Setup { port: own_port() })
+  check_routes(server)
+  check_largest_request(server)
+  check_reload(server, timetable)
+  server.stop()
 }

@@ -2,28 +2,27 @@
 // since its slow disk holds up the timetable's feed too.
 import exec
 import io
-import net
 import settings
 import tasks
 import time
+import ./server { Server, Setup, start }
 
 const header = "flight,from,to,departs,arrives,max_bag_kg,status,bag_places\n"
 
-// `folder` has the server's files, and its scanners send to `port`.
-data Server { folder: Path, port: net.Port }
-
-fn traced(sync_time: Duration, command: List<Text>) -> exec.Command {
-  options = "-D -f -qq -o /dev/null --seccomp-bpf -e trace=fdatasync"
+// The command that runs a program with each of its syncs slowed.
+fn strace(sync_time: Duration) -> List<Text> {
+  command = "strace -D -f -qq -o /dev/null --seccomp-bpf -e trace=fdatasync"
   delay = "inject=fdatasync:delay_exit={sync_time.micros()}"
-  exec.any_program("strace", options.words().map(word => Text(word)) + ["-e", delay] + command)
+  "{command} -e {delay}".words().map(word => Text(word))
 }
 
 fn can_trace() -> Bool {
-  :started(child) = exec.start(traced(1ms, ["true"])) else return false
+  words = strace(1ms) + ["true"]
+  :started(child) = exec.start(exec.any_program(words[0], words[1..])) else return false
   exec.wait_for_end(child) is :exited(0)
 }
 
-fn with_server(
+fn with_slow_server(
   folder: Path,
   sync_time: Duration,
   airports: Str,
@@ -33,46 +32,22 @@ fn with_server(
   io.make_folders(folder)
   io.save("{folder}/airports.csv", airports)
   io.save("{folder}/flights.csv", flights)
-  program = Env.get("PROGRAM") else panic("PROGRAM isn't set")
-  command = traced(sync_time, [
-    copy Str(program),
-    "--listen",
-    "127.0.0.1:0",
-    "--airports",
-    "{folder}/airports.csv",
-    "--flights",
-    "{folder}/flights.csv",
-    "--bookings",
-    "{folder}/bookings",
-  ])
-  :started(child) =
-    exec.start(command, exec.Start { output: :pipe }) else panic("the server didn't start")
-  line = Exec.stream(child, :output)?.next() else panic("the server didn't start")
-  port = line.trim().cut_last(':').1?.to_int() else panic("the server gave no port")
-  scenario(Server { folder, port: net.Port(port) })
-  if exec.stop(child, :term, 10s) is not :exited(0) { panic("the server didn't stop cleanly") }
-}
-
-fn Server.ask(self, request: Str) -> Text {
-  :ok(scanner) = Udp.connect("127.0.0.1", @port) else panic("there's no socket")
-  :sent = Udp.write(scanner, request) else panic("the request wasn't sent")
-  var bytes = List<u8>()
-  :ok(_, _) = tasks.limit_waits(20s, () => Udp.receive(scanner, edit bytes, 8_192))
-    else panic("there was no reply")
-  bytes.utf8_lossy()
+  server = start(Setup { folder, keeps_bookings: true, run_under: strace(sync_time) })
+  scenario(server)
+  server.stop()
 }
 
 fn pause(time: Duration) { _ = tasks.sleep(time) }
 
 // Renames both files into place, `gap` apart. Returns false if a busy machine took them further
 // apart than the 40 ms that NOTES.md allows, so that the server can't be blamed for mixing them.
-fn Server.update(self, airports: Str, flights: Str, gap: Duration) -> Bool {
-  io.save("{@folder}/airports.new", airports, durable: false)
-  io.save("{@folder}/flights.new", flights, durable: false)
+fn update(folder: Path, airports: Str, flights: Str, gap: Duration) -> Bool {
+  io.save("{folder}/airports.new", airports, durable: false)
+  io.save("{folder}/flights.new", flights, durable: false)
   began = Clock.monotonic()
-  io.rename("{@folder}/airports.new", "{@folder}/airports.csv", durable: false)
+  io.rename("{folder}/airports.new", "{folder}/airports.csv", durable: false)
   pause(gap)
-  io.rename("{@folder}/flights.new", "{@folder}/flights.csv", durable: false)
+  io.rename("{folder}/flights.new", "{folder}/flights.csv", durable: false)
   Clock.monotonic() - began <= 40ms
 }
 
@@ -88,13 +63,14 @@ fn flights_with(number: Str, departs: Str, arrives: Str) -> Text {
 // Each timetable has a route to SFO, but no later airports leave time for its connection. It's the
 // `offset` from the server's own checks that decides whether a sync comes at a bad time.
 fn book_between_two_updates(folder: Path, offset: Duration) {
-  with_server(folder, 250ms, airports_with(60), flights_with("AA1", "16:00", "22:00"), server => {
+  (airports, flights) = (airports_with(60), flights_with("AA1", "16:00", "22:00"))
+  with_slow_server(folder, 250ms, airports, flights, server => {
     pause(500ms + offset)
     (was_in_time, _, replies) = tasks.all(
       () => {
-        _ = server.update(airports_with(90), flights_with("AA2", "16:30", "22:30"), 0ms)
+        _ = update(folder, airports_with(90), flights_with("AA2", "16:30", "22:30"), 0ms)
         pause(315ms)
-        server.update(airports_with(120), flights_with("AA3", "17:00", "23:00"), 30ms)
+        update(folder, airports_with(120), flights_with("AA3", "17:00", "23:00"), 30ms)
       },
       () => {
         pause(80ms)
@@ -134,14 +110,14 @@ data Update { made_at: MonotonicTime, was_in_time: Bool }
 // from one timetable, which is recent.
 fn book_through_a_busy_day(folder: Path, sync_time: Duration) {
   (airports, flights) = numbered_files(0)
-  with_server(folder, sync_time, airports, flights, server => {
+  with_slow_server(folder, sync_time, airports, flights, server => {
     ends = Clock.monotonic() + 15s
     var updates: List<Update> = [Update { made_at: Clock.monotonic(), was_in_time: true }]
     (_, replies) = tasks.all(
       () => while Clock.monotonic() < ends {
         pause(130ms + 1ms * Random.below(100))
         (next_airports, next_flights) = numbered_files(updates.size)
-        was_in_time = server.update(next_airports, next_flights, 30ms)
+        was_in_time = update(folder, next_airports, next_flights, 30ms)
         updates.push(Update { made_at: Clock.monotonic(), was_in_time })
       },
       () => {
