@@ -1,36 +1,13 @@
 // Runs the built server with 20,000 bookings, some moves and a year of flights, on a real disk.
 import io
 import time
+import ./airline { airport_count }
 import ./server { Server, Setup, max_request_size, own_port, start }
 
-const airport_count = 300
-const flights_per_day = 5_000
 const booking_count = 20_000
 const typical_limit = 50ms
 
-fn airports() -> Text {
-  var text = "code,handling_minutes\n"
-  for i in 0..airport_count { text.add("A{i},{30 + i % 60}\n") }
-
-  text
-}
-
-fn flights(first_day: Moment) -> Text {
-  times = List.filled_by(366 * 1440, minutes => time.format(first_day + 1m * minutes))
-  var text = "flight,from,to,departs,arrives,max_bag_kg,status,bag_places\n"
-  for day in 0..365 {
-    for i in 0..flights_per_day {
-      from = i % airport_count
-      to = (from + 1 + i * i % 293) % airport_count
-      departs = day * 1440 + i * 37 % 1440
-      text.add(
-        "F{i},A{from},A{to},{times[departs]},{times[departs + 60 + i % 500]},32,scheduled,5\n"
-      )
-    }
-  }
-
-  text
-}
+fn flights(first_day: Moment) -> Text { airline.flights(first_day, days: 365, places: 5) }
 
 // Returns the replies, and checks that half of them came within the limit.
 fn ask_all(server: Server, requests: [Text]) -> List<Text> {
@@ -162,10 +139,9 @@ fn check_delay(server: Server, first_day: Moment, routes: [Text], before: [Text]
 fn numbers_in(reply: Str) -> List<Text> { flights_in(reply).map(name => Text(name.cut(' ').0)) }
 
 fn main() {
-  // The flights begin in two days, so this doesn't depend on the date or the time.
-  first_day = time.date(Clock.now()).start_of_day() + 48h
+  first_day = airline.first_day()
   timetable = flights(first_day)
-  io.save("airports.csv", airports())
+  io.save("airports.csv", airline.airports())
   io.save("flights.csv", timetable, durable: false)
   setup = Setup { port: own_port(), keeps_bookings: true }
   var server = start(setup)
