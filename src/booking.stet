@@ -4,7 +4,7 @@ import bytes { Bytes }
 import ./bag { Bag }
 import ./minute { Minute }
 import ./routing { Advice, Route }
-import ./rules { can_be_written }
+import ./routing_rules { can_be_written }
 import ./timetable { Code, FlightKey, Kilograms, Timetable }
 import ./wording { books, has_flights, is_journey_for, route_text }
 

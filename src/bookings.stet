@@ -1,8 +1,9 @@
 // All the bookings, and the places that they take on each flight.
 import ./booking { Booking, Change, Tag }
+import ./booking_rules { is_current }
 import ./minute { Minute }
 import ./places { Places, is_retimed }
-import ./rules { is_current, is_full_for, places_booked, places_held }
+import ./places_rules { is_full_for, legs_booked_on, places_of_bag }
 import ./timetable { Flight, FlightKey, Timetable }
 
 // `slots` are in the order of each bag's latest BOOK, which decides who has a place on an
@@ -19,7 +20,7 @@ pub type Bookings {
     if slot is some(booking) { @positions.get(booking.tag) == position }
   }
   claim every flight: FlightKey {
-    @taken.booked_on(flight) == @slots.sum(slot => places_booked(slot, flight))
+    @taken.booked_on(flight) == @slots.sum(slot => legs_booked_on(slot, flight))
   }
 
 pub fn Bookings.new() -> Bookings { Bookings {} }
@@ -113,7 +114,7 @@ pub fn Bookings.is_full(self, timetable: Timetable, flight: Flight, tag: Tag?) -
 fn Bookings.own_places(self, timetable: Timetable, flight: FlightKey, tag: Tag?) -> Size {
   claim never panics
   claim result
-    == @slots.sum(slot => if slot?.tag == tag { places_held(timetable, slot, flight) } else { 0 })
+    == @slots.sum(slot => if slot?.tag == tag { places_of_bag(timetable, slot, flight) } else { 0 })
 
   name = tag else return 0
   position = @positions.get(name) else return 0

@@ -1,6 +1,7 @@
 // Works out what a scanner is told, and how the bookings have to change before it is.
 import ./bag { Bag }
 import ./booking { Change, Journey, Tag }
+import ./booking_rules { is_current }
 import ./bookings { Bookings }
 import ./minute { Minute }
 import ./missed
@@ -8,7 +9,7 @@ import ./reply
 import ./request { Refusal, Request }
 import ./resent
 import ./routing
-import ./rules { is_current, names_listed_airports }
+import ./routing_rules { names_listed_airports }
 import ./stranded
 import ./timetable { Timetable }
 import ./wording { gives_reason, is_one_whole_datagram, is_right_answer }

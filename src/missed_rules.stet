@@ -1,8 +1,9 @@
 // When a bag is moved onto its fallback, and what that does. Only claims use these.
 import ./booking { Booking, Journey, Leg, Tag }
+import ./booking_rules { is_current }
 import ./bookings { Bookings }
 import ./missed { Move }
-import ./rules { is_current, is_full_for }
+import ./places_rules { is_full_for }
 import ./stranded_rules { is_stranded, listed, works_up_to }
 import ./timetable { Kilograms, Timetable }
 import ./wording { journey_of }

@@ -3,7 +3,7 @@ part proofs/places
 
 import ./booking { Booking, Leg }
 import ./minute { Minute }
-import ./rules { may_be_retimed, places_booked, places_retimed }
+import ./places_rules { legs_booked_on, legs_retimed_to, may_be_retimed }
 import ./timetable { Code, FlightKey, Timetable }
 
 const max_retiming = 6 * 60
@@ -58,7 +58,7 @@ pub fn Places.has_retimed(self, timetable: Timetable, flight: FlightKey, wanted:
   claim never panics
   claim every slots: [Booking?] {
     if @counts_unlisted(timetable, slots) {
-      result == (slots.sum(slot => places_retimed(timetable, slot, flight)) >= wanted)
+      result == (slots.sum(slot => legs_retimed_to(timetable, slot, flight)) >= wanted)
     }
   } by {
     all_times_count(self, timetable, slots, flight)

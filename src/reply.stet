@@ -4,12 +4,12 @@ import ./booking { Lines, Tag }
 import ./minute
 import ./request { Refusal }
 import ./routing { Advice, Route }
-import ./rules { can_be_written }
+import ./routing_rules { can_be_written }
 import ./stranded { Page, Stranded }
 import ./timetable { Code, FlightId, Timetable }
 import ./wording {
-  advice_text, bag_text, bags_text, page_text, fits, flight_text, flights_text, gives_reason,
-  is_one_whole_datagram, is_refusal, reply_text, route_text, tells,
+  advice_text, bag_text, bags_text, fits, flight_text, flights_text, gives_reason,
+  is_one_whole_datagram, is_refusal, page_text, reply_text, route_text, tells,
 }
 
 // This is room for over a hundred flights, and any system can send it as one datagram.

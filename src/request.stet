@@ -8,7 +8,7 @@
 import ./bag { Bag, Stop }
 import ./booking { Tag }
 import ./minute
-import ./rules { names_listed_airports }
+import ./routing_rules { names_listed_airports }
 import ./timetable { AirportId, Airports, Code, Kilograms, is_code }
 import ./wording { describes_bag, describes_stop, names_airport, verb_text }
 

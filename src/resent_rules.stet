@@ -1,10 +1,10 @@
 // What a BOOK that's sent again is told. Only claims use these.
 import ./booking { Booking }
+import ./booking_rules { is_current }
 import ./bookings { Bookings }
 import ./desk { Answer }
 import ./missed_rules { is_on_fallback }
 import ./request { Request }
-import ./rules { is_current }
 import ./stranded_rules { is_stranded }
 import ./timetable { Timetable }
 import ./wording { gives_reason }

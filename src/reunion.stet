@@ -2,7 +2,9 @@
 import ./bag { Bag }
 import ./bookings { Bookings }
 import ./minute { Minute }
-import ./rules { Place, can_take, delivers, gets_to, has_left, landing, names_listed_airports }
+import ./routing_rules {
+  Whereabouts, can_take, delivers, gets_to, has_left, landing, names_listed_airports,
+}
 import ./timetable { FlightId, Timetable }
 
 // `stop` is a position in the bag's stops, and `arrival` is when the bag gets there.
@@ -36,7 +38,7 @@ pub fn earliest(timetable: Timetable, bookings: Bookings, bag: Bag, now: Minute)
 
   var arrivals: List<Minute?> = List.filled(timetable.airports.list.size, none)
   arrivals[bag.location] = now
-  spec start = Place { airport: bag.location, time: now }
+  spec start = Whereabouts { airport: bag.location, time: now }
   spec var chains: [[FlightId]] = arrivals.map(_ => [])  // how the bag gets to each airport
   var next = timetable.first_departure_from(now)
   for position, stop in bag.stops {
@@ -75,10 +77,10 @@ pub fn earliest(timetable: Timetable, bookings: Bookings, bag: Bag, now: Minute)
 
     prove every chain: [FlightId], time: Int {
       if delivers(timetable, bookings, bag, now, chain, position, time) {
-        is_reached(arrivals, Place { airport: stop.airport, time })
+        is_reached(arrivals, Whereabouts { airport: stop.airport, time })
       }
     } by {
-      scan_keeps_up(timetable, bookings, bag, now, arrivals, next, start, chain, Place {
+      scan_keeps_up(timetable, bookings, bag, now, arrivals, next, start, chain, Whereabouts {
         airport: stop.airport,
         time,
       })
@@ -95,10 +97,10 @@ pub fn earliest(timetable: Timetable, bookings: Bookings, bag: Bag, now: Minute)
 
 fn is_by(arrival: Minute?, limit: Int) -> Bool { arrival is some(time) and time <= limit }
 
-spec fn is_reached(arrivals: [Minute?], place: Place) -> Bool {
-  0 <= place.airport < arrivals.size
-    and arrivals[place.airport] is some(time)
-    and time <= place.time
+spec fn is_reached(arrivals: [Minute?], point: Whereabouts) -> Bool {
+  0 <= point.airport < arrivals.size
+    and arrivals[point.airport] is some(time)
+    and time <= point.time
 }
 
 // Whether `arrivals` allows for every flight before `next`.
@@ -112,12 +114,12 @@ spec fn is_scanned(
 ) -> Bool {
   arrivals.size == timetable.airports.list.size
     and 0 <= next <= timetable.flights.size
-    and is_reached(arrivals, Place { airport: bag.location, time: now })
+    and is_reached(arrivals, Whereabouts { airport: bag.location, time: now })
     and every id in 0..next {
       flight = timetable.flights[id]
       if arrivals[flight.from] is some(since)
           and can_take(timetable, bookings, bag, since, flight) {
-        is_reached(arrivals, Place { airport: flight.to, time: flight.arrives })
+        is_reached(arrivals, Whereabouts { airport: flight.to, time: flight.arrives })
       }
     }
 }
@@ -130,9 +132,9 @@ proof fn scan_keeps_up(
   now: Int,
   arrivals: [Minute?],
   next: Int,
-  start: Place,
+  start: Whereabouts,
   chain: [FlightId],
-  goal: Place,
+  goal: Whereabouts,
 ) {
   require is_scanned(timetable, bookings, bag, now, arrivals, next)
   claim if is_reached(arrivals, start) and gets_to(timetable, bookings, bag, start, chain, goal) {
@@ -156,11 +158,11 @@ spec fn are_reachable(
   chains: [[FlightId]],
   next: Int,
 ) -> Bool {
-  start = Place { airport: bag.location, time: now }
+  start = Whereabouts { airport: bag.location, time: now }
   chains.size == arrivals.size and every airport, chain in chains {
     chain.size <= next
       and if arrivals[airport] is some(time) {
-        gets_to(timetable, bookings, bag, start, chain, Place { airport, time })
+        gets_to(timetable, bookings, bag, start, chain, Whereabouts { airport, time })
       }
   }
 }
@@ -169,14 +171,14 @@ proof fn one_flight_further(
   timetable: Timetable,
   bookings: Bookings,
   bag: Bag,
-  start: Place,
+  start: Whereabouts,
   chain: [FlightId],
   time: Int,
   id: FlightId,
 ) {
   require id < timetable.flights.size
     and can_take(timetable, bookings, bag, time, timetable.flights[id])
-  require gets_to(timetable, bookings, bag, start, chain, Place {
+  require gets_to(timetable, bookings, bag, start, chain, Whereabouts {
     airport: timetable.flights[id].from,
     time,
   })

@@ -5,8 +5,8 @@ import ./bag { Bag }
 import ./bookings { Bookings }
 import ./minute { Minute }
 import ./reunion { Reunion }
-import ./rules {
-  Place, can_be_written, can_take, chain_is_safe, gets_to, has_listed_flights, is_no_worse,
+import ./routing_rules {
+  Whereabouts, can_be_written, can_take, chain_is_safe, gets_to, has_listed_flights, is_no_worse,
   is_right_advice, is_right_route, landing, load_by, names_listed_airports,
 }
 import ./timetable { AirportId, FlightId, Timetable }
@@ -43,8 +43,8 @@ pub fn best_route(timetable: Timetable, bookings: Bookings, bag: Bag, now: Minut
 
   Reunion { stop, arrival } = try reunion.earliest(timetable, bookings, bag, now)
   destination = bag.stops[stop].airport
-  spec start = Place { airport: bag.location, time: now }
-  spec goal = Place { airport: destination, time: arrival }
+  spec start = Whereabouts { airport: bag.location, time: now }
+  spec goal = Whereabouts { airport: destination, time: arrival }
 
   // The scan has shown that there's a chain, and `fewest_flights` finds one whenever there is.
   prove any chain: [FlightId] { gets_to(timetable, bookings, bag, start, chain, goal) }
@@ -77,8 +77,8 @@ fn fewest_flights(
   require now <= arrival
   proved require max(bag.location, destination) < timetable.airports.list.size
   claim never panics
-  spec start = Place { airport: bag.location, time: now }
-  spec goal = Place { airport: destination, time: arrival }
+  spec start = Whereabouts { airport: bag.location, time: now }
+  spec goal = Whereabouts { airport: destination, time: arrival }
   claim if result is some(chain) { gets_to(timetable, bookings, bag, start, chain, goal) }
   claim every other: [FlightId] {
     if gets_to(timetable, bookings, bag, start, other, goal) {
@@ -125,14 +125,18 @@ fn fewest_flights(
     proof one_more_flight(timetable, bookings, bag, id, rest, way, goal)
     spec before = ways
     ways[flight.from].push(way)
-    prove every place: Place, count: Int {
-      if has_way(before, place, count) { has_way(ways, place, count) }
+    prove every point: Whereabouts, count: Int {
+      if has_way(before, point, count) { has_way(ways, point, count) }
     }
   }
 
   prove every other: [FlightId] {
     if gets_to(timetable, bookings, bag, start, other, goal) and other.size > 0 {
-      has_way(ways, Place { airport: bag.location, time: load_by(timetable, other) }, other.size)
+      has_way(
+        ways,
+        Whereabouts { airport: bag.location, time: load_by(timetable, other) },
+        other.size,
+      )
     }
   } by {
     search_keeps_up(
@@ -142,7 +146,7 @@ fn fewest_flights(
       now,
       ways,
       first,
-      Place { airport: bag.location, time: load_by(timetable, other) },
+      Whereabouts { airport: bag.location, time: load_by(timetable, other) },
       other,
       goal,
     )

@@ -2,15 +2,16 @@
 part proofs/stranded
 
 import ./booking { Booking, Leg, Tag }
+import ./booking_rules { is_current }
 import ./bookings { Bookings }
 import ./minute { Minute }
 import ./places { Places }
-import ./rules { is_current, is_full_for, places_booked, places_held }
+import ./places_rules { is_full_for, legs_booked_on, places_of_bag, places_of_current_bags }
 import ./stranded_rules {
-  is_first_failure, is_right_page, is_stranded, is_stranded_as, lists_in_order, places_taken,
-  ready_for, reason_for, works_up_to,
+  is_first_failure, is_right_page, is_stranded, is_stranded_as, lists_in_order, ready_for,
+  reason_for, works_up_to,
 }
-import ./timetable { Flight, FlightId, FlightKey, Timetable }
+import ./timetable { FlightId, FlightKey, Timetable }
 
 const page_size = 30
 
@@ -35,7 +36,7 @@ fn Taken.fills(self, timetable: Timetable, id: FlightId, key: FlightKey, limit: 
   claim never panics
   claim every earlier: [Booking?], now: Int {
     if counts_places(timetable, earlier, now, self) {
-      result == (limit <= places_taken(timetable, earlier, now, key))
+      result == (limit <= places_of_current_bags(timetable, earlier, now, key))
     }
   } by {
     prove @unlisted.counts_unlisted(timetable, earlier.filter(slot => is_current(slot, now)))
@@ -214,6 +215,6 @@ spec fn has_all_stranded(
 spec fn counts_places(timetable: Timetable, slots: [Booking?], now: Int, taken: Taken) -> Bool {
   every key: FlightKey {
     taken.booked_on(timetable, key)
-      == slots.sum(slot => if is_current(slot, now) { places_booked(slot, key) } else { 0 })
+      == slots.sum(slot => if is_current(slot, now) { legs_booked_on(slot, key) } else { 0 })
   }
 }

@@ -1,4 +1,5 @@
 import ./samples { a, b, booking_on, bookings_of, c, d, flight, timetable_of }
+import ./timetable { Flight }
 
 // Handling takes 10 minutes at A and 20 at B, so there's no time to spare.
 const first: Flight = flight(a, b, 100, 200)

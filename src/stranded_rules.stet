@@ -1,6 +1,7 @@
 // Which bags have to be listed as stranded, in the ticket's terms. Only claims use these.
 import ./booking { Booking, Tag }
-import ./rules { is_current, places_held }
+import ./booking_rules { is_current }
+import ./places_rules { places_of_current_bags }
 import ./stranded { Page, Reason, Stranded }
 import ./timetable { Flight, FlightKey, Timetable }
 
@@ -109,7 +110,7 @@ pub spec fn reason_for(
   if flight.is_cancelled { return :cancelled }
   if booking.weight > flight.max_bag_weight { return :too_heavy }
   if flight.bag_places is some(places)
-      and places <= places_taken(timetable, earlier, now, leg.flight) {
+      and places <= places_of_current_bags(timetable, earlier, now, leg.flight) {
     return :no_room
   }
 
@@ -131,15 +132,6 @@ pub spec fn ready_for(timetable: Timetable, booking: Booking, i: Int) -> Int {
   before = booking.legs.get(i - 1) else return booking.deadline
   flight = listed(timetable, before.flight) else return 0
   flight.arrives
-}
-
-pub spec fn places_taken(
-  timetable: Timetable,
-  slots: [Booking?],
-  now: Int,
-  flight: FlightKey,
-) -> Int {
-  slots.sum(slot => if is_current(slot, now) { places_held(timetable, slot, flight) } else { 0 })
 }
 
 // `find` has claims of its own, which say that it finds a flight with that key if there's one.

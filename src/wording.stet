@@ -9,9 +9,9 @@ import ./minute
 import ./missed { Move }
 import ./missed_rules { is_right_move }
 import ./request { Request, Verb }
-import ./routing { Advice, Route }
 import ./resent_rules { is_made_by, is_resent, is_right_repeat }
-import ./rules { is_right_advice, load_by }
+import ./routing { Advice, Route }
+import ./routing_rules { is_right_advice, load_by }
 import ./stranded { Page, Reason, Stranded }
 import ./stranded_rules { is_right_page }
 import ./timetable { Airports, FlightId, Kilograms, Timetable }

@@ -18,7 +18,7 @@ spec fn is_near(booked: FlightKey, service: Service) -> Bool {
 pub spec fn Places.counts_unlisted(self, timetable: Timetable, slots: [Booking?]) -> Bool {
   every key: FlightKey {
     if timetable.find(key) is none {
-      @booked_on(key) == slots.sum(slot => places_booked(slot, key))
+      @booked_on(key) == slots.sum(slot => legs_booked_on(slot, key))
     }
   }
 }
@@ -51,18 +51,18 @@ proof fn all_times_count(
   require places.counts_unlisted(timetable, slots)
 
   spec times = places.times_near(flight)
-  claim slots.sum(slot => places_retimed(timetable, slot, flight))
+  claim slots.sum(slot => legs_retimed_to(timetable, slot, flight))
     == times.sum(time => places.retimed_from(timetable, flight, time))
 
   times_add_up(places, timetable, slots, flight, times)
   prove every slot in slots {
-    places_retimed(timetable, slot, flight) == places_from(timetable, slot, flight, times)
+    legs_retimed_to(timetable, slot, flight) == places_from(timetable, slot, flight, times)
   } by {
     if slot is some(booking) {
       prove every leg in booking.legs {
         may_be_retimed(timetable, leg.flight, flight) == is_from(timetable, leg, flight, times)
       } by {
-        prove slots.sum(other => places_booked(other, leg.flight)) > 0
+        prove slots.sum(other => legs_booked_on(other, leg.flight)) > 0
       }
     }
   }
@@ -97,7 +97,7 @@ proof fn last_time_adds(
   claim slots.sum(slot => places_from(timetable, slot, flight, times))
     == slots.sum(slot => places_from(timetable, slot, flight, times[..times.size - 1]))
       + if may_be_retimed(timetable, booked, flight) {
-        slots.sum(slot => places_booked(slot, booked))
+        slots.sum(slot => legs_booked_on(slot, booked))
       } else {
         0
       }

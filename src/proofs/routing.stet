@@ -7,9 +7,9 @@ spec fn leads_to(
   bag: Bag,
   airport: Int,
   way: Onward,
-  goal: Place,
+  goal: Whereabouts,
 ) -> Bool {
-  gets_to(timetable, bookings, bag, Place { airport, time: way.deadline }, way.flights, goal)
+  gets_to(timetable, bookings, bag, Whereabouts { airport, time: way.deadline }, way.flights, goal)
 }
 
 // Whether the way has the deadline of its first flight, which is `first` or a later one.
@@ -31,7 +31,7 @@ proof fn one_more_flight(
   id: FlightId,
   rest: Onward,
   way: Onward,
-  goal: Place,
+  goal: Whereabouts,
 ) {
   require id < timetable.flights.size and way.flights == [id] + rest.flights
   require can_take(timetable, bookings, bag, way.deadline, timetable.flights[id])
@@ -40,10 +40,10 @@ proof fn one_more_flight(
   claim leads_to(timetable, bookings, bag, timetable.flights[id].from, way, goal)
 }
 
-// Whether a bag at that place is in time for a way with at most `count` flights.
-spec fn has_way(ways: [List<Onward>], place: Place, count: Int) -> Bool {
-  0 <= place.airport < ways.size
-    and any way in ways[place.airport] { place.time <= way.deadline and way.flights.size <= count }
+// Whether a bag at that point is in time for a way with at most `count` flights.
+spec fn has_way(ways: [List<Onward>], point: Whereabouts, count: Int) -> Bool {
+  0 <= point.airport < ways.size
+    and any way in ways[point.airport] { point.time <= way.deadline and way.flights.size <= count }
 }
 
 // Whether `ways` allows for every flight from `first` on.
@@ -60,7 +60,7 @@ spec fn is_searched(
       deadline = flight.departs - timetable.airports.list[flight.from].handling_minutes
       every rest in ways[flight.to] {
         if flight.arrives <= rest.deadline {
-          has_way(ways, Place { airport: flight.from, time: deadline }, 1 + rest.flights.size)
+          has_way(ways, Whereabouts { airport: flight.from, time: deadline }, 1 + rest.flights.size)
         }
       }
     }
@@ -75,9 +75,9 @@ proof fn search_keeps_up(
   now: Int,
   ways: [List<Onward>],
   first: Int,
-  start: Place,
+  start: Whereabouts,
   chain: [FlightId],
-  goal: Place,
+  goal: Whereabouts,
 ) {
   require is_searched(timetable, bookings, bag, now, ways, first) and has_way(ways, goal, 0)
   require every id, flight in timetable.flights {

@@ -8,17 +8,17 @@ proof fn count_has_room(bookings: Bookings, now: Int, at: Int, booking: Booking,
 
   spec key = booking.legs[done].flight
   claim bookings.slots[..at].sum(slot => if is_current(slot, now) {
-    places_booked(slot, key)
+    legs_booked_on(slot, key)
   } else {
     0
   }) + booking.legs[..done].count(leg => leg.flight == key) < 1 << 56
 
   sum_le(
     bookings.slots[..at],
-    slot => if is_current(slot, now) { places_booked(slot, key) } else { 0 },
-    slot => places_booked(slot, key),
+    slot => if is_current(slot, now) { legs_booked_on(slot, key) } else { 0 },
+    slot => legs_booked_on(slot, key),
   )
-  prove booking.legs[..done].count(leg => leg.flight == key) < places_booked(booking, key)
+  prove booking.legs[..done].count(leg => leg.flight == key) < legs_booked_on(booking, key)
 }
 
 // Earlier bookings can only strand a bag by filling one of its flights.
@@ -56,16 +56,16 @@ proof fn earlier_bags_are_others(
   key: FlightKey,
 ) {
   require 0 <= at < bookings.slots.size and bookings.slots[at] == booking
-  claim places_taken(timetable, bookings.slots[..at], now, key)
+  claim places_of_current_bags(timetable, bookings.slots[..at], now, key)
     <= bookings.slots.sum(slot => if slot?.tag == booking.tag {
       0
     } else {
-      places_held(timetable, slot, key)
+      places_of_bag(timetable, slot, key)
     })
 
   sum_le(
     bookings.slots[..at],
-    slot => if is_current(slot, now) { places_held(timetable, slot, key) } else { 0 },
-    slot => if slot?.tag == booking.tag { 0 } else { places_held(timetable, slot, key) },
+    slot => if is_current(slot, now) { places_of_bag(timetable, slot, key) } else { 0 },
+    slot => if slot?.tag == booking.tag { 0 } else { places_of_bag(timetable, slot, key) },
   )
 }

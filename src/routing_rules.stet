@@ -1,11 +1,11 @@
 // What a route has to do, in the spec's terms. Only claims use these, and they call none of the
 // code that they judge.
 import ./bag { Bag, Stop }
-import ./booking { Booking, Tag }
 import ./bookings { Bookings }
 import ./minute { first_minute }
+import ./places_rules { is_full_for }
 import ./routing { Advice, Route }
-import ./timetable { Airports, Flight, FlightId, FlightKey, Timetable }
+import ./timetable { Airports, Flight, FlightId, Timetable }
 
 pub spec fn names_listed_airports(airports: Airports, bag: Bag) -> Bool {
   bag.location < airports.list.size
@@ -101,63 +101,21 @@ pub spec fn can_take(
     and not is_full_for(timetable, bookings, bag.tag, flight)
 }
 
-// Whether the bookings of bags with other tags take all of the flight's places.
-pub spec fn is_full_for(
-  timetable: Timetable,
-  bookings: Bookings,
-  tag: Tag?,
-  flight: Flight,
-) -> Bool {
-  places = flight.bag_places else return false
-  origin = timetable.airports.list.get(flight.from) else return false
-  key = FlightKey { number: flight.number, from: origin.code, departs: flight.departs }
-  bookings.slots.sum(slot => if slot?.tag == tag { 0 } else { places_held(timetable, slot, key) })
-    >= places
-}
-
-// Whether the slot has a booking, whose last landing was at most 48 hours ago.
-pub spec fn is_current(slot: Booking?, now: Int) -> Bool {
-  slot is some(booking) and now - booking.last_landing <= 48 * 60
-}
-
-// The places that the slot's bag takes on a listed flight.
-pub spec fn places_held(timetable: Timetable, slot: Booking?, flight: FlightKey) -> Int {
-  places_booked(slot, flight) + places_retimed(timetable, slot, flight)
-}
-
-pub spec fn places_booked(slot: Booking?, flight: FlightKey) -> Int {
-  booking = slot else return 0
-  booking.legs.count(leg => leg.flight == flight)
-}
-
-pub spec fn places_retimed(timetable: Timetable, slot: Booking?, flight: FlightKey) -> Int {
-  booking = slot else return 0
-  booking.legs.count(leg => may_be_retimed(timetable, leg.flight, flight))
-}
-
-// Whether `booked` isn't listed, and `flight` has its number and origin and leaves up to six hours
-// earlier or later. `find` has claims of its own, which say that it finds a flight if there's one.
-pub spec fn may_be_retimed(timetable: Timetable, booked: FlightKey, flight: FlightKey) -> Bool {
-  timetable.find(booked) is none
-    and flight.number == booked.number
-    and flight.from == booked.from
-    and flight.departs != booked.departs
-    and -6 * 60 <= flight.departs - booked.departs <= 6 * 60
-}
-
 // A bag that's at `airport` at `time`.
-pub spec data Place { airport: Int, time: Int }
+pub spec data Whereabouts { airport: Int, time: Int }
 
-pub spec fn landing(flight: Flight) -> Place { Place { airport: flight.to, time: flight.arrives } }
+pub spec fn landing(flight: Flight) -> Whereabouts {
+  Whereabouts { airport: flight.to, time: flight.arrives }
+}
 
 // Whether these flights take the bag from `start` to the goal's airport, by the goal's time.
 pub spec fn gets_to(
   timetable: Timetable,
   bookings: Bookings,
   bag: Bag,
-  start: Place,
+  start: Whereabouts,
   chain: [FlightId],
-  goal: Place,
+  goal: Whereabouts,
 ) -> Bool {
   claim if result { start.time <= goal.time }
 
@@ -187,16 +145,16 @@ pub spec fn delivers(
   time: Int,
 ) -> Bool {
   stop = bag.stops.get(position) else return false
-  start = Place { airport: bag.location, time: now }
-  gets_to(timetable, bookings, bag, start, chain, Place { airport: stop.airport, time })
+  start = Whereabouts { airport: bag.location, time: now }
+  gets_to(timetable, bookings, bag, start, chain, Whereabouts { airport: stop.airport, time })
     and not has_left(stop, time)
 }
 
 // Where these flights leave a bag, whether or not it could really take them.
-pub spec fn end_of(timetable: Timetable, start: Place, chain: [FlightId]) -> Place {
+pub spec fn end_of(timetable: Timetable, start: Whereabouts, chain: [FlightId]) -> Whereabouts {
   id = chain.last() else return start
   last = timetable.flights.get(id) else return start
-  Place { airport: last.to, time: last.arrives }
+  Whereabouts { airport: last.to, time: last.arrives }
 }
 
 // Whether the route delivers a bag that's handed in `now`, and no other chain delivers it to an
@@ -212,7 +170,7 @@ pub spec fn is_earliest(
     not delivers(timetable, bookings, bag, now, chain, position, time)
   }
 
-  arrival = end_of(timetable, Place { airport: bag.location, time: now }, route.flights).time
+  arrival = end_of(timetable, Whereabouts { airport: bag.location, time: now }, route.flights).time
   delivers(timetable, bookings, bag, now, route.flights, route.stop, arrival)
     and every chain: [FlightId], position: Int, time: Int {
       if delivers(timetable, bookings, bag, now, chain, position, time) {
@@ -230,7 +188,7 @@ spec fn wins_ties(
   now: Int,
   route: Route,
 ) -> Bool {
-  arrival = end_of(timetable, Place { airport: bag.location, time: now }, route.flights).time
+  arrival = end_of(timetable, Whereabouts { airport: bag.location, time: now }, route.flights).time
   every chain: [FlightId] {
     if delivers(timetable, bookings, bag, now, chain, route.stop, arrival) {
       is_no_worse(timetable, route.flights, chain)
@@ -259,16 +217,16 @@ pub spec fn is_left_behind(
   }
 }
 
-pub spec fn misses_a_flight(timetable: Timetable, start: Place, chain: [FlightId]) -> Bool {
+pub spec fn misses_a_flight(timetable: Timetable, start: Whereabouts, chain: [FlightId]) -> Bool {
   any i in 0..chain.size {
     misses(timetable, end_of(timetable, start, chain[..i]), chain[i])
   }
 }
 
-spec fn misses(timetable: Timetable, place: Place, id: FlightId) -> Bool {
+spec fn misses(timetable: Timetable, point: Whereabouts, id: FlightId) -> Bool {
   flight = timetable.flights.get(id) else return true
-  airport = timetable.airports.list.get(place.airport) else return true
-  flight.from != place.airport or place.time + airport.handling_minutes > flight.departs
+  airport = timetable.airports.list.get(point.airport) else return true
+  flight.from != point.airport or point.time + airport.handling_minutes > flight.departs
 }
 
 // Whether the bag is left behind, misses a flight, stops short or arrives after its owner has gone.
@@ -279,7 +237,7 @@ pub spec fn goes_astray(
   handed_in: Int,
   route: Route,
 ) -> Bool {
-  start = Place { airport: bag.location, time: handed_in }
+  start = Whereabouts { airport: bag.location, time: handed_in }
   end = end_of(timetable, start, route.flights)
   stop = bag.stops.get(route.stop) else return true
   is_left_behind(timetable, bookings, bag, route.flights)
@@ -292,9 +250,9 @@ pub proof fn chain_is_safe(
   timetable: Timetable,
   bookings: Bookings,
   bag: Bag,
-  start: Place,
+  start: Whereabouts,
   chain: [FlightId],
-  goal: Place,
+  goal: Whereabouts,
 ) {
   require gets_to(timetable, bookings, bag, start, chain, goal)
   claim not is_left_behind(timetable, bookings, bag, chain)
