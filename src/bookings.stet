@@ -2,7 +2,7 @@
 import ./booking { Booking, Change, Tag }
 import ./booking_rules { is_current }
 import ./minute { Minute }
-import ./places { Places, is_retimed }
+import ./places { BagCounts, is_retimed }
 import ./places_rules { is_full_for, legs_booked_on, places_of_bag }
 import ./timetable { Flight, FlightKey, Timetable }
 
@@ -11,7 +11,7 @@ import ./timetable { Flight, FlightKey, Timetable }
 pub type Bookings {
   pub readonly slots: List<Booking?> = [],
   positions: Map<Text, Size> = Map(),
-  taken: Places = Places.new(),
+  bag_counts: BagCounts = BagCounts.new(),
 }
   claim every tag, position in @positions {
     position < @slots.size and @slots[position] is some(booking) and booking.tag == tag
@@ -20,7 +20,7 @@ pub type Bookings {
     if slot is some(booking) { @positions.get(booking.tag) == position }
   }
   claim every flight: FlightKey {
-    @taken.booked_on(flight) == @slots.sum(slot => legs_booked_on(slot, flight))
+    @bag_counts.booked_on(flight) == @slots.sum(slot => legs_booked_on(slot, flight))
   }
 
 pub fn Bookings.new() -> Bookings { Bookings {} }
@@ -48,11 +48,12 @@ fn Bookings.add(edit self, take booking: Booking) {
 
   for at, leg in booking.legs {
     invariant every flight: FlightKey {
-      @taken.booked_on(flight)
-        == (old @taken).booked_on(flight) + booking.legs[..at].count(done => done.flight == flight)
+      @bag_counts.booked_on(flight)
+        == (old @bag_counts).booked_on(flight)
+          + booking.legs[..at].count(done => done.flight == flight)
     }
 
-    @taken.add(leg.flight)
+    @bag_counts.add(leg.flight)
   }
 
   @positions[booking.tag] = @slots.size
@@ -67,11 +68,12 @@ fn Bookings.remove(edit self, tag: Str) {
   booking = @slots[position].take() else panic("a tag's slot holds its booking")
   for at, leg in booking.legs {
     invariant every flight: FlightKey {
-      @taken.booked_on(flight)
-        == (old @taken).booked_on(flight) - booking.legs[..at].count(done => done.flight == flight)
+      @bag_counts.booked_on(flight)
+        == (old @bag_counts).booked_on(flight)
+          - booking.legs[..at].count(done => done.flight == flight)
     }
 
-    @taken.remove(leg.flight)
+    @bag_counts.remove(leg.flight)
   }
 }
 
@@ -106,9 +108,9 @@ pub fn Bookings.is_full(self, timetable: Timetable, flight: Flight, tag: Tag?) -
   limit = flight.bag_places else return false
   key = timetable.key_of(flight)
 
-  // It's full if bags from retimed flights take whatever its own bookings leave.
-  free = limit + @own_places(timetable, key, tag) - @taken.booked_on(key)
-  @taken.has_retimed(timetable, key, free)
+  // The counts include the bag's own places, which it may take again.
+  own = @own_places(timetable, key, tag)
+  places.are_all_taken(timetable, key, limit + own, @bag_counts.booked_on(key), @bag_counts)
 }
 
 fn Bookings.own_places(self, timetable: Timetable, flight: FlightKey, tag: Tag?) -> Size {

@@ -1,4 +1,5 @@
-// Counts bags by the flight that they were booked on, even if it has since been retimed.
+// Works out whether a flight's places are all taken. A bag takes one on the flight that it's booked
+// on, or if that's no longer listed, on each flight that it may have been retimed to.
 part proofs/places
 
 import ./booking { Booking, Leg }
@@ -12,8 +13,12 @@ const minutes_per_day = 24 * 60
 // The flights that leave an airport with one number on one day.
 data Service { number: Code, from: Code, day: Int }
 
-// `nearby` has the booked times from which a flight could be retimed to one of the service's.
-pub type Places { counts: Map<FlightKey, Size> = Map(), nearby: Map<Service, List<Minute>> = Map() }
+// `counts` has the bags on each flight, as it was booked. `nearby` has the booked times from which
+// a flight could be retimed to one of the service's, so that finding those takes just one lookup.
+pub type BagCounts {
+  counts: Map<FlightKey, Size> = Map(),
+  nearby: Map<Service, List<Minute>> = Map(),
+}
   claim every _, times in @nearby { are_distinct(times) }
   claim every booked: FlightKey, service: Service {
     if @counts.has(booked) and is_near(booked, service) {
@@ -21,15 +26,17 @@ pub type Places { counts: Map<FlightKey, Size> = Map(), nearby: Map<Service, Lis
     }
   }
 
-pub fn Places.new() -> Places { Places {} }
+pub fn BagCounts.new() -> BagCounts { BagCounts {} }
 
-pub fn Places.booked_on(self, flight: FlightKey) -> Size { @counts.get(flight) else 0 }
+pub fn BagCounts.booked_on(self, flight: FlightKey) -> Size { @counts.get(flight) else 0 }
 
-pub fn Places.add(edit self, flight: FlightKey) {
+pub fn BagCounts.add(edit self, flight: FlightKey) {
   claim every key: FlightKey {
     @booked_on(key) == (old self).booked_on(key) + Int(key == flight)
   }
 
+  // A retimed flight may leave on the day before or the day after. So the time is filed under the
+  // day of its earliest retiming and the day of its latest, which may be the same.
   if not @counts.has(flight) {
     @nearby.get_or_insert(service_of(flight, -max_retiming), []).push_unique(flight.departs)
     @nearby.get_or_insert(service_of(flight, max_retiming), []).push_unique(flight.departs)
@@ -38,7 +45,7 @@ pub fn Places.add(edit self, flight: FlightKey) {
   @counts.get_or_insert(flight, 0) += 1
 }
 
-pub fn Places.remove(edit self, flight: FlightKey) {
+pub fn BagCounts.remove(edit self, flight: FlightKey) {
   proved require @booked_on(flight) > 0
   claim never panics
   claim every key: FlightKey {
@@ -53,30 +60,38 @@ fn service_of(flight: FlightKey, shift: i32) -> Service {
   Service { number: flight.number, from: flight.from, day }
 }
 
-// Whether at least `wanted` bags take a place on the flight because theirs has been retimed.
-pub fn Places.has_retimed(self, timetable: Timetable, flight: FlightKey, wanted: Int) -> Bool {
+// Whether bags take at least `limit` places on a listed flight. `booked` of them are booked on the
+// flight itself, and the rest are those of `others` whose flights may have been retimed to it.
+pub fn are_all_taken(
+  timetable: Timetable,
+  flight: FlightKey,
+  limit: Int,
+  booked: Size,
+  others: BagCounts,
+) -> Bool {
   claim never panics
   claim every slots: [Booking?] {
-    if @counts_unlisted(timetable, slots) {
-      result == (slots.sum(slot => legs_retimed_to(timetable, slot, flight)) >= wanted)
+    if others.counts_unlisted(timetable, slots) {
+      result == (booked + slots.sum(slot => legs_retimed_to(timetable, slot, flight)) >= limit)
     }
   } by {
-    all_times_count(self, timetable, slots, flight)
+    all_times_count(others, timetable, slots, flight)
   }
 
-  if wanted <= 0 { return true }
-  if @nearby.is_empty() { return false }  // This is usual for STRANDED, and saves copying a key.
-  times = @nearby.get(service_of(flight, 0)) else return false
-  var missing = wanted
+  if booked >= limit { return true }
+  if others.nearby.is_empty() { return false }  // This is usual for STRANDED, and saves a copy.
+  times = others.nearby.get(service_of(flight, 0)) else return false
+  var free = limit - booked
   for at, departs in times {
-    invariant missing > 0
-    invariant missing == wanted - times[..at].sum(time => @retimed_from(timetable, flight, time))
+    invariant free > 0
+    invariant free
+      == limit - booked - times[..at].sum(time => others.retimed_from(timetable, flight, time))
 
     if departs == flight.departs { continue }
-    booked = FlightKey { ..flight, departs }
-    if is_retimed(timetable, booked, flight) { missing -= @booked_on(booked) }
-    proof later_times_only_add(self, timetable, flight, times, at + 1)
-    if missing <= 0 { return true }
+    original = FlightKey { ..flight, departs }
+    if is_retimed(timetable, original, flight) { free -= others.booked_on(original) }
+    proof later_times_only_add(others, timetable, flight, times, at + 1)
+    if free <= 0 { return true }
   }
 
   false

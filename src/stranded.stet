@@ -5,7 +5,7 @@ import ./booking { Booking, Leg, Tag }
 import ./booking_rules { is_current }
 import ./bookings { Bookings }
 import ./minute { Minute }
-import ./places { Places }
+import ./places { BagCounts }
 import ./places_rules { is_full_for, legs_booked_on, places_of_bag, places_of_current_bags }
 import ./stranded_rules {
   is_first_failure, is_right_page, is_stranded, is_stranded_as, lists_in_order, ready_for,
@@ -28,26 +28,30 @@ pub data Stranded { tag: Tag, flight: FlightKey, reason: Reason }
 
 pub data Page { bags: List<Stranded>, has_more: Bool }
 
-// The bags on each flight. Most flights are listed, and those are quicker to count by their ids.
-data Taken { listed: Map<FlightId, Size> = Map(), unlisted: Places = Places.new() }
+// The bags whose turn for a place comes before that of the one in hand, by the flight that they're
+// booked on. Most flights are listed, and those are quicker to count by their ids.
+data EarlierBags {
+  on_listed: Map<FlightId, Size> = Map(),
+  on_unlisted: BagCounts = BagCounts.new(),
+}
 
-fn Taken.fills(self, timetable: Timetable, id: FlightId, key: FlightKey, limit: u32) -> Bool {
+fn EarlierBags.fill(self, timetable: Timetable, id: FlightId, key: FlightKey, limit: u32) -> Bool {
   proved require timetable.find(key) == id
   claim never panics
   claim every earlier: [Booking?], now: Int {
-    if counts_places(timetable, earlier, now, self) {
+    if counts_bags_of(timetable, earlier, now, self) {
       result == (limit <= places_of_current_bags(timetable, earlier, now, key))
     }
   } by {
-    prove @unlisted.counts_unlisted(timetable, earlier.filter(slot => is_current(slot, now)))
+    prove @on_unlisted.counts_unlisted(timetable, earlier.filter(slot => is_current(slot, now)))
   }
 
-  @unlisted.has_retimed(timetable, key, limit - (@listed.get(id) else 0))
+  places.are_all_taken(timetable, key, limit, @on_listed.get(id) else 0, @on_unlisted)
 }
 
-spec fn Taken.booked_on(self, timetable: Timetable, key: FlightKey) -> Int {
-  id = timetable.find(key) else return @unlisted.booked_on(key)
-  @listed.get(id) else 0
+spec fn EarlierBags.booked_on(self, timetable: Timetable, key: FlightKey) -> Int {
+  id = timetable.find(key) else return @on_unlisted.booked_on(key)
+  @on_listed.get(id) else 0
 }
 
 // Returns the first stranded bags in order of tag, leaving out `after` and the tags before it.
@@ -69,30 +73,30 @@ fn find_all(timetable: Timetable, bookings: Bookings, now: Minute) -> List<Stran
   claim never panics
   claim has_all_stranded(timetable, bookings.slots, now, bookings.slots.size, result)
 
-  var found = List<Stranded>(), taken_earlier = Taken {}
+  var found = List<Stranded>(), earlier_bags = EarlierBags {}
   for at, slot in bookings.slots {
     invariant found.size <= at and has_all_stranded(timetable, bookings.slots, now, at, found)
-    invariant counts_places(timetable, bookings.slots[..at], now, taken_earlier)
+    invariant counts_bags_of(timetable, bookings.slots[..at], now, earlier_bags)
 
     booking = slot else continue
     if booking.has_ended(now) { continue }
     ids = booking.legs.map(leg => timetable.find(leg.flight))
-    failure = first_failure(timetable, booking, ids, taken_earlier)
+    failure = first_failure(timetable, booking, ids, earlier_bags)
     if failure is some(bag) { found.push(bag) }
 
     // A bag that's stranded keeps its places too.
-    spec before = taken_earlier
+    spec before = earlier_bags
     for done, listed in ids {
       invariant every key: FlightKey {
-        taken_earlier.booked_on(timetable, key)
+        earlier_bags.booked_on(timetable, key)
           == before.booked_on(timetable, key) + booking.legs[..done].count(leg => leg.flight == key)
       }
 
       proof count_has_room(bookings, now, at, booking, done)
       if listed is some(id) {
-        taken_earlier.listed.get_or_insert(id, 0) += 1
+        earlier_bags.on_listed.get_or_insert(id, 0) += 1
       } else {
-        taken_earlier.unlisted.add(booking.legs[done].flight)
+        earlier_bags.on_unlisted.add(booking.legs[done].flight)
       }
     }
   }
@@ -133,7 +137,7 @@ pub fn works_alone(timetable: Timetable, booking: Booking) -> Bool {
   }
 
   ids = booking.legs.map(leg => timetable.find(leg.flight))
-  first_failure(timetable, booking, ids, Taken {}) is none
+  first_failure(timetable, booking, ids, EarlierBags {}) is none
 }
 
 // `ids` has the flight for each of the booking's legs, if it's listed.
@@ -141,13 +145,13 @@ fn first_failure(
   timetable: Timetable,
   booking: Booking,
   ids: [FlightId?],
-  taken_earlier: Taken,
+  earlier_bags: EarlierBags,
 ) -> Stranded? {
   proved require ids.size == booking.legs.size
     and every i, leg in booking.legs { ids[i] == timetable.find(leg.flight) }
   claim never panics
   claim every earlier: [Booking?], now: Int {
-    if counts_places(timetable, earlier, now, taken_earlier) {
+    if counts_bags_of(timetable, earlier, now, earlier_bags) {
       if result is some(bag) {
         is_first_failure(timetable, earlier, now, booking, bag)
       } else {
@@ -160,7 +164,7 @@ fn first_failure(
   for at, leg in booking.legs {
     invariant ready == ready_for(timetable, booking, at)
     invariant every earlier: [Booking?], now: Int {
-      if counts_places(timetable, earlier, now, taken_earlier) {
+      if counts_bags_of(timetable, earlier, now, earlier_bags) {
         works_up_to(timetable, earlier, now, booking, at)
       }
     }
@@ -170,7 +174,7 @@ fn first_failure(
     if timetable.airports.list[flight.to].code != leg.to { return stranded_on(booking, leg, :gone) }
     if flight.is_cancelled { return stranded_on(booking, leg, :cancelled) }
     if flight.max_bag_weight < booking.weight { return stranded_on(booking, leg, :too_heavy) }
-    if flight.bag_places is some(limit) and taken_earlier.fills(timetable, id, leg.flight, limit) {
+    if flight.bag_places is some(limit) and earlier_bags.fill(timetable, id, leg.flight, limit) {
       return stranded_on(booking, leg, :no_room)
     }
 
@@ -211,10 +215,15 @@ spec fn has_all_stranded(
     }
 }
 
-// Whether `taken` has the bags that those bookings have on each flight.
-spec fn counts_places(timetable: Timetable, slots: [Booking?], now: Int, taken: Taken) -> Bool {
+// Whether `bags` are those that those bookings have on each flight.
+spec fn counts_bags_of(
+  timetable: Timetable,
+  slots: [Booking?],
+  now: Int,
+  bags: EarlierBags,
+) -> Bool {
   every key: FlightKey {
-    taken.booked_on(timetable, key)
+    bags.booked_on(timetable, key)
       == slots.sum(slot => if is_current(slot, now) { legs_booked_on(slot, key) } else { 0 })
   }
 }

@@ -15,7 +15,7 @@ spec fn is_near(booked: FlightKey, service: Service) -> Bool {
 }
 
 // Whether these have the bags of those bookings, on every flight that isn't listed.
-pub spec fn Places.counts_unlisted(self, timetable: Timetable, slots: [Booking?]) -> Bool {
+pub spec fn BagCounts.counts_unlisted(self, timetable: Timetable, slots: [Booking?]) -> Bool {
   every key: FlightKey {
     if timetable.find(key) is none {
       @booked_on(key) == slots.sum(slot => legs_booked_on(slot, key))
@@ -23,7 +23,12 @@ pub spec fn Places.counts_unlisted(self, timetable: Timetable, slots: [Booking?]
   }
 }
 
-spec fn Places.retimed_from(self, timetable: Timetable, flight: FlightKey, departs: Minute) -> Int {
+spec fn BagCounts.retimed_from(
+  self,
+  timetable: Timetable,
+  flight: FlightKey,
+  departs: Minute,
+) -> Int {
   booked = FlightKey { ..flight, departs }
   if may_be_retimed(timetable, booked, flight) { @booked_on(booked) } else { 0 }
 }
@@ -32,31 +37,26 @@ spec fn is_from(timetable: Timetable, leg: Leg, flight: FlightKey, times: [Minut
   may_be_retimed(timetable, leg.flight, flight) and times.has(leg.flight.departs)
 }
 
-spec fn places_from(
-  timetable: Timetable,
-  slot: Booking?,
-  flight: FlightKey,
-  times: [Minute],
-) -> Int {
+spec fn legs_from(timetable: Timetable, slot: Booking?, flight: FlightKey, times: [Minute]) -> Int {
   booking = slot else return 0
   booking.legs.count(leg => is_from(timetable, leg, flight, times))
 }
 
 proof fn all_times_count(
-  places: Places,
+  bags: BagCounts,
   timetable: Timetable,
   slots: [Booking?],
   flight: FlightKey,
 ) {
-  require places.counts_unlisted(timetable, slots)
+  require bags.counts_unlisted(timetable, slots)
 
-  spec times = places.times_near(flight)
+  spec times = bags.times_near(flight)
   claim slots.sum(slot => legs_retimed_to(timetable, slot, flight))
-    == times.sum(time => places.retimed_from(timetable, flight, time))
+    == times.sum(time => bags.retimed_from(timetable, flight, time))
 
-  times_add_up(places, timetable, slots, flight, times)
+  times_add_up(bags, timetable, slots, flight, times)
   prove every slot in slots {
-    legs_retimed_to(timetable, slot, flight) == places_from(timetable, slot, flight, times)
+    legs_retimed_to(timetable, slot, flight) == legs_from(timetable, slot, flight, times)
   } by {
     if slot is some(booking) {
       prove every leg in booking.legs {
@@ -69,18 +69,18 @@ proof fn all_times_count(
 }
 
 proof fn times_add_up(
-  places: Places,
+  bags: BagCounts,
   timetable: Timetable,
   slots: [Booking?],
   flight: FlightKey,
   times: [Minute],
 ) {
-  require places.counts_unlisted(timetable, slots) and are_distinct(times)
-  claim slots.sum(slot => places_from(timetable, slot, flight, times))
-    == times.sum(time => places.retimed_from(timetable, flight, time))
+  require bags.counts_unlisted(timetable, slots) and are_distinct(times)
+  claim slots.sum(slot => legs_from(timetable, slot, flight, times))
+    == times.sum(time => bags.retimed_from(timetable, flight, time))
 
   if times.size > 0 {
-    times_add_up(places, timetable, slots, flight, times[..times.size - 1])
+    times_add_up(bags, timetable, slots, flight, times[..times.size - 1])
     last_time_adds(timetable, slots, flight, times)
   }
 }
@@ -94,8 +94,8 @@ proof fn last_time_adds(
   require times.size > 0 and are_distinct(times)
 
   spec booked = FlightKey { ..flight, departs: times[times.size - 1] }
-  claim slots.sum(slot => places_from(timetable, slot, flight, times))
-    == slots.sum(slot => places_from(timetable, slot, flight, times[..times.size - 1]))
+  claim slots.sum(slot => legs_from(timetable, slot, flight, times))
+    == slots.sum(slot => legs_from(timetable, slot, flight, times[..times.size - 1]))
       + if may_be_retimed(timetable, booked, flight) {
         slots.sum(slot => legs_booked_on(slot, booked))
       } else {
@@ -128,24 +128,24 @@ proof fn last_time_adds_legs(
   if legs.size > 0 { last_time_adds_legs(timetable, legs[1..], flight, times) }
 }
 
-spec fn Places.times_near(self, flight: FlightKey) -> [Minute] {
+spec fn BagCounts.times_near(self, flight: FlightKey) -> [Minute] {
   times = @nearby.get(service_of(flight, 0)) else return []
   times
 }
 
 proof fn later_times_only_add(
-  places: Places,
+  bags: BagCounts,
   timetable: Timetable,
   flight: FlightKey,
   times: [Minute],
   done: Int,
 ) {
   require 0 <= done <= times.size
-  claim times[..done].sum(time => places.retimed_from(timetable, flight, time))
-    <= times.sum(time => places.retimed_from(timetable, flight, time))
+  claim times[..done].sum(time => bags.retimed_from(timetable, flight, time))
+    <= times.sum(time => bags.retimed_from(timetable, flight, time))
 
-  prove every time in times[done..] { places.retimed_from(timetable, flight, time) >= 0 }
-  prove times[done..].sum(time => places.retimed_from(timetable, flight, time)) >= 0
+  prove every time in times[done..] { bags.retimed_from(timetable, flight, time) >= 0 }
+  prove times[done..].sum(time => bags.retimed_from(timetable, flight, time)) >= 0
 
-  sum_join(times[..done], times[done..], time => places.retimed_from(timetable, flight, time))
+  sum_join(times[..done], times[done..], time => bags.retimed_from(timetable, flight, time))
 }
