@@ -158,7 +158,7 @@ These are proved (src/main.stet, src/desk.stet, src/request.stet and src/wording
 
 ### Booking, moving and listing bags
 
-These are proved (src/desk.stet, src/bookings.stet, src/missed.stet, src/stranded.stet and src/ledger.stet, and the rules in src/routing_rules.stet, src/wording.stet, src/resent_rules.stet, src/missed_rules.stet and src/stranded_rules.stet):
+These are proved (src/desk.stet, src/bookings.stet, src/missed.stet, src/stranded.stet and src/ledger.stet, and the rules in src/routing_rules.stet, src/desk_rules.stet, src/booking_rules.stet, src/places_rules.stet, src/resent_rules.stet, src/missed_rules.stet and src/stranded_rules.stet):
 
 - A new `BOOK` books the bag on all of its route's flights and no others, in one change. `HOLD`, `NO-ROUTE` and `RELEASE` leave it with no booking.
 - A `BOOK` that's sent again never changes the booking that it made, whatever has happened to the timetable or the other bags. It gets exactly its first reply, or `scan-again` just when the bag has been moved, is stranded or is past its deadline.

@@ -2,11 +2,12 @@
 // in any timetable.
 import bytes { Bytes }
 import ./bag { Bag }
+import ./booking_rules { books, has_flights, is_journey_for }
 import ./minute { Minute }
 import ./routing { Advice, Route }
 import ./routing_rules { can_be_written }
 import ./timetable { Code, FlightKey, Kilograms, Timetable }
-import ./wording { books, has_flights, is_journey_for, route_text }
+import ./wording { route_text }
 
 const minutes_kept_after_landing = 48 * 60
 

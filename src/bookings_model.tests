@@ -1,5 +1,5 @@
 // Plays random days of bookings, repeats, moves and timetable changes against a plain model, which
-// is written from the tickets and knows a booking only by the reply that confirmed it.
+// is written from README.md's rules and knows a booking only by the reply that confirmed it.
 import random
 import ./bookings { Bookings }
 import ./desk

@@ -3,6 +3,7 @@ import ./bag { Bag }
 import ./booking { Change, Journey, Tag }
 import ./booking_rules { is_current }
 import ./bookings { Bookings }
+import ./desk_rules { is_right_answer }
 import ./minute { Minute }
 import ./missed
 import ./reply
@@ -12,7 +13,7 @@ import ./routing
 import ./routing_rules { names_listed_airports }
 import ./stranded
 import ./timetable { Timetable }
-import ./wording { gives_reason, is_one_whole_datagram, is_right_answer }
+import ./wording { gives_reason, is_one_whole_datagram }
 
 pub data Answer { text: Text, change: Change? = none }
 

@@ -1,12 +1,11 @@
 // When a bag is moved onto its fallback, and what that does. Only claims use these.
 import ./booking { Booking, Journey, Leg, Tag }
-import ./booking_rules { is_current }
+import ./booking_rules { is_current, journey_of }
 import ./bookings { Bookings }
 import ./missed { Move }
 import ./places_rules { is_full_for }
 import ./stranded_rules { is_stranded, listed, works_up_to }
 import ./timetable { Kilograms, Timetable }
-import ./wording { journey_of }
 
 // Whether there's a move just when the tag's booking can be moved, and it's the right one.
 pub spec fn is_right_move(

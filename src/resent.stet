@@ -1,10 +1,10 @@
 // Answers a BOOK that's sent again. Its first reply may already be on the bag, so it never gets
 // another route.
-import ./booking { Booking, Receipt, Reply }
+import ./booking { Receipt, Reply }
 import ./bookings { Bookings }
 import ./minute { Minute }
 import ./request { Refusal, Request }
-import ./resent_rules { is_made_by, is_resent, label_holds }
+import ./resent_rules { is_resent, label_holds }
 import ./stranded
 import ./timetable { Timetable }
 

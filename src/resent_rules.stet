@@ -1,5 +1,5 @@
-// What a BOOK that's sent again is told. Only claims use these.
-import ./booking { Booking }
+// How a BOOK that's sent again is known, and what it's told. Only claims use these.
+import ./booking { Booking, Change }
 import ./booking_rules { is_current }
 import ./bookings { Bookings }
 import ./desk { Answer }
@@ -16,6 +16,11 @@ pub spec fn is_made_by(booking: Booking, asked: Request) -> Bool {
     and receipt.id == asked.id
     and receipt.words.size == asked.fields.size
     and every i, word in receipt.words { word == asked.fields[i] }
+}
+
+// Whether a booking that the change makes keeps the request and its reply.
+pub spec fn keeps_receipt(change: Change, asked: Request, reply: Text) -> Bool {
+  if change is :book(made) { is_made_by(made, asked) and made.receipt?.reply == reply }
 }
 
 // Whether the booking at that position hasn't ended, and was made by the same request.

@@ -1,4 +1,4 @@
-// Which bags have to be listed as stranded, in the ticket's terms. Only claims use these.
+// Which bags are stranded, and how STRANDED has to list them. Only claims use these.
 import ./booking { Booking, Tag }
 import ./booking_rules { is_current }
 import ./places_rules { places_of_current_bags }

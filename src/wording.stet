@@ -1,19 +1,11 @@
-// What a request means and what a reply has to say, in the terms of README.md's protocol. Only
-// claims use these.
+// The text of requests and replies, as README.md's protocol gives it. Only claims use these.
 import time
 import ./bag { Bag, Stop }
-import ./booking { Booking, Change, Journey, Leg, Tag }
-import ./bookings { Bookings }
-import ./desk { Answer }
 import ./minute
-import ./missed { Move }
-import ./missed_rules { is_right_move }
-import ./request { Request, Verb }
-import ./resent_rules { is_made_by, is_resent, is_right_repeat }
+import ./request { Verb }
 import ./routing { Advice, Route }
-import ./routing_rules { is_right_advice, load_by }
+import ./routing_rules { load_by }
 import ./stranded { Page, Reason, Stranded }
-import ./stranded_rules { is_right_page }
 import ./timetable { Airports, FlightId, Kilograms, Timetable }
 
 pub spec fn verb_text(verb: Verb) -> [u8] {
@@ -47,140 +39,6 @@ pub spec fn describes_stop(word: [u8], airports: Airports, stop: Stop) -> Bool {
 
 pub spec fn names_airport(word: [u8], airports: Airports, id: Int) -> Bool {
   airports.list.get(id) is some(airport) and airport.code.bytes == word
-}
-
-// Whether the text and the change to the bookings are right for the request. A refusal changes
-// nothing.
-pub spec fn is_right_answer(
-  timetable: Timetable,
-  bookings: Bookings,
-  are_kept: Bool,
-  asked: Request,
-  now: Int,
-  answer: Answer,
-) -> Bool {
-  is_refused = is_refusal(answer.text, asked.id) and answer.change is none
-  if asked.verb is not :route and not are_kept { return is_refused }
-  if any at in 0..bookings.slots.size { is_resent(bookings, asked, now, at) } {
-    return is_right_repeat(timetable, bookings, asked, now, answer)
-  }
-
-  match asked.verb {
-    :route | :book => if asked.bag(timetable.airports) returns bag {
-      any advice: Advice {
-        is_right_advice(timetable, bookings, bag, now, advice)
-          and tells(answer.text, asked.id, timetable, bag, advice)
-          and if bag.tag is some(tag) and fits(asked.id, timetable, bag, advice) {
-            answer.change is some(change)
-              and books(change, tag, timetable, bag, advice)
-              and if change is :book(made) {
-                is_made_by(made, asked) and made.receipt?.reply == answer.text
-              }
-          } else {
-            answer.change is none
-          }
-      }
-    } else {
-      is_refused
-    }
-    :missed => if asked.only_tag() returns tag {
-      any found: Move? {
-        is_right_move(timetable, bookings, tag, now, found)
-          and if found is some(move) {
-            answer.text.bytes == reply_text(asked.id, move.lines) and answer.change == move.change
-          } else {
-            gives_reason(answer.text, asked.id, "no-fallback") and answer.change is none
-          }
-      }
-    } else {
-      is_refused
-    }
-    :release => if asked.only_tag() returns tag {
-      answer.text.bytes == reply_text(asked.id, "RELEASED " + tag.bytes + "\n")
-        and answer.change == :release(tag)
-    } else {
-      is_refused
-    }
-    :stranded => if asked.fields.size == 0 {
-      is_right_list(timetable, bookings, none, now, asked.id, answer)
-    } else if asked.only_tag() returns tag {
-      is_right_list(timetable, bookings, tag, now, asked.id, answer)
-    } else {
-      is_refused
-    }
-  }
-}
-
-spec fn is_right_list(
-  timetable: Timetable,
-  bookings: Bookings,
-  after: Tag?,
-  now: Int,
-  id: [u8],
-  answer: Answer,
-) -> Bool {
-  answer.change is none and any page: Page {
-    is_right_page(timetable, bookings.slots, after, now, page)
-      and answer.text.bytes == page_text(id, page)
-  }
-}
-
-// Whether the change books the bag on every flight of the route and no other, and keeps its
-// fallback, as its label has them. If the route has no flights, it leaves the bag with no booking.
-pub spec fn books(
-  change: Change,
-  tag: Tag,
-  timetable: Timetable,
-  bag: Bag,
-  advice: Advice,
-) -> Bool {
-  if not has_flights(advice.route) { return change == :release(tag) }
-  change is :book(booking)
-    and booking.tag == tag
-    and booking.weight == bag.weight
-    and is_journey_for(timetable, bag, advice.route, journey_of(booking))
-    and if has_flights(advice.fallback) {
-      booking.fallback is some(fallback)
-        and is_journey_for(timetable, bag, advice.fallback, fallback.journey)
-        and fallback.lines.bytes == route_text(timetable, bag, advice.fallback)
-    } else {
-      booking.fallback is none
-    }
-}
-
-pub spec fn has_flights(found: Route?) -> Bool { found is some(route) and route.flights.size > 0 }
-
-pub spec fn journey_of(booking: Booking) -> Journey {
-  Journey {
-    deadline: booking.deadline,
-    legs: booking.legs,
-    last_landing: booking.last_landing,
-    owner_leaves: booking.owner_leaves,
-  }
-}
-
-pub spec fn is_journey_for(
-  timetable: Timetable,
-  bag: Bag,
-  found: Route?,
-  journey: Journey,
-) -> Bool {
-  route = found else return false
-  last = route.flights.last() else return false
-  journey.deadline == load_by(timetable, route.flights)
-    and timetable.flights.get(last)?.arrives == journey.last_landing
-    and bag.stops.get(route.stop) is some(stop)
-    and journey.owner_leaves == stop.leaves
-    and journey.legs.size == route.flights.size
-    and every i, leg in journey.legs { is_leg_for(timetable, route.flights[i], leg) }
-}
-
-spec fn is_leg_for(timetable: Timetable, id: FlightId, leg: Leg) -> Bool {
-  flight = timetable.flights.get(id) else return false
-  leg.flight.number == flight.number
-    and leg.flight.departs == flight.departs
-    and names_airport(leg.flight.from, timetable.airports, flight.from)
-    and names_airport(leg.to, timetable.airports, flight.to)
 }
 
 pub spec fn is_refusal(text: [u8], id: [u8]) -> Bool {
