@@ -1,6 +1,5 @@
 // What a bag's label says. It names flights and airports by their codes, so that it means the same
 // in any timetable.
-import bytes { Bytes }
 import ./bag { Bag }
 import ./booking_rules { books, has_flights, is_journey_for }
 import ./minute { Minute }
@@ -15,13 +14,20 @@ pub type Tag = Code
 
 pub data Leg { flight: FlightKey, to: Code }
 
-pub data Booking {
-  tag: Tag,
-  weight: Kilograms,
+// The flights on a label, with the deadline for the first and the owner's stop after the last.
+pub data Journey {
   deadline: Minute,
   legs: List<Leg>,
   last_landing: Minute,
-  owner_leaves: Minute?,       // none if the owner stays at the last airport
+  owner_leaves: Minute?,  // none if the owner stays at the last airport
+}
+
+// A move to the fallback replaces just the journey, so that a MISSED or a BOOK that's sent again is
+// still known.
+pub data Booking {
+  tag: Tag,
+  weight: Kilograms,
+  journey: Journey,
   fallback: Fallback? = none,  // none if it has no flights, or was booked before these were kept
   receipt: Receipt? = none,    // none if it was booked before these were kept
 }
@@ -31,9 +37,6 @@ pub data Receipt { id: Code, words: List<List<u8>>, reply: Reply }
 
 pub type Reply = Text where it.ends_with("\nEND\n") and it.size <= 8192
 
-// The fields of a booking that a move to its fallback replaces.
-pub data Journey { deadline: Minute, legs: List<Leg>, last_landing: Minute, owner_leaves: Minute? }
-
 // Whole lines that fit in a reply, along with the longest id.
 pub type Lines = Text where it.ends_with("\n") and it.size <= 8117
 
@@ -42,7 +45,6 @@ pub data Fallback { journey: Journey, lines: Lines }
 
 // Either kind ends the tag's earlier booking.
 pub type Change = book(Booking) | release(Tag)
-pub Change is Bytes { is_saved = true }
 
 // A bag that's held, or has no route, is left with no booking. `fallback_lines` are what the desk
 // is told of the fallback.
@@ -61,20 +63,10 @@ pub fn for_advice(
   claim books(result, tag, timetable, bag, advice)
   claim if result is :book(made) { made.receipt == old receipt }
 
-  Journey { deadline, legs, last_landing, owner_leaves } =
-    journey_for(timetable, bag, advice.route) else return :release(tag)
+  journey = journey_for(timetable, bag, advice.route) else return :release(tag)
   fallback = journey_for(timetable, bag, advice.fallback)
-    .map(journey => Fallback { journey, lines: fallback_lines })
-  :book(Booking {
-    tag,
-    weight: bag.weight,
-    deadline,
-    legs,
-    last_landing,
-    owner_leaves,
-    fallback,
-    receipt,
-  })
+    .map(later => Fallback { journey: later, lines: fallback_lines })
+  :book(Booking { tag, weight: bag.weight, journey, fallback, receipt })
 }
 
 // Returns none if there are no flights.
@@ -95,17 +87,13 @@ fn journey_for(timetable: Timetable, bag: Bag, found: Route?) -> Journey? {
   Journey { deadline, legs, last_landing, owner_leaves: bag.stops[route.stop].leaves }
 }
 
-// It keeps its fallback and its receipt, so that a MISSED or a BOOK that's sent again is known.
-pub fn Booking.on(self, take journey: Journey) -> Booking {
-  Journey { deadline, legs, last_landing, owner_leaves } = take journey
-  Booking { ..self, deadline, legs, last_landing, owner_leaves }
-}
-
+// A fallback is for a bag that has missed its route's deadline, so its own deadline is later.
+// That's why the two journeys can't match until the bag is moved.
 pub fn Booking.is_moved(self) -> Bool {
-  @fallback is some(fallback) and @on(fallback.journey) == self
+  @fallback is some(fallback) and fallback.journey == @journey
 }
 
 // `now` is rounded up, so this is true as soon as the 48 hours are over, and no sooner.
 pub fn Booking.has_ended(self, now: Minute) -> Bool {
-  now > @last_landing + minutes_kept_after_landing
+  now > @journey.last_landing + minutes_kept_after_landing
 }

@@ -27,9 +27,9 @@ test "a booking keeps its fallback as it was printed, with its own deadline and 
     """
   fallback = Fallback { ..fallback_on(later, owner_leaves: 480), lines }
   expect booking_for("C@1970-01-01T08:00Z")
-    == Booking { ..booking_on("T1", [first]), owner_leaves: 240, fallback }
+    == Booking { ..booking_on("T1", [first], owner_leaves: 240), fallback }
 }
 
 test "a fallback of NO-ROUTE or HOLD isn't kept" {
-  expect booking_for(each("", "A")) == Booking { ..booking_on("T1", [first]), owner_leaves: 240 }
+  expect booking_for(each("", "A")) == booking_on("T1", [first], owner_leaves: 240)
 }

@@ -8,7 +8,7 @@ import ./wording { names_airport, route_text }
 
 // Whether the slot has a booking, whose last landing was at most 48 hours ago.
 pub spec fn is_current(slot: Booking?, now: Int) -> Bool {
-  slot is some(booking) and now - booking.last_landing <= 48 * 60
+  slot is some(booking) and now - booking.journey.last_landing <= 48 * 60
 }
 
 // Whether the change books the bag on every flight of the route and no other, and keeps its
@@ -24,7 +24,7 @@ pub spec fn books(
   change is :book(booking)
     and booking.tag == tag
     and booking.weight == bag.weight
-    and is_journey_for(timetable, bag, advice.route, journey_of(booking))
+    and is_journey_for(timetable, bag, advice.route, booking.journey)
     and if has_flights(advice.fallback) {
       booking.fallback is some(fallback)
         and is_journey_for(timetable, bag, advice.fallback, fallback.journey)
@@ -35,15 +35,6 @@ pub spec fn books(
 }
 
 pub spec fn has_flights(found: Route?) -> Bool { found is some(route) and route.flights.size > 0 }
-
-pub spec fn journey_of(booking: Booking) -> Journey {
-  Journey {
-    deadline: booking.deadline,
-    legs: booking.legs,
-    last_landing: booking.last_landing,
-    owner_leaves: booking.owner_leaves,
-  }
-}
 
 pub spec fn is_journey_for(
   timetable: Timetable,

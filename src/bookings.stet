@@ -46,11 +46,11 @@ fn Bookings.add(edit self, take booking: Booking) {
   proved require not @positions.has(booking.tag)
   claim @slots == old @slots + [some(old booking)]
 
-  for at, leg in booking.legs {
+  for at, leg in booking.journey.legs {
     invariant every flight: FlightKey {
       @bag_counts.booked_on(flight)
         == (old @bag_counts).booked_on(flight)
-          + booking.legs[..at].count(done => done.flight == flight)
+          + booking.journey.legs[..at].count(done => done.flight == flight)
     }
 
     @bag_counts.add(leg.flight)
@@ -66,11 +66,11 @@ fn Bookings.remove(edit self, tag: Str) {
 
   position = @positions.swap_remove(tag) else return
   booking = @slots[position].take() else panic("a tag's slot holds its booking")
-  for at, leg in booking.legs {
+  for at, leg in booking.journey.legs {
     invariant every flight: FlightKey {
       @bag_counts.booked_on(flight)
         == (old @bag_counts).booked_on(flight)
-          - booking.legs[..at].count(done => done.flight == flight)
+          - booking.journey.legs[..at].count(done => done.flight == flight)
     }
 
     @bag_counts.remove(leg.flight)
@@ -121,6 +121,6 @@ fn Bookings.own_places(self, timetable: Timetable, flight: FlightKey, tag: Tag?)
   name = tag else return 0
   position = @positions.get(name) else return 0
   booking = @slots[position] else panic("a tag's slot holds its booking")
-  booking.legs.count(leg => leg.flight == flight)
-    + booking.legs.count(leg => is_retimed(timetable, leg.flight, flight))
+  booking.journey.legs.count(leg => leg.flight == flight)
+    + booking.journey.legs.count(leg => is_retimed(timetable, leg.flight, flight))
 }

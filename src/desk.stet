@@ -1,6 +1,6 @@
 // Works out what a scanner is told, and how the bookings have to change before it is.
 import ./bag { Bag }
-import ./booking { Change, Journey, Tag }
+import ./booking { Booking, Change, Journey, Tag }
 import ./booking_rules { is_current }
 import ./bookings { Bookings }
 import ./desk_rules { is_right_answer }
@@ -95,7 +95,7 @@ pub proof fn resending_changes_nothing(
     every slot in later_bookings.slots {
       if asked.verb is :book
           and first.change is some(:book(made))
-          and (slot == made or slot == made.on(moved_to))
+          and (slot == made or slot == Booking { ..made, journey: moved_to })
           and is_current(slot, later) {
         again.change is none
           and (again.text == first.text or gives_reason(again.text, asked.id, "scan-again"))

@@ -9,6 +9,7 @@ import server/wal
 import ./booking { Change }
 import ./bookings { Bookings }
 import ./minute { Minute }
+import ./saved_change { SavedChange }
 
 // `log` is none if the server keeps no bookings. `saved` never has a change that isn't on disk.
 pub type Ledger { log: wal.BlockingLog?, saved: Frozen<Bookings> }
@@ -20,7 +21,8 @@ pub fn open(folder: Path?) -> Ledger {
   var saved = Bookings.new()
   path = folder else return Ledger { log: none, saved: Frozen.of(saved) }
   log = wal.open_blocking(path, "bookings", record => {
-    saved.apply(bytes.try_decode<Change>(record) else return false)
+    found = bytes.try_decode<SavedChange>(record) else return false
+    saved.apply(found.into_change())
     true
   }) catch e {
     fail Unopened { folder: path, reason: reason_for(path, e) }
@@ -48,7 +50,7 @@ pub fn Ledger.is_kept(self) -> Bool { @log is not none }
 // `had_no_effect` is true.
 pub fn Ledger.save(edit self, change: Change) fails error.Error {
   claim if succeeds { wal.BlockingLog.append returned _ }
-  claim before wal.BlockingLog.append(_, record) { record == bytes.encode(change) }
+  claim before wal.BlockingLog.append(_, record) { record == bytes.encode(SavedChange.of(change)) }
   claim before Bookings.apply(_, applied) {
     applied == change and wal.BlockingLog.append returned _
   }
@@ -56,7 +58,7 @@ pub fn Ledger.save(edit self, change: Change) fails error.Error {
   claim if succeeds { Bookings.apply called }
 
   edit log = @log else panic("only a server that keeps bookings changes them")
-  log.append(bytes.encode(change))
+  log.append(bytes.encode(SavedChange.of(change)))
   @saved.edit_value(bookings => bookings.apply(change))
 }
 
@@ -69,7 +71,7 @@ pub fn Ledger.tend(edit self, now: Minute) {
 
   log.checkpoint_if_due(
     put => for slot in @saved.slots {
-      if slot is some(booking) { put(bytes.encode(Change.book(booking))) }
+      if slot is some(booking) { put(bytes.encode(SavedChange.of(:book(booking)))) }
     }
   )
 }

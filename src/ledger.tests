@@ -10,7 +10,7 @@ const folder: Path = "kept"
 fn sample(tag: Tag, departs: Minute = 100) -> Booking {
   flights = [flight(a, b, departs, departs + 100), flight(b, c, departs + 200, departs + 300)]
   fallback = fallback_on([flight(a, c, departs + 50, departs + 400)], owner_leaves: departs + 401)
-  Booking { ..booking_on(tag, flights), weight: 21.125, owner_leaves: departs + 301, fallback }
+  Booking { ..booking_on(tag, flights, owner_leaves: departs + 301), weight: 21.125, fallback }
 }
 
 fn Ledger.all(self) -> List<Booking> { @saved.slots.filter_map(slot => slot) }
@@ -40,7 +40,7 @@ test "bookings from before fallbacks were kept stay, and have none" {
   Fs.files["kept/bookings.1"] = copy unused_log.bytes
   book_all(["T2"])
   [kept, added] = open(folder).all() else panic("there are two bookings")
-  expect kept.tag == "T1" and kept.legs.map(leg => copy leg.flight.number) == ["BA1", "AA5"]
+  expect kept.tag == "T1" and kept.journey.legs.map(leg => copy leg.flight.number) == ["BA1", "AA5"]
   expect kept.fallback is none and added == sample("T2")
 }
 
@@ -108,6 +108,6 @@ test "wherever the power fails, the ledger opens with every change that it confi
 test "bookings that have ended are dropped" {
   save_all([:book(sample("T1")), :book(sample("T2")), :book(sample("T3", 101))])
   var ledger = open(folder)
-  ledger.tend(sample("T1").last_landing + 48 * 60 + 1)
+  ledger.tend(sample("T1").journey.last_landing + 48 * 60 + 1)
   expect ledger.all() == [sample("T3", 101)]
 }

@@ -1,5 +1,5 @@
 // Moves a bag that missed its deadline onto its fallback.
-import ./booking { Change, Lines, Tag }
+import ./booking { Booking, Change, Lines, Tag }
 import ./bookings { Bookings }
 import ./minute { Minute }
 import ./missed_rules { has_room_on, is_lost_on_fallback, is_right_move }
@@ -22,7 +22,7 @@ pub fn to_fallback(timetable: Timetable, bookings: Bookings, tag: Tag, now: Minu
 
   // No flight is given more bags than it has places.
   claim if result?.change is some(:book(label)) {
-    every leg in label.legs { has_room_on(timetable, bookings, label.tag, leg) }
+    every leg in label.journey.legs { has_room_on(timetable, bookings, label.tag, leg) }
   }
 
   position = try bookings.position_of(tag)
@@ -30,7 +30,7 @@ pub fn to_fallback(timetable: Timetable, bookings: Bookings, tag: Tag, now: Minu
   fallback = try booking.fallback
   if booking.has_ended(now) or fallback.journey.deadline < now { return none }
 
-  moved = booking.on(fallback.journey)
+  moved = Booking { ..booking, journey: fallback.journey }
   if not stranded.works_alone(timetable, moved) { return none }
 
   // On an overbooked flight, a bag that has already been moved may be one of those with a place.

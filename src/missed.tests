@@ -1,4 +1,3 @@
-import ./booking { Booking }
 import ./samples { a, b, booking_on, bookings_of, c, d, fallback_on, flight, timetable_of }
 import ./timetable { Flight }
 
@@ -14,7 +13,7 @@ fn with_fallback(flights: [Flight] = [route]) -> Booking {
 
 fn moved() -> Booking {
   fallback = with_fallback().fallback
-  Booking { ..booking_on("T1", [first, second]), owner_leaves: 301, fallback }
+  Booking { ..booking_on("T1", [first, second], owner_leaves: 301), fallback }
 }
 
 fn missed(

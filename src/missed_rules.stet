@@ -1,6 +1,6 @@
 // When a bag is moved onto its fallback, and what that does. Only claims use these.
 import ./booking { Booking, Journey, Leg, Tag }
-import ./booking_rules { is_current, journey_of }
+import ./booking_rules { is_current }
 import ./bookings { Bookings }
 import ./missed { Move }
 import ./places_rules { is_full_for }
@@ -52,18 +52,12 @@ pub spec fn has_room_on(timetable: Timetable, bookings: Bookings, tag: Tag, leg:
 }
 
 pub spec fn is_on_fallback(booking: Booking) -> Bool {
-  booking.fallback?.journey == journey_of(booking)
+  booking.fallback?.journey == booking.journey
 }
 
 spec fn on_fallback(booking: Booking) -> Booking {
   fallback = booking.fallback else return booking
-  Booking {
-    ..booking,
-    deadline: fallback.journey.deadline,
-    legs: fallback.journey.legs,
-    last_landing: fallback.journey.last_landing,
-    owner_leaves: fallback.journey.owner_leaves,
-  }
+  Booking { ..booking, journey: fallback.journey }
 }
 
 // The rest says what must never happen to a bag that's sent on its fallback, without those rules.

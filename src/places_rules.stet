@@ -36,13 +36,13 @@ pub spec fn places_of_bag(timetable: Timetable, slot: Booking?, flight: FlightKe
 // The legs of the slot's booking that name this very flight.
 pub spec fn legs_booked_on(slot: Booking?, flight: FlightKey) -> Int {
   booking = slot else return 0
-  booking.legs.count(leg => leg.flight == flight)
+  booking.journey.legs.count(leg => leg.flight == flight)
 }
 
 // The legs that name another flight, which may have been retimed to this one.
 pub spec fn legs_retimed_to(timetable: Timetable, slot: Booking?, flight: FlightKey) -> Int {
   booking = slot else return 0
-  booking.legs.count(leg => may_be_retimed(timetable, leg.flight, flight))
+  booking.journey.legs.count(leg => may_be_retimed(timetable, leg.flight, flight))
 }
 
 // Whether `booked` isn't listed, and `flight` has its number and origin and leaves up to six hours

@@ -35,7 +35,7 @@ pub fn first_reply(timetable: Timetable, bookings: Bookings, asked: Request, now
   if booking.has_ended(now) or not is_for(receipt, asked) { return none }
 
   if booking.is_moved()
-      or booking.deadline < now
+      or booking.journey.deadline < now
       or stranded.is_listed(timetable, bookings, booking.tag, now) {
     fail :scan_again
   }

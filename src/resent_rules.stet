@@ -37,7 +37,7 @@ pub spec fn label_holds(timetable: Timetable, bookings: Bookings, now: Int, at: 
     and bookings.slots[at] is some(booking)
     and not is_on_fallback(booking)
     and not is_stranded(timetable, bookings.slots, now, at)
-    and now <= booking.deadline
+    and now <= booking.journey.deadline
 }
 
 pub spec fn is_right_repeat(

@@ -31,8 +31,8 @@ pub fn home(airport: AirportId) -> Stop { Stop { airport, leaves: none } }
 // A bag that's at A, and is exactly as heavy as a sample flight allows.
 pub fn bag_for(stops: [Stop]) -> Bag { Bag { weight: 23, location: a, stops: copy stops } }
 
-// A booking for that bag, with the default handling times and an owner who stays.
-pub fn booking_on(tag: Tag, flights: [Flight]) -> Booking {
+// A journey with the default handling times.
+fn journey_on(flights: [Flight], owner_leaves: Minute?) -> Journey {
   schedule = timetable_of(flights)
   legs = flights.map(leg => Leg {
     flight: schedule.key_of(leg),
@@ -40,8 +40,11 @@ pub fn booking_on(tag: Tag, flights: [Flight]) -> Booking {
   })
 
   deadline = schedule.loading_deadline(flights[0])
-  last_landing = flights[flights.size - 1].arrives
-  Booking { tag, weight: 23, deadline, legs, last_landing, owner_leaves: none }
+  Journey { deadline, legs, last_landing: flights[flights.size - 1].arrives, owner_leaves }
+}
+
+pub fn booking_on(tag: Tag, flights: [Flight], owner_leaves: Minute? = none) -> Booking {
+  Booking { tag, weight: 23, journey: journey_on(flights, owner_leaves) }
 }
 
 // The bags are booked in that order.
@@ -53,7 +56,6 @@ pub fn bookings_of(labels: [Booking]) -> Bookings {
 }
 
 pub fn fallback_on(flights: [Flight], owner_leaves: Minute? = none) -> Fallback {
-  Booking { deadline, legs, last_landing, .. } = booking_on("T", flights)
   lines = flights.map(leg => "FLIGHT {leg.number}\n").join("")
-  Fallback { journey: Journey { deadline, legs, last_landing, owner_leaves }, lines }
+  Fallback { journey: journey_on(flights, owner_leaves), lines }
 }

@@ -80,7 +80,7 @@ fn find_all(timetable: Timetable, bookings: Bookings, now: Minute) -> List<Stran
 
     booking = slot else continue
     if booking.has_ended(now) { continue }
-    ids = booking.legs.map(leg => timetable.find(leg.flight))
+    ids = booking.journey.legs.map(leg => timetable.find(leg.flight))
     failure = first_failure(timetable, booking, ids, earlier_bags)
     if failure is some(bag) { found.push(bag) }
 
@@ -89,14 +89,15 @@ fn find_all(timetable: Timetable, bookings: Bookings, now: Minute) -> List<Stran
     for done, listed in ids {
       invariant every key: FlightKey {
         earlier_bags.booked_on(timetable, key)
-          == before.booked_on(timetable, key) + booking.legs[..done].count(leg => leg.flight == key)
+          == before.booked_on(timetable, key)
+            + booking.journey.legs[..done].count(leg => leg.flight == key)
       }
 
       proof count_has_room(bookings, now, at, booking, done)
       if listed is some(id) {
         earlier_bags.on_listed.get_or_insert(id, 0) += 1
       } else {
-        earlier_bags.on_unlisted.add(booking.legs[done].flight)
+        earlier_bags.on_unlisted.add(booking.journey.legs[done].flight)
       }
     }
   }
@@ -123,7 +124,7 @@ pub fn is_listed(timetable: Timetable, bookings: Bookings, tag: Tag, now: Minute
 
 // Whether all of the booking's flights are listed, and none is full for its bag.
 pub fn has_room(timetable: Timetable, bookings: Bookings, booking: Booking) -> Bool {
-  booking.legs.all(leg => {
+  booking.journey.legs.all(leg => {
     timetable.find(leg.flight) is some(id)
       and not bookings.is_full(timetable, timetable.flights[id], booking.tag)
   })
@@ -133,10 +134,10 @@ pub fn has_room(timetable: Timetable, bookings: Bookings, booking: Booking) -> B
 pub fn works_alone(timetable: Timetable, booking: Booking) -> Bool {
   claim never panics
   claim every now: Int {
-    result == works_up_to(timetable, [], now, booking, booking.legs.size)
+    result == works_up_to(timetable, [], now, booking, booking.journey.legs.size)
   }
 
-  ids = booking.legs.map(leg => timetable.find(leg.flight))
+  ids = booking.journey.legs.map(leg => timetable.find(leg.flight))
   first_failure(timetable, booking, ids, EarlierBags {}) is none
 }
 
@@ -147,21 +148,21 @@ fn first_failure(
   ids: [FlightId?],
   earlier_bags: EarlierBags,
 ) -> Stranded? {
-  proved require ids.size == booking.legs.size
-    and every i, leg in booking.legs { ids[i] == timetable.find(leg.flight) }
+  proved require ids.size == booking.journey.legs.size
+    and every i, leg in booking.journey.legs { ids[i] == timetable.find(leg.flight) }
   claim never panics
   claim every earlier: [Booking?], now: Int {
     if counts_bags_of(timetable, earlier, now, earlier_bags) {
       if result is some(bag) {
         is_first_failure(timetable, earlier, now, booking, bag)
       } else {
-        works_up_to(timetable, earlier, now, booking, booking.legs.size)
+        works_up_to(timetable, earlier, now, booking, booking.journey.legs.size)
       }
     }
   }
 
-  var ready = booking.deadline  // when the bag is at the next flight's airport
-  for at, leg in booking.legs {
+  var ready = booking.journey.deadline  // when the bag is at the next flight's airport
+  for at, leg in booking.journey.legs {
     invariant ready == ready_for(timetable, booking, at)
     invariant every earlier: [Booking?], now: Int {
       if counts_bags_of(timetable, earlier, now, earlier_bags) {
@@ -178,8 +179,9 @@ fn first_failure(
       return stranded_on(booking, leg, :no_room)
     }
 
-    is_last = at == booking.legs.size - 1
-    misses_owner = is_last and booking.owner_leaves is some(leaves) and flight.arrives >= leaves
+    is_last = at == booking.journey.legs.size - 1
+    misses_owner =
+      is_last and booking.journey.owner_leaves is some(leaves) and flight.arrives >= leaves
     if ready > timetable.loading_deadline(flight) or misses_owner {
       return stranded_on(booking, leg, :too_late)
     }

@@ -12,7 +12,7 @@ fn listed(schedule: Timetable, labels: [Booking], now: Minute = 0) -> List<Text>
 
 // Says what fails for a bag on the two flights above, whose owner leaves a minute after they land.
 fn failure_with(flights: [Flight], handling: [u32] = [10, 20, 30, 40]) -> Text {
-  label = Booking { ..booking_on("T1", [first, second]), owner_leaves: 301 }
+  label = booking_on("T1", [first, second], owner_leaves: 301)
   listed(timetable_of(flights, handling), [label]).join("")
 }
 

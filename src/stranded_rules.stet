@@ -54,7 +54,7 @@ pub spec fn is_stranded(timetable: Timetable, slots: [Booking?], now: Int, at: I
   0 <= at < slots.size
     and is_current(slots[at], now)
     and slots[at] is some(booking)
-    and not works_up_to(timetable, slots[..at], now, booking, booking.legs.size)
+    and not works_up_to(timetable, slots[..at], now, booking, booking.journey.legs.size)
 }
 
 pub spec fn is_stranded_as(
@@ -78,8 +78,8 @@ pub spec fn is_first_failure(
   booking: Booking,
   bag: Stranded,
 ) -> Bool {
-  bag.tag == booking.tag and any i in 0..booking.legs.size {
-    bag.flight == booking.legs[i].flight
+  bag.tag == booking.tag and any i in 0..booking.journey.legs.size {
+    bag.flight == booking.journey.legs[i].flight
       and reason_for(timetable, earlier, now, booking, i) == bag.reason
       and works_up_to(timetable, earlier, now, booking, i)
   }
@@ -103,7 +103,7 @@ pub spec fn reason_for(
   booking: Booking,
   i: Int,
 ) -> Reason? {
-  leg = booking.legs.get(i) else return none
+  leg = booking.journey.legs.get(i) else return none
   flight = listed(timetable, leg.flight) else return :gone
   origin = timetable.airports.list.get(flight.from) else return :gone
   if timetable.airports.list.get(flight.to)?.code != leg.to { return :gone }
@@ -118,8 +118,8 @@ pub spec fn reason_for(
     return :too_late
   }
 
-  if i + 1 == booking.legs.size
-      and booking.owner_leaves is some(leaves)
+  if i + 1 == booking.journey.legs.size
+      and booking.journey.owner_leaves is some(leaves)
       and not flight.arrives < leaves {
     return :too_late
   }
@@ -129,7 +129,7 @@ pub spec fn reason_for(
 
 // When the flight before that one lands, or for the first, the label's deadline.
 pub spec fn ready_for(timetable: Timetable, booking: Booking, i: Int) -> Int {
-  before = booking.legs.get(i - 1) else return booking.deadline
+  before = booking.journey.legs.get(i - 1) else return booking.journey.deadline
   flight = listed(timetable, before.flight) else return 0
   flight.arrives
 }

@@ -39,7 +39,7 @@ spec fn is_from(timetable: Timetable, leg: Leg, flight: FlightKey, times: [Minut
 
 spec fn legs_from(timetable: Timetable, slot: Booking?, flight: FlightKey, times: [Minute]) -> Int {
   booking = slot else return 0
-  booking.legs.count(leg => is_from(timetable, leg, flight, times))
+  booking.journey.legs.count(leg => is_from(timetable, leg, flight, times))
 }
 
 proof fn all_times_count(
@@ -59,7 +59,7 @@ proof fn all_times_count(
     legs_retimed_to(timetable, slot, flight) == legs_from(timetable, slot, flight, times)
   } by {
     if slot is some(booking) {
-      prove every leg in booking.legs {
+      prove every leg in booking.journey.legs {
         may_be_retimed(timetable, leg.flight, flight) == is_from(timetable, leg, flight, times)
       } by {
         prove slots.sum(other => legs_booked_on(other, leg.flight)) > 0
@@ -104,7 +104,9 @@ proof fn last_time_adds(
 
   if slots.size > 0 {
     last_time_adds(timetable, slots[1..], flight, times)
-    if slots[0] is some(booking) { last_time_adds_legs(timetable, booking.legs, flight, times) }
+    if slots[0] is some(booking) {
+      last_time_adds_legs(timetable, booking.journey.legs, flight, times)
+    }
   }
 }
 

@@ -4,21 +4,21 @@ part of stranded
 // No count can overflow, since `bookings` holds the count of all the bags on each flight.
 proof fn count_has_room(bookings: Bookings, now: Int, at: Int, booking: Booking, done: Int) {
   require 0 <= at < bookings.slots.size and bookings.slots[at] == booking
-  require 0 <= done < booking.legs.size
+  require 0 <= done < booking.journey.legs.size
 
-  spec key = booking.legs[done].flight
+  spec key = booking.journey.legs[done].flight
   claim bookings.slots[..at].sum(slot => if is_current(slot, now) {
     legs_booked_on(slot, key)
   } else {
     0
-  }) + booking.legs[..done].count(leg => leg.flight == key) < 1 << 56
+  }) + booking.journey.legs[..done].count(leg => leg.flight == key) < 1 << 56
 
   sum_le(
     bookings.slots[..at],
     slot => if is_current(slot, now) { legs_booked_on(slot, key) } else { 0 },
     slot => legs_booked_on(slot, key),
   )
-  prove booking.legs[..done].count(leg => leg.flight == key) < legs_booked_on(booking, key)
+  prove booking.journey.legs[..done].count(leg => leg.flight == key) < legs_booked_on(booking, key)
 }
 
 // Earlier bookings can only strand a bag by filling one of its flights.
@@ -30,13 +30,13 @@ proof fn others_only_take_room(
   booking: Booking,
 ) {
   require 0 <= at < bookings.slots.size and bookings.slots[at] == booking
-  claim every i in 0..booking.legs.size {
+  claim every i in 0..booking.journey.legs.size {
     if reason_for(timetable, bookings.slots[..at], now, booking, i) is none {
       reason_for(timetable, [], now, booking, i) is none
     }
   }
 
-  claim every i, leg in booking.legs {
+  claim every i, leg in booking.journey.legs {
     if reason_for(timetable, [], now, booking, i) is none
         and stranded_rules.listed(timetable, leg.flight) is some(flight)
         and not is_full_for(timetable, bookings, booking.tag, flight) {
