@@ -25,7 +25,13 @@ pub type Bookings {
 
 pub fn Bookings.new() -> Bookings { Bookings {} }
 
-pub fn Bookings.position_of(self, tag: Str) -> Size? { @positions.get(tag) }
+// The booking may have ended, since those are only cleared now and then.
+pub fn Bookings.find(self, tag: Str) -> read Booking? {
+  position = try @positions.get(tag)
+  @slots[position] else panic("a tag's slot holds its booking")
+}
+
+pub spec fn Bookings.position_of(self, tag: Str) -> Int { @positions.get(tag) else -1 }
 
 pub fn Bookings.apply(edit self, take change: Change) {
   claim @slots == match old change {
@@ -119,8 +125,7 @@ fn Bookings.own_places(self, timetable: Timetable, flight: FlightKey, tag: Tag?)
     == @slots.sum(slot => if slot?.tag == tag { places_of_bag(timetable, slot, flight) } else { 0 })
 
   name = tag else return 0
-  position = @positions.get(name) else return 0
-  booking = @slots[position] else panic("a tag's slot holds its booking")
+  booking = @find(name) else return 0
   booking.journey.legs.count(leg => leg.flight == flight)
     + booking.journey.legs.count(leg => is_retimed(timetable, leg.flight, flight))
 }

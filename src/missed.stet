@@ -25,8 +25,7 @@ pub fn to_fallback(timetable: Timetable, bookings: Bookings, tag: Tag, now: Minu
     every leg in label.journey.legs { has_room_on(timetable, bookings, label.tag, leg) }
   }
 
-  position = try bookings.position_of(tag)
-  booking = bookings.slots[position] else panic("a tag's slot holds its booking")
+  booking = try bookings.find(tag)
   fallback = try booking.fallback
   if booking.has_ended(now) or fallback.journey.deadline < now { return none }
 
@@ -36,7 +35,7 @@ pub fn to_fallback(timetable: Timetable, bookings: Bookings, tag: Tag, now: Minu
   // On an overbooked flight, a bag that has already been moved may be one of those with a place.
   was_moved = booking.is_moved()
   has_places = stranded.has_room(timetable, bookings, moved)
-    or (was_moved and not stranded.is_listed(timetable, bookings, tag, now))
+    or (was_moved and not stranded.is_bag_stranded(timetable, bookings, tag, now))
   if not has_places { return none }
   Move { lines: fallback.lines, change: if was_moved { none } else { :book(moved) } }
 }

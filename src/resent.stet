@@ -29,14 +29,14 @@ pub fn first_reply(timetable: Timetable, bookings: Bookings, asked: Request, now
   }
 
   if asked.verb is not :book { return none }
-  position = try bookings.position_of(try (try asked.fields.first()).utf8())
-  booking = bookings.slots[position] else panic("a tag's slot holds its booking")
+  tag = try asked.fields.first()?.utf8()
+  booking = try bookings.find(tag)
   receipt = try booking.receipt
   if booking.has_ended(now) or not is_for(receipt, asked) { return none }
 
   if booking.is_moved()
       or booking.journey.deadline < now
-      or stranded.is_listed(timetable, bookings, booking.tag, now) {
+      or stranded.is_bag_stranded(timetable, bookings, booking.tag, now) {
     fail :scan_again
   }
 

@@ -105,18 +105,16 @@ fn find_all(timetable: Timetable, bookings: Bookings, now: Minute) -> List<Stran
   found
 }
 
-// Whether STRANDED lists the bag. If it's on an overbooked flight, this takes as long as a page
-// does.
-pub fn is_listed(timetable: Timetable, bookings: Bookings, tag: Tag, now: Minute) -> Bool {
+// If the bag is on an overbooked flight, this takes as long as a page does.
+pub fn is_bag_stranded(timetable: Timetable, bookings: Bookings, tag: Tag, now: Minute) -> Bool {
   claim never panics
   claim every at, slot in bookings.slots {
     if slot?.tag == tag { result == is_stranded(timetable, bookings.slots, now, at) }
   }
 
-  position = bookings.position_of(tag) else return false
-  booking = bookings.slots[position] else panic("a tag's slot holds its booking")
+  booking = bookings.find(tag) else return false
   if booking.has_ended(now) { return false }
-  proof others_only_take_room(timetable, bookings, now, position, booking)
+  proof others_only_take_room(timetable, bookings, now, bookings.position_of(tag), booking)
   if not works_alone(timetable, booking) { return true }
   if has_room(timetable, bookings, booking) { return false }
   find_all(timetable, bookings, now).any(bag => bag.tag == tag)

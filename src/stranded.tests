@@ -5,7 +5,7 @@ import ./timetable { Flight }
 const first: Flight = flight(a, b, 100, 200)
 const second: Flight = flight(b, c, 220, 300)
 
-fn listed(schedule: Timetable, labels: [Booking], now: Minute = 0) -> List<Text> {
+fn stranded_lines(schedule: Timetable, labels: [Booking], now: Minute = 0) -> List<Text> {
   bags = page(schedule, bookings_of(labels), none, now).bags
   bags.map(bag => "{bag.tag} {bag.flight.number} {bag.reason.word}")
 }
@@ -13,7 +13,7 @@ fn listed(schedule: Timetable, labels: [Booking], now: Minute = 0) -> List<Text>
 // Says what fails for a bag on the two flights above, whose owner leaves a minute after they land.
 fn failure_with(flights: [Flight], handling: [u32] = [10, 20, 30, 40]) -> Text {
   label = booking_on("T1", [first, second], owner_leaves: 301)
-  listed(timetable_of(flights, handling), [label]).join("")
+  stranded_lines(timetable_of(flights, handling), [label]).join("")
 }
 
 test "a label that only just works isn't listed, whatever else has changed" {
@@ -52,17 +52,17 @@ test "a minute too few, for a connection or for the owner, is too late" {
 test "places go to the bags that were booked earliest, even if those are stranded" {
   schedule = timetable_of([Flight { ..second, bag_places: 2 }])
   labels = [booking_on("Z", [first, second]), booking_on("Y", [second]), booking_on("X", [second])]
-  expect listed(schedule, labels) == ["X F12-220 no-room", "Z F01-100 gone"]
-  expect listed(schedule, labels + [labels[1]]) == ["Y F12-220 no-room", "Z F01-100 gone"]
+  expect stranded_lines(schedule, labels) == ["X F12-220 no-room", "Z F01-100 gone"]
+  expect stranded_lines(schedule, labels + [labels[1]]) == ["Y F12-220 no-room", "Z F01-100 gone"]
 }
 
 test "48 hours after its last landing, a booking isn't listed and takes no place" {
   schedule = timetable_of([Flight { ..first, bag_places: 1 }, second])
   labels = [booking_on("T1", [first]), booking_on("T2", [first, second])]
-  expect listed(schedule, labels, now: 200 + 48 * 60) == ["T2 F01-100 no-room"]
-  expect listed(schedule, labels, now: 201 + 48 * 60).is_empty()
-  expect listed(timetable_of([]), labels, now: 300 + 48 * 60) == ["T2 F01-100 gone"]
-  expect listed(timetable_of([]), labels, now: 301 + 48 * 60).is_empty()
+  expect stranded_lines(schedule, labels, now: 200 + 48 * 60) == ["T2 F01-100 no-room"]
+  expect stranded_lines(schedule, labels, now: 201 + 48 * 60).is_empty()
+  expect stranded_lines(timetable_of([]), labels, now: 300 + 48 * 60) == ["T2 F01-100 gone"]
+  expect stranded_lines(timetable_of([]), labels, now: 301 + 48 * 60).is_empty()
 }
 
 test "tags are listed in byte order" {
