@@ -13,7 +13,7 @@ test "whatever bytes replace part of a request, the reply is whole" (
   end = min(start + size % 8, good.size)
   datagram = concat([good[..start], noise, good[end..]])
   asked = request.parse(datagram) else panic("it's a request")
-  schedule = timetable_csv.parse(airports, plain_flights)
+  schedule = timetable_csv.parse(airports, plain_flights).timetable
   text = answer(schedule, Bookings.new(), true, asked, now).text
   expect text.starts_with("REPLY a\n") and text.ends_with("\nEND\n")
 }

@@ -4,19 +4,18 @@
 // safe to repeat, so a scanner that gets no reply just asks again.
 import cli
 import cores
-import error
 import io
 import net
 import serving
 import tasks
 import ./desk
 import ./ledger { Ledger }
+import ./loader { Loader }
 import ./minute { Minute }
 import ./reload
 import ./reply
 import ./request { Request }
 import ./timetable { Timetable }
-import ./timetable_csv
 import ./wording { is_one_whole_datagram, is_refusal }
 
 const max_request_size = 65_535  // No datagram is larger, so none is dropped for its size.
@@ -28,15 +27,17 @@ claim never uses Udp except [Udp.listen, Udp.receive, Udp.close, handle_datagram
 claim never uses Books.save except [handle_datagram]
 
 // The timetable in use never goes back, since each load reads the files that were opened last.
-claim before load(files, _) inside load_first, keep_reloading { reload.were_opened_last(files) }
+claim before Loader.load(_, files) inside load_first, keep_reloading {
+  reload.were_opened_last(files)
+}
 
 // Only what has just been loaded is put to use, and only if its files weren't written to meanwhile.
 claim before Current.set(next) inside reload.Watcher.take_up {
-  last load(_, _) returned loaded and identical(loaded, next)
+  last Loader.load(_, _) returned loaded and identical(loaded, next)
 }
 
 claim before Current.set(_) inside reload.Watcher.take_up {
-  after load(_, _) returned _ { reload.Snapshot.fail_if_written returned _ }
+  after Loader.load(_, _) returned _ { reload.Snapshot.fail_if_written returned _ }
 }
 
 data Options is cli.Cli {
@@ -141,24 +142,9 @@ fn serve(socket: net.Socket) -> Bool {
   tasks.is_canceled()
 }
 
-// A long timetable is parsed on another thread, so that signals are noticed meanwhile.
-fn load(files: reload.Snapshot, keeps_bookings: Bool) -> Frozen<Timetable> {
-  claim never uses files except [reload.Snapshot.read_text]
-
-  airports = files.read_text(0)
-  flights = files.read_text(1)
-  timetable = cores.compute(() => Frozen.of(timetable_csv.parse(airports, flights)))
-    else fail error.new(503, "the server is stopping")
-  if keeps_bookings and not timetable_csv.has_places_column(flights) {
-    Log.line("WARNING: --flights: there's no column bag_places, and so no limit on bags")
-  }
-
-  timetable
-}
-
-fn load_first(paths: [Path], keeps_bookings: Bool) -> (reload.Watcher, Frozen<Timetable>) {
-  watcher = reload.Watcher.new(paths)
-  timetable = load(watcher.latest, keeps_bookings)
+fn load_first(loader: Loader) -> (reload.Watcher, Frozen<Timetable>) {
+  watcher = reload.Watcher.new(loader.paths())
+  timetable = loader.load(watcher.latest)
   (watcher, timetable)
 }
 
@@ -171,9 +157,9 @@ fn Handed.collect(edit self) -> reload.Watcher? { @watcher.take() }
 
 // The watcher tells one update from the next by their timing. So it has a thread of its own, where
 // no save or search can hold it up.
-fn keep_reloading(keeps_bookings: Bool) {
+fn keep_reloading(loader: Loader) {
   var watcher = Handover.collect() else panic("only one thread reloads")
-  watcher.run(files => load(files, keeps_bookings), next => Current.set(next))
+  watcher.run(files => loader.load(files), next => Current.set(next))
 }
 
 // The exit code is 2 for a bad option, timetable or folder of bookings, and 1 for any other
@@ -181,11 +167,13 @@ fn keep_reloading(keeps_bookings: Bool) {
 fn main() -> u8 {
   options = cli.read<Options>("stray-bags") catch e { return cli.report(e) }
   _ = Reload.wait(-1)  // Until this is first called, SIGHUP ends the program.
-  paths = [options.airports.path(), options.flights.path()]
-  keeps_bookings = options.bookings is not none
-  (watcher, timetable) = load_first(paths, keeps_bookings) catch e {
-    return io.report(2, "stray-bags: {e}")
+  loader = Loader {
+    airports: options.airports.path(),
+    flights: options.flights.path(),
+    expects_places: options.bookings is not none,
   }
+
+  (watcher, timetable) = load_first(loader) catch e { return io.report(2, "stray-bags: {e}") }
 
   books = ledger.open(options.bookings?.path()) catch e {
     return io.report(2, "stray-bags: --bookings: {e.folder} {e.reason}")
@@ -197,7 +185,7 @@ fn main() -> u8 {
   Console.line("listening on {options.listen.line_with_port(port)}")
   with Current = Latest { timetable }, Books = take books, Handover = Handed { watcher } {
     (_, _, was_told_to_stop) = tasks.race(
-      () => cores.each(2, core => if core == 1 { keep_reloading(keeps_bookings) }),
+      () => cores.each(2, core => if core == 1 { keep_reloading(loader) }),
       () => while tasks.sleep(1s) is :woke { Books.tend(current_minute()) },
       () => tasks.cancel_when(() => serve(socket), () => { _ = Signal.wait_for_term() }),
     )

@@ -4,7 +4,7 @@ fn bag_of(fields: Str) -> Bag {
   airports = timetable_csv.parse(
     "code,handling_minutes\nLHR,45\nJFK,60\nSFO,30\n",
     "flight,from,to,departs,arrives,max_bag_kg,status",
-  ).airports
+  ).timetable.airports
   datagram = "ROUTE 1 {fields}"
   (parse(datagram) else panic("that's a request")).bag(airports)
 }

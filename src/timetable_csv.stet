@@ -29,18 +29,15 @@ BadRow is Shown {
   fn text(self) -> LogLine { "line {@line}: {@reason}" }
 }
 
-pub fn parse(airports_csv: Str, flights_csv: Str) -> Timetable fails settings.Invalid {
+pub data Parsed { timetable: Timetable, has_places_column: Bool }
+
+pub fn parse(airports_csv: Str, flights_csv: Str) -> Parsed fails settings.Invalid {
   airports = parse_airports(airports_csv) catch e { fail settings.invalid("--airports", "{e}") }
-  flights = parse_flights(flights_csv, airports) catch e {
+  (flights, has_places_column) = parse_flights(flights_csv, airports) catch e {
     fail settings.invalid("--flights", "{e}")
   }
 
-  Timetable.new(airports, flights)
-}
-
-pub fn has_places_column(flights_csv: Str) -> Bool {
-  rows = csv.named_reader(flights_csv, ',') catch _ { return false }
-  rows.names.has("bag_places")
+  Parsed { timetable: Timetable.new(airports, flights), has_places_column }
 }
 
 // Whether the name differs from `bag_places` only in case, spaces, dashes or underscores.
@@ -76,7 +73,8 @@ fn parse_airports(text: Str) -> Airports {
   airports
 }
 
-fn parse_flights(text: Str, airports: Airports) -> List<Flight> {
+// Returns the flights, and whether they have the column bag_places.
+fn parse_flights(text: Str, airports: Airports) -> (List<Flight>, Bool) {
   var flights = List<Flight>(), rows = reader_of<FlightRow>(text)
   var listed = Set<(Text, AirportId, Minute)>()
 
@@ -101,7 +99,7 @@ fn parse_flights(text: Str, airports: Airports) -> List<Flight> {
     flights.push(flight)
   }
 
-  flights
+  (flights, places_column is not none)
 }
 
 fn FlightRow.to_flight(self, airports: Airports, line: Size) -> Flight fails BadRow {

@@ -10,7 +10,7 @@ fn complaint(airports: Str, rows: Str = "") -> Text {
 }
 
 test "an airport is found by its code" {
-  airports = parse(two_airports, header).airports
+  airports = parse(two_airports, header).timetable.airports
   expect airports.find("JFK") == 1
   expect airports.list[1] == Airport { code: "JFK", handling_minutes: 60 }
   expect airports.find("SFO") is none
@@ -34,7 +34,7 @@ test "a code can't hold what would break a reply" {
 test "flights may be in any order and any time zone" {
   earlier = "BA2,JFK,LHR,1969-12-31T20:00-05:00,1970-01-01T04:00+01:00,23.5,cancelled\n"
   [first, second] =
-    parse(two_airports, "{header}{good_row}{earlier}").flights else panic("two flights")
+    parse(two_airports, "{header}{good_row}{earlier}").timetable.flights else panic("two flights")
   expect first == Flight {
     number: "BA2",
     from: 1,
@@ -68,13 +68,13 @@ test "a bad flight is refused with its line" {
 }
 
 fn places_of(cell: Str) -> u32? {
-  parse(two_airports, "bag_places,{header}{cell},{good_row}").flights[0].bag_places
+  parse(two_airports, "bag_places,{header}{cell},{good_row}").timetable.flights[0].bag_places
 }
 
 test "a flight has no limit on its bags, unless bag_places gives one" {
   expect places_of("0") == 0 and places_of("12") == 12 and places_of("012") == 12
   expect places_of(each("", "\"\"", "9".repeat(30))) is none
-  expect parse(two_airports, header + good_row).flights[0].bag_places is none
+  expect parse(two_airports, header + good_row).timetable.flights[0].bag_places is none
 }
 
 test "bag_places that aren't a whole number from 0 make a bad row" {
@@ -137,7 +137,8 @@ test "every flight is read as it's written, however a spreadsheet lays it out" (
   rng.shuffle(edit columns)
   (mark, ending) = if is_from_windows { ("\u{feff}", "\r\n") } else { ("", "\n") }
   text = lines.map(cells => columns.map(column => copy cells[column]).join(",")).join(ending)
-  expect parse(two_airports, mark + text).flights == flights.sorted_by(flight => flight.departs)
+  expect parse(two_airports, mark + text).timetable.flights
+    == flights.sorted_by(flight => flight.departs)
 }
 
 const separators: List<Text> = ["", "", "", "", " ", "-", "_", "\t", "\u{a0}", "\u{2013}"]
@@ -175,5 +176,5 @@ test "any other column is still ignored, in either file" (seed: u32) {
   name =
     spelling_of(each("places", "bagplace", "bagplaces2", "maxbagplaces", "bag.places"), edit rng)
   airports = "Bag_Places,code,handling_minutes\n1,LHR,45\n1,JFK,60\n"
-  expect parse(airports, "{name},{header}1,{good_row}").flights[0].bag_places is none
+  expect parse(airports, "{name},{header}1,{good_row}").timetable.flights[0].bag_places is none
 }
