@@ -1,7 +1,8 @@
 // stray-bags --listen HOST:PORT --airports FILE --flights FILE [--bookings FOLDER]
 //
-// A UDP server that tells a baggage scanner how to get a stray bag to its owner. Every request is
-// safe to repeat, so a scanner that gets no reply just asks again.
+// A UDP server that tells a baggage scanner how to get a stray bag to its owner. A scanner that
+// gets no reply asks again. Requests take effect in the order that they arrive, so a copy that
+// comes late can undo a later request, as when a BOOK books a released bag again.
 import cli
 import cores
 import io
@@ -155,11 +156,15 @@ type Handed { watcher: reload.Watcher? }
 
 fn Handed.collect(edit self) -> reload.Watcher? { @watcher.take() }
 
-// The watcher tells one update from the next by their timing. So it has a thread of its own, where
-// no save or search can hold it up.
 fn keep_reloading(loader: Loader) {
   var watcher = Handover.collect() else panic("only one thread reloads")
   watcher.run(files => loader.load(files), next => Current.set(next))
+}
+
+// The watcher tells one update from the next by their timing. So it has a thread of its own, where
+// no save or search can hold it up. Core 0 is main's own thread, which is left to answer scanners.
+fn reload_on_second_core(loader: Loader) {
+  cores.each(2, core => if core == 1 { keep_reloading(loader) })
 }
 
 // The exit code is 2 for a bad option, timetable or folder of bookings, and 1 for any other
@@ -185,7 +190,7 @@ fn main() -> u8 {
   Console.line("listening on {options.listen.line_with_port(port)}")
   with Current = Latest { timetable }, Books = take books, Handover = Handed { watcher } {
     (_, _, was_told_to_stop) = tasks.race(
-      () => cores.each(2, core => if core == 1 { keep_reloading(loader) }),
+      () => reload_on_second_core(loader),  // Only a race's first task can start cores.
       () => while tasks.sleep(1s) is :woke { Books.tend(current_minute()) },
       () => tasks.cancel_when(() => serve(socket), () => { _ = Signal.wait_for_term() }),
     )
