@@ -3,6 +3,7 @@
 import ./bag { Bag }
 import ./booking_rules { books, has_flights, is_journey_for }
 import ./minute { Minute }
+import ./reply
 import ./routing { Advice, Route }
 import ./routing_rules { can_be_written }
 import ./timetable { Code, FlightKey, Kilograms, Timetable }
@@ -35,10 +36,10 @@ pub data Booking {
 // The BOOK that made a booking, with the words after its id, and the whole reply that it got.
 pub data Receipt { id: Code, words: List<List<u8>>, reply: Reply }
 
-pub type Reply = Text where it.ends_with("\nEND\n") and it.size <= 8192
+pub type Reply = Text where it.ends_with("\nEND\n") and it.size <= reply.max_size
 
 // Whole lines that fit in a reply, along with the longest id.
-pub type Lines = Text where it.ends_with("\n") and it.size <= 8117
+pub type Lines = Text where it.ends_with("\n") and it.size <= reply.max_lines_size
 
 // A fallback takes no places. `lines` are its SEND and FLIGHT lines, as BOOK gave them.
 pub data Fallback { journey: Journey, lines: Lines }

@@ -6,7 +6,7 @@ import ./request { Refusal }
 import ./routing { Advice, Route }
 import ./routing_rules { can_be_written }
 import ./stranded { Page, Stranded }
-import ./timetable { Code, FlightId, Timetable }
+import ./timetable { Code, FlightId, Timetable, max_code_size }
 import ./wording {
   advice_text, bag_text, bags_text, fits, flight_text, flights_text, gives_reason,
   is_one_whole_datagram, is_refusal, page_text, reply_text, route_text, tells,
@@ -14,6 +14,9 @@ import ./wording {
 
 // This is room for over a hundred flights, and any system can send it as one datagram.
 pub const max_size = 8192
+
+// What's left for the lines between a reply's first and its last, with the longest id.
+pub const max_lines_size = max_size - "REPLY \nEND\n".size - max_code_size
 
 // Returns none if the route doesn't fit, since it's never cut short.
 pub fn of_advice(id: Code, timetable: Timetable, bag: Bag, advice: Advice) -> Text? {

@@ -4,13 +4,14 @@ import ./minute { Minute }
 
 pub type Kilograms = Decimal(3)
 
+pub const max_code_size = 64
 const code_characters = ascii_set_where(c => c is 'A'..='Z' | 'a'..='z' | '0'..='9' | '-')
 
 // A code goes into a reply as it is, so it can't hold a space or a line break.
 pub type Code = Text where is_code(it), "must be 1 to 64 letters, digits or dashes"
 
 pub fn is_code(text: Str) -> Bool {
-  1 <= text.size <= 64 and text.bytes.all(c => code_characters.has(c))
+  1 <= text.size <= max_code_size and text.bytes.all(c => code_characters.has(c))
 }
 
 pub data Airport { code: Code, handling_minutes: u32 }
