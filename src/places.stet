@@ -90,7 +90,6 @@ pub fn are_all_taken(
     if departs == flight.departs { continue }
     original = FlightKey { ..flight, departs }
     if is_retimed(timetable, original, flight) { free -= others.booked_on(original) }
-    proof later_times_only_add(others, timetable, flight, times, at + 1)
     if free <= 0 { return true }
   }
 

@@ -134,20 +134,3 @@ spec fn BagCounts.times_near(self, flight: FlightKey) -> [Minute] {
   times = @nearby.get(service_of(flight, 0)) else return []
   times
 }
-
-proof fn later_times_only_add(
-  bags: BagCounts,
-  timetable: Timetable,
-  flight: FlightKey,
-  times: [Minute],
-  done: Int,
-) {
-  require 0 <= done <= times.size
-  claim times[..done].sum(time => bags.retimed_from(timetable, flight, time))
-    <= times.sum(time => bags.retimed_from(timetable, flight, time))
-
-  prove every time in times[done..] { bags.retimed_from(timetable, flight, time) >= 0 }
-  prove times[done..].sum(time => bags.retimed_from(timetable, flight, time)) >= 0
-
-  sum_join(times[..done], times[done..], time => bags.retimed_from(timetable, flight, time))
-}
